@@ -1,0 +1,74 @@
+// These tests run the real server on a simulated network, disk and clock.
+import json
+import tasks
+import server/access_test { Customer }
+import server/request_search
+import server/scenarios { Reply, TestClient, anonymous, as_user, day, kill, start, wait }
+import ./sketches { sketch, standard }
+
+fn with_server(scenario: fn()) {
+  scenarios.run(main, settings: ["VENDOR_NAME=vendor", "VENDOR_PASSWORD=vendor password"], scenario)
+}
+
+fn sign_up(name: Str) -> TestClient {
+  as_user(name).with_login(anonymous().post("/join", "name={name}&password={name}+password", :form))
+}
+
+fn log_in(name: Str) -> TestClient {
+  as_user(name)
+    .with_login(anonymous().post("/login", "name={name}&password={name}+password", :form))
+}
+
+fn publish(vendor: TestClient, diagram: Str) -> Reply {
+  vendor.post("/revisions", json.object().put("diagram", sketch(diagram)).finish())
+}
+
+test "only the vendor publishes, and a repeated diagram adds no revision" with scenarios {
+  with_server(() => {
+    vendor = log_in("vendor")
+    expect publish(anonymous(), standard).status() == 401
+    expect publish(sign_up("ann"), standard).status() == 403
+    expect publish(vendor, standard).status() == 201
+
+    kill()
+    start([])
+    again = publish(vendor, standard)
+    expect again.status() == 200 and again.int_at("revision") == 1
+    expect publish(vendor, "pay: paid>done; done.").int_at("revision") == 2
+  })
+}
+
+test "revisions that are published at once get their own numbers" with scenarios {
+  with_server(() => {
+    vendor = log_in("vendor")
+    numbers = simulate(only: [], () => {
+      tasks.map_index(3, i => publish(vendor, "step{i}.").int_at("revision"))
+    })
+
+    expect numbers.sorted() == [1, 2, 3]
+  })
+}
+
+fn set_up_customer(name: Str) -> Customer {
+  (owner, vendor) = (sign_up(name), log_in("vendor"))
+  _ = publish(vendor, standard)
+  Customer { people: [owner], staff: [vendor], staff_only: ["POST /revisions"] }
+}
+
+test "each route keeps clients apart" with scenarios {
+  set_time_limit(5m)
+  access_test.run(with_server, set_up_customer)
+}
+
+test "no sequence of requests breaks a rule" (seed: request_search.Seed) with scenarios {
+  request_search.run(with_server, seed, set_up_customer)
+}
+
+test "an old session needs the password to delete the account" with scenarios {
+  with_server(() => {
+    ann = sign_up("ann")
+    wait(day)
+    expect ann.delete("/me").status() == 403
+    expect ann.call("DELETE", "/me", `{"password":"ann password"}`).status() == 204
+  })
+}

@@ -1,0 +1,25 @@
+// A short way to write diagrams in tests.
+import ./diagram { Diagram, Step, StepId }
+
+// Reads lines such as "pay: paid>pack failed>canceled", with semicolons between them. The first
+// step is the start, and one with a full stop in place of the colon is an ending. A step is named
+// after its id, unless it's written as "pay=Payment".
+pub fn sketch(text: Str) -> Diagram {
+  var steps = Map<StepId, Step>()
+  for line in text.split(';') {
+    (head, transitions) = line.trim().cut(':')
+    (id, name) = head.trim_suffix(".").cut('=')
+    var step = Step { name: name else id, is_ending: head.ends_with(".") }
+    for transition in (transitions else "").words() {
+      (label, target) = transition.cut('>')
+      step.transitions[label] = target else panic("a transition needs a target")
+    }
+
+    steps[id] = step
+  }
+
+  Diagram { start: steps.key_at(0), steps }
+}
+
+pub const standard =
+  "pay: paid>pack failed>canceled; pack: packed>ship; ship: sent>done; done.; canceled."

@@ -1,0 +1,28 @@
+// These tests break each rule in `State.rules` on purpose. The routes never do, so nothing else
+// would notice if a rule were weakened or removed.
+import ./sketches { sketch, standard }
+
+fn revision(diagram: Str) -> Revision {
+  Revision { diagram: sketch(diagram), published_at: Moment.epoch() }
+}
+
+// Whether the rules let this user make this edit, once revision 1 is published.
+fn is_allowed(user_id: Str, make_edit: fn(edit State)) -> Bool {
+  var before = State {}
+  before.revisions.put(1, revision(standard))
+  role = if user_id == "vendor" { vendor_role } else { 0 }
+  var after = copy before, tx = saved_state.fake_tx(user_id, Moment.epoch(), role: role)
+  make_edit(edit after)
+  saved_state.run_rules(before, after, edit tx)
+  tx.broken_rule is none
+}
+
+test "only the vendor publishes" {
+  expect is_allowed("vendor", state => state.revisions.put(2, revision("done.")))
+  expect not is_allowed("ann", state => state.revisions.put(2, revision("done.")))
+}
+
+test "a published revision never changes" {
+  expect not is_allowed("vendor", state => state.revisions.put(1, revision("done.")))
+  expect not is_allowed("vendor", state => state.revisions.remove(1))
+}
