@@ -1,0 +1,117 @@
+// Paths through a diagram. The spec functions say what a path is, and the search is proved to find
+// the steps that some path leads to, and no others.
+import ./diagram { Diagram }
+
+pub spec data Path { steps: List<Text> }
+
+pub spec fn has_transition(diagram: Diagram, from: Str, to: Str) -> Bool {
+  diagram.steps.get(from) is some(step) and any _, target in step.transitions { target == to }
+}
+
+pub spec fn is_path(diagram: Diagram, steps: [Text], from: Str, to: Str, avoided: Str?) -> Bool {
+  if steps.size == 0 or steps[0] != from or steps[steps.size - 1] != to { return false }
+  is_connected = every i in 1..steps.size { has_transition(diagram, steps[i - 1], steps[i]) }
+  is_connected and every step in steps { avoided != step }
+}
+
+// Whether an order can get from one step to another without being at `avoided`, even at either end.
+pub spec fn leads(diagram: Diagram, from: Str, to: Str, avoided: Str?) -> Bool {
+  any path: Path { is_path(diagram, path.steps, from, to, avoided) }
+}
+
+// The steps that an order can get to without being at `avoided`, nearest first.
+pub fn reached(diagram: Diagram, from: Str, avoided: Str? = none) -> Set<Text> {
+  claim every to: Text { result.has(to) == leads(diagram, from, to, avoided) }
+
+  var found = Set<Text>(), done = 0
+  if avoided == from { return found }
+  found.add(from)
+  proof leads_to_itself(diagram, from, avoided)
+  while done < found.size {
+    invariant 0 <= done <= found.size and found.has(from)
+    invariant every id in found { leads(diagram, from, id, avoided) }
+    invariant every i in 0..done { has_successors(diagram, found, found.key_at(i), avoided) }
+
+    spec current = found.key_at(done)
+    if diagram.steps.get(found.key_at(done)) is some(step) {
+      for _, target in step.transitions {
+        invariant done < found.size and found.has(from) and found.key_at(done) == current
+        invariant every id in found { leads(diagram, from, id, avoided) }
+        invariant every i in 0..done { has_successors(diagram, found, found.key_at(i), avoided) }
+        invariant every other, next in step.transitions {
+          _rest.has(other) or avoided == next or found.has(next)
+        }
+
+        if avoided != target {
+          proof leads_further(diagram, from, current, target, avoided)
+          found.add(target)
+        }
+      }
+    }
+
+    done += 1
+  }
+
+  proof no_path_leaves(diagram, found, from, avoided)
+  found
+}
+
+spec fn has_successors(diagram: Diagram, set: Set<Text>, id: Str, avoided: Str?) -> Bool {
+  step = diagram.steps.get(id) else return true
+  every _, target in step.transitions { avoided == target or set.has(target) }
+}
+
+proof fn is_witness(diagram: Diagram, path: Path, from: Str, to: Str, avoided: Str?) {
+  require is_path(diagram, path.steps, from, to, avoided)
+  claim leads(diagram, from, to, avoided)
+}
+
+proof fn leads_to_itself(diagram: Diagram, id: Str, avoided: Str?) {
+  require avoided != id
+  claim leads(diagram, id, id, avoided)
+
+  is_witness(diagram, Path { steps: [id] }, id, id, avoided)
+}
+
+proof fn leads_further(diagram: Diagram, from: Str, via: Str, to: Str, avoided: Str?) {
+  require leads(diagram, from, via, avoided), has_transition(diagram, via, to), avoided != to
+  claim leads(diagram, from, to, avoided)
+  prove every path: Path {
+    if is_path(diagram, path.steps, from, via, avoided) { leads(diagram, from, to, avoided) }
+  } by {
+    is_witness(diagram, Path { steps: path.steps + [to] }, from, to, avoided)
+  }
+}
+
+proof fn no_path_leaves(diagram: Diagram, set: Set<Text>, from: Str, avoided: Str?) {
+  require set.has(from), every id in set { has_successors(diagram, set, id, avoided) }
+  claim every to: Text {
+    if leads(diagram, from, to, avoided) { set.has(to) }
+  }
+
+  prove every to: Text {
+    every path: Path {
+      if is_path(diagram, path.steps, from, to, avoided) { set.has(to) }
+    }
+  } by {
+    stays_inside(diagram, set, path.steps, from, to, avoided)
+  }
+}
+
+proof fn stays_inside(
+  diagram: Diagram,
+  set: Set<Text>,
+  steps: [Text],
+  from: Str,
+  to: Str,
+  avoided: Str?,
+) {
+  require set.has(from), every id in set { has_successors(diagram, set, id, avoided) }
+  require is_path(diagram, steps, from, to, avoided)
+  claim set.has(to)
+  decreases steps.size
+
+  if steps.size > 1 {
+    stays_inside(diagram, set, steps[..steps.size - 1], from, steps[steps.size - 2], avoided)
+  }
+}
