@@ -38,6 +38,14 @@ test "only the vendor publishes, and a repeated diagram adds no revision" with s
   })
 }
 
+test "a revision with a broken path is refused, and the reply says where" with scenarios {
+  with_server(() => {
+    refused = publish(log_in("vendor"), "pay: paid>done; stray: on>done; done.")
+    expect refused.status() == 422 and refused.text_at("error") == "broken_paths"
+    expect refused.json_at("problems") == `[{"kind":"unreachable","step":"stray"}]`
+  })
+}
+
 test "revisions that are published at once get their own numbers" with scenarios {
   with_server(() => {
     vendor = log_in("vendor")

@@ -1,12 +1,12 @@
 // The stored data, and the rules that every change to it follows.
 import server/saved_state { Tx }
 import server/store
-import ./diagram { Diagram }
+import ./soundness { Accepted }
 
 // The vendor's accounts have this role, and clients have none.
 pub const vendor_role = 1
 
-pub data Revision { diagram: Diagram, published_at: Moment }
+pub data Revision { standard: Accepted, published_at: Moment }
 
 pub type State {
   pub revisions: store.Table<Int, Revision> = store.Table(),  // of the standard, numbered from 1

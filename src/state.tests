@@ -1,9 +1,10 @@
 // These tests break each rule in `State.rules` on purpose. The routes never do, so nothing else
 // would notice if a rule were weakened or removed.
 import ./sketches { sketch, standard }
+import ./soundness
 
 fn revision(diagram: Str) -> Revision {
-  Revision { diagram: sketch(diagram), published_at: Moment.epoch() }
+  Revision { standard: soundness.accept(sketch(diagram)), published_at: Moment.epoch() }
 }
 
 // Whether the rules let this user make this edit, once revision 1 is published.
