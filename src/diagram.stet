@@ -21,3 +21,41 @@ pub data Step { name: Name, is_ending: Bool = false, transitions: Map<Label, Ste
 
 pub data Diagram { start: StepId, steps: Map<StepId, Step> }
 pub Diagram is Json
+
+// Something that points at a step. The start is one, so that a step can be inserted there too.
+pub type Link = start | transition(Transition)
+pub Link is Json { tag = :member("kind") }
+
+pub data Transition { from: StepId, label: Label }
+
+// Returns none if the diagram has no such link.
+pub fn Diagram.target(self, link: Link) -> StepId? {
+  match link {
+    :start => @start
+    :transition(transition) => (try @steps.get(transition.from)).transitions.get(transition.label)
+  }
+}
+
+// Whether the diagram has the step that the link would leave from.
+pub fn Diagram.has_source_of(self, link: Link) -> Bool {
+  if link is :transition(transition) { @steps.has(transition.from) } else { true }
+}
+
+// Each link, with the step that it points at.
+pub fn Diagram.links(self) -> List<(Link, StepId)> {
+  var links: List<(Link, StepId)> = [(:start, @start)]
+  for from, step in @steps {
+    for label, target in step.transitions {
+      links.push((:transition(Transition { from, label }), target))
+    }
+  }
+
+  links
+}
+
+// Gives a transition another label, if it exists.
+pub fn Diagram.relabel(edit self, transition: Transition, new_label: Label) {
+  edit step = @steps.get(transition.from) else return
+  target = step.transitions.swap_remove(transition.label) else return
+  step.transitions[new_label] = target
+}

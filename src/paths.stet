@@ -56,6 +56,22 @@ pub fn reached(diagram: Diagram, from: Str, avoided: Str? = none) -> Set<Text> {
   found
 }
 
+// A path with the fewest steps, including both of its ends.
+pub fn shortest_path(diagram: Diagram, from: Str, to: Str, avoided: Str? = none) -> List<Text>? {
+  nearest_first = reached(diagram, from, avoided)
+  if not nearest_first.has(to) { return none }
+
+  var previous = Map<Text, Text>()
+  for id in nearest_first {
+    step = diagram.steps.get(id) else continue
+    for _, target in step.transitions { _ = previous.get_or_insert(target, id) }
+  }
+
+  var path: List<Text> = [to]
+  while path[path.size - 1] != from { path.push(previous[path[path.size - 1]]) }
+  path.reversed()
+}
+
 spec fn has_successors(diagram: Diagram, set: Set<Text>, id: Str, avoided: Str?) -> Bool {
   step = diagram.steps.get(id) else return true
   every _, target in step.transitions { avoided == target or set.has(target) }

@@ -4,3 +4,11 @@ expect reached(sketch(standard), "pay").keys() == ["pay", "pack", "canceled", "s
 expect reached(sketch(standard), "pay", "pack").keys() == ["pay", "canceled"]
 expect reached(sketch(standard), "pay", "pay").is_empty()
 expect reached(sketch("a: on>b; b: back>a again>b"), "b").keys() == ["b", "a"]
+
+test "the shortest path" {
+  diagram = sketch("a: long>b short>d; b: on>c back>a; c: on>e; d: on>e; e.")
+  expect shortest_path(diagram, "a", "e")?.join(" ") == "a d e"
+  expect shortest_path(diagram, "a", "e", "d")?.join(" ") == "a b c e"
+  expect shortest_path(diagram, "a", "a")?.join(" ") == "a"
+  expect shortest_path(diagram, "c", "a") is none
+}

@@ -1,5 +1,5 @@
 // A short way to write diagrams in tests.
-import ./diagram { Diagram, Step, StepId }
+import ./diagram { Diagram, Link, Step, StepId, Transition }
 
 // Reads lines such as "pay: paid>pack failed>canceled", with semicolons between them. The first
 // step is the start, and one with a full stop in place of the colon is an ending. A step is named
@@ -23,3 +23,21 @@ pub fn sketch(text: Str) -> Diagram {
 
 pub const standard =
   "pay: paid>pack failed>canceled; pack: packed>ship; ship: sent>done; done.; canceled."
+
+// The standard, after each edit such as "paid>pack => paid>audit" has been made to its sketch.
+pub fn standard_with(edits: [Str]) -> Text {
+  var text: Text = standard
+  for each_edit in edits {
+    (part, replacement) = each_edit.cut_text(" => ")
+    if replacement is some(new_part) {
+      expect text.count(part) == 1
+      text = text.replace(part, new_part)
+    } else {
+      text.add("; {part}")  // An edit with no arrow adds a step.
+    }
+  }
+
+  text
+}
+
+pub fn link(from: Str, label: Str) -> Link { :transition(Transition { from, label }) }
