@@ -4,7 +4,7 @@ import tasks
 import server/access_test { Customer }
 import server/request_search
 import server/scenarios { Reply, TestClient, anonymous, as_user, day, kill, start, wait }
-import ./sketches { sketch, standard }
+import ./sketches { sketch, standard, standard_with }
 
 fn with_server(scenario: fn()) {
   scenarios.run(main, settings: ["VENDOR_NAME=vendor", "VENDOR_PASSWORD=vendor password"], scenario)
@@ -46,6 +46,21 @@ test "a revision with a broken path is refused, and the reply says where" with s
   })
 }
 
+test "a client can read each revision, and what it changed" with scenarios {
+  with_server(() => {
+    (vendor, ann) = (log_in("vendor"), sign_up("ann"))
+    expect ann.get("/revisions/latest").status() == 404
+    _ = publish(vendor, standard)
+    _ = publish(vendor, standard_with(["paid>pack => paid>tax", "tax: taxed>pack"]))
+
+    expect ann.get("/revisions/1").int_at("changes.size") == 0
+    expect ann.get("/revisions/1").json_at("diagram") == json.encode(sketch(standard))
+    expect ann.get("/revisions/latest").text_at("changes.0.kind") == "step_inserted"
+    expect ann.get("/revisions/3").status() == 404
+    expect anonymous().get("/revisions/1").status() == 401
+  })
+}
+
 test "revisions that are published at once get their own numbers" with scenarios {
   with_server(() => {
     vendor = log_in("vendor")
@@ -65,7 +80,7 @@ fn set_up_customer(name: Str) -> Customer {
 
 test "each route keeps clients apart" with scenarios {
   set_time_limit(5m)
-  access_test.run(with_server, set_up_customer)
+  access_test.run(with_server, set_up_customer, [:shared("GET /revisions/*")])
 }
 
 test "no sequence of requests breaks a rule" (seed: request_search.Seed) with scenarios {
