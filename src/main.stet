@@ -8,14 +8,23 @@ import server/auth
 import server/config
 import server/http
 import server/members
+import server/private_rows
 import server/saved_state
+import ./access
 import ./accounts
+import ./customizing
 import ./revisions
 import ./state { database, vendor_role }
 
+claim never uses private_rows.read_as except [access.own_workflow, access.workflow_to_change]
+
 fn add_routes(edit router: http.Router<Text>) {
   accounts.add_routes(edit router)
-  router.with(http.Options { max_body: 1 << 20 }, group => revisions.add_routes(edit group))
+  router.with(http.Options { max_body: 1 << 20 }, group => {
+    revisions.add_routes(edit group)
+    customizing.add_routes(edit group)
+  })
+
   router.health("/healthz", () => true)
 }
 

@@ -4,6 +4,7 @@ import tasks
 import server/access_test { Customer }
 import server/request_search
 import server/scenarios { Reply, TestClient, anonymous, as_user, day, kill, start, wait }
+import ./diagram { Diagram }
 import ./sketches { sketch, standard, standard_with }
 
 fn with_server(scenario: fn()) {
@@ -72,10 +73,84 @@ test "revisions that are published at once get their own numbers" with scenarios
   })
 }
 
+fn edit_body(version: Int, diagram: Str, mandatory: [Str]) -> Text {
+  json.object()
+    .put("version", version)
+    .put("diagram", sketch(diagram))
+    .put("mandatory", mandatory)
+    .finish()
+}
+
+fn customize(client: TestClient, diagram: Str, mandatory: [Str] = []) -> Reply {
+  client.put("/workflow", edit_body(client.get("/workflow").int_at("version"), diagram, mandatory))
+}
+
+fn has_diagram(client: TestClient, diagram: Str) -> Bool {
+  json.decode<Diagram>(client.get("/workflow").json_at("diagram")) == sketch(diagram)
+}
+
+fn audited() -> Text { standard_with(["paid>pack => paid>audit", "audit: ok>pack"]) }
+
+test "a client starts from the latest standard, and their edit outlasts a crash" with scenarios {
+  with_server(() => {
+    (vendor, ann) = (log_in("vendor"), sign_up("ann"))
+    expect ann.post("/workflow", "").text_at("error") == "no_standard"
+    _ = publish(vendor, "done.")
+    _ = publish(vendor, standard)
+    expect ann.get("/workflow").status() == 404
+    expect ann.post("/workflow", "").int_at("revision") == 2
+    expect customize(ann, audited(), ["audit"]).int_at("version") == 2
+    expect ann.post("/workflow", "").text_at("error") == "already_started"
+
+    kill()
+    start([])
+    expect has_diagram(ann, audited()) and ann.get("/workflow").text_at("mandatory.0") == "audit"
+    expect ann.get("/workflow/customizations").text_at("changes.0.steps.0") == "audit"
+  })
+}
+
+test "an edit is refused for a broken path, an unknown mark or a missing list of marks"
+    with scenarios {
+  with_server(() => {
+    _ = publish(log_in("vendor"), standard)
+    ann = sign_up("ann")
+    _ = ann.post("/workflow", "")
+    expect customize(ann, "pay: paid>pay").text_at("problems.0.kind") == "cannot_end"
+    expect customize(ann, standard, ["audit"]).text_at("error") == "unknown_step"
+    unmarked = json.object().put("version", 1).put("diagram", sketch(standard)).finish()
+    expect ann.put("/workflow", unmarked).status() == 400
+    expect ann.get("/workflow").int_at("version") == 1
+  })
+}
+
+test "of two edits to the same version, only one is saved" with scenarios {
+  with_server(() => {
+    _ = publish(log_in("vendor"), standard)
+    ann = sign_up("ann")
+    _ = ann.post("/workflow", "")
+    statuses = simulate(only: [], () => {
+      tasks.map_index(2, i => ann.put("/workflow", edit_body(1, "step{i}.", [])).status())
+    })
+
+    expect statuses.sorted() == [200, 409]
+    expect has_diagram(ann, if statuses[0] == 200 { "step0." } else { "step1." })
+  })
+}
+
 fn set_up_customer(name: Str) -> Customer {
-  (owner, vendor) = (sign_up(name), log_in("vendor"))
+  (owner, spare, vendor) = (sign_up(name), log_in(name), log_in("vendor"))
   _ = publish(vendor, standard)
-  Customer { people: [owner], staff: [vendor], staff_only: ["POST /revisions"] }
+  _ = owner.post("/workflow", "")
+  _ = customize(owner, standard_with(["paid>pack => paid>{name}", "{name}: ok>pack"]), [
+    name,
+    "pay",
+  ])
+  Customer {
+    people: [owner],
+    staff: [vendor],
+    staff_only: ["POST /revisions"],
+    leavers: [(spare, spare.new_request("POST", "/logout", ""))],
+  }
 }
 
 test "each route keeps clients apart" with scenarios {

@@ -1,8 +1,10 @@
 // Replies that several routes share.
 import json { Json }
 import server/http { Response }
+import ./diagram { Diagram, StepId }
 import ./problems { Problem }
 import ./soundness { Unsound }
+import ./workflow { Workflow }
 
 data Refusal is Json { error: Text, message: Text, problems: List<Problem> }
 
@@ -13,4 +15,16 @@ pub fn unsound(failure: Unsound) -> Response {
     message,
     problems: failure.problems,
   }))
+}
+
+pub data WorkflowReply { revision: Int, version: Int, diagram: Diagram, mandatory: List<StepId> }
+pub WorkflowReply is Json
+
+pub fn workflow(stored: Workflow) -> WorkflowReply {
+  WorkflowReply {
+    revision: stored.revision,
+    version: stored.version,
+    diagram: stored.accepted.diagram,
+    mandatory: stored.mandatory.keys(),
+  }
 }

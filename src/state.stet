@@ -1,7 +1,9 @@
 // The stored data, and the rules that every change to it follows.
+import server/private_rows { Private }
 import server/saved_state { Tx }
 import server/store
 import ./soundness { Accepted }
+import ./workflow { Workflow }
 
 // The vendor's accounts have this role, and clients have none.
 pub const vendor_role = 1
@@ -10,6 +12,7 @@ pub data Revision { standard: Accepted, published_at: Moment }
 
 pub type State {
   pub revisions: store.Table<Int, Revision> = store.Table(),  // of the standard, numbered from 1
+  pub workflows: store.Table<Text, Private<Workflow>> = store.Table(),  // by the client's id
 }
 
 pub State is store.Tables
@@ -19,11 +22,25 @@ pub const database = saved_state.Database<State>.new()
 // The number of the newest revision, or 0 if the vendor hasn't published one.
 pub fn State.latest_revision(self) -> Int { @revisions.size() }
 
+pub fn State.standard(self, revision: Int) -> Accepted {
+  @revisions.get(revision)?.standard else panic("a published revision is never removed")
+}
+
+pub fn State.save_workflow(edit self, tx: Tx, take workflow: Workflow) {
+  @workflows.put(tx.user_id, Private(tx.user_id, workflow))
+}
+
+// The library calls this as the member who has left.
+pub fn State.remove_member(edit self, edit tx: Tx, _member_id: Str) {
+  State { revisions: _, workflows: _ } = self  // A new table won't compile until it's listed here.
+  @workflows.remove(tx.user_id)
+}
+
 pub State is saved_state.Stored {
   keeps_members = true
 
   fn rules(before: State, after: State, edit tx: Tx) {
-    State { revisions } = after
+    State { revisions, workflows } = after
 
     // Each client's customizations are worked out from the revision that they're on.
     is_history_kept = revisions.all_old_rows(before.revisions, _ => false)
@@ -31,5 +48,11 @@ pub State is saved_state.Stored {
 
     is_by_vendor = revisions.all_changes(before.revisions, (_, _, _) => tx.role >= vendor_role)
     tx.guard_rule("only the vendor publishes", is_by_vendor)
+
+    is_own = workflows.all_changes(before.workflows, (client, _, row) => {
+      client == tx.user_id and (row is none or row?.owner == client)
+    })
+
+    tx.guard_rule("a client changes only their own workflow", is_own)
   }
 }

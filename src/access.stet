@@ -1,0 +1,22 @@
+// Who may look inside a stored workflow. main.stet claims that there's no other way.
+import error
+import server/http { SignedIn }
+import server/private_rows
+import server/saved_state { Tx }
+import ./state { State }
+import ./workflow { Workflow }
+
+pub fn own_workflow(state: State, caller: SignedIn<Text>) -> Workflow {
+  claim if succeeds { state.workflows.row(caller.id)?.owner == caller.id }
+
+  stored = error.found(state.workflows.get(caller.id))
+  stored.read(private_rows.read_as(caller.id)) else panic("a workflow is stored under its owner")
+}
+
+// The workflow of the client whom a change is for, which a handler can't choose.
+pub fn workflow_to_change(state: State, tx: Tx) -> Workflow {
+  claim if succeeds { state.workflows.row(tx.user_id)?.owner == tx.user_id }
+
+  stored = error.found(state.workflows.get(tx.user_id))
+  stored.read(private_rows.read_as(tx.user_id)) else panic("a workflow is stored under its owner")
+}
