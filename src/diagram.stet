@@ -36,6 +36,16 @@ pub fn Diagram.target(self, link: Link) -> StepId? {
   }
 }
 
+// Points a link at a step, unless the diagram lacks the step that it would leave from.
+pub fn Diagram.set_target(edit self, link: Link, target: StepId) {
+  match link {
+    :start => @start = target
+    :transition(transition) => if edit @steps.get(transition.from) is some(step) {
+      step.transitions[transition.label] = target
+    }
+  }
+}
+
 // Whether the diagram has the step that the link would leave from.
 pub fn Diagram.has_source_of(self, link: Link) -> Bool {
   if link is :transition(transition) { @steps.has(transition.from) } else { true }

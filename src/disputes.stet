@@ -1,0 +1,38 @@
+// Conflicts in which the vendor and the client changed the same thing in different ways. The client
+// settles one by choosing a side.
+import json { Json }
+import ./diagram { Link }
+
+pub type Side = vendor | client
+pub type Choices = Map<Text, Side>  // by the dispute's id
+
+pub type Kind = start | transition | name | addition | removal
+
+pub data Subject { kind: Kind, step: Text? = none, label: Text? = none }
+
+// `vendor` and `client` say in words what each of them did.
+pub data Dispute { id: Text, subject: Subject, vendor: Text, client: Text }
+pub Dispute is Json
+
+pub fn link_subject(link: Link) -> Subject {
+  :transition(transition) = link else return Subject { kind: :start }
+  Subject { kind: :transition, step: transition.from, label: transition.label }
+}
+
+// Such as "transition:pay:paid". A step's id has no colon, so no two subjects share one.
+fn Subject.id(self) -> Text {
+  var id: Text = @kind.name
+  if @step is some(step) { id.add(":{step}") }
+  if @label is some(label) { id.add(":{label}") }
+  id
+}
+
+pub data Referee { choices: Choices, unsettled: List<Dispute> = [] }
+
+// Until the client has chosen, the dispute is recorded, and the draft keeps the client's side.
+pub fn Referee.decide(edit self, take subject: Subject, vendor: Str, client: Str) -> Side {
+  id = subject.id()
+  if @choices.get(id) is some(side) { return side }
+  @unsettled.push(Dispute { id, subject, vendor, client })
+  :client
+}

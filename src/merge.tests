@@ -1,0 +1,75 @@
+import ./sketches { sketch, standard, standard_with }
+
+fn draft_of(vendor: [Str], client: [Str], choices: Choices = Map()) -> Draft {
+  sides = Sides {
+    base: sketch(standard),
+    vendor: sketch(standard_with(vendor)),
+    client: sketch(standard_with(client)),
+  }
+
+  merge(sides, Set(), choices)
+}
+
+fn clean(edits: [Str]) -> Draft {
+  Draft { diagram: sketch(standard_with(edits)), disputes: [] }
+}
+
+// Expects just this dispute, and that choosing a side gives that side's diagram.
+fn expect_dispute(id: Str, vendor: [Str], client: [Str]) {
+  expect draft_of(vendor, client).disputes.map(dispute => dispute.id) == [id]
+  expect draft_of(vendor, client, Map.of_pairs([(id, Side.client)])) == clean(client)
+  expect draft_of(vendor, client, Map.of_pairs([(id, Side.vendor)])) == clean(vendor)
+}
+
+const without_pack: [Str] = ["paid>pack => paid>ship", "pack: packed>ship; => "]
+
+test "changes to different things are all kept" {
+  vendor = ["pack: => pack=Wrap:", "sent>done => sent>bill", "bill: ok>done"]
+  client = ["packed>ship => packed>weigh lost>canceled", "weigh: ok>ship"]
+  expect draft_of(vendor, client) == clean(vendor[..] + client)
+}
+
+test "a change that both made is made once" {
+  edits = ["pack: => pack=Wrap:", "sent>done => sent>bill", "bill: ok>done"]
+  expect draft_of(edits, edits) == clean(edits)
+}
+
+test "a step that either removed stays removed" {
+  other = ["ship: => ship=Send:"]
+  expect draft_of(without_pack, other) == clean(without_pack + other)
+  expect draft_of(other, without_pack) == clean(without_pack + other)
+}
+
+test "two names for a step" {
+  (vendor, client) = (["pack: => pack=Wrap:"], ["pack: => pack=Box:"])
+  expect_dispute("name:pack", vendor, client)
+  expect draft_of(vendor, client).disputes[0].vendor == "named it Wrap"
+}
+
+test "two targets for a transition, or for the start" {
+  expect_dispute("transition:pay:paid", ["paid>pack => paid>ship"], ["paid>pack => paid>done"])
+  (vendor, client) = (["pay: => a: on>pack; pay:"], ["pay: => b: on>ship; pay:"])
+  expect draft_of(vendor, client).disputes.map(dispute => dispute.id) == ["start"]
+}
+
+test "a step that's inserted along a transition that the client removed" {
+  vendor = ["failed>canceled => failed>notify", "notify: ok>canceled"]
+  expect_dispute("transition:pay:failed", vendor, ["failed>canceled => "])
+}
+
+test "two different steps with one id" {
+  along = "paid>pack => paid>check"
+  expect_dispute("addition:check", [along, "check: ok>pack"], [along, "check: passed>pack"])
+}
+
+test "a step that one removed and the other changed" {
+  expect_dispute("removal:pack", without_pack, ["pack: => pack=Box:"])
+  expect_dispute("removal:pack", ["pack: => pack=Box:"], without_pack)
+}
+
+test "the removal of a mandatory step is disputed" {
+  (base, vendor) = (sketch(standard), sketch(standard_with(without_pack)))
+  draft = merge(Sides { base, vendor, client: base }, Set.of(["pack"]), Map())
+  expect draft.disputes.map(dispute => dispute.client) == ["marked it mandatory"]
+  expect draft.diagram == base
+}
