@@ -1,4 +1,5 @@
 // Recognizes what someone did to a diagram, from how it was (`base`) and how it is (`edited`).
+import graph
 import json { Json }
 import ./diagram { Diagram, Label, Link, StepId, Transition }
 import ./paths
@@ -87,7 +88,15 @@ pub fn insertion(base: Diagram, edited: Diagram, link: Link) -> Insertion? {
   before = try base.target(link)
   detour = detour_from(base, edited, try edited.target(link))
   if detour.new_steps.is_empty() or not detour.landings.has(before) { return none }
-  Insertion { steps: detour.new_steps.keys(), along: link, before }
+
+  // A side branch, such as a new way to cancel, isn't along the link.
+  var sources = Map<StepId, List<StepId>>()
+  for id in detour.new_steps {
+    for _, target in edited.steps[id].transitions { sources.get_or_insert(target, []).push(id) }
+  }
+
+  on_the_way = graph.reachable([before], id => sources.get(id) else [])
+  Insertion { steps: detour.new_steps.filter(id => on_the_way.has(id)).keys(), along: link, before }
 }
 
 // The new steps that an order may pass, and the old ones at which it may land after them.

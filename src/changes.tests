@@ -12,6 +12,14 @@ test "steps that are inserted along a transition" {
   expect changes == [:step_inserted(Insertion { steps: ["a", "b"], along, before: "pack" })]
 }
 
+test "a side branch isn't part of an insertion" {
+  changes = changes_after(["paid>pack => paid>a", "a: ok>pack bad>refused", "refused."])
+  expect changes == [
+    :step_inserted(Insertion { steps: ["a"], along: link("pay", "paid"), before: "pack" }),
+    :step_added(OfStep { step: "refused" }),
+  ]
+}
+
 test "a step that's inserted at the start" {
   changes = changes_after(["pay: => quote: ok>pay; pay:"])
   expect changes == [:step_inserted(Insertion { steps: ["quote"], along: :start, before: "pay" })]

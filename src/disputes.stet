@@ -4,6 +4,11 @@ import json { Json }
 import ./diagram { Link }
 
 pub type Side = vendor | client
+
+pub fn Side.other(self) -> Side {
+  if self is :vendor { :client } else { :vendor }
+}
+
 pub type Choices = Map<Text, Side>  // by the dispute's id
 
 pub type Kind = start | transition | name | addition | removal

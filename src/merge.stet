@@ -2,8 +2,9 @@
 //
 // The early passes rewrite the two sides so that they agree wherever their changes can be combined.
 // The last pass takes each part from whichever side changed it.
-part merge/removals
+part merge/insertions, merge/removals
 
+import ./changes { Insertion }
 import ./diagram { Diagram, Label, Link, Step, StepId, Transition }
 import ./disputes { Choices, Dispute, Referee, Side, Subject }
 
@@ -15,6 +16,7 @@ pub data Draft { diagram: Diagram, disputes: List<Dispute> }
 pub fn merge(take sides: Sides, mandatory: Set<StepId>, choices: Choices) -> Draft {
   var referee = Referee { choices }
   sides.settle_removals(mandatory, edit referee)
+  sides.chain_insertions()
   diagram = sides.combine(edit referee)
   Draft { diagram, disputes: referee.unsettled }
 }

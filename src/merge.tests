@@ -73,3 +73,40 @@ test "the removal of a mandatory step is disputed" {
   expect draft.disputes.map(dispute => dispute.client) == ["marked it mandatory"]
   expect draft.diagram == base
 }
+
+const audit: [Str] = ["paid>pack => paid>audit", "audit: ok>pack bad>canceled"]
+const tax: [Str] = ["paid>pack => paid>tax", "tax: ok>pack"]
+
+test "steps that both inserted along a transition are chained, with the client's first" {
+  chained = ["paid>pack => paid>audit", "audit: ok>tax bad>canceled", "tax: ok>pack"]
+  expect draft_of(tax, audit) == clean(chained)
+}
+
+test "steps that both inserted at the start are chained" {
+  draft = draft_of(["pay: => quote: ok>pay; pay:"], ["pay: => vet: ok>pay; pay:"])
+  expect draft == clean(["pay: => vet: ok>quote; quote: ok>pay; pay:"])
+}
+
+test "an inserted step stays on a transition that the other side pointed elsewhere" {
+  expected = clean(["paid>pack => paid>audit", "audit: ok>ship bad>canceled", without_pack[1]])
+  expect draft_of(without_pack, audit) == expected
+  expect draft_of(audit, without_pack) == expected
+}
+
+test "a client's step that other transitions share goes second, so that those skip the vendor's" {
+  client = ["paid>pack => paid>audit credit>audit", "audit: ok>pack"]
+  expect draft_of(tax, client)
+    == clean(["paid>pack => paid>tax credit>audit", "tax: ok>audit", "audit: ok>pack"])
+}
+
+test "insertions that are both shared are disputed" {
+  client = ["paid>pack => paid>audit credit>audit", "audit: ok>pack"]
+  vendor = ["paid>pack => paid>tax voucher>tax", "tax: ok>pack"]
+  expect draft_of(vendor, client).disputes.map(dispute => dispute.id) == ["transition:pay:paid"]
+}
+
+test "a step that the other side already has along the transition isn't inserted again" {
+  both = ["paid>pack => paid>audit", "audit: ok>tax", "tax: ok>pack"]
+  expect draft_of(tax, both) == clean(both)
+  expect draft_of(both, tax) == clean(both)
+}
