@@ -11,7 +11,7 @@ pub fn Side.other(self) -> Side {
 
 pub type Choices = Map<Text, Side>  // by the dispute's id
 
-pub type Kind = start | transition | name | addition | removal
+pub type Kind = start | transition | label | name | addition | removal
 
 pub data Subject { kind: Kind, step: Text? = none, label: Text? = none }
 

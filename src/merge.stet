@@ -2,7 +2,7 @@
 //
 // The early passes rewrite the two sides so that they agree wherever their changes can be combined.
 // The last pass takes each part from whichever side changed it.
-part merge/insertions, merge/removals
+part merge/insertions, merge/labels, merge/removals
 
 import ./changes { Insertion }
 import ./diagram { Diagram, Label, Link, Step, StepId, Transition }
@@ -15,6 +15,7 @@ pub data Draft { diagram: Diagram, disputes: List<Dispute> }
 
 pub fn merge(take sides: Sides, mandatory: Set<StepId>, choices: Choices) -> Draft {
   var referee = Referee { choices }
+  sides.align_labels(edit referee)
   sides.settle_removals(mandatory, edit referee)
   sides.chain_insertions()
   diagram = sides.combine(edit referee)

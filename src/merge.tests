@@ -110,3 +110,23 @@ test "a step that the other side already has along the transition isn't inserted
   expect draft_of(tax, both) == clean(both)
   expect draft_of(both, tax) == clean(both)
 }
+
+test "a step stays on a transition that the other side relabeled" {
+  expected = clean(["paid>pack => settled>audit", audit[1]])
+  expect draft_of(["paid>pack => settled>pack"], audit) == expected
+  expect draft_of(audit, ["paid>pack => settled>pack"]) == expected
+}
+
+test "a step that's inserted under a new label is chained too" {
+  draft = draft_of(tax, ["paid>pack => check>audit", "audit: ok>pack"])
+  expect draft == clean(["paid>pack => check>audit", "audit: ok>tax", "tax: ok>pack"])
+}
+
+test "two labels for a transition" {
+  expect_dispute("label:pay:paid", ["paid>pack => settled>pack"], ["paid>pack => cleared>pack"])
+}
+
+test "a new label doesn't overwrite the other side's own transition" {
+  draft = draft_of(["paid>pack => ok>pack"], ["paid>pack => paid>pack ok>ship"])
+  expect draft.disputes.map(dispute => dispute.id) == ["transition:pay:ok"]
+}
