@@ -16,6 +16,8 @@ pub data Draft { diagram: Diagram, disputes: List<Dispute> }
 pub fn merge(take sides: Sides, mandatory: Set<StepId>, choices: Choices) -> Draft {
   var referee = Referee { choices }
   sides.align_labels(edit referee)
+  sides.carry_insertions(remover: :vendor, staying: mandatory)
+  sides.carry_insertions(remover: :client, staying: Set())
   sides.settle_removals(mandatory, edit referee)
   sides.chain_insertions()
   diagram = sides.combine(edit referee)

@@ -130,3 +130,21 @@ test "a new label doesn't overwrite the other side's own transition" {
   draft = draft_of(["paid>pack => ok>pack"], ["paid>pack => paid>pack ok>ship"])
   expect draft.disputes.map(dispute => dispute.id) == ["transition:pay:ok"]
 }
+
+const weigh: [Str] = ["packed>ship => packed>weigh", "weigh: ok>ship"]
+
+test "a step that's inserted after one that the other side cut out takes its place" {
+  expected = clean(["paid>pack => paid>weigh", without_pack[1], weigh[1]])
+  expect draft_of(without_pack, weigh) == expected
+  expect draft_of(weigh, without_pack) == expected
+}
+
+test "steps on both sides of one that's cut out are joined up" {
+  expected = clean([audit[0], "audit: ok>weigh bad>canceled", without_pack[1], weigh[1]])
+  expect draft_of(without_pack, audit + weigh) == expected
+  expect draft_of(audit + weigh, without_pack) == expected
+}
+
+test "a step that's cut out is still disputed if it has other changes" {
+  expect_dispute("removal:pack", weigh + ["pack: => pack=Box:"], without_pack)
+}

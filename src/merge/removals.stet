@@ -1,6 +1,37 @@
 // Steps that one side removed.
 part of merge
 
+// If one side cut B out of A -> B -> C, and the other only inserted steps between B and C, those go
+// between A and C. The steps in `staying` are left for a dispute.
+fn Sides.carry_insertions(edit self, remover: Side, staying: Set<StepId>) {
+  before = copy self
+  (cut, other) = (before.of(remover), before.of(remover.other()))
+  base_links = before.base.links()
+  for id, was in before.base.steps {
+    if cut.steps.has(id) or staying.has(id) { continue }
+    insertion = sole_insertion(before.base, other, id) else continue
+    first = other.target(insertion.along) else panic("an insertion is along a link")
+    if cut.steps.has(first) { continue }
+
+    for (link, target) in base_links {
+      if target != id or cut.target(link) != insertion.before { continue }
+      @of(remover).set_target(link, first)
+      @of(remover.other()).steps[id] = was
+    }
+  }
+}
+
+// Returns none unless the only change to the step is an insertion along one of its transitions.
+fn sole_insertion(base: Diagram, edited: Diagram, id: StepId) -> Insertion? {
+  was = base.steps[id]
+  var step = try edited.steps.get(id)
+  changed = was.transitions.filter((label, target) => step.transitions.get(label) != target)
+  [label] = changed.keys() else return none
+  step.transitions[label] = was.transitions[label]
+  if step != was { return none }
+  changes.insertion(base, edited, :transition(Transition { from: id, label }))
+}
+
 // A removal is disputed if the other side changed the step, or marked it mandatory. If the step is
 // to stay, its removal is undone here. Any that's left takes effect.
 fn Sides.settle_removals(edit self, mandatory: Set<StepId>, edit referee: Referee) {
