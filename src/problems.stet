@@ -8,9 +8,12 @@ pub type Problem =
   | ending_continues(AtStep)
   | unreachable(AtStep)
   | cannot_end(AtStep)
+  | mandatory_removed(AtStep)
+  | mandatory_bypassed(WayAround)
 
 pub Problem is Json { tag = :member("kind") }
 
 pub data Limits { max_steps: Int, max_transitions: Int }
 pub data AtStep { step: Text }
 pub data AtTransition { from: Text, label: Text, to: Text }
+pub data WayAround { step: Text, path: List<Text> }

@@ -39,19 +39,14 @@ fn Sides.settle_removals(edit self, mandatory: Set<StepId>, edit referee: Refere
   var undone = List<(Side, StepId)>()
   for id, was in base.steps {
     subject = Subject { kind: :removal, step: id }
-    match (@vendor.steps.get(id), @client.steps.get(id)) {
-      (none, some(step)) if step != was or mandatory.has(id) => {
-        objection = if mandatory.has(id) { "marked it mandatory" } else { "changed it" }
-        if referee.decide(subject, "removed it", objection) is :client {
-          undone.push((:vendor, id))
-        }
+    if not @vendor.steps.has(id) and @client.steps.get(id) is some(step) {
+      if step == was and not mandatory.has(id) { continue }
+      objection = if mandatory.has(id) { "marked it mandatory" } else { "changed it" }
+      if referee.decide(subject, "removed it", objection) is :client { undone.push((:vendor, id)) }
+    } else if not @client.steps.has(id) and @vendor.steps.get(id) is some(step) and step != was {
+      if referee.decide(subject, "changed it", "removed it") is :vendor {
+        undone.push((:client, id))
       }
-      (some(step), none) if step != was => {
-        if referee.decide(subject, "changed it", "removed it") is :vendor {
-          undone.push((:client, id))
-        }
-      }
-      else => {}
     }
   }
 

@@ -1,0 +1,49 @@
+import ./sketches { sketch, standard, standard_with }
+
+// The path around `step` that's reported, or "" if there's none.
+fn way(was: Str, now: Str, step: StepId) -> Text {
+  found = problems(sketch(was), sketch(now), Set.of([step]))
+  if found.is_empty() { return "" }
+  [:mandatory_bypassed(around)] = found else panic("it's another problem")
+  expect around.step == step
+  around.path.join(" ")
+}
+
+fn way_around_pack(edits: [Str]) -> Text { way(standard, standard_with(edits), "pack") }
+
+// An order could always be canceled without it.
+expect way_around_pack([]) == ""
+expect way_around_pack(["failed>canceled => failed>retry", "retry: again>pay quit>canceled"]) == ""
+expect way_around_pack(["sent>done => sent>done lost>refunded", "refunded."]) == ""
+
+expect way_around_pack(["paid>pack => paid>pack digital>done"]) == "pay done"
+expect way_around_pack(["paid>pack => paid>a", "a: ok>pack skip>ship"]) == "pay a ship"
+expect way_around_pack(["pay: => a: ok>pay rush>ship; pay:"]) == "a ship"
+expect way_around_pack(["canceled. => canceled: reopen>ship"]) == "pay canceled ship"
+
+test "a new ending that's reached without the step is a way around it" {
+  expect way_around_pack(["paid>pack => paid>pack digital>sent", "sent."]) == "pay sent"
+  expect way("a: on>b; b: on>m; m: on>z; z.", "a: on>b go>m; b.; m: on>z; z.", "m") == "a b"
+}
+
+test "moving a later step ahead of it is a way around it" {
+  expect way(standard, "pay: paid>ship; ship: sent>pack; pack: packed>done; done.", "pack")
+    == "pay ship"
+}
+
+test "a step on one branch stays mandatory for that branch" {
+  rest = "vet: ok>m; m: ok>ship; ship."
+  was = "sort: small>ship large>vet; {rest}"
+  expect way(was, "sort: small>a large>vet; a: ok>ship; {rest}", "m") == ""
+  expect way(was, was.replace("ok>m", "ok>m trusted>ship"), "m") == "vet ship"
+  expect way(was, "sort: small>vet large>ship; {rest}", "m") == "ship"
+  expect way(was, "sort: small>ship big>a; a: ok>vet skip>ship; {rest}", "m") == "a ship"
+}
+
+test "each mandatory step is checked" {
+  now = sketch("pay: paid>ship rush>done; ship: sent>done; done.")
+  expect problems(sketch(standard), now, Set.of(["pay", "pack", "ship"])) == [
+    :mandatory_removed(AtStep { step: "pack" }),
+    :mandatory_bypassed(WayAround { step: "ship", path: ["pay", "done"] }),
+  ]
+}
