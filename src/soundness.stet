@@ -4,7 +4,7 @@ import ./diagram { Diagram, Step }
 import ./paths { leads, reached }
 import ./problems { AtStep, AtTransition, Limits, Problem }
 
-// Checking an upgrade takes a search from each step, for each mandatory step.
+// Checking a diagram takes a search from each step.
 pub const limits = Limits { max_steps: 250, max_transitions: 1_000 }
 
 // A diagram in which no order can get lost. Only these are stored.

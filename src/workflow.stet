@@ -1,8 +1,15 @@
 // One client's version of the workflow.
 import error
 import server/store
-import ./diagram { StepId }
+import ./diagram { Diagram, StepId }
+import ./disputes { Choices, Dispute }
+import ./mandatory as marks { stays_mandatory }
+import ./merge { Draft, Sides }
+import ./problems { Problem }
 import ./soundness { Accepted }
+
+// Checking an upgrade takes a search from each step, for each mandatory step.
+const max_mandatory = 50
 
 pub type Workflow {
   pub readonly revision: Int,  // of the standard, which the client's customizations are made to
@@ -27,6 +34,10 @@ pub fn Workflow.edited(self, take accepted: Accepted, take mandatory: Set<StepId
     fail error.new(422, "each mandatory step has to be in the diagram", code: "unknown_step")
   }
 
+  if mandatory.size > max_mandatory {
+    fail error.new(422, "at most 50 steps can be mandatory", code: "too_many_marks")
+  }
+
   Workflow { revision: @revision, version: @version + 1, accepted, mandatory }
 }
 
@@ -34,5 +45,82 @@ pub fn Workflow.edited(self, take accepted: Accepted, take mandatory: Set<StepId
 pub fn Workflow.check_version(self, version: Int) {
   if version != @version {
     fail error.conflict("the workflow has changed, so read it again", code: "stale_version")
+  }
+}
+
+// The standard at the client's revision (`base`), and at the one that they're to move to.
+pub data Upgrade { revision: Int, base: Diagram, standard: Diagram }
+
+// The client settles conflicts by choosing sides, or by drawing the merged diagram themselves.
+pub type Settlement = choices(Choices) | corrected(Diagram)
+
+pub type Outcome = already_applied | upgraded(Workflow) | blocked(Conflicts)
+
+// The paths are only checked once there are no disputes, since those decide what the paths are.
+pub data Conflicts { draft: Diagram, disputes: List<Dispute> = [], problems: List<Problem> = [] }
+
+// This is the only way that a workflow moves to another revision.
+pub fn Workflow.upgraded(self, upgrade: Upgrade, settlement: Settlement) -> Outcome {
+  claim (result is :already_applied) == (upgrade.revision <= @revision)
+  claim if result is :blocked(conflicts) { conflicts.disputes.size + conflicts.problems.size > 0 }
+  claim if result is :upgraded(next) {
+    next.revision == upgrade.revision
+      and next.version == @version + 1
+      and next.mandatory == @mandatory
+  }
+
+  claim if result is :upgraded(next) {
+    every step in @mandatory {
+      stays_mandatory(@accepted.diagram, next.accepted.diagram, step)
+    }
+  }
+
+  claim if result is :upgraded(next) {
+    draft = @draft(upgrade, settlement)
+    draft.disputes.is_empty() and next.accepted.diagram == draft.diagram
+  }
+
+  if upgrade.revision <= @revision { return :already_applied }
+  Draft { diagram: draft, disputes } = @draft(upgrade, settlement)
+  if not disputes.is_empty() { return :blocked(Conflicts { draft, disputes }) }
+
+  // The marks of a draft that's too large would take too long to check.
+  if not soundness.fits(draft) {
+    return :blocked(Conflicts { draft, problems: [:too_large(soundness.limits)] })
+  }
+
+  ways_around = marks.problems(@accepted.diagram, draft, @mandatory)
+  accepted = soundness.accept(draft) catch e {
+    return :blocked(Conflicts { draft, problems: ways_around + e.problems })
+  }
+
+  if not ways_around.is_empty() { return :blocked(Conflicts { draft, problems: ways_around }) }
+  :upgraded(Workflow {
+    revision: upgrade.revision,
+    version: @version + 1,
+    accepted,
+    mandatory: @mandatory,
+  })
+}
+
+pub fn Workflow.draft(self, upgrade: Upgrade, settlement: Settlement) -> Draft {
+  match settlement {
+    :corrected(diagram) => Draft { diagram, disputes: [] }
+    :choices(choices) => {
+      sides = Sides { base: upgrade.base, vendor: upgrade.standard, client: @accepted.diagram }
+      merge.merge(sides, @mandatory, choices)
+    }
+  }
+}
+
+// However it's settled the second time.
+pub proof fn a_second_upgrade_changes_nothing(
+  workflow: Workflow,
+  upgrade: Upgrade,
+  first: Settlement,
+  second: Settlement,
+) {
+  claim if workflow.upgraded(upgrade, first) is :upgraded(next) {
+    next.upgraded(upgrade, second) is :already_applied
   }
 }
