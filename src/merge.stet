@@ -14,6 +14,11 @@ pub data Sides { base: Diagram, vendor: Diagram, client: Diagram }
 pub data Draft { diagram: Diagram, disputes: List<Dispute> }
 
 pub fn merge(take sides: Sides, mandatory: Set<StepId>, choices: Choices) -> Draft {
+  // No step that the client added is lost, whatever is chosen.
+  claim every id, _ in old sides.client.steps {
+    (old sides.base).steps.has(id) or result.diagram.steps.has(id)
+  }
+
   var referee = Referee { choices }
   sides.align_labels(edit referee)
   sides.carry_insertions(remover: :vendor, staying: mandatory)
@@ -22,6 +27,16 @@ pub fn merge(take sides: Sides, mandatory: Set<StepId>, choices: Choices) -> Dra
   sides.chain_insertions()
   diagram = sides.combine(edit referee)
   Draft { diagram, disputes: referee.unsettled }
+}
+
+spec fn keeps_client_additions(before: Sides, after: Sides) -> Bool {
+  every id: StepId {
+    if before.is_client_addition(id) { after.is_client_addition(id) }
+  }
+}
+
+spec fn Sides.is_client_addition(self, id: StepId) -> Bool {
+  @client.steps.has(id) and not @base.steps.has(id)
 }
 
 fn Sides.of(self, side: Side) -> edit Diagram {
@@ -37,6 +52,10 @@ fn changed_side<T: Equal>(base: T, vendor: T, client: T) -> Side? {
 }
 
 fn Sides.combine(self, edit referee: Referee) -> Diagram {
+  claim every id: StepId {
+    if @is_client_addition(id) { result.steps.has(id) }
+  }
+
   start = @combine_link(:start, edit referee) else panic("both sides have a start")
   var steps = Map<StepId, Step>()
   for id, step in @client.steps {

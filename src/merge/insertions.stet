@@ -4,6 +4,8 @@ part of merge
 // Keeps the inserted steps on the link, and has them lead on to wherever the other side pointed it.
 // The client's steps go first if they can, so that no way out of the vendor's goes around them.
 fn Sides.chain_insertions(edit self) {
+  claim keeps_client_additions(old self, self)
+
   before = copy self
   for (link, old_target) in before.base.links() {
     vendors = before.vendor.target(link) else continue

@@ -4,6 +4,8 @@ part of merge
 // Gives a relabeled transition its new label in all three diagrams, so that the other passes know
 // it for the same one.
 fn Sides.align_labels(edit self, edit referee: Referee) {
+  claim keeps_client_additions(old self, self)
+
   by_vendor = Map.of(changes.relabels(@base, @vendor), it => (it.transition, it.new_label))
   by_client = Map.of(changes.relabels(@base, @client), it => (it.transition, it.new_label))
   for transition in Set.of(by_vendor.keys() + by_client.keys()) {

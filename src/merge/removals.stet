@@ -4,6 +4,8 @@ part of merge
 // If one side cut B out of A -> B -> C, and the other only inserted steps between B and C, those go
 // between A and C. The steps in `staying` are left for a dispute.
 fn Sides.carry_insertions(edit self, remover: Side, staying: Set<StepId>) {
+  claim keeps_client_additions(old self, self)
+
   before = copy self
   (cut, other) = (before.of(remover), before.of(remover.other()))
   base_links = before.base.links()
@@ -35,6 +37,8 @@ fn sole_insertion(base: Diagram, edited: Diagram, id: StepId) -> Insertion? {
 // A removal is disputed if the other side changed the step, or marked it mandatory. If the step is
 // to stay, its removal is undone here. Any that's left takes effect.
 fn Sides.settle_removals(edit self, mandatory: Set<StepId>, edit referee: Referee) {
+  claim keeps_client_additions(old self, self)
+
   base = copy @base
   var undone = List<(Side, StepId)>()
   for id, was in base.steps {
