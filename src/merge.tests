@@ -1,3 +1,6 @@
+import random
+import ./random_edits { Move, any_standard, edited, pick }
+import ./soundness
 import ./sketches { sketch, standard, standard_with }
 
 fn draft_of(vendor: [Str], client: [Str], choices: Choices = Map()) -> Draft {
@@ -126,6 +129,13 @@ test "two labels for a transition" {
   expect_dispute("label:pay:paid", ["paid>pack => settled>pack"], ["paid>pack => cleared>pack"])
 }
 
+// It may as well be a transition of that side's own, which the removal mustn't take with it.
+test "a new label for a transition that the other side removed" {
+  (removal, relabel) = (["failed>canceled => "], ["failed>canceled => declined>canceled"])
+  expect_dispute("label:pay:failed", removal, relabel)
+  expect_dispute("label:pay:failed", relabel, removal)
+}
+
 test "a new label doesn't overwrite the other side's own transition" {
   draft = draft_of(["paid>pack => ok>pack"], ["paid>pack => paid>pack ok>ship"])
   expect draft.disputes.map(dispute => dispute.id) == ["transition:pay:ok"]
@@ -147,4 +157,70 @@ test "steps on both sides of one that's cut out are joined up" {
 
 test "a step that's cut out is still disputed if it has other changes" {
   expect_dispute("removal:pack", weigh + ["pack: => pack=Box:"], without_pack)
+}
+
+fn merged(base: Diagram, vendor: Diagram, client: Diagram, choices: Choices = Map()) -> Draft {
+  merge(Sides { base, vendor, client }, Set(), choices)
+}
+
+test "changes that only one side made, or that both made, come through whole" (seed: u32) {
+  var rng = random.new(seed)
+  base = any_standard(edit rng)
+  changed = edited(edit rng, base, "n", 6)
+  whole = Draft { diagram: changed, disputes: [] }
+  expect merged(base, changed, base) == whole
+  expect merged(base, base, changed) == whole
+  expect merged(base, changed, changed) == whole
+}
+
+// The steps that an order passes from the link until it's back at a step of `base`.
+fn inserted_along(base: Diagram, diagram: Diagram, link: Link) -> List<StepId> {
+  var passed = List<StepId>(), at = diagram.target(link) else panic("the link is gone")
+  while not base.steps.has(at) {
+    passed.push(at)
+    at = diagram.steps[at].transitions["ok"]
+  }
+
+  expect base.target(link) == at
+  passed
+}
+
+test "along each link, an order passes the client's inserted steps and then the vendor's" (
+  seed: u32,
+) {
+  var rng = random.new(seed)
+  base = any_standard(edit rng)
+  vendor = edited(edit rng, base, "v", 6, [Move.insert, Move.rename])
+  client = edited(edit rng, base, "c", 6, [Move.insert])
+  draft = merged(base, vendor, client)
+  expect draft.disputes.is_empty()
+  for (link, _) in base.links() {
+    expect inserted_along(base, draft.diagram, link)
+      == inserted_along(base, client, link) + inserted_along(base, vendor, link)
+  }
+}
+
+test "a choice for each dispute settles them all" (seed: u32) {
+  var rng = random.new(seed)
+  base = any_standard(edit rng)
+  vendor = edited(edit rng, base, pick(edit rng, ["v", "c"]), 6)
+  client = edited(edit rng, base, "c", 6)
+
+  // A choice may bring up another dispute, but never one that's been settled.
+  var choices: Choices = Map()
+  while merged(base, vendor, client, choices).disputes is [dispute, ..] {
+    expect not choices.has(dispute.id)
+    choices[dispute.id] = pick(edit rng, Side.all)
+  }
+}
+
+test "merging the vendor's changes into their own merge changes nothing" (seed: u32) {
+  var rng = random.new(seed)
+  base = any_standard(edit rng)
+  (vendor, client) = (edited(edit rng, base, "v", 4), edited(edit rng, base, "c", 4))
+  once = merged(base, vendor, client)
+  if not once.disputes.is_empty() { return }
+  _ = soundness.accept(once.diagram) catch _ { return }
+  twice = merged(base, vendor, once.diagram)
+  expect not twice.disputes.is_empty() or twice.diagram == once.diagram
 }

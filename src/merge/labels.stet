@@ -10,22 +10,40 @@ fn Sides.align_labels(edit self, edit referee: Referee) {
   by_client = Map.of(changes.relabels(@base, @client), it => (it.transition, it.new_label))
   for transition in Set.of(by_vendor.keys() + by_client.keys()) {
     Transition { from, label } = transition
-    (vendors, clients) =
-      (by_vendor.get(transition) else label, by_client.get(transition) else label)
-    side = changed_side(label, vendors, clients) else referee.decide(
-      Subject { kind: :label, step: from, label },
-      "labeled it {vendors}",
-      "labeled it {clients}",
-    )
+    vendors = label_in(@vendor, transition, by_vendor)
+    clients = label_in(@client, transition, by_client)
+    subject = Subject { kind: :label, step: from, label }
+    side = changed_side(some(label), vendors, clients)
+      else referee.decide(subject, labeling(vendors), labeling(clients))
+    (winning, losing) = if side is :vendor { (vendors, clients) } else { (clients, vendors) }
 
-    // If a side has that label on another transition, the two are left to be disputed.
-    new_label = if side is :vendor { vendors } else { clients }
+    // Against a removal, the relabeled transition counts as a new one, which stays or goes.
+    old_label = losing else continue
+    new_label = winning else {
+      @of(side.other()).steps[from].transitions.swap_remove(old_label)
+      continue
+    }
+
+    // If the other side has that label on another transition, the two are left to be disputed.
     link: Link = :transition(Transition { from, label: new_label })
-    if vendors != new_label and @vendor.target(link) is not none { continue }
-    if clients != new_label and @client.target(link) is not none { continue }
+    if old_label != new_label and @of(side.other()).target(link) is not none { continue }
 
     @base.relabel(transition, new_label)
-    @vendor.relabel(Transition { from, label: vendors }, new_label)
-    @client.relabel(Transition { from, label: clients }, new_label)
+    @of(side.other()).relabel(Transition { from, label: old_label }, new_label)
   }
+}
+
+// Returns none if this side removed the transition, but kept its step.
+fn label_in(
+  diagram: Diagram,
+  transition: Transition,
+  new_labels: Map<Transition, Label>,
+) -> Label? {
+  if new_labels.get(transition) is some(new_label) { return new_label }
+  step = diagram.steps.get(transition.from) else return transition.label
+  if step.transitions.has(transition.label) { transition.label } else { none }
+}
+
+fn labeling(label: Label?) -> Text {
+  if label is some(text) { "labeled it {text}" } else { "removed it" }
 }
