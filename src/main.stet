@@ -15,14 +15,20 @@ import ./accounts
 import ./customizing
 import ./revisions
 import ./state { database, vendor_role }
+import ./upgrading
 
-claim never uses private_rows.read_as except [access.own_workflow, access.workflow_to_change]
+claim never uses private_rows.read_as except [
+  access.own_workflow,
+  access.workflow_to_change,
+  state.State.rules,
+]
 
 fn add_routes(edit router: http.Router<Text>) {
   accounts.add_routes(edit router)
   router.with(http.Options { max_body: 1 << 20 }, group => {
     revisions.add_routes(edit group)
     customizing.add_routes(edit group)
+    upgrading.add_routes(edit group)
   })
 
   router.health("/healthz", () => true)

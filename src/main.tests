@@ -137,6 +137,107 @@ test "of two edits to the same version, only one is saved" with scenarios {
   })
 }
 
+const rename_pack = "pack: => pack=Wrap:"
+const own_name = "pack: => pack=Box:"
+const express = "failed>canceled => failed>canceled express>ship"
+
+// A client of revision 1, who has made these edits to it.
+fn client_with(name: Str, edits: [Str], mandatory: [Str] = []) -> TestClient {
+  _ = publish(log_in("vendor"), standard)
+  client = sign_up(name)
+  _ = client.post("/workflow", "")
+  expect customize(client, standard_with(edits), mandatory).status() == 200
+  client
+}
+
+fn choose(client: TestClient, revision: Int, version: Int, dispute: Str, side: Str) -> Reply {
+  body = json.object().put("revision", revision).put("version", version)
+  client.post(
+    "/workflow/upgrade",
+    body.object("choices", json.object().put(dispute, side)).finish(),
+  )
+}
+
+fn correct(client: TestClient, revision: Int, version: Int, diagram: Str) -> Reply {
+  body = json.object().put("revision", revision).put("version", version)
+  client.post("/workflow/upgrade", body.put("diagram", sketch(diagram)).finish())
+}
+
+test "a client keeps their diagram until they settle a dispute, and a repeat changes nothing"
+    with scenarios {
+  with_server(() => {
+    ann = client_with("ann", [own_name])
+    expect ann.get("/workflow/upgrade").text_at("status") == "up_to_date"
+    _ = publish(log_in("vendor"), standard_with([rename_pack, express]))
+
+    preview = ann.get("/workflow/upgrade")
+    expect preview.text_at("status") == "conflicts" and preview.int_at("vendor_changes.size") == 2
+    expect preview.text_at("disputes.0.id") == "name:pack"
+    refused = choose(ann, 2, 2, "name:ship", "client")
+    expect refused.status() == 409 and refused.json_at("disputes") == preview.json_at("disputes")
+    expect has_diagram(ann, standard_with([own_name]))
+
+    expect choose(ann, 2, 2, "name:pack", "client").text_at("status") == "upgraded"
+    expect has_diagram(ann, standard_with([own_name, express]))
+    upgraded = ann.get("/workflow").body
+    for revision in [2, 1] {
+      expect choose(ann, revision, 2, "name:pack", "vendor").text_at("status") == "already_applied"
+      expect ann.get("/workflow").body == upgraded
+    }
+  })
+}
+
+test "a client settles a way around their mandatory step by correcting the draft" with scenarios {
+  with_server(() => {
+    audit = ["paid>pack => paid>audit", "audit: ok>pack"]
+    ann = client_with("ann", audit, ["audit"])
+    _ = publish(log_in("vendor"), standard_with([rename_pack, express]))
+    expect ann.get("/workflow/upgrade").json_at("problems")
+      == `[{"kind":"mandatory_bypassed","step":"audit","path":["pay","ship"]}]`
+
+    expect correct(ann, 2, 2, standard_with(audit[..] + [express])).text_at("error") == "conflicts"
+    expect correct(ann, 2, 2, standard_with(audit[..] + ["stray."])).text_at("problems.0.kind")
+      == "unreachable"
+    expect has_diagram(ann, audited())
+
+    corrected = standard_with(audit[..] + [rename_pack])
+    expect correct(ann, 2, 2, corrected).text_at("workflow.mandatory.0") == "audit"
+    expect has_diagram(ann, corrected)
+  })
+}
+
+test "a settlement is refused for an old version, an unknown revision or two kinds at once"
+    with scenarios {
+  with_server(() => {
+    ann = client_with("ann", [own_name])
+    _ = publish(log_in("vendor"), standard_with([rename_pack]))
+    expect choose(ann, 2, 1, "name:pack", "client").text_at("error") == "stale_version"
+    expect choose(ann, each(0, 3), 2, "name:pack", "client").status() == 404
+    both = `{"revision":2,"version":2,"choices":{"a":"client"},"diagram":{"start":"a","steps":{}}}`
+    expect ann.post("/workflow/upgrade", both).status() == 400
+    expect ann.get("/workflow").int_at("revision") == 1
+  })
+}
+
+test "two settlements at once upgrade a workflow once" with scenarios {
+  with_server(() => {
+    ann = client_with("ann", [own_name])
+    _ = publish(log_in("vendor"), standard_with([rename_pack]))
+    statuses = simulate(only: [], () => {
+      tasks.map_index(
+        2,
+        i => choose(ann, 2, 2, "name:pack", ["vendor", "client"][i]).text_at("status"),
+      )
+    })
+
+    expect statuses.sorted() == ["already_applied", "upgraded"]
+    expect has_diagram(ann, standard_with([
+      if statuses[0] == "upgraded" { rename_pack } else { own_name },
+    ]))
+    expect ann.get("/workflow").int_at("version") == 3
+  })
+}
+
 fn set_up_customer(name: Str) -> Customer {
   (owner, spare, vendor) = (sign_up(name), log_in(name), log_in("vendor"))
   _ = publish(vendor, standard)

@@ -1,9 +1,10 @@
 // The stored data, and the rules that every change to it follows.
+import error
 import server/private_rows { Private }
 import server/saved_state { Tx }
 import server/store
 import ./soundness { Accepted }
-import ./workflow { Workflow }
+import ./workflow { Upgrade, Workflow }
 
 // The vendor's accounts have this role, and clients have none.
 pub const vendor_role = 1
@@ -24,6 +25,16 @@ pub fn State.latest_revision(self) -> Int { @revisions.size() }
 
 pub fn State.standard(self, revision: Int) -> Accepted {
   @revisions.get(revision)?.standard else panic("a published revision is never removed")
+}
+
+// Fails with 404 if there's no such revision. Any that lie between the two are skipped.
+pub fn State.upgrade_for(self, workflow: Workflow, revision: Int) -> Upgrade {
+  target = error.found(@revisions.get(revision))
+  Upgrade {
+    revision,
+    base: @standard(workflow.revision).diagram,
+    standard: target.standard.diagram,
+  }
 }
 
 pub fn State.save_workflow(edit self, tx: Tx, take workflow: Workflow) {
@@ -54,5 +65,15 @@ pub State is saved_state.Stored {
     })
 
     tx.guard_rule("a client changes only their own workflow", is_own)
+
+    // A merge is worked out before its change, and mustn't overwrite an edit that came between.
+    moves_forward = workflows.all_changes(before.workflows, (_, old_row, new_row) => {
+      (was_row, row) = (old_row else return true, new_row else return true)
+      reader = private_rows.read_as(was_row.owner)
+      (was, now) = (was_row.read(reader) else return false, row.read(reader) else return false)
+      now.version == was.version + 1 and now.revision >= was.revision
+    })
+
+    tx.guard_rule("a workflow moves on a version at a time, and never back", moves_forward)
   }
 }

@@ -47,3 +47,22 @@ test "a client who leaves takes their workflow, and nobody else's" {
   state.remove_member(edit tx, "ann")
   expect state.workflows.all().keys() == ["bo"]
 }
+
+// Ann's workflow after some edits, which begins at version 1.
+fn anns(revision_number: Int, edit_count: Int) -> Private<Workflow> {
+  var workflow = Workflow.new(revision_number, revision(standard).standard)
+  for _ in 0..edit_count {
+    workflow = workflow.edited(revision("done.").standard, Set())
+  }
+
+  Private("ann", workflow)
+}
+
+test "a workflow moves on a version at a time, and never back" {
+  (next, skipping, older, unversioned) = (anns(1, 1), anns(1, 2), anns(0, 1), anns(2, 0))
+  expect is_allowed("ann", state => state.workflows.put("ann", next))
+  expect not is_allowed(
+    "ann",
+    state => state.workflows.put("ann", each(skipping, older, unversioned)),
+  )
+}

@@ -1,0 +1,113 @@
+// The routes by which a client looks at an upgrade, and settles its conflicts.
+import error
+import json { Json }
+import server/http { Request, Response, SignedIn }
+import server/verbs { Verbs }
+import ./access
+import ./changes { Change }
+import ./diagram { Diagram }
+import ./disputes { Choices, Dispute }
+import ./problems { Problem }
+import ./replies { WorkflowReply }
+import ./state { database }
+import ./workflow { Conflicts, Settlement, Workflow }
+
+pub fn add_routes(edit router: http.Router<Text>) {
+  router.read("GET /workflow/upgrade", preview)
+  router.write("POST /workflow/upgrade", apply)
+}
+
+type Readiness = up_to_date | ready | conflicts
+
+// `revision` and `version` are what a request to apply this upgrade has to send.
+data Preview is Json {
+  status: Readiness,
+  revision: Int,
+  version: Int,
+  vendor_changes: List<Change>,
+  disputes: List<Dispute>,
+  problems: List<Problem>,
+  draft: Diagram,
+}
+
+fn preview(caller: SignedIn<Text>, request: Request) -> Preview {
+  database.read(request, state => {
+    workflow = access.own_workflow(state, caller)
+    upgrade = state.upgrade_for(workflow, state.latest_revision())
+    (status, found) = match workflow.upgraded(upgrade, :choices(Map())) {
+      :already_applied => (Readiness.up_to_date, Conflicts { draft: workflow.accepted.diagram })
+      :upgraded(next) => (Readiness.ready, Conflicts { draft: next.accepted.diagram })
+      :blocked(conflicts) => (Readiness.conflicts, conflicts)
+    }
+
+    Preview {
+      status,
+      revision: upgrade.revision,
+      version: workflow.version,
+      vendor_changes: changes.between(upgrade.base, upgrade.standard),
+      disputes: found.disputes,
+      problems: found.problems,
+      draft: found.draft,
+    }
+  })
+}
+
+data Wanted is Json { revision: Int, version: Int, choices: Choices = Map(), diagram: Diagram? }
+
+fn Wanted.settlement(self) -> Settlement {
+  diagram = @diagram else return :choices(@choices)
+  if not @choices.is_empty() {
+    fail error.bad_request("send choices or a diagram, but not both")
+  }
+
+  :corrected(diagram)
+}
+
+type Effect = upgraded | already_applied
+data Applied is Json { status: Effect, workflow: WorkflowReply }
+
+data Blocked is Json {
+  error: Text,
+  message: Text,
+  disputes: List<Dispute>,
+  problems: List<Problem>,
+  draft: Diagram,
+}
+
+// Other writers wait for a change, so the merge is worked out before it. The version then shows
+// that the workflow is still the one that was merged.
+fn apply(caller: SignedIn<Text>, request: Request, wanted: Wanted) -> Response {
+  settlement = wanted.settlement()
+  (seen_version, outcome) = database.read(request, state => {
+    workflow = access.own_workflow(state, caller)
+    upgrade = state.upgrade_for(workflow, wanted.revision)
+    (workflow.version, workflow.upgraded(upgrade, settlement))
+  })
+
+  database.write(request, caller, (state, tx) => {
+    current = access.workflow_to_change(state, tx)
+
+    // This comes before the version, so that a repeated request gets no error.
+    if current.revision >= wanted.revision { return applied(:already_applied, current) }
+    current.check_version(wanted.version)
+    current.check_version(seen_version)
+    match outcome {
+      :upgraded(next) => {
+        state.save_workflow(tx, next)
+        applied(:upgraded, next)
+      }
+      :blocked(conflicts) => blocked(conflicts)
+      :already_applied => panic("a workflow never goes back to an older revision")
+    }
+  })
+}
+
+fn applied(status: Effect, workflow: Workflow) -> Response {
+  http.json_of(200, Applied { status, workflow: replies.workflow(workflow) })
+}
+
+fn blocked(conflicts: Conflicts) -> Response {
+  Conflicts { draft, disputes, problems } = conflicts
+  message = "The workflow stays as it is until these are settled."
+  http.json(409, json.encode(Blocked { error: "conflicts", message, disputes, problems, draft }))
+}
