@@ -2,7 +2,7 @@
 import error
 import server/http { SignedIn }
 import server/private_rows
-import server/saved_state { Tx }
+import server/saved_state { Operator, Tx }
 import ./state { State }
 import ./workflow { Workflow }
 
@@ -19,4 +19,9 @@ pub fn workflow_to_change(state: State, tx: Tx) -> Workflow {
 
   stored = error.found(state.workflows.get(tx.user_id))
   stored.read(private_rows.read_as(tx.user_id)) else panic("a workflow is stored under its owner")
+}
+
+// Only background work has an Operator.
+pub fn workflow_for_rollout(state: State, _: Operator, client: Str) -> Workflow? {
+  (try state.workflows.get(client)).read(private_rows.read_as(client))
 }

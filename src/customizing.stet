@@ -7,6 +7,7 @@ import ./access
 import ./changes { Change }
 import ./diagram { Diagram, StepId }
 import ./replies
+import ./rollout
 import ./soundness
 import ./state { database }
 import ./workflow { Workflow }
@@ -49,6 +50,7 @@ fn replace_workflow(caller: SignedIn<Text>, request: Request, wanted: Edit) -> R
     current.check_version(wanted.version)
     workflow = current.edited(accepted, Set.of(wanted.mandatory))
     state.save_workflow(tx, workflow)
+    rollout.retry_if_behind(state, edit tx, workflow.revision)
     http.json_of(200, replies.workflow(workflow))
   })
 }

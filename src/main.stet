@@ -14,12 +14,14 @@ import ./access
 import ./accounts
 import ./customizing
 import ./revisions
+import ./rollout
 import ./state { database, vendor_role }
 import ./upgrading
 
 claim never uses private_rows.read_as except [
   access.own_workflow,
   access.workflow_to_change,
+  access.workflow_for_rollout,
   state.State.rules,
 ]
 
@@ -31,6 +33,7 @@ fn add_routes(edit router: http.Router<Text>) {
     upgrading.add_routes(edit group)
   })
 
+  rollout.add_workers(edit router)
   router.health("/healthz", () => true)
 }
 

@@ -3,7 +3,9 @@ import json
 import tasks
 import server/access_test { Customer }
 import server/request_search
-import server/scenarios { Reply, TestClient, anonymous, as_user, day, kill, start, wait }
+import server/scenarios {
+  Reply, TestClient, anonymous, as_user, becomes_true, day, kill, start, wait,
+}
 import ./diagram { Diagram }
 import ./sketches { sketch, standard, standard_with }
 
@@ -235,6 +237,98 @@ test "two settlements at once upgrade a workflow once" with scenarios {
       if statuses[0] == "upgraded" { rename_pack } else { own_name },
     ]))
     expect ann.get("/workflow").int_at("version") == 3
+  })
+}
+
+fn reaches_revision(client: TestClient, revision: Int) -> Bool {
+  becomes_true(15m, () => client.get("/workflow").int_at("revision") == revision)
+}
+
+test "a revision goes live for each client whose merge is clean, and waits for the others"
+    with scenarios {
+  with_server(() => {
+    ann = client_with("ann", ["paid>pack => paid>audit", "audit: ok>pack"], ["audit"])
+    (bo, cy) = (client_with("bo", [own_name]), client_with("cy", []))
+    revised = standard_with([rename_pack, "paid>pack => paid>tax", "tax: ok>pack"])
+    _ = publish(log_in("vendor"), revised)
+
+    expect reaches_revision(ann, 2) and reaches_revision(cy, 2) and has_diagram(cy, revised)
+    expect has_diagram(ann, standard_with([
+      rename_pack,
+      "paid>pack => paid>audit",
+      "audit: ok>tax",
+      "tax: ok>pack",
+    ]))
+    wait(1h)
+    expect bo.get("/workflow").int_at("revision") == 1
+      and has_diagram(bo, standard_with([own_name]))
+  })
+}
+
+test "an edit or a later revision that clears the conflicts lets the upgrade through"
+    with scenarios {
+  with_server(() => {
+    (ann, bo) = (client_with("ann", [], ["pack"]), client_with("bo", [], ["pack"]))
+    _ = publish(log_in("vendor"), standard_with([express]))
+    wait(1m)
+    expect customize(ann, standard, []).int_at("revision") == 1
+    expect reaches_revision(ann, 2) and has_diagram(ann, standard_with([express]))
+
+    _ = publish(log_in("vendor"), standard_with([rename_pack]))
+    expect reaches_revision(bo, 3) and has_diagram(bo, standard_with([rename_pack]))
+  })
+}
+
+test "settling an older revision goes on to the latest" with scenarios {
+  with_server(() => {
+    ann = client_with("ann", [own_name])
+    _ = publish(log_in("vendor"), standard_with([rename_pack]))
+    _ = publish(log_in("vendor"), standard_with([rename_pack, express]))
+    wait(1m)
+    expect choose(ann, 2, 2, "name:pack", "client").text_at("status") == "upgraded"
+    expect reaches_revision(ann, 3) and has_diagram(ann, standard_with([own_name, express]))
+  })
+}
+
+test "a rollout loses no edit or revision that comes at the same time" with scenarios {
+  with_server(() => {
+    (ann, vendor) = (client_with("ann", []), log_in("vendor"))
+    renamed_ship = "ship: => ship=Send:"
+    statuses = simulate(only: [], () => {
+      _ = publish(vendor, standard_with([rename_pack]))
+      tasks.map_index(2, i => if i == 0 {
+        ann.put("/workflow", edit_body(2, standard_with([renamed_ship]), [])).status()
+      } else {
+        publish(vendor, standard_with([rename_pack, express])).status()
+      })
+    })
+
+    expect statuses[0] is 200 | 409 and reaches_revision(ann, 3)
+    own_edit: List<Str> = if statuses[0] == 200 { [renamed_ship] } else { [] }
+    expect has_diagram(ann, standard_with(own_edit + [rename_pack, express]))
+  })
+}
+
+test "whatever fails, a published revision is merged exactly once" with scenarios {
+  with_server(() => {
+    ann = client_with("ann", ["paid>pack => paid>audit", "audit: ok>pack"], ["audit"])
+    vendor = log_in("vendor")
+    revised = standard_with(["paid>pack => paid>tax", "tax: ok>pack"])
+    reply = simulate(() => {
+      sent = publish(vendor, revised)
+      wait(5s)
+      sent
+    })
+
+    if reply.end is not :status(201) { expect publish(vendor, revised).int_at("revision") == 2 }
+    expect reaches_revision(ann, 2)
+    wait(1h)
+    expect ann.get("/workflow").int_at("version") == 3
+    expect has_diagram(ann, standard_with([
+      "paid>pack => paid>audit",
+      "audit: ok>tax",
+      "tax: ok>pack",
+    ]))
   })
 }
 

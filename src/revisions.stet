@@ -6,6 +6,7 @@ import server/verbs { Verbs }
 import ./changes { Change }
 import ./diagram { Diagram }
 import ./replies
+import ./rollout
 import ./soundness
 import ./state { Revision, State, database }
 
@@ -29,6 +30,7 @@ fn publish(caller: Staff<Text>, request: Request, new: NewRevision) -> Response 
     }
 
     state.revisions.insert(latest + 1, Revision { standard, published_at: tx.now })
+    rollout.announce(edit tx)
     Created(Published { revision: latest + 1 }).respond()
   })
 }

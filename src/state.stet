@@ -49,6 +49,7 @@ pub fn State.remove_member(edit self, edit tx: Tx, _member_id: Str) {
 
 pub State is saved_state.Stored {
   keeps_members = true
+  keeps_jobs = true
 
   fn rules(before: State, after: State, edit tx: Tx) {
     State { revisions, workflows } = after

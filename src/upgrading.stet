@@ -9,6 +9,7 @@ import ./diagram { Diagram }
 import ./disputes { Choices, Dispute }
 import ./problems { Problem }
 import ./replies { WorkflowReply }
+import ./rollout
 import ./state { database }
 import ./workflow { Conflicts, Settlement, Workflow }
 
@@ -94,6 +95,7 @@ fn apply(caller: SignedIn<Text>, request: Request, wanted: Wanted) -> Response {
     match outcome {
       :upgraded(next) => {
         state.save_workflow(tx, next)
+        rollout.retry_if_behind(state, edit tx, next.revision)
         applied(:upgraded, next)
       }
       :blocked(conflicts) => blocked(conflicts)
