@@ -1,7 +1,7 @@
 // Who may look inside a stored workflow. main.stet claims that there's no other way.
 import error
-import server/http { SignedIn }
-import server/private_rows
+import server/http { SignedIn, Staff }
+import server/private_rows { Private }
 import server/saved_state { Operator, Tx }
 import ./state { State }
 import ./workflow { Workflow }
@@ -24,4 +24,12 @@ pub fn workflow_to_change(state: State, tx: Tx) -> Workflow {
 // Only background work has an Operator.
 pub fn workflow_for_rollout(state: State, _: Operator, client: Str) -> Workflow? {
   (try state.workflows.get(client)).read(private_rows.read_as(client))
+}
+
+// All that the vendor may know of a client's workflow.
+pub data Progress { revision: Int, version: Int }
+
+pub fn progress(_: Staff<Text>, stored: Private<Workflow>) -> Progress {
+  workflow = stored.read(private_rows.read_as(stored.owner)) else panic("its owner can read it")
+  Progress { revision: workflow.revision, version: workflow.version }
 }

@@ -12,6 +12,7 @@ import server/private_rows
 import server/saved_state
 import ./access
 import ./accounts
+import ./clients
 import ./customizing
 import ./revisions
 import ./rollout
@@ -22,11 +23,13 @@ claim never uses private_rows.read_as except [
   access.own_workflow,
   access.workflow_to_change,
   access.workflow_for_rollout,
+  access.progress,
   state.State.rules,
 ]
 
 fn add_routes(edit router: http.Router<Text>) {
   accounts.add_routes(edit router)
+  clients.add_routes(edit router)
   router.with(http.Options { max_body: 1 << 20 }, group => {
     revisions.add_routes(edit group)
     customizing.add_routes(edit group)

@@ -332,6 +332,27 @@ test "whatever fails, a published revision is merged exactly once" with scenario
   })
 }
 
+test "the vendor sees who is held up, and nothing of their diagrams" with scenarios {
+  with_server(() => {
+    (ann, _, vendor) = (client_with("ann", [own_name]), client_with("bo", []), log_in("vendor"))
+    _ = publish(vendor, standard_with([rename_pack]))
+    wait(1m)
+    first = vendor.get("/clients?limit=1")
+    second = vendor.get("/clients?limit=1&from={first.text_at("next")}")
+    rows = [first, second][..].map(page => {
+      ["name", "revision", "status", "conflict_count"]
+        .map(field => page.json_at("clients.0.{field}"))
+        .join(" ")
+    })
+
+    expect rows.sorted() == [`"ann" 1 "conflicts" 1`, `"bo" 2 "up_to_date" 0`]
+    expect not vendor.get("/clients").contains("Box") and ann.get("/clients").status() == 403
+
+    expect ann.delete("/me").status() == 204
+    expect becomes_true(15m, () => vendor.get("/clients").int_at("clients.size") == 1)
+  })
+}
+
 fn set_up_customer(name: Str) -> Customer {
   (owner, spare, vendor) = (sign_up(name), log_in(name), log_in("vendor"))
   _ = publish(vendor, standard)
@@ -343,7 +364,7 @@ fn set_up_customer(name: Str) -> Customer {
   Customer {
     people: [owner],
     staff: [vendor],
-    staff_only: ["POST /revisions"],
+    staff_only: ["POST /revisions", "GET /clients"],
     leavers: [(spare, spare.new_request("POST", "/logout", ""))],
   }
 }

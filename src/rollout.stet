@@ -5,7 +5,7 @@ import server/http
 import server/jobs
 import server/saved_state { Operator, Tx }
 import ./access
-import ./state { State, database }
+import ./state { Holdup, State, database }
 import ./workflow { Outcome }
 
 // A job holds the id of the last client who has been given an upgrade job, or "" at first.
@@ -92,5 +92,12 @@ fn save_attempt(
   }
 
   tx.act_for(operator, client)
-  if outcome is :upgraded(next) { state.save_workflow(tx, next) }
+  match outcome {
+    :upgraded(next) => state.save_workflow(tx, next)
+    :blocked(conflicts) => {
+      conflict_count = conflicts.disputes.size + conflicts.problems.size
+      state.holdups.put(client, Holdup { revision, version, conflict_count })
+    }
+    :already_applied => {}
+  }
 }

@@ -11,9 +11,13 @@ pub const vendor_role = 1
 
 pub data Revision { standard: Accepted, published_at: Moment }
 
+// The last merge that the rollout couldn't make for a client, of this revision into this version.
+pub data Holdup { revision: Int, version: Int, conflict_count: Int }
+
 pub type State {
   pub revisions: store.Table<Int, Revision> = store.Table(),  // of the standard, numbered from 1
   pub workflows: store.Table<Text, Private<Workflow>> = store.Table(),  // by the client's id
+  pub holdups: store.Table<Text, Holdup> = store.Table(),  // by the client's id
 }
 
 pub State is store.Tables
@@ -43,8 +47,10 @@ pub fn State.save_workflow(edit self, tx: Tx, take workflow: Workflow) {
 
 // The library calls this as the member who has left.
 pub fn State.remove_member(edit self, edit tx: Tx, _member_id: Str) {
-  State { revisions: _, workflows: _ } = self  // A new table won't compile until it's listed here.
+  // A new table won't compile until it's listed here.
+  State { revisions: _, workflows: _, holdups: _ } = self
   @workflows.remove(tx.user_id)
+  @holdups.remove(tx.user_id)
 }
 
 pub State is saved_state.Stored {
@@ -52,7 +58,7 @@ pub State is saved_state.Stored {
   keeps_jobs = true
 
   fn rules(before: State, after: State, edit tx: Tx) {
-    State { revisions, workflows } = after
+    State { revisions, workflows, holdups: _ } = after
 
     // Each client's customizations are worked out from the revision that they're on.
     is_history_kept = revisions.all_old_rows(before.revisions, _ => false)
