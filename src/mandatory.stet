@@ -182,9 +182,13 @@ fn path_around(diagram: Diagram, step: Str, from: Str, to: Str) -> List<Text> {
 fn opened_step(was: Diagram, now: Diagram, step: Str, old_from: Str, new_from: Str) -> Text? {
   claim (result is none) == stays_on_the_way(was, now, step, old_from, new_from)
 
-  (ahead, open_before) = (reached(was, old_from), reached(was, old_from, step))
-  for to in reached(now, new_from, step) {
-    if ahead.has(to) and not open_before.has(to) { return to }
+  open_before = reached(was, old_from, step)
+  opened = reached(now, new_from, step).filter(to => not open_before.has(to))
+  if opened.is_empty() { return none }  // This saves a search.
+
+  ahead = reached(was, old_from)
+  for to in opened {
+    if ahead.has(to) { return to }
   }
 
   none

@@ -1,6 +1,7 @@
 // Merges each new revision into every client's workflow, in the background.
 import cores
 import error
+import tasks
 import server/http
 import server/jobs
 import server/saved_state { Operator, Tx }
@@ -21,7 +22,13 @@ const clients_per_change = 500
 
 pub fn add_workers(edit router: http.Router<Text>) {
   // A merge only computes, so running many at once would just make each one slower.
-  options = jobs.Options { give_up: :not_ever, max_concurrent: 4 }
+  options = jobs.Options {
+    give_up: :not_ever,
+    max_concurrent: 4,
+    limits: tasks.Limits { cpu: :total(1m) },
+    try_timeout: 5m,
+  }
+
   router.background(() => Announcements {}.run(database, :exact, _ => (), announce_next, options))
   database.background(
     edit router,

@@ -14,8 +14,11 @@ import ./state { database }
 import ./workflow { Conflicts, Settlement, Workflow }
 
 pub fn add_routes(edit router: http.Router<Text>) {
-  router.read("GET /workflow/upgrade", preview)
-  router.write("POST /workflow/upgrade", apply)
+  // The largest merge takes seconds. It's made in `database.read`, so other requests go on.
+  router.with(http.Options { cpu: 30s }, group => {
+    group.read("GET /workflow/upgrade", preview)
+    group.write("POST /workflow/upgrade", apply)
+  })
 }
 
 type Readiness = up_to_date | ready | conflicts
