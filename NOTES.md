@@ -24,3 +24,21 @@ SPEC.md is a short brief. These are the decisions that its owner is most likely 
 6. Nobody else sees or changes my diagram, and only the vendor publishes the standard.
 
 ## Other rules
+- A step is the same step for as long as it keeps its id. A new id is a removal and an addition.
+- A transition is known by its step and its label. It counts as relabeled if it's gone, and exactly
+  one new transition from that step leads to the same place, perhaps through new steps.
+- If other transitions share the client's inserted steps, the vendor's go first instead, so that
+  those transitions don't pick them up. If both sides' steps are shared, it's a dispute.
+- If one side cuts B out of A → B → C, and the other only inserted steps between B and C, those go
+  between A and C. Any other change to a removed step is a dispute, but a new label just goes with
+  the step.
+- Choosing to keep a removed step also brings back the transitions that led to it.
+- Two new steps with one id are one step if they're identical, and otherwise a dispute.
+- A vendor's new step is left out if the client chose against every way to it. A client's is kept,
+  and flagged as unreachable.
+- Choices aren't saved. Each request sends them all, and one that names no dispute is ignored.
+- A client's own edit may go around their mandatory step. A diagram that settles an upgrade may not.
+- A client who is several revisions behind is merged straight to the latest. They may apply an
+  earlier one by hand, and can never go back.
+- Publishing the latest diagram again adds no revision. Revisions are never changed or removed.
+- Deleting an account deletes its workflow. Earlier versions of a workflow aren't kept.

@@ -1,4 +1,118 @@
 # Customized Workflow Upgrades
 
 An HTTP service that merges a vendor's changes to a standard workflow diagram with each client's
-customizations. SPEC.md describes it.
+customizations. When the vendor publishes a revision, each client gets the merged diagram, or keeps
+their old one until they've settled specific conflicts.
+
+## Running it
+
+    stet build
+    VENDOR_NAME=vendor VENDOR_PASSWORD='a long password' tmp/main
+
+It listens on `HOST` and `PORT` (127.0.0.1:8080), and keeps its data in the folder `DATA` (data/).
+The two other settings create the vendor's account. Clients sign up for their own.
+
+## An example
+
+```sh
+call() { curl -s -X "$2" "127.0.0.1:8080$3" -H "Authorization: Bearer $1" ${4:+--json "$4"}; echo; }
+token() {
+  curl -s "127.0.0.1:8080/$1" -d "name=$2&password=a long password" | sed 's/.*"token":"\([^"]*\)".*/\1/'
+}
+vendor=$(token login vendor) acme=$(token join acme)
+
+call $vendor POST /revisions '{"diagram": {"start": "pay", "steps": {
+  "pay":  {"name": "Take payment", "transitions": {"paid": "ship"}},
+  "ship": {"name": "Ship", "is_ending": true}}}}'
+
+# Acme inserts a fraud check, and marks it mandatory.
+call $acme POST /workflow
+call $acme PUT /workflow '{"version": 1, "mandatory": ["fraud"], "diagram": {"start": "pay", "steps": {
+  "pay":   {"name": "Take payment", "transitions": {"paid": "fraud"}},
+  "fraud": {"name": "Fraud check", "transitions": {"clear": "ship"}},
+  "ship":  {"name": "Ship", "is_ending": true}}}}'
+
+# The vendor inserts a tax step on the same transition, and adds an express lane.
+call $vendor POST /revisions '{"diagram": {"start": "pay", "steps": {
+  "pay":  {"name": "Take payment", "transitions": {"paid": "tax", "express": "ship"}},
+  "tax":  {"name": "Add tax", "transitions": {"taxed": "ship"}},
+  "ship": {"name": "Ship", "is_ending": true}}}}'
+
+# The draft has pay → fraud → tax → ship, and one problem:
+# {"kind":"mandatory_bypassed","step":"fraud","path":["pay","ship"]}
+call $acme GET /workflow/upgrade
+
+# Acme settles it by sending express orders through the check too.
+call $acme POST /workflow/upgrade '{"revision": 2, "version": 2, "diagram": {"start": "pay", "steps": {
+  "pay":   {"name": "Take payment", "transitions": {"paid": "fraud", "express": "fraud"}},
+  "fraud": {"name": "Fraud check", "transitions": {"clear": "tax"}},
+  "tax":   {"name": "Add tax", "transitions": {"taxed": "ship"}},
+  "ship":  {"name": "Ship", "is_ending": true}}}}'
+```
+
+## Routes
+
+| Route | Who | What it does |
+|-|-|-|
+| `POST /join`, `POST /login` | Anyone | Takes a `name` and a `password`, and gives a bearer `token` |
+| `POST /logout`, `DELETE /me` | Signed in | Ends the session, or deletes the account |
+| `POST /revisions` | Vendor | Publishes a `diagram`, and starts merging it into every client's |
+| `GET /revisions/:number`, `GET /revisions/latest` | Signed in | A revision, and the changes that it made |
+| `GET /clients` | Vendor | Each client's revision and status. Pass a page's `next` as `?from=` |
+| `POST /workflow` | Client | Starts their workflow from the latest revision |
+| `GET /workflow` | Client | Their diagram, mandatory steps, revision and version |
+| `PUT /workflow` | Client | Replaces the `diagram` and `mandatory` of that `version` |
+| `GET /workflow/customizations` | Client | How their diagram differs from the standard |
+| `GET /workflow/upgrade` | Client | The merge with the latest revision: its `disputes`, `problems` and `draft` |
+| `POST /workflow/upgrade` | Client | Applies a `revision` to a `version`, with `choices` or a corrected `diagram` |
+| `GET /healthz` | Anyone | Whether the service is up |
+
+An error is `{"error": CODE, "message": …}`. A diagram with broken paths gets 422 and its
+`problems`. A request for an old `version` gets 409, as does an upgrade that still has conflicts.
+
+A diagram has up to 250 steps and 1,000 transitions, and up to 50 steps can be mandatory. An id has
+up to 64 letters, digits, hyphens or underscores, a label up to 100 bytes and a name up to 200.
+
+## Merges and conflicts
+
+Changes to different things are all kept. Steps that are inserted along a transition stay on it if
+the other side relabels it or points it elsewhere. If both insert steps there, the client's come
+first. NOTES.md has the finer rules. Two kinds of conflict hold up an upgrade:
+
+- **A dispute** is something that both sides changed in different ways: the `start`, a `transition`,
+  a `label`, a `name`, or a step's `addition` or `removal`. Choose a side for each dispute's id, as
+  in `"choices": {"name:ship": "client"}`.
+- **A problem** is in the merged paths, which are checked once there are no disputes. It's
+  `unreachable`, `cannot_end`, `missing_step`, `missing_start`, `ending_continues`, `too_large`,
+  `mandatory_removed` or `mandatory_bypassed`. Correct the `draft`, and send it as the `diagram`.
+
+Editing the workflow can settle either kind, and the merge is then tried again. So to allow a way
+around a mandatory step, unmark the step, or draw that way in your own diagram.
+
+## What's proved, and what's tested
+
+These rules are checked on every upgrade or saved diagram. It's proved that the checks can't be
+skipped, and that they hold for every path through the diagram:
+
+- An upgrade keeps each mandatory step and its mark. Wherever an order had to pass that step to get
+  from the start, a step or a transition to another step, it still has to, and no new ending can be
+  reached without it. Following a transition through a change of its label is only tested.
+- In every stored diagram, each step can be reached from the start and can reach an ending. Every
+  such diagram within the limits is accepted, unless it points at a missing step or leaves an ending.
+
+It's also proved that:
+
+- An upgrade to a revision that the client has reached gives no new workflow, however it's settled.
+- A merge that has a dispute gives no new workflow, and one that's held up names a conflict.
+- A merge keeps every step that the client added. Where in the diagram it goes is only tested.
+
+Checked as each change is saved: only the vendor publishes, revisions never change, a client changes
+only their own workflow, and it moves on one version at a time and never to an older revision.
+
+The proofs are about the functions that accept a diagram and work out an upgrade. That the routes and
+the rollout give them the right diagrams, and save what they return, is only tested.
+
+Also only tested: which changes are recognized and how they combine, on examples and generated edits;
+that harmless upgrades aren't flagged; the routes, and that they keep clients' diagrams private; and
+the rollout, under races, crashes and disk faults. test/largest.stet runs the largest diagrams
+through the built program. The slowest of those merges takes a few seconds.
