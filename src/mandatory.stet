@@ -167,11 +167,24 @@ fn way_around(was: Diagram, now: Diagram, step: Str, origins: Set<(Text, Text)>)
 
   for (old_from, new_from) in origins {
     if opened_step(was, now, step, old_from, new_from) is some(to) {
-      return path_around(now, step, new_from, to)
+      return lead_in(was, now, old_from, new_from) + path_around(now, step, new_from, to)
     }
   }
 
   path_around(now, step, now.start, try opened_ending(was, now, step))
+}
+
+// If the origin is a transition that was pointed elsewhere, the path begins with its step, so that
+// the client can tell which one it is.
+fn lead_in(was: Diagram, now: Diagram, old_from: Str, new_from: Str) -> List<Text> {
+  if old_from == new_from or (old_from == was.start and new_from == now.start) { return [] }
+  for id, source in was.steps {
+    kept = now.steps.get(id) else continue
+    led_there = source.transitions.any((_, target) => target == old_from)
+    if led_there and kept.transitions.any((_, target) => target == new_from) { return [id] }
+  }
+
+  panic("any other origin is a transition")
 }
 
 fn path_around(diagram: Diagram, step: Str, from: Str, to: Str) -> List<Text> {

@@ -36,8 +36,8 @@ test "a step on one branch stays mandatory for that branch" {
   was = "sort: small>ship large>vet; {rest}"
   expect way(was, "sort: small>a large>vet; a: ok>ship; {rest}", "m") == ""
   expect way(was, was.replace("ok>m", "ok>m trusted>ship"), "m") == "vet ship"
-  expect way(was, "sort: small>vet large>ship; {rest}", "m") == "ship"
-  expect way(was, "sort: small>ship big>a; a: ok>vet skip>ship; {rest}", "m") == "a ship"
+  expect way(was, "sort: small>vet large>ship; {rest}", "m") == "sort ship"
+  expect way(was, "sort: small>ship big>a; a: ok>vet skip>ship; {rest}", "m") == "sort a ship"
 }
 
 test "each mandatory step is checked" {

@@ -1,5 +1,7 @@
+import random
 import ./disputes { Side }
 import ./problems { AtStep, AtTransition, WayAround }
+import ./random_edits { Move, any_standard, edited }
 import ./sketches { sketch, standard, standard_with }
 
 fn customized(edits: [Str], mandatory: [StepId] = []) -> Workflow {
@@ -95,4 +97,36 @@ test "at most 50 steps are mandatory" {
   marked = List.filled_by(51, i => StepId("c{i}"))
   expect customized(edits.map(it => it[..]), marked[..50]).mandatory.size == 50
   expect customized(edits.map(it => it[..]), marked) fails error.Error { status: 422, .. }
+}
+
+test "a way around that's reported is a real path, which doesn't go through the step" (seed: u32) {
+  var rng = random.new(seed)
+  base = any_standard(edit rng)
+  (vendor, client) = (edited(edit rng, base, "v", 4), edited(edit rng, base, "c", 2))
+  workflow = Workflow.new(1, soundness.accept(base))
+    .edited(soundness.accept(client), Set.of(client.steps.keys()))
+  upgrade = Upgrade { revision: 2, base, standard: vendor }
+  :blocked(conflicts) = workflow.upgraded(upgrade, :choices(Map())) else return
+  for problem in conflicts.problems {
+    :mandatory_bypassed(WayAround { step, path }) = problem else continue
+
+    // It may set out along one of the step's own transitions.
+    expect not path[1..].has(step)
+    for i in 1..path.size {
+      expect conflicts.draft.steps[path[i - 1]].transitions.any((_, target) => target == path[i])
+    }
+  }
+}
+
+test "steps that the vendor inserts or renames never hold up a client's own insertions" (
+  seed: u32,
+) {
+  var rng = random.new(seed)
+  base = any_standard(edit rng)
+  vendor = edited(edit rng, base, "v", 6, [Move.insert, Move.rename])
+  client = edited(edit rng, base, "c", 6, [Move.insert])
+  workflow = Workflow.new(1, soundness.accept(base))
+    .edited(soundness.accept(client), Set.of(client.steps.keys()))
+  upgrade = Upgrade { revision: 2, base, standard: vendor }
+  expect workflow.upgraded(upgrade, :choices(Map())) is :upgraded(_)
 }
