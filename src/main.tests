@@ -7,7 +7,7 @@ import server/scenarios {
   Reply, TestClient, anonymous, as_user, becomes_true, day, kill, start, wait,
 }
 import ./diagram { Diagram }
-import ./sketches { sketch, standard, standard_with }
+import ./sketches { approval, orders, sketch, standard, standard_with, with_edits }
 
 fn with_server(scenario: fn()) {
   scenarios.run(main, settings: ["VENDOR_NAME=vendor", "VENDOR_PASSWORD=vendor password"], scenario)
@@ -276,6 +276,38 @@ test "an edit or a later revision that clears the conflicts lets the upgrade thr
 
     _ = publish(log_in("vendor"), standard_with([rename_pack]))
     expect reaches_revision(bo, 3) and has_diagram(bo, standard_with([rename_pack]))
+  })
+}
+
+test "a shortcut waits until a client with an exemption reroutes it, or draws it themselves"
+    with scenarios {
+  with_server(() => {
+    (vendor, ann, bo) = (log_in("vendor"), sign_up("ann"), sign_up("bo"))
+    own = with_edits(orders, approval)
+    _ = publish(vendor, orders)
+    for client in [ann, bo] {
+      _ = client.post("/workflow", "")
+      _ = customize(client, own, ["approve"])
+    }
+
+    prepaid = ["recv: => recv: prepaid>pick"]
+    _ = publish(vendor, with_edits(orders, prepaid))
+    wait(1h)
+    expect has_diagram(ann, own) and ann.get("/workflow").int_at("version") == 2
+    (preview, draft) = (ann.get("/workflow/upgrade"), with_edits(own, prepaid))
+    problems = `[{"kind":"mandatory_bypassed","step":"approve","path":["recv","pick"]}]`
+    expect preview.json_at("disputes") == "[]" and preview.json_at("problems") == problems
+    expect json.decode<Diagram>(preview.json_at("draft")) == sketch(draft)
+
+    refused = correct(ann, 2, 2, draft)
+    expect refused.status() == 409 and refused.json_at("problems") == problems
+    rerouted = with_edits(own, ["recv: => recv: prepaid>approve"])
+    expect correct(ann, 2, 2, rerouted).text_at("status") == "upgraded"
+    expect has_diagram(ann, rerouted)
+
+    expect customize(bo, draft, ["approve"]).int_at("revision") == 1
+    expect reaches_revision(bo, 2) and has_diagram(bo, draft)
+    expect bo.get("/workflow").json_at("mandatory") == `["approve"]`
   })
 }
 

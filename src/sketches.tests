@@ -24,9 +24,17 @@ pub fn sketch(text: Str) -> Diagram {
 pub const standard =
   "pay: paid>pack failed>canceled; pack: packed>ship; ship: sent>done; done.; canceled."
 
-// The standard, after each edit such as "paid>pack => paid>audit" has been made to its sketch.
-pub fn standard_with(edits: [Str]) -> Text {
-  var text: Text = standard
+pub fn standard_with(edits: [Str]) -> Text { with_edits(standard, edits) }
+
+// A standard with a credit check, and a client's edits to it: an approval that small orders skip.
+pub const orders = "recv: ok>credit cancel>cancelled; credit: pass>pick fail>cancelled; "
+  + "pick: picked>ship; ship: shipped>done; done.; cancelled."
+
+pub const approval: [Str] = ["pass>pick => pass>approve small>pick", "approve: yes>pick"]
+
+// The sketch, after each edit such as "paid>pack => paid>audit" has been made to it.
+pub fn with_edits(original: Str, edits: [Str]) -> Text {
+  var text: Text = original
   for each_edit in edits {
     (part, replacement) = each_edit.cut_text(" => ")
     if replacement is some(new_part) {

@@ -2,7 +2,7 @@ import random
 import ./disputes { Side }
 import ./problems { AtStep, AtTransition, WayAround }
 import ./random_edits { Move, any_standard, edited }
-import ./sketches { sketch, standard, standard_with }
+import ./sketches { approval, orders, sketch, standard, standard_with, with_edits }
 
 fn customized(edits: [Str], mandatory: [StepId] = []) -> Workflow {
   Workflow.new(1, soundness.accept(sketch(standard)))
@@ -47,6 +47,56 @@ test "a bypass is only a conflict if it goes around a mandatory step" {
 
   // The client may open that way themselves, and then the upgrade doesn't.
   expect problems_with(customized(audit + express, ["audit"]), express).is_empty()
+}
+
+// The path around `approve` that holds up the vendor's edits, or "" if they go live. Revision 1 is
+// `orders` with the edits in `first`, and the client has made `own` as well as `approval`.
+fn way_past_approval(vendor: [Str], first: [Str] = [], own: [Str] = []) -> Text {
+  base = with_edits(orders, first)
+  workflow = Workflow.new(1, soundness.accept(sketch(base)))
+    .edited(soundness.accept(sketch(with_edits(base, approval + own))), Set.of(["approve"]))
+  upgrade = Upgrade { revision: 2, base: sketch(base), standard: sketch(with_edits(base, vendor)) }
+  :blocked(conflicts) = workflow.upgraded(upgrade, :choices(Map())) else return ""
+  [:mandatory_bypassed(around)] = conflicts.problems else panic("it's another conflict")
+  expect conflicts.disputes.is_empty() and around.step == "approve"
+  around.path.join(" ")
+}
+
+const lost_parcels: [Str] = ["ship: => ship: lost>recv"]
+const card_lane: [Str] = ["recv: => recv: card>capture", "capture: ok>pick"]
+
+test "a client's exemption doesn't excuse the vendor's shortcut" {
+  expect way_past_approval(["recv: => recv: prepaid>pick"]) == "recv pick"
+  expect way_past_approval(["credit: => credit: override>pick"]) == "credit pick"
+  expect way_past_approval(["ok>credit => ok>triage", "triage: new>credit known>pick"])
+    == "recv triage pick"
+}
+
+test "a loop back to the start doesn't hide a shortcut" {
+  expect way_past_approval(["recv: => recv: prepaid>ship"], lost_parcels) == "recv ship"
+}
+
+test "a new way into a lane that skips the step is a shortcut" {
+  expect way_past_approval(["recv: => recv: wallet>capture"], card_lane) == "recv capture pick"
+}
+
+test "a new cancellation is a shortcut if the mandatory step can cancel too" {
+  vendor = ["recv: => recv: duplicate>cancelled"]
+  expect way_past_approval(vendor, own: ["approve: => approve: no>cancelled"]) == "recv cancelled"
+  expect way_past_approval(vendor) == ""
+}
+
+test "a new transition that stays on one side of the step isn't a shortcut" {
+  expect way_past_approval(["recv: => recv: phone>credit"]) == ""
+  expect way_past_approval(["pick: => pick: partial>ship"]) == ""
+  expect way_past_approval(lost_parcels) == ""
+  expect way_past_approval(["ship: => ship: collected>done"], lost_parcels) == ""
+}
+
+test "a lane that already skips the step may be relabeled, lengthened or shortened" {
+  expect way_past_approval(["card> => by_card>"], card_lane) == ""
+  expect way_past_approval(["card>capture => card>verify", "verify: ok>capture"], card_lane) == ""
+  expect way_past_approval(["card>capture => card>pick", "; capture: ok>pick => "], card_lane) == ""
 }
 
 test "choosing the vendor's side doesn't remove a mandatory step" {
