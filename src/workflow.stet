@@ -6,6 +6,7 @@ import ./disputes { Choices, Dispute }
 import ./mandatory as marks { stays_mandatory }
 import ./merge { Draft, Sides }
 import ./problems { Problem }
+import ./shortcuts
 import ./soundness { Accepted }
 
 // Checking an upgrade takes a search from each step, for each mandatory step.
@@ -73,6 +74,12 @@ pub fn Workflow.upgraded(self, upgrade: Upgrade, settlement: Settlement) -> Outc
     every step in @mandatory {
       stays_mandatory(@accepted.diagram, next.accepted.diagram, step)
     }
+  }
+
+  claim if result is :upgraded(next) {
+    (was, now) = (@accepted.diagram, next.accepted.diagram)
+    relabeled = shortcuts.relabeled(was, now)
+    every step in @mandatory { shortcuts.has_none(was, now, relabeled, step) }
   }
 
   claim if result is :upgraded(next) {

@@ -1,7 +1,9 @@
 import random
+import ./diagram { Step }
 import ./disputes { Side }
+import ./paths { reached }
 import ./problems { AtStep, AtTransition, WayAround }
-import ./random_edits { Move, any_standard, edited }
+import ./random_edits { Move, any_standard, edited, pick }
 import ./sketches { approval, orders, sketch, standard, standard_with, with_edits }
 
 fn customized(edits: [Str], mandatory: [StepId] = []) -> Workflow {
@@ -179,4 +181,37 @@ test "steps that the vendor inserts or renames never hold up a client's own inse
     .edited(soundness.accept(client), Set.of(client.steps.keys()))
   upgrade = Upgrade { revision: 2, base, standard: vendor }
   expect workflow.upgraded(upgrade, :choices(Map())) is :upgraded(_)
+}
+
+// Whether the upgrade is held up by a way around each of the marked steps, and by nothing else.
+fn is_held_up(client: Diagram, marked: [StepId], base: Diagram, vendor: Diagram) -> Bool {
+  workflow =
+    Workflow.new(1, soundness.accept(base)).edited(soundness.accept(client), Set.of(marked))
+  upgrade = Upgrade { revision: 2, base, standard: vendor }
+  :blocked(conflicts) = workflow.upgraded(upgrade, :choices(Map())) else return false
+  expect conflicts.disputes.is_empty() and conflicts.problems.size == marked.size
+  conflicts.problems.all(problem => problem is :mandatory_bypassed(_))
+}
+
+test "a lane that jumps a mandatory step is held up, whatever exemptions the client draws" (
+  seed: u32,
+) {
+  var rng = random.new(seed)
+  base = any_standard(edit rng)
+  client = edited(edit rng, base, "c", 8, [Move.add_transition, Move.add_ending])
+  step = pick(edit rng, base.steps.keys())
+  for from in reached(base, base.start, step) {
+    // In the standard, an order can only get from one to the other through the step.
+    for to in reached(base, from).difference(reached(base, from, step)) {
+      if to == step { continue }
+      var vendor = copy base
+      vendor.steps[from].transitions["lane"] = to
+      expect is_held_up(client, [step], base, vendor)
+
+      vendor.steps[from].transitions["lane"] = "fork"
+      vendor.steps["fork"] = Step { name: "fork" }
+      vendor.steps["fork"].transitions = Map.of_pairs([("slow", step), ("fast", StepId(to))])
+      expect is_held_up(client, [step], base, vendor)
+    }
+  }
 }
