@@ -53,9 +53,26 @@ pub fn Diagram.has_source_of(self, link: Link) -> Bool {
 
 // Each link, with the step that it points at.
 pub fn Diagram.links(self) -> List<(Link, StepId)> {
+  claim every entry in result { @target(entry.0) == entry.1 }
+  claim every link: Link {
+    if @target(link) is some(target) { result.has((link, target)) }
+  }
+
   var links: List<(Link, StepId)> = [(:start, @start)]
   for from, step in @steps {
+    invariant every link: Link {
+      if @target(link) is some(to) and not (link is :transition(it) and _rest.has(it.from)) {
+        links.has((link, to))
+      }
+    }
+
+    spec before = links
     for label, target in step.transitions {
+      invariant every entry in before { links.has(entry) }
+      invariant every done, to in step.transitions {
+        _rest.has(done) or links.has((:transition(Transition { from, label: done }), to))
+      }
+
       links.push((:transition(Transition { from, label }), target))
     }
   }

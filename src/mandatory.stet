@@ -4,6 +4,7 @@ import ./changes
 import ./diagram { Diagram, Step, StepId, Transition }
 import ./paths { leads, reached }
 import ./problems { AtStep, Problem, WayAround }
+import ./shortcuts
 
 // The step is still there, and an order has to pass it wherever it had to before. Nor can an order
 // end anywhere new without passing it.
@@ -80,16 +81,29 @@ pub fn problems(was: Diagram, now: Diagram, steps: Set<StepId>) -> List<Problem>
     every step in steps { stays_mandatory(was, now, step) }
   }
 
-  origins = origins_to_compare(was, now)
+  claim if result.is_empty() {
+    relabeled = shortcuts.relabeled(was, now)
+    every step in steps { shortcuts.has_none(was, now, relabeled, step) }
+  }
+
+  (origins, relabeled) = (origins_to_compare(was, now), shortcuts.relabeled(was, now))
   var found = List<Problem>()
   for step in steps {
     invariant if found.is_empty() {
       every done in steps { _rest.has(done) or stays_mandatory(was, now, done) }
     }
 
+    invariant if found.is_empty() {
+      every done in steps {
+        _rest.has(done) or shortcuts.has_none(was, now, relabeled, done)
+      }
+    }
+
     if not now.steps.has(step) {
       found.push(:mandatory_removed(AtStep { step }))
     } else if way_around(was, now, step, origins) is some(path) {
+      found.push(:mandatory_bypassed(WayAround { step, path }))
+    } else if shortcuts.find(was, now, relabeled, step) is some(path) {
       found.push(:mandatory_bypassed(WayAround { step, path }))
     }
   }

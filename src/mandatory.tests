@@ -1,4 +1,4 @@
-import ./sketches { sketch, standard, standard_with }
+import ./sketches { approval, orders, sketch, standard, standard_with, with_edits }
 
 // The path around `step` that's reported, or "" if there's none.
 fn way(was: Str, now: Str, step: StepId) -> Text {
@@ -38,6 +38,34 @@ test "a step on one branch stays mandatory for that branch" {
   expect way(was, was.replace("ok>m", "ok>m trusted>ship"), "m") == "vet ship"
   expect way(was, "sort: small>vet large>ship; {rest}", "m") == "sort ship"
   expect way(was, "sort: small>ship big>a; a: ok>vet skip>ship; {rest}", "m") == "sort a ship"
+}
+
+// The client has an exemption, and has made the edits in `own` too.
+fn way_around_approval(edits: [Str], own: [Str] = []) -> Text {
+  was = with_edits(orders, approval + own)
+  way(was, with_edits(was, edits), "approve")
+}
+
+test "a shortcut may begin at the start, or on a transition that was relabeled" {
+  expect way_around_approval(["recv: => a: ok>recv rush>ship; recv:"]) == "a ship"
+  expect way_around_approval(["ok>credit => go>a", "a: new>credit known>pick"]) == "recv a pick"
+  expect way_around_approval(["pass>approve => pass>a", "a: big>approve known>pick"])
+    == "credit a pick"
+}
+
+test "a shortcut's path ends at the nearest step, and doesn't borrow the client's exemption" {
+  far = ["ok>credit => ok>a", "a: new>credit known>b", "b: on>c", "c: on>pick"]
+  expect way_around_approval(far) == "recv a b c pick"
+
+  lane = ["recv: => recv: card>x", "x: on>y", "y: on>z", "z: on>pick"]
+  expect way_around_approval(["recv: => recv: fast>a", "a: card>x paid>b", "b: on>ship"], lane)
+    == "recv a b ship"
+}
+
+test "a step that could only be reached through the mandatory one is reported before a shortcut" {
+  own = ["yes>pick => yes>file", "file: filed>pick"]
+  expect way_around_approval(["recv: => recv: prepaid>pick", "credit: => credit: late>file"], own)
+    == "recv credit file"
 }
 
 test "each mandatory step is checked" {

@@ -1,6 +1,6 @@
 // Paths through a diagram. The spec functions say what a path is, and the search is proved to find
 // the steps that some path leads to, and no others.
-import ./diagram { Diagram }
+import ./diagram { Diagram, Step, StepId }
 
 pub spec data Path { steps: List<Text> }
 
@@ -56,6 +56,97 @@ pub fn reached(diagram: Diagram, from: Str, avoided: Str? = none) -> Set<Text> {
   found
 }
 
+// For each step in `avoided`, the steps from which an order can get to `to` without being at it.
+pub fn leading_to(diagram: Diagram, to: Str, avoided: Set<Text>) -> Map<Text, Set<Text>> {
+  claim every id: Text { result.has(id) == avoided.has(id) }
+  claim every id, sources in result {
+    every from: Text { sources.has(from) == leads(diagram, from, to, id) }
+  }
+
+  backward = reversed(diagram)
+  var found = Map<Text, Set<Text>>()
+  for id in avoided {
+    invariant every done: Text {
+      found.has(done) == (avoided.has(done) and not _rest.has(done))
+    }
+
+    invariant every done, sources in found {
+      every from: Text { sources.has(from) == leads(diagram, from, to, done) }
+    }
+
+    prove every from: Text {
+      leads(backward, to, from, id) == leads(diagram, from, to, id)
+    } by {
+      leads_back(diagram, backward, from, to, id)
+      leads_back(backward, diagram, to, from, id)
+    }
+
+    found[id] = reached(backward, to, id)
+  }
+
+  found
+}
+
+// Each transition is turned around, and labeled with the step that it then leads to.
+fn reversed(diagram: Diagram) -> Diagram {
+  claim is_reverse(diagram, result)
+
+  var backward = Diagram { start: diagram.start, steps: Map() }
+  for id, step in diagram.steps {
+    invariant is_labeled_by_target(backward)
+    invariant every from: Text {
+      every to: Text {
+        has_transition(backward, to, from)
+          == (has_transition(diagram, from, to) and not _rest.has(from))
+      }
+    }
+
+    add_ways_back(edit backward, id, step)
+  }
+
+  backward
+}
+
+fn add_ways_back(edit backward: Diagram, id: StepId, step: Step) {
+  proved require is_labeled_by_target(backward)
+  claim is_labeled_by_target(backward)
+  claim every from: Text {
+    every to: Text {
+      has_transition(backward, to, from)
+        == (has_transition(old backward, to, from)
+          or (from == id and any _, target in step.transitions { target == to }))
+    }
+  }
+
+  for _, target in step.transitions {
+    invariant is_labeled_by_target(backward)
+    invariant every from: Text {
+      every to: Text {
+        has_transition(backward, to, from)
+          == (has_transition(old backward, to, from)
+            or (from == id
+              and any label, seen in step.transitions { seen == to and not _rest.has(label) }))
+      }
+    }
+
+    backward.steps.get_or_insert(target, Step { name: target }).transitions[id] = id
+  }
+}
+
+spec fn is_labeled_by_target(diagram: Diagram) -> Bool {
+  every _, step in diagram.steps {
+    every label, target in step.transitions { label == target }
+  }
+}
+
+spec fn is_reverse(diagram: Diagram, backward: Diagram) -> Bool {
+  every from: Text {
+    every to: Text {
+      has_transition(backward, to, from) == has_transition(diagram, from, to)
+    }
+  }
+}
+
 // A path with the fewest steps, including both of its ends.
 pub fn shortest_path(diagram: Diagram, from: Str, to: Str, avoided: Str? = none) -> List<Text>? {
   nearest_first = reached(diagram, from, avoided)
@@ -96,6 +187,17 @@ proof fn leads_further(diagram: Diagram, from: Str, via: Str, to: Str, avoided: 
     if is_path(diagram, path.steps, from, via, avoided) { leads(diagram, from, to, avoided) }
   } by {
     is_witness(diagram, Path { steps: path.steps + [to] }, from, to, avoided)
+  }
+}
+
+proof fn leads_back(diagram: Diagram, backward: Diagram, from: Str, to: Str, avoided: Str?) {
+  require is_reverse(diagram, backward)
+  claim if leads(diagram, from, to, avoided) { leads(backward, to, from, avoided) }
+
+  prove every path: Path {
+    if is_path(diagram, path.steps, from, to, avoided) { leads(backward, to, from, avoided) }
+  } by {
+    is_witness(backward, Path { steps: path.steps.reversed() }, to, from, avoided)
   }
 }
 

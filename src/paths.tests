@@ -12,3 +12,13 @@ test "the shortest path" {
   expect shortest_path(diagram, "a", "a")?.join(" ") == "a"
   expect shortest_path(diagram, "c", "a") is none
 }
+
+test "the steps that lead to one, without each of several others" {
+  found = leading_to(
+    sketch("a: left>b right>c; b: on>d; c: on>d back>a; d: on>e; e."),
+    "d",
+    Set.of(["a", "b", "d"]),
+  )
+  expect found["a"] == Set.of(["b", "c", "d"]) and found["b"] == Set.of(["a", "c", "d"])
+  expect found["d"].is_empty()
+}

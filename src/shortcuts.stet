@@ -3,7 +3,7 @@
 // `now` is the one that would replace it.
 import ./changes
 import ./diagram { Diagram, Link, StepId, Transition }
-import ./paths { leads }
+import ./paths { leads, reached }
 
 // The old target of each transition that was relabeled, under its new label.
 pub type Relabeled = Map<Link, StepId>
@@ -17,29 +17,44 @@ pub fn relabeled(was: Diagram, now: Diagram) -> Relabeled {
 }
 
 pub spec fn has_none(was: Diagram, now: Diagram, relabeled: Relabeled, step: Str) -> Bool {
-  every link: Link { not is_shortcut(was, now, relabeled, step, link) }
+  every link: Link {
+    every landing: Text {
+      if is_landing(was, now, relabeled, step, link, landing) {
+        not goes_around(was, now, step, origin_of(was, relabeled, link), landing)
+      }
+    }
+  }
 }
 
-// An order that takes the link used to have the mandatory step ahead of it, and now lands where it
-// can't get there until it has been at a step that used to come afterwards.
-pub spec fn is_shortcut(
+// An order could take the link without the mandatory step, and now lands at this step of the
+// client's, directly or through new steps. The link's old target doesn't count.
+pub spec fn is_landing(
   was: Diagram,
   now: Diagram,
   relabeled: Relabeled,
   step: Str,
   link: Link,
+  landing: Str,
 ) -> Bool {
   first = now.target(link) else return false
   if link is :transition(it) and not leads(was, was.start, it.from, step) { return false }
+  was.steps.has(landing)
+    and (was.target(link) else relabeled.get(link)) != landing
+    and leads(new_steps(was, now), first, landing, none)
+}
 
-  old_target = was.target(link) else relabeled.get(link)
-  origin = old_target else if link is :transition(it) { it.from } else { was.start }
-  any landing, _ in was.steps {
-    old_target != landing
-      and leads(new_steps(was, now), first, landing, none)
-      and any to, _ in was.steps {
-        comes_after(was, step, origin, to) and comes_before(now, step, landing, to)
-      }
+// The link's old target, or the step that it leaves if the upgrade adds it.
+pub spec fn origin_of(was: Diagram, relabeled: Relabeled, link: Link) -> Text {
+  match link {
+    :start => was.start
+    :transition(it) => was.target(link) else relabeled.get(link) else it.from
+  }
+}
+
+// Some step that came after the mandatory one, from the origin, comes before it from the landing.
+pub spec fn goes_around(was: Diagram, now: Diagram, step: Str, origin: Str, landing: Str) -> Bool {
+  any to: Text {
+    comes_after(was, step, origin, to) and comes_before(now, step, landing, to)
   }
 }
 
@@ -61,4 +76,136 @@ pub fn new_steps(was: Diagram, now: Diagram) -> Diagram {
   }
 
   Diagram { start: now.start, steps: now.steps.filter((id, _) => not was.steps.has(id)) }
+}
+
+// A link that now lands at steps other than its old target. `origin` is that target, or the step
+// that the link leaves if it had none.
+data Lane { link: Link, origin: Text, first: Text, landings: Set<Text> }
+
+// The path along the first link that's a shortcut, as far as the nearest step that shows it.
+pub fn find(was: Diagram, now: Diagram, relabeled: Relabeled, step: Str) -> List<Text>? {
+  claim (result is none) == has_none(was, now, relabeled, step)
+
+  lanes = lanes_before(was, now, relabeled, step)
+  if lanes.is_empty() { return none }  // This saves the searches below.
+
+  later = reached(was, step)
+  (sources, early) = (paths.leading_to(was, step, later), early_steps(now, step, later, lanes))
+  for at, lane in lanes {
+    invariant every i in 0..at {
+      every landing in lanes[i].landings {
+        not goes_around(was, now, step, lanes[i].origin, landing)
+      }
+    }
+
+    after = steps_after(was, step, lane.origin, sources)
+    prove every landing in lane.landings {
+      early[landing].has_any(after) == goes_around(was, now, step, lane.origin, landing)
+    }
+
+    if lane.landings.any(landing => early[landing].has_any(after)) {
+      return path_along(was, now, lane, early, after)
+    }
+  }
+
+  none
+}
+
+fn lanes_before(was: Diagram, now: Diagram, relabeled: Relabeled, step: Str) -> List<Lane> {
+  claim every lane in result { is_lane(was, now, relabeled, step, lane) }
+  claim every link: Link {
+    every landing: Text {
+      if is_landing(was, now, relabeled, step, link, landing) {
+        any lane in result { lane.link == link }
+      }
+    }
+  }
+
+  (open, added) = (reached(was, was.start, step), new_steps(was, now))
+  var lanes = List<Lane>()
+  links = now.links()
+  for at, (link, first) in links {
+    invariant every lane in lanes { is_lane(was, now, relabeled, step, lane) }
+    invariant every i in 0..at {
+      every landing: Text {
+        if is_landing(was, now, relabeled, step, links[i].0, landing) {
+          any lane in lanes { lane.link == links[i].0 }
+        }
+      }
+    }
+
+    if link is :transition(it) and not open.has(it.from) { continue }
+    old_target = was.target(link) else relabeled.get(link)
+    landings = reached(added, first).filter(id => was.steps.has(id) and old_target != id)
+    prove every landing: Text {
+      landings.has(landing) == is_landing(was, now, relabeled, step, link, landing)
+    }
+
+    if landings.is_empty() { continue }
+    origin = old_target else if link is :transition(it) { it.from } else { was.start }
+    lanes.push(Lane { link, origin, first, landings })
+  }
+
+  lanes
+}
+
+spec fn is_lane(was: Diagram, now: Diagram, relabeled: Relabeled, step: Str, lane: Lane) -> Bool {
+  lane.origin == origin_of(was, relabeled, lane.link) and every landing: Text {
+    lane.landings.has(landing) == is_landing(was, now, relabeled, step, lane.link, landing)
+  }
+}
+
+fn steps_after(was: Diagram, step: Str, origin: Str, sources: Map<Text, Set<Text>>) -> Set<Text> {
+  proved require every id, found in sources {
+    every from: Text { found.has(from) == leads(was, from, step, id) }
+  }
+
+  proved require every to: Text { sources.has(to) == leads(was, step, to, none) }
+  claim every to: Text { result.has(to) == comes_after(was, step, origin, to) }
+
+  reached(was, step, if origin == step { none } else { origin })
+    .filter(to => sources[to].has(origin))
+}
+
+// For each landing, the `later` steps that now come before the mandatory one, nearest first.
+fn early_steps(now: Diagram, step: Str, later: Set<Text>, lanes: [Lane]) -> Map<Text, Set<Text>> {
+  claim every lane in lanes {
+    every landing in lane.landings { result.has(landing) }
+  }
+
+  claim every landing, early in result {
+    every to: Text {
+      early.has(to) == (later.has(to) and comes_before(now, step, landing, to))
+    }
+  }
+
+  sources = paths.leading_to(now, step, later)
+  var found = Map<Text, Set<Text>>()
+  for lane in lanes {
+    for from in lane.landings {
+      if found.has(from) { continue }
+      found[from] = reached(now, from).filter(to => later.has(to) and not sources[to].has(from))
+    }
+  }
+
+  found
+}
+
+fn path_along(
+  was: Diagram,
+  now: Diagram,
+  lane: Lane,
+  early: Map<Text, Set<Text>>,
+  after: Set<Text>,
+) -> List<Text> {
+  added = new_steps(was, now)
+  ways = lane.landings.filter_map(landing => {
+    to = try early[landing].keys().first_where(id => after.has(id))
+    way_in = paths.shortest_path(added, lane.first, landing) else panic("the lane lands there")
+    way_on = paths.shortest_path(now, landing, to) else panic("a search has found this path")
+    way_in + way_on[1..]
+  })
+
+  source: List<Text> = if lane.link is :transition(it) { [it.from] } else { [] }
+  source + (ways.min_by(way => way.size) else panic("the lane is a shortcut"))
 }
