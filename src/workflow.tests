@@ -215,3 +215,18 @@ test "a lane that jumps a mandatory step is held up, whatever exemptions the cli
     }
   }
 }
+
+test "steps that only lead on are never a way around, whatever the client has drawn" (seed: u32) {
+  var rng = random.new(seed)
+  base = any_standard(edit rng)
+  vendor = edited(edit rng, base, "v", 6, [Move.insert])
+  client = edited(edit rng, base, "c", 8, [Move.insert, Move.add_transition, Move.add_ending])
+  workflow = Workflow.new(1, soundness.accept(base))
+    .edited(soundness.accept(client), Set.of(client.steps.keys()))
+  upgrade = Upgrade { revision: 2, base, standard: vendor }
+  expect workflow.upgraded(upgrade, :choices(Map())) is :upgraded(_)
+
+  // The same goes for steps on the client's own transitions.
+  corrected = edited(edit rng, client, "s", 6, [Move.insert])
+  expect workflow.upgraded(upgrade, :corrected(corrected)) is :upgraded(_)
+}
