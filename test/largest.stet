@@ -1,4 +1,4 @@
-// Runs the built server on the largest diagrams that it accepts, in the shape that's slowest to
+// Runs the built server on the largest diagrams that it accepts, in the shapes that are slowest to
 // check, and kills it in the middle of a rollout.
 //
 // It starts in an empty folder, with the program's path in PROGRAM, a free port in PORT, and its
@@ -22,15 +22,37 @@ fn marks() -> List<StepId> { List.filled_by(mark_count, i => step_id(loop_size +
 // 250 steps and 1,000 transitions. The marked steps are side exits from one tangled loop, so no
 // search is cut short, and another seed points most transitions elsewhere without going around any.
 fn tangle(seed: Int) -> Diagram {
-  var rng = random.new(seed), steps = Map<StepId, Step>()
+  var rng = random.new(seed)
+  var ends = List.filled_by(loop_size, i => (i, (i + 1) % loop_size))
+  for i in 0..mark_count { ends.extend([(i, loop_size + i), (loop_size + i, 249)]) }
+  while ends.size < 1_000 { ends.push((ends.size % loop_size, rng.below(loop_size))) }
+  diagram_of(ends)
+}
+
+// A loop of 60 steps and the marked ones, whose exit leads to a second loop. The hub is a new step
+// that the first 60 all lead to, and that lands at every step of the second loop. None of those
+// ways is a shortcut, so each has to be compared in full.
+fn two_loops(has_hub: Bool) -> Diagram {
+  var ends = List.filled_by(197, i => (i, i + 1))
+  ends.extend([(59, loop_size), (248, 0), (197, 60), (197, 249)])
+  for i in loop_size..248 { ends.push((i, i + 1)) }
+  if has_hub {
+    for i in 60..198 { ends.push((198, i)) }
+    while ends.size < 1_000 { ends.push((ends.size % 60, 198)) }
+  }
+
+  diagram_of(ends)
+}
+
+fn diagram_of(ends: [(Int, Int)]) -> Diagram {
+  var steps = Map<StepId, Step>()
   for i in 0..250 {
+    if not ends.any(((_, to)) => to == i) { continue }
+
     // allow(slow-guard): it only builds the input.
     steps[step_id(i)] = Step { name: "n".repeat(200), is_ending: i == 249 }
   }
 
-  var ends = List.filled_by(loop_size, i => (i, (i + 1) % loop_size))
-  for i in 0..mark_count { ends.extend([(i, loop_size + i), (loop_size + i, 249)]) }
-  while ends.size < 1_000 { ends.push((ends.size % loop_size, rng.below(loop_size))) }
   for i, (from, to) in ends {
     // allow(slow-guard): it only builds the input.
     steps[step_id(from)].transitions["{i}".pad_start(100, 'l')] = step_id(to)
@@ -88,6 +110,14 @@ fn check(holds: Bool, complaint: Literal) {
   if not holds { panic(complaint) }
 }
 
+fn wait_for_revision(client: web.Client, revision: Int) {
+  deadline = Clock.monotonic() + 2m
+  while client.get_json<Workflow>("/workflow").revision < revision {
+    check(Clock.monotonic() < deadline, "the rollout didn't finish")
+    _ = tasks.sleep(200ms)
+  }
+}
+
 fn main() {
   var server = start()
   (vendor, ann) = (sign_in("/login", "vendor"), sign_in("/join", "ann"))
@@ -99,12 +129,7 @@ fn main() {
   publish(vendor, tangle(2))
   _ = exec.stop(server, :kill, 0s)
   server = start()
-  deadline = Clock.monotonic() + 2m
-  while ann.get_json<Workflow>("/workflow").revision < 2 {
-    check(Clock.monotonic() < deadline, "the rollout didn't finish")
-    _ = tasks.sleep(200ms)
-  }
-
+  wait_for_revision(ann, 2)
   check(ann.get_json<Workflow>("/workflow").diagram == tangle(2), "the merge is wrong")
   check(ann.get_json<Changes>("/revisions/2").changes.size > 600, "changes are missing")
 
@@ -120,6 +145,15 @@ fn main() {
     ann.post_json<Applied>("/workflow/upgrade", body.finish()).workflow.revision == 3,
     "it's blocked",
   )
+
+  // This is the slowest search for shortcuts.
+  publish(vendor, two_loops(has_hub: false))
+  bo = sign_in("/join", "bo")
+  _ = bo.post_json<Workflow>("/workflow", "\{}")
+  customize(bo, 1, two_loops(has_hub: false))
+  publish(vendor, two_loops(has_hub: true))
+  wait_for_revision(bo, 5)
+  check(bo.get_json<Workflow>("/workflow").diagram == two_loops(has_hub: true), "the hub is wrong")
 
   // On Windows, :term is a kill.
   stopped = exec.stop(server, :term, 10s)
