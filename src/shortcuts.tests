@@ -1,5 +1,5 @@
 import random
-import ./random_edits { any_standard, edited }
+import ./random_edits { any_standard, edited, pick }
 
 // How many transitions the shortest way takes, or none. It only goes on from the steps in
 // `through`.
@@ -53,7 +53,16 @@ fn evidence(was: Diagram, now: Diagram, step: Str, link: Link, first: Str) -> Li
 test "the path follows the first shortcut to the nearest step that shows it" (seed: u32) {
   var rng = random.new(seed)
   was = edited(edit rng, any_standard(edit rng), "c", 6, [:insert, :add_transition])
-  now = edited(edit rng, was, "v", 5, [:insert, :relabel, :add_transition, :redirect, :add_ending])
+  var now =
+    edited(edit rng, was, "v", 5, [:insert, :relabel, :add_transition, :redirect, :add_ending])
+
+  // New steps fork, so that one link lands in several places.
+  ids = now.steps.keys()
+  for id, edit added in now.steps {
+    if was.steps.has(id) { continue }
+    for i in 0..rng.below(4) { added.transitions["fork{i}"] = pick(edit rng, ids) }
+  }
+
   for step, _ in was.steps {
     reported = find(was, now, relabeled(was, now), step)
     (link, first) = now.links()
