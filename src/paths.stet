@@ -168,12 +168,12 @@ spec fn has_successors(diagram: Diagram, set: Set<Text>, id: Str, avoided: Str?)
   every _, target in step.transitions { avoided == target or set.has(target) }
 }
 
-proof fn is_witness(diagram: Diagram, path: Path, from: Str, to: Str, avoided: Str?) {
+pub proof fn is_witness(diagram: Diagram, path: Path, from: Str, to: Str, avoided: Str?) {
   require is_path(diagram, path.steps, from, to, avoided)
   claim leads(diagram, from, to, avoided)
 }
 
-proof fn leads_to_itself(diagram: Diagram, id: Str, avoided: Str?) {
+pub proof fn leads_to_itself(diagram: Diagram, id: Str, avoided: Str?) {
   require avoided != id
   claim leads(diagram, id, id, avoided)
 

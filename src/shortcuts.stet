@@ -3,7 +3,7 @@
 // `now` is the one that would replace it.
 import ./changes
 import ./diagram { Diagram, Link, StepId, Transition }
-import ./paths { leads, reached }
+import ./paths { Path, is_path, leads, reached }
 
 // The old target of each transition that was relabeled, under its new label.
 pub type Relabeled = Map<Link, StepId>
@@ -24,6 +24,36 @@ pub spec fn has_none(was: Diagram, now: Diagram, relabeled: Relabeled, step: Str
       }
     }
   }
+}
+
+// The harm that this is there to prevent: if one route has the step somewhere in its middle, no
+// transition is added from its first step to its last. The client's other routes don't matter.
+pub proof fn no_new_transition_jumps_it(
+  was: Diagram,
+  now: Diagram,
+  relabeled: Relabeled,
+  route: [Text],
+  at: Int,
+  link: Link,
+  to: Str,
+) {
+  require 0 < at < route.size - 1, has_none(was, now, relabeled, route[at])
+  require is_path(was, route, route[0], to, none), was.steps.has(to)
+  require every i in 0..route.size {
+    every j in 0..i { route[i] != route[j] }
+  }
+
+  require leads(was, was.start, route[0], route[at])
+  require link is :transition(it) and it.from == route[0]
+  require was.target(link) is none, not relabeled.has(link)
+  claim now.target(link) != to
+
+  paths.is_witness(was, Path { steps: route[..at + 1] }, route[0], route[at], to)
+  paths.is_witness(was, Path { steps: route[at..] }, route[at], to, route[0])
+  paths.leads_to_itself(now, to, none)
+  paths.leads_to_itself(new_steps(was, now), to, none)
+  prove comes_after(was, route[at], route[0], to) and comes_before(now, route[at], to, to)
+  prove not is_landing(was, now, relabeled, route[at], link, to)
 }
 
 // An order could take the link without the mandatory step, and now lands at this step of the
