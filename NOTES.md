@@ -3,25 +3,28 @@
 ## Open questions
 SPEC.md is a short brief. These are the decisions that its owner is most likely to want to review.
 
-- **What is a path around a mandatory step?** Order workflows often let an order be canceled before
-  any check, so "every path passes it" would be too strict. Here a mark holds an upgrade to the
-  client's own diagram. If an order had to pass the step to get from some point (the start, a step
-  or a transition) to some step, it still has to. And no new ending may be reachable without it.
-  So where the client's diagram already leads from A to B without the step, a second transition
-  from A to B is not a new path around it. Should it be?
+- **Should redirecting a cancellation count as a shortcut?** A redirected transition is judged from
+  its old target. So if the vendor points `credit: fail` at `pick` in place of `cancelled`, those
+  orders never had the approval ahead of them, and it isn't a shortcut. It's held up only if `pick`
+  couldn't be reached without the approval, so here an exemption still lets it go live.
+- **Does rule 7 cover the client's own steps?** Here it covers only new ones. If an upgrade points a
+  transition at a rework step that comes after the mandatory one, that's a shortcut, even if the
+  step only leads back to the transition's old target.
 - **Does a clean merge go live without the client's consent?** Here it does, soon after the vendor
   publishes. Only conflicts wait for the client.
 - **Who is a client?** Here one account is one client, and anyone who can reach the service may
   sign up and read the vendor's standard. Several administrators would share an account.
 
 ## Rules that must always hold
-1. No upgrade opens a way around a step that I marked mandatory, or removes that step.
+1. No upgrade adds a way around a step that I marked mandatory, whatever exemptions I've drawn
+   myself, or removes that step. README.md says what a way around is.
 2. In any diagram that was accepted, every step can be reached from the start and can reach an
    ending.
 3. Applying the same upgrade twice changes nothing.
 4. I keep my old diagram until every conflict is settled.
 5. A merge never drops a step that I inserted.
 6. Nobody else sees or changes my diagram, and only the vendor publishes the standard.
+7. A new step that only leads on to its transition's old target is never taken for a way around.
 
 ## Other rules
 - A step is the same step for as long as it keeps its id. A new id is a removal and an addition.
@@ -36,6 +39,10 @@ SPEC.md is a short brief. These are the decisions that its owner is most likely 
 - Two new steps with one id are one step if they're identical, and otherwise a dispute.
 - A vendor's new step is left out if the client chose against every way to it. A client's is kept,
   and flagged as unreachable.
+- A mandatory step gets one `mandatory_bypassed` at most. A step or an ending that's newly open is
+  reported ahead of a shortcut. Of several shortcuts, it's the first in the draft's order.
+- A transition whose new label can't be matched with an old one counts as added, so it may be a
+  shortcut.
 - Choices aren't saved. Each request sends them all, and one that names no dispute is ignored.
 - A client's own edit may go around their mandatory step. A diagram that settles an upgrade may not.
 - A client who is several revisions behind is merged straight to the latest. They may apply an

@@ -89,6 +89,30 @@ first. NOTES.md has the finer rules. Two kinds of conflict hold up an upgrade:
 Editing the workflow can settle either kind, and the merge is then tried again. So to allow a way
 around a mandatory step, unmark the step, or draw that way in your own diagram.
 
+## Ways around a mandatory step
+
+An upgrade, merged or corrected, is compared with the client's own diagram. It's held up with
+`mandatory_bypassed` if:
+
+- an order could get somewhere only through the step, and now can without it;
+- an order can end somewhere new without the step; or
+- it adds a shortcut. That's a new or redirected transition, or a new start, whose orders had the
+  step ahead of them, and now land where they can't get to it before some step that came after it.
+
+So a client's exemption excuses no shortcut. If small orders may skip the approval, a new lane from
+receiving straight to picking is still held up. A new lane into the credit check isn't, since the
+approval is still ahead of it. Nor is a new step that only leads on to its transition's old target.
+A shortcut's `path` begins at the step that the transition leaves, or at the new start, and ends at
+the nearest of those later steps.
+
+The check has limits:
+
+- A diagram can't tell a cancellation from a shortcut. If the mandatory step can lead to
+  `cancelled`, a new way to cancel ahead of it is held up too. Likewise, where a loop leads back to
+  the step, a new transition that goes only part of the way back may be held up.
+- A redirected transition is judged from its old target. If that couldn't lead to the mandatory
+  step, the transition isn't a shortcut, wherever it now points.
+
 ## What's proved, and what's tested
 
 These rules are checked on every upgrade or saved diagram. It's proved that the checks can't be
@@ -97,6 +121,9 @@ skipped, and that they hold for every path through the diagram:
 - An upgrade keeps each mandatory step and its mark. Wherever an order had to pass that step to get
   from the start, a step or a transition to another step, it still has to, and no new ending can be
   reached without it. Following a transition through a change of its label is only tested.
+- An upgrade adds no shortcut past a mandatory step, and the search for one finds nothing else. In
+  particular, no added transition jumps over the step on any of the client's routes, whatever
+  exemptions they have. Which transitions count as relabeled, and the `path`, are only tested.
 - In every stored diagram, each step can be reached from the start and can reach an ending. Every
   such diagram within the limits is accepted, unless it points at a missing step or leaves an ending.
 

@@ -75,7 +75,7 @@ pub spec fn opens_no_ending(was: Diagram, now: Diagram, step: Str) -> Bool {
   }
 }
 
-// One problem for each of the steps that doesn't stay mandatory.
+// One problem for each of the steps that doesn't stay mandatory, or that a shortcut goes past.
 pub fn problems(was: Diagram, now: Diagram, steps: Set<StepId>) -> List<Problem> {
   claim if result.is_empty() {
     every step in steps { stays_mandatory(was, now, step) }

@@ -9,7 +9,7 @@ import ./problems { Problem }
 import ./shortcuts
 import ./soundness { Accepted }
 
-// Checking an upgrade takes a search from each step, for each mandatory step.
+// Checking an upgrade takes a few searches from each step, for each mandatory step.
 const max_mandatory = 50
 
 pub type Workflow {
