@@ -66,13 +66,7 @@ pub fn Diagram.links(self) -> List<(Link, StepId)> {
       }
     }
 
-    spec before = links
     for label, target in step.transitions {
-      invariant every entry in before { links.has(entry) }
-      invariant every done, to in step.transitions {
-        _rest.has(done) or links.has((:transition(Transition { from, label: done }), to))
-      }
-
       links.push((:transition(Transition { from, label }), target))
     }
   }

@@ -70,14 +70,9 @@ pub fn leading_to(diagram: Diagram, to: Str, avoided: Set<Text>) -> Map<Text, Se
       found.has(done) == (avoided.has(done) and not _rest.has(done))
     }
 
-    invariant every done, sources in found {
-      every from: Text { sources.has(from) == leads(diagram, from, to, done) }
-    }
-
     prove every from: Text {
       leads(backward, to, from, id) == leads(diagram, from, to, id)
     } by {
-      leads_back(diagram, backward, from, to, id)
       leads_back(backward, diagram, to, from, id)
     }
 

@@ -50,10 +50,8 @@ pub proof fn no_new_transition_jumps_it(
 
   paths.is_witness(was, Path { steps: route[..at + 1] }, route[0], route[at], to)
   paths.is_witness(was, Path { steps: route[at..] }, route[at], to, route[0])
-  paths.leads_to_itself(now, to, none)
   paths.leads_to_itself(new_steps(was, now), to, none)
   prove comes_after(was, route[at], route[0], to) and comes_before(now, route[at], to, to)
-  prove not is_landing(was, now, relabeled, route[at], link, to)
 }
 
 // An order could take the link without the mandatory step, and now lands at this step of the
