@@ -73,6 +73,8 @@ pub fn leading_to(diagram: Diagram, to: Str, avoided: Set<Text>) -> Map<Text, Se
     prove every from: Text {
       leads(backward, to, from, id) == leads(diagram, from, to, id)
     } by {
+      // A path in either diagram, read backward, is a path in the other.
+      leads_back(diagram, backward, from, to, id)
       leads_back(backward, diagram, to, from, id)
     }
 

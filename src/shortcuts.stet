@@ -139,6 +139,7 @@ pub fn find(was: Diagram, now: Diagram, relabeled: Relabeled, step: Str) -> List
   none
 }
 
+// The lanes that an order can take without the mandatory step, in the order of the new diagram.
 fn lanes_before(was: Diagram, now: Diagram, relabeled: Relabeled, step: Str) -> List<Lane> {
   claim every lane in result { is_lane(was, now, relabeled, step, lane) }
   claim every link: Link {
@@ -183,6 +184,7 @@ spec fn is_lane(was: Diagram, now: Diagram, relabeled: Relabeled, step: Str, lan
   }
 }
 
+// `sources` says which steps lead to the mandatory one without each of those that come after it.
 fn steps_after(was: Diagram, step: Str, origin: Str, sources: Map<Text, Set<Text>>) -> Set<Text> {
   proved require every id, found in sources {
     every from: Text { found.has(from) == leads(was, from, step, id) }
