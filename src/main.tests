@@ -311,6 +311,31 @@ test "a shortcut waits until a client with an exemption reroutes it, or draws it
   })
 }
 
+test "a way for canceled orders to ship waits until the client sends it through their approval"
+    with scenarios {
+  with_server(() => {
+    (vendor, ann, own) = (log_in("vendor"), sign_up("ann"), with_edits(orders, approval))
+    _ = publish(vendor, orders)
+    _ = ann.post("/workflow", "")
+    _ = customize(ann, own, ["approve"])
+
+    prepay = ["fail>cancelled => fail>prepay", "prepay: paid>pick unpaid>cancelled"]
+    _ = publish(vendor, with_edits(orders, prepay))
+    wait(1h)
+    expect has_diagram(ann, own) and ann.get("/workflow").int_at("version") == 2
+    (preview, draft) = (ann.get("/workflow/upgrade"), with_edits(own, prepay))
+    problems = `[{"kind":"mandatory_bypassed","step":"approve","path":["credit","prepay","pick"]}]`
+    expect preview.json_at("disputes") == "[]" and preview.json_at("problems") == problems
+    expect json.decode<Diagram>(preview.json_at("draft")) == sketch(draft)
+
+    refused = correct(ann, 2, 2, draft)
+    expect refused.status() == 409 and refused.json_at("problems") == problems
+    rerouted = with_edits(draft, ["paid>pick => paid>approve"])
+    expect correct(ann, 2, 2, rerouted).text_at("status") == "upgraded"
+    expect has_diagram(ann, rerouted)
+  })
+}
+
 test "settling an older revision goes on to the latest" with scenarios {
   with_server(() => {
     ann = client_with("ann", [own_name])

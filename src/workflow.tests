@@ -101,6 +101,54 @@ test "a lane that already skips the step may be relabeled, lengthened or shorten
   expect way_past_approval(["card>capture => card>pick", "; capture: ok>pick => "], card_lane) == ""
 }
 
+const prepay: [Str] = ["fail>cancelled => fail>prepay", "prepay: paid>pick unpaid>cancelled"]
+const notice: [Str] = ["fail>cancelled => fail>notify", "notify: sent>cancelled"]
+
+test "a cancellation that's pointed past the step is a way around it" {
+  expect way_past_approval(prepay) == "credit prepay pick"
+  expect way_past_approval(prepay + ["fail> => declined>"]) == "credit prepay pick"
+  expect way_past_approval(["fail>cancelled => fail>pick"]) == "credit pick"
+  expect way_past_approval(["fail>cancelled => fail>capture"], card_lane) == "credit capture pick"
+}
+
+test "a lane that turned off may not rejoin past the step further along" {
+  prepaid = "notify: => notify: prepaid>pick"
+  expect way_past_approval([prepaid], notice) == "credit notify pick"
+  expect way_past_approval([prepaid, "notify: => notify: retry>credit"], notice)
+    == "credit notify pick"
+
+  own = each("approve: => approve: redo>credit", "approve: => approve: no>notify")
+  expect way_past_approval([prepaid], notice, [own]) == "credit notify pick"
+}
+
+test "an ending that now goes on past the step is a way around it" {
+  refusal = ["fail>cancelled => fail>refused", "refused."]
+  expect way_past_approval(["refused. => refused: prepaid>pick no>cancelled"], refusal)
+    == "credit refused pick"
+}
+
+test "a lane that turned off may rejoin ahead of the step" {
+  expect way_past_approval(prepay + ["paid>pick => paid>credit"]) == ""
+  expect way_past_approval(["fail>cancelled => fail>recv"], lost_parcels) == ""
+  expect way_past_approval(["notify: => notify: retry>credit"], notice) == ""
+}
+
+test "a lane that turned off may change within itself" {
+  expect way_past_approval(["ship: => ship: damaged>pick"]) == ""
+  expect way_past_approval(["sent>cancelled => sent>log", "log: ok>cancelled"], notice) == ""
+  expect way_past_approval(
+    ["; notify: sent>cancelled => ", "fail>notify => fail>cancelled"],
+    notice,
+  ) == ""
+}
+
+test "an exempt lane's new cancellation is a way around if the mandatory step can cancel too" {
+  vendor = ["pick: => pick: out_of_stock>cancelled"]
+  expect way_past_approval(vendor, own: ["approve: => approve: no>cancelled"])
+    == "credit pick cancelled"
+  expect way_past_approval(vendor) == ""
+}
+
 test "choosing the vendor's side doesn't remove a mandatory step" {
   vendor = ["paid>pack => paid>ship", "pack: packed>ship; => "]
   choice: Settlement = :choices(Map.of_pairs([("removal:pack", Side.vendor)]))
