@@ -6,6 +6,7 @@ import ./disputes { Choices, Dispute }
 import ./mandatory as marks { stays_mandatory }
 import ./merge { Draft, Sides }
 import ./problems { Problem }
+import ./rejoins
 import ./shortcuts
 import ./soundness { Accepted }
 
@@ -80,6 +81,12 @@ pub fn Workflow.upgraded(self, upgrade: Upgrade, settlement: Settlement) -> Outc
     (was, now) = (@accepted.diagram, next.accepted.diagram)
     relabeled = shortcuts.relabeled(was, now)
     every step in @mandatory { shortcuts.has_none(was, now, relabeled, step) }
+  }
+
+  claim if result is :upgraded(next) {
+    (was, now) = (@accepted.diagram, next.accepted.diagram)
+    relabeled = shortcuts.relabeled(was, now)
+    every step in @mandatory { rejoins.has_none(was, now, relabeled, step) }
   }
 
   claim if result is :upgraded(next) {

@@ -1,5 +1,5 @@
 import random
-import ./diagram { Step }
+import ./diagram { Step, Transition }
 import ./disputes { Side }
 import ./paths { reached }
 import ./problems { AtStep, AtTransition, WayAround }
@@ -259,6 +259,40 @@ test "a lane that jumps a mandatory step is held up, whatever exemptions the cli
       vendor.steps[from].transitions["lane"] = "fork"
       vendor.steps["fork"] = Step { name: "fork" }
       vendor.steps["fork"].transitions = Map.of_pairs([("slow", step), ("fast", StepId(to))])
+      expect is_held_up(client, [step], base, vendor)
+    }
+  }
+}
+
+test "orders that turned off can't rejoin past a mandatory step, whatever exemptions there are" (
+  seed: u32,
+) {
+  var rng = random.new(seed)
+  base = any_standard(edit rng)
+  step = pick(edit rng, base.steps.keys())
+  open = reached(base, base.start, step)
+  for (link, target) in base.links() {
+    :transition(Transition { from, .. }) = link else continue
+    lane = reached(base, target)
+    if not open.has(from) or not reached(base, from).has(step) or lane.has(step) { continue }
+
+    // The client draws what they like, except in the lane.
+    var client = edited(edit rng, base, "c", 8, [Move.add_transition])
+    for id in lane { client.steps[id] = base.steps[id] }
+
+    // In the standard, an order can only get to these through the step.
+    for to in reached(base, step).difference(open) {
+      if to == step { continue }
+
+      // The vendor forks the transition, or one further along its lane. The fork also leads back to
+      // where the orders turned off, so the step is ahead of them again.
+      further = base.links().filter(it => it.0 is :transition(inner) and lane.has(inner.from))
+      (forked, next) = pick(edit rng, further + [(link, target)])
+      var vendor = copy base
+      vendor.set_target(forked, "fork")
+      vendor.steps["fork"] = Step { name: "fork" }
+      vendor.steps["fork"].transitions =
+        Map.of_pairs([("on", next), ("back", from), ("rejoin", StepId(to))])
       expect is_held_up(client, [step], base, vendor)
     }
   }
