@@ -117,8 +117,10 @@ pub fn find(was: Diagram, now: Diagram, relabeled: Relabeled, step: Str) -> List
   lanes = lanes_before(was, now, relabeled, step)
   if lanes.is_empty() { return none }  // This saves the searches below.
 
+  var landings = Set<Text>()
+  for lane in lanes { landings.add_all(lane.landings) }
   later = reached(was, step)
-  (sources, early) = (paths.leading_to(was, step, later), early_steps(now, step, later, lanes))
+  (sources, early) = (paths.leading_to(was, step, later), early_steps(now, step, later, landings))
   for at, lane in lanes {
     invariant every i in 0..at {
       every landing in lanes[i].landings {
@@ -132,7 +134,8 @@ pub fn find(was: Diagram, now: Diagram, relabeled: Relabeled, step: Str) -> List
     }
 
     if lane.landings.any(landing => early[landing].has_any(after)) {
-      return path_along(was, now, lane, early, after)
+      source: List<Text> = if lane.link is :transition(it) { [it.from] } else { [] }
+      return source + nearest_way(new_steps(was, now), now, lane.first, lane.landings, early, after)
     }
   }
 
@@ -185,7 +188,12 @@ spec fn is_lane(was: Diagram, now: Diagram, relabeled: Relabeled, step: Str, lan
 }
 
 // `sources` says which steps lead to the mandatory one without each of those that come after it.
-fn steps_after(was: Diagram, step: Str, origin: Str, sources: Map<Text, Set<Text>>) -> Set<Text> {
+pub fn steps_after(
+  was: Diagram,
+  step: Str,
+  origin: Str,
+  sources: Map<Text, Set<Text>>,
+) -> Set<Text> {
   proved require every id, found in sources {
     every from: Text { found.has(from) == leads(was, from, step, id) }
   }
@@ -198,11 +206,13 @@ fn steps_after(was: Diagram, step: Str, origin: Str, sources: Map<Text, Set<Text
 }
 
 // For each landing, the `later` steps that now come before the mandatory one, nearest first.
-fn early_steps(now: Diagram, step: Str, later: Set<Text>, lanes: [Lane]) -> Map<Text, Set<Text>> {
-  claim every lane in lanes {
-    every landing in lane.landings { result.has(landing) }
-  }
-
+pub fn early_steps(
+  now: Diagram,
+  step: Str,
+  later: Set<Text>,
+  landings: Set<Text>,
+) -> Map<Text, Set<Text>> {
+  claim every landing in landings { result.has(landing) }
   claim every landing, early in result {
     every to: Text {
       early.has(to) == (later.has(to) and comes_before(now, step, landing, to))
@@ -211,31 +221,29 @@ fn early_steps(now: Diagram, step: Str, later: Set<Text>, lanes: [Lane]) -> Map<
 
   sources = paths.leading_to(now, step, later)
   var found = Map<Text, Set<Text>>()
-  for lane in lanes {
-    for from in lane.landings {
-      if found.has(from) { continue }
-      found[from] = reached(now, from).filter(to => later.has(to) and not sources[to].has(from))
-    }
+  for from in landings {
+    found[from] = reached(now, from).filter(to => later.has(to) and not sources[to].has(from))
   }
 
   found
 }
 
-fn path_along(
-  was: Diagram,
+// The shortest way from `first` to a landing, by the steps of `through`, and on to one of that
+// landing's early steps that's in `after`.
+pub fn nearest_way(
+  through: Diagram,
   now: Diagram,
-  lane: Lane,
+  first: Str,
+  landings: Set<Text>,
   early: Map<Text, Set<Text>>,
   after: Set<Text>,
 ) -> List<Text> {
-  added = new_steps(was, now)
-  ways = lane.landings.filter_map(landing => {
+  ways = landings.filter_map(landing => {
     to = try early[landing].keys().first_where(id => after.has(id))
-    way_in = paths.shortest_path(added, lane.first, landing) else panic("the lane lands there")
+    way_in = paths.shortest_path(through, first, landing) else panic("the lane lands there")
     way_on = paths.shortest_path(now, landing, to) else panic("a search has found this path")
     way_in + way_on[1..]
   })
 
-  source: List<Text> = if lane.link is :transition(it) { [it.from] } else { [] }
-  source + (ways.min_by(way => way.size) else panic("the lane is a shortcut"))
+  ways.min_by(way => way.size) else panic("the lane goes around the step")
 }
