@@ -4,6 +4,7 @@ import ./changes
 import ./diagram { Diagram, Step, StepId, Transition }
 import ./paths { leads, reached }
 import ./problems { AtStep, Problem, WayAround }
+import ./rejoins
 import ./shortcuts
 
 // The step is still there, and an order has to pass it wherever it had to before. Nor can an order
@@ -75,7 +76,8 @@ pub spec fn opens_no_ending(was: Diagram, now: Diagram, step: Str) -> Bool {
   }
 }
 
-// One problem for each of the steps that doesn't stay mandatory, or that a shortcut goes past.
+// One problem for each of the steps that doesn't stay mandatory, that a shortcut goes past, or
+// beyond which orders that had turned off rejoin.
 pub fn problems(was: Diagram, now: Diagram, steps: Set<StepId>) -> List<Problem> {
   claim if result.is_empty() {
     every step in steps { stays_mandatory(was, now, step) }
@@ -86,7 +88,13 @@ pub fn problems(was: Diagram, now: Diagram, steps: Set<StepId>) -> List<Problem>
     every step in steps { shortcuts.has_none(was, now, relabeled, step) }
   }
 
+  claim if result.is_empty() {
+    relabeled = shortcuts.relabeled(was, now)
+    every step in steps { rejoins.has_none(was, now, relabeled, step) }
+  }
+
   (origins, relabeled) = (origins_to_compare(was, now), shortcuts.relabeled(was, now))
+  exits = rejoins.exits_before(was, now, relabeled, steps)
   var found = List<Problem>()
   for step in steps {
     invariant if found.is_empty() {
@@ -99,11 +107,19 @@ pub fn problems(was: Diagram, now: Diagram, steps: Set<StepId>) -> List<Problem>
       }
     }
 
+    invariant if found.is_empty() {
+      every done in steps {
+        _rest.has(done) or rejoins.has_none(was, now, relabeled, done)
+      }
+    }
+
     if not now.steps.has(step) {
       found.push(:mandatory_removed(AtStep { step }))
     } else if way_around(was, now, step, origins) is some(path) {
       found.push(:mandatory_bypassed(WayAround { step, path }))
     } else if shortcuts.find(was, now, relabeled, step) is some(path) {
+      found.push(:mandatory_bypassed(WayAround { step, path }))
+    } else if rejoins.find(was, now, proof_only(relabeled), step, exits) is some(path) {
       found.push(:mandatory_bypassed(WayAround { step, path }))
     }
   }

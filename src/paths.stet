@@ -56,6 +56,21 @@ pub fn reached(diagram: Diagram, from: Str, avoided: Str? = none) -> Set<Text> {
   found
 }
 
+// The steps from which an order can get to `to`.
+pub fn upstream_of(diagram: Diagram, to: Str) -> Set<Text> {
+  claim every from: Text { result.has(from) == leads(diagram, from, to, none) }
+
+  backward = reversed(diagram)
+  prove every from: Text {
+    leads(backward, to, from, none) == leads(diagram, from, to, none)
+  } by {
+    leads_back(diagram, backward, from, to, none)
+    leads_back(backward, diagram, to, from, none)
+  }
+
+  reached(backward, to)
+}
+
 // For each step in `avoided`, the steps from which an order can get to `to` without being at it.
 pub fn leading_to(diagram: Diagram, to: Str, avoided: Set<Text>) -> Map<Text, Set<Text>> {
   claim every id: Text { result.has(id) == avoided.has(id) }

@@ -4,6 +4,7 @@ expect reached(sketch(standard), "pay").keys() == ["pay", "pack", "canceled", "s
 expect reached(sketch(standard), "pay", "pack").keys() == ["pay", "canceled"]
 expect reached(sketch(standard), "pay", "pay").is_empty()
 expect reached(sketch("a: on>b; b: back>a again>b"), "b").keys() == ["b", "a"]
+expect upstream_of(sketch(standard), "ship").keys() == ["ship", "pack", "pay"]
 
 test "the shortest path" {
   diagram = sketch("a: long>b short>d; b: on>c back>a; c: on>e; d: on>e; e.")

@@ -1,8 +1,8 @@
 // Whether an upgrade lets orders that had turned off ahead of a mandatory step rejoin the workflow
 // beyond it. `was` is the client's diagram, and `now` is the one that would replace it. A
 // transition's lane is its old target, and every step that orders could reach from there.
-import ./diagram { Diagram, Link }
-import ./paths { Path, is_path, leads }
+import ./diagram { Diagram, Link, StepId, Transition }
+import ./paths { Path, is_path, leads, reached }
 import ./shortcuts { Relabeled, comes_after, comes_before }
 
 pub spec fn has_none(was: Diagram, now: Diagram, relabeled: Relabeled, step: Str) -> Bool {
@@ -71,4 +71,202 @@ pub spec fn goes_around(
 // first.
 pub spec fn is_later(diagram: Diagram, step: Str, from: Str, to: Str) -> Bool {
   comes_after(diagram, step, from, to) and leads(diagram, diagram.start, step, to)
+}
+
+// One of the client's transitions, whose orders can now leave its lane at each of the `landings`.
+pub data Exit { link: Link, from: Text, first: Text, lane: Set<Text>, landings: Set<Text> }
+
+// The exits that turn off ahead of any of the mandatory steps, in the order of the new diagram.
+// Following a lane is slow, so it's done once for all of those steps.
+pub fn exits_before(
+  was: Diagram,
+  now: Diagram,
+  relabeled: Relabeled,
+  steps: Set<StepId>,
+) -> List<Exit> {
+  claim every step in steps { are_exits(was, now, relabeled, step, result) }
+
+  upstream = steps.map(step => paths.upstream_of(was, step))
+  var exits = List<Exit>()
+  links = now.links()
+  for at, (link, first) in links {
+    invariant every exit in exits { is_exit(was, now, relabeled, exit) }
+    invariant every i in 0..at {
+      every step in steps {
+        if is_rejoin(was, now, relabeled, step, links[i].0) {
+          any exit in exits { exit.link == links[i].0 }
+        }
+      }
+    }
+
+    :transition(Transition { from, .. }) = link else continue
+    old_target = (was.target(link) else relabeled.get(link)) else continue
+    if not upstream.any(ids => ids.has(from) and not ids.has(old_target)) { continue }
+
+    lane = reached(was, old_target)
+    landings = landings_from(was, now, old_target, lane, first)
+    if not landings.is_empty() { exits.push(Exit { link, from, first, lane, landings }) }
+  }
+
+  exits
+}
+
+// Each is an exit, and none that rejoins beyond the step is missing.
+pub spec fn are_exits(
+  was: Diagram,
+  now: Diagram,
+  relabeled: Relabeled,
+  step: Str,
+  exits: [Exit],
+) -> Bool {
+  are_real = every exit in exits { is_exit(was, now, relabeled, exit) }
+  are_real and every link: Link {
+    if is_rejoin(was, now, relabeled, step, link) {
+      any exit in exits { exit.link == link }
+    }
+  }
+}
+
+pub spec fn is_exit(was: Diagram, now: Diagram, relabeled: Relabeled, exit: Exit) -> Bool {
+  :transition(transition) = exit.link else return false
+  old_target = (was.target(exit.link) else relabeled.get(exit.link)) else return false
+  first = now.target(exit.link) else return false
+  has_lane = every id: Text { exit.lane.has(id) == leads(was, old_target, id, none) }
+  exit.from == transition.from and has_lane and every id: Text {
+    exit.landings.has(id) == lands_at(was, now, old_target, first, id)
+  }
+}
+
+fn landings_from(
+  was: Diagram,
+  now: Diagram,
+  old_target: Str,
+  lane: Set<Text>,
+  first: Str,
+) -> Set<Text> {
+  proved require every id: Text { lane.has(id) == leads(was, old_target, id, none) }
+  claim every id: Text { result.has(id) == lands_at(was, now, old_target, first, id) }
+
+  reached(lane_and_new_steps(was, now, lane), first)
+    .filter(id => was.steps.has(id) and not lane.has(id))
+}
+
+// Only these steps, so a path stops where it lands at one of the client's outside the lane.
+fn lane_and_new_steps(was: Diagram, now: Diagram, lane: Set<Text>) -> Diagram {
+  claim every id: Text {
+    identical(
+      result.steps.get(id),
+      if lane.has(id) or not was.steps.has(id) { now.steps.get(id) } else { none },
+    )
+  }
+
+  Diagram {
+    start: now.start,
+    steps: now.steps.filter((id, _) => lane.has(id) or not was.steps.has(id)),
+  }
+}
+
+// The path along the first exit that rejoins beyond the step, to the nearest step that shows it.
+pub fn find(
+  was: Diagram,
+  now: Diagram,
+  relabeled: ProofOnly<Relabeled>,
+  step: Str,
+  exits: [Exit],
+) -> List<Text>? {
+  proved require are_exits(was, now, relabeled, step, exits)
+  claim (result is none) == has_none(was, now, relabeled, step)
+
+  open = reached(was, was.start, step)
+  prove every exit in exits {
+    if is_rejoin(was, now, relabeled, step, exit.link) { exit.turns_off(open, step) }
+  }
+
+  if not exits.any(exit => exit.turns_off(open, step)) { return none }  // This saves the searches.
+
+  var landings = Set<Text>()
+  for at, exit in exits {
+    invariant every i in 0..at {
+      if exits[i].turns_off(open, step) { landings.has_all(exits[i].landings) }
+    }
+
+    if exit.turns_off(open, step) { landings.add_all(exit.landings) }
+  }
+
+  beyond = reached(was, step)
+  sources = paths.leading_to(was, step, beyond)
+  early = shortcuts.early_steps(now, step, beyond, landings)
+  for at, exit in exits {
+    invariant every i in 0..at { not is_rejoin(was, now, relabeled, step, exits[i].link) }
+
+    if not exit.turns_off(open, step) { continue }
+    later = later_steps(was, step, exit, sources)
+    prove every landing in exit.landings { early.has(landing) }
+    prove every to in later { beyond.has(to) }
+    proof shows_a_rejoin(was, now, relabeled, step, exit, later, beyond, early)
+    if exit.landings.any(landing => early[landing].has_any(later)) {
+      through = lane_and_new_steps(was, now, exit.lane)
+      way = shortcuts.nearest_way(through, now, exit.first, exit.landings, early, later)
+      return [exit.from] + way
+    }
+  }
+
+  none
+}
+
+// `open` has the steps that an order can get to without the mandatory one.
+fn Exit.turns_off(self, open: Set<Text>, step: Str) -> Bool {
+  open.has(@from) and not @lane.has(step)
+}
+
+// The later steps outside the exit's lane. `sources` says which steps lead to the mandatory one
+// without each of those beyond it.
+fn later_steps(was: Diagram, step: Str, exit: Exit, sources: Map<Text, Set<Text>>) -> Set<Text> {
+  proved require every id, found in sources {
+    every from: Text { found.has(from) == leads(was, from, step, id) }
+  }
+
+  proved require every to: Text { sources.has(to) == leads(was, step, to, none) }
+  claim every to: Text {
+    result.has(to) == (is_later(was, step, exit.from, to) and not exit.lane.has(to))
+  }
+
+  claim every to in result { sources.has(to) }
+
+  shortcuts.steps_after(was, step, exit.from, sources)
+    .filter(to => sources[to].has(was.start) and not exit.lane.has(to))
+}
+
+proof fn shows_a_rejoin(
+  was: Diagram,
+  now: Diagram,
+  relabeled: Relabeled,
+  step: Str,
+  exit: Exit,
+  later: Set<Text>,
+  beyond: Set<Text>,
+  early: Map<Text, Set<Text>>,
+) {
+  require is_exit(was, now, relabeled, exit),
+    leads(was, was.start, exit.from, step),
+    not exit.lane.has(step)
+  require every to: Text {
+    later.has(to) == (is_later(was, step, exit.from, to) and not exit.lane.has(to))
+  }
+
+  require every to in later { beyond.has(to) }
+  require every landing in exit.landings { early.has(landing) }
+  require every landing, found in early {
+    every to: Text {
+      found.has(to) == (beyond.has(to) and comes_before(now, step, landing, to))
+    }
+  }
+
+  claim is_rejoin(was, now, relabeled, step, exit.link)
+    == any landing in exit.landings { early[landing].has_any(later) }
+
+  old_target = shortcuts.origin_of(was, relabeled, exit.link)
+  prove every landing in exit.landings {
+    early[landing].has_any(later) == goes_around(was, now, step, exit.from, old_target, landing)
+  }
 }

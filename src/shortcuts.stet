@@ -118,7 +118,12 @@ pub fn find(was: Diagram, now: Diagram, relabeled: Relabeled, step: Str) -> List
   if lanes.is_empty() { return none }  // This saves the searches below.
 
   var landings = Set<Text>()
-  for lane in lanes { landings.add_all(lane.landings) }
+  for at, lane in lanes {
+    invariant every i in 0..at { landings.has_all(lanes[i].landings) }
+
+    landings.add_all(lane.landings)
+  }
+
   later = reached(was, step)
   (sources, early) = (paths.leading_to(was, step, later), early_steps(now, step, later, landings))
   for at, lane in lanes {
@@ -129,6 +134,8 @@ pub fn find(was: Diagram, now: Diagram, relabeled: Relabeled, step: Str) -> List
     }
 
     after = steps_after(was, step, lane.origin, sources)
+    prove every landing in lane.landings { early.has(landing) }
+    prove every to in after { later.has(to) }
     prove every landing in lane.landings {
       early[landing].has_any(after) == goes_around(was, now, step, lane.origin, landing)
     }
