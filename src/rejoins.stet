@@ -9,6 +9,54 @@ pub spec fn has_none(was: Diagram, now: Diagram, relabeled: Relabeled, step: Str
   every link: Link { not is_rejoin(was, now, relabeled, step, link) }
 }
 
+// The harm that this is there to prevent. One of the client's routes passes the mandatory step on
+// its way to `to`, and orders that turned off it earlier could get to neither. Whichever `way` now
+// takes them to `to`, the mandatory step is still ahead of them where they rejoin.
+pub proof fn orders_only_rejoin_ahead_of_it(
+  was: Diagram,
+  now: Diagram,
+  relabeled: Relabeled,
+  route: [Text],
+  turn_at: Int,
+  step_at: Int,
+  link: Link,
+  way: [Text],
+  to: Str,
+) {
+  require 0 <= turn_at < step_at < route.size - 1, has_none(was, now, relabeled, route[step_at])
+  require is_path(was, route, was.start, to, none), was.steps.has(to)
+  require every i in 0..route.size {
+    every j in 0..i { route[i] != route[j] }
+  }
+
+  require link is :transition(it) and it.from == route[turn_at]
+  require now.target(link) is some(first) and is_path(now, way, first, to, none)
+  require was.target(link) is some(target)
+    and not leads(was, target, route[step_at], none)
+    and not leads(was, target, to, none)
+  claim was.target(link) is some(target)
+    and way.find_where(id => was.steps.has(id) and not leads(was, target, id, none)) is some(at)
+    and leads(now, way[at], route[step_at], to)
+
+  (from, step) = (route[turn_at], route[step_at])
+  paths.is_witness(was, Path { steps: route[..turn_at + 1] }, was.start, from, step)
+  paths.is_witness(was, Path { steps: route[..step_at + 1] }, was.start, step, to)
+  paths.is_witness(was, Path { steps: route[turn_at..step_at + 1] }, from, step, to)
+  paths.is_witness(was, Path { steps: route[step_at..] }, step, to, from)
+  old_target = shortcuts.origin_of(was, relabeled, link)
+  prove is_later(was, step, from, to) and turns_off(was, step, from, old_target)
+  prove not is_rejoin(was, now, relabeled, step, link)
+  if way.find_where(id => was.steps.has(id) and not leads(was, old_target, id, none))
+      is some(back) {
+    way_in = Path { steps: way[..back + 1] }
+    paths.is_witness(now, way_in, way[0], way[back], none)
+    paths.is_witness(now, Path { steps: way[back..] }, way[back], to, none)
+    prove lands_at(was, now, old_target, way[0], way[back])
+    prove not goes_around(was, now, step, from, old_target, way[back])
+    prove not comes_before(now, step, way[back], to)
+  }
+}
+
 // The link is one of the client's transitions, changed or not. It turned off ahead of the step, and
 // now goes around it.
 pub spec fn is_rejoin(
