@@ -68,6 +68,24 @@ test "a step that could only be reached through the mandatory one is reported be
     == "recv credit file"
 }
 
+test "a shortcut is reported before a rejoin, and of several rejoins the first is" {
+  fail_on = "fail>cancelled => fail>pick"
+  expect way_around_approval([fail_on, "credit: => credit: late>ship"]) == "credit ship"
+  expect way_around_approval([fail_on, "cancel>cancelled => cancel>ship"]) == "recv ship"
+}
+
+test "a rejoin's path follows the lane, and doesn't borrow the client's exemption" {
+  own = ["fail>cancelled => fail>x", "x: on>y", "y: on>z", "z: on>cancelled"]
+  expect way_around_approval(["x: => x: retry>credit", "z: => z: paid>pick"], own)
+    == "credit x y z pick"
+}
+
+test "an exempt lane may be shortened, but not moved back to a step that it skipped" {
+  own = ["credit: => credit: digital>ship"]
+  expect way_around_approval(["digital>ship => digital>done"], own) == ""
+  expect way_around_approval(["digital>ship => digital>pick"], own) == "credit pick"
+}
+
 test "each mandatory step is checked" {
   now = sketch("pay: paid>ship rush>done; ship: sent>done; done.")
   expect problems(sketch(standard), now, Set.of(["pay", "pack", "ship"])) == [

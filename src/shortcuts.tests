@@ -1,25 +1,6 @@
 import random
 import ./random_edits { any_standard, edited, pick }
-
-// How many transitions the shortest way takes, or none. It only goes on from the steps in
-// `through`.
-fn distance(diagram: Diagram, from: Str, to: Str, through: fn(Str) -> Bool) -> Int? {
-  var seen = Set<Text>()
-  seen.add(from)
-  for length in 0..=diagram.steps.size {
-    if seen.has(to) { return length }
-    for id in seen.keys() {
-      if not through(id) { continue }
-      for _, target in diagram.steps[id].transitions { seen.add(target) }
-    }
-  }
-
-  none
-}
-
-fn gets_to(diagram: Diagram, from: Str, to: Str, without: Str) -> Bool {
-  to != without and distance(diagram, from, to, id => id != without) is not none
-}
+import ./slow_paths { distance, gets_to }
 
 // A slow model of the rule: each step that shows the link to be a shortcut, and how far it is from
 // the link's new target.
