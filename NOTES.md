@@ -3,10 +3,12 @@
 ## Open questions
 SPEC.md is a short brief. These are the decisions that its owner is most likely to want to review.
 
-- **Should redirecting a cancellation count as a shortcut?** A redirected transition is judged from
-  its old target. So if the vendor points `credit: fail` at `pick` in place of `cancelled`, those
-  orders never had the approval ahead of them, and it isn't a shortcut. It's held up only if `pick`
-  couldn't be reached without the approval, so here an exemption still lets it go live.
+- **Should rule 8 cover a transition that can't be followed?** One that's split in two has no lane,
+  and is only checked as a shortcut. Say `credit: fail→notify` becomes `declined` and `expired`, and
+  `notify` gains `prepaid→pick`. That's held up, but it goes live if `notify` also gains
+  `retry→credit`, since the approval then counts as still ahead.
+- **Is a step "somewhere new" if the lane could already get there?** Here it isn't. If `notify`
+  already has `vip→pick`, pointing `sent` at `pick` in place of `cancelled` goes live.
 - **Does rule 7 cover the client's own steps?** Here it covers only new ones. If an upgrade points a
   transition at a rework step that comes after the mandatory one, that's a shortcut, even if the
   step only leads back to the transition's old target.
@@ -25,6 +27,8 @@ SPEC.md is a short brief. These are the decisions that its owner is most likely 
 5. A merge never drops a step that I inserted.
 6. Nobody else sees or changes my diagram, and only the vendor publishes the standard.
 7. A new step that only leads on to its transition's old target is never taken for a way around.
+8. No upgrade lets orders that had turned off ahead of my mandatory step rejoin the workflow
+   somewhere new beyond it.
 
 ## Other rules
 - A step is the same step for as long as it keeps its id. A new id is a removal and an addition.
@@ -40,7 +44,8 @@ SPEC.md is a short brief. These are the decisions that its owner is most likely 
 - A vendor's new step is left out if the client chose against every way to it. A client's is kept,
   and flagged as unreachable.
 - A mandatory step gets one `mandatory_bypassed` at most. A step or an ending that's newly open is
-  reported ahead of a shortcut. Of several shortcuts, it's the first in the draft's order.
+  reported first, then a shortcut, and then a rejoin. Of several shortcuts or several rejoins, it's
+  the first in the draft's order.
 - A transition whose new label can't be matched with an old one counts as added, so it may be a
   shortcut.
 - Choices aren't saved. Each request sends them all, and one that names no dispute is ignored.

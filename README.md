@@ -95,7 +95,8 @@ An upgrade, merged or corrected, is compared with the client's own diagram. It's
 `mandatory_bypassed` if:
 
 - an order could get somewhere only through the step, and now can without it;
-- an order can end somewhere new without the step; or
+- an order can end somewhere new without the step;
+- orders that had turned off ahead of the step can rejoin the workflow somewhere new beyond it; or
 - it adds a shortcut. That's a new or redirected transition, or a new start, whose orders had the
   step ahead of them, and now land where they can't get to it before some step that came after it.
 
@@ -105,13 +106,30 @@ approval is still ahead of it. Nor is a new step that only leads on to its trans
 A shortcut's `path` begins at the step that the transition leaves, or at the new start, and ends at
 the nearest of those later steps.
 
+Orders turn off when they take a transition from which they can't get to the mandatory step, as
+rejected and exempt orders do. That transition's lane is its target in the client's diagram, and
+every step that they could reach from there. An upgrade may change the lane within itself, add steps
+to it, or lead it back to where the mandatory step is still ahead. It may not let those orders out
+of the lane at a step from which they can get to a later one, outside the lane, with no way to the
+mandatory step first. A step is later if orders can get to the mandatory one without it, both from
+the start and from where they turned off, and then on to it without coming back there.
+
+So if orders that fail the credit check were cancelled, they can't now prepay and go on to picking,
+whether the vendor changes that transition or one further along its lane. They can prepay and go
+back to the credit check. A rejoin's `path` begins at the step where the orders turned off, follows
+the lane, and ends at the nearest of those later steps.
+
 The check has limits:
 
 - A diagram can't tell a cancellation from a shortcut. If the mandatory step can lead to
   `cancelled`, a new way to cancel ahead of it is held up too. Likewise, where a loop leads back to
   the step, a new transition that goes only part of the way back may be held up.
-- A redirected transition is judged from its old target. If that couldn't lead to the mandatory
-  step, the transition isn't a shortcut, wherever it now points.
+- A diagram can't tell an exempt lane from a rejected one. If the mandatory step can lead to
+  `cancelled` and the small orders that skip it couldn't, a new way to cancel after picking is held
+  up too.
+- A step that a lane could already get to isn't somewhere new, so more of its orders may be sent
+  there. And a transition whose new label can't be matched has no lane, so it's only checked as a
+  shortcut.
 
 ## What's proved, and what's tested
 
@@ -124,6 +142,11 @@ skipped, and that they hold for every path through the diagram:
 - An upgrade adds no shortcut past a mandatory step, and the search for one finds nothing else. In
   particular, no added transition jumps over the step on any of the client's routes, whatever
   exemptions they have. Which transitions count as relabeled, and the `path`, are only tested.
+- An upgrade lets no lane rejoin beyond a mandatory step, as defined above, and the search for one
+  finds nothing else. In particular, say orders turned off one of the client's routes ahead of the
+  step, and couldn't get to some step after it on that route. If the same transition now takes them
+  there, they rejoin where the mandatory step is still ahead. Relabels and the `path` are only
+  tested here too.
 - In every stored diagram, each step can be reached from the start and can reach an ending. Every
   such diagram within the limits is accepted, unless it points at a missing step or leaves an ending.
 
@@ -141,5 +164,5 @@ the rollout give them the right diagrams, and save what they return, is only tes
 
 Also only tested: which changes are recognized and how they combine, on examples and generated edits;
 that harmless upgrades aren't flagged; the routes, and that they keep clients' diagrams private; and
-the rollout, under races, crashes and disk faults. test/largest.stet runs the largest diagrams
-through the built program. The slowest of those merges takes a few seconds.
+the rollout, under races, crashes and disk faults. The scripts in test/ run the largest diagrams
+through the built program. The slowest of those merges takes 5 to 10 seconds.

@@ -149,6 +149,18 @@ test "an exempt lane's new cancellation is a way around if the mandatory step ca
   expect way_past_approval(vendor) == ""
 }
 
+// This and the next test show where the check stops. NOTES.md has both as open questions.
+test "a lane that could already get to a later step may get there in another way" {
+  first = notice + ["notify: => notify: vip>pick"]
+  expect way_past_approval(["sent>cancelled => sent>pick"], first) == ""
+}
+
+test "a transition that's split in two counts as added, so it has no lane" {
+  split = ["fail>notify => declined>notify expired>notify", "notify: => notify: prepaid>pick"]
+  expect way_past_approval(split, notice) == "credit notify pick"
+  expect way_past_approval(split[..] + ["notify: => notify: retry>credit"], notice) == ""
+}
+
 test "choosing the vendor's side doesn't remove a mandatory step" {
   vendor = ["paid>pack => paid>ship", "pack: packed>ship; => "]
   choice: Settlement = :choices(Map.of_pairs([("removal:pack", Side.vendor)]))
