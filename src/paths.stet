@@ -64,6 +64,7 @@ pub fn upstream_of(diagram: Diagram, to: Str) -> Set<Text> {
   prove every from: Text {
     leads(backward, to, from, none) == leads(diagram, from, to, none)
   } by {
+    // A path in either diagram, read backward, is a path in the other.
     leads_back(diagram, backward, from, to, none)
     leads_back(backward, diagram, to, from, none)
   }
@@ -81,10 +82,6 @@ pub fn leading_to(diagram: Diagram, to: Str, avoided: Set<Text>) -> Map<Text, Se
   backward = reversed(diagram)
   var found = Map<Text, Set<Text>>()
   for id in avoided {
-    invariant every done: Text {
-      found.has(done) == (avoided.has(done) and not _rest.has(done))
-    }
-
     prove every from: Text {
       leads(backward, to, from, id) == leads(diagram, from, to, id)
     } by {

@@ -45,7 +45,6 @@ pub proof fn orders_only_rejoin_ahead_of_it(
   paths.is_witness(was, Path { steps: route[step_at..] }, step, to, from)
   old_target = shortcuts.origin_of(was, relabeled, link)
   prove is_later(was, step, from, to) and turns_off(was, step, from, old_target)
-  prove not is_rejoin(was, now, relabeled, step, link)
   if way.find_where(id => was.steps.has(id) and not leads(was, old_target, id, none))
       is some(back) {
     way_in = Path { steps: way[..back + 1] }
@@ -285,6 +284,7 @@ fn later_steps(was: Diagram, step: Str, exit: Exit, sources: Map<Text, Set<Text>
     .filter(to => sources[to].has(was.start) and not exit.lane.has(to))
 }
 
+// An exit that turns off is a rejoin exactly when a later step is early for one of its landings.
 proof fn shows_a_rejoin(
   was: Diagram,
   now: Diagram,
