@@ -3,6 +3,7 @@ import graph
 import json { Json }
 import ./diagram { Diagram, Label, Link, StepId, Transition }
 import ./paths
+import ./relabels { Relabel }
 
 pub type Change =
   | step_inserted(Insertion)
@@ -23,12 +24,11 @@ pub data Insertion { steps: List<StepId>, along: Link, before: StepId }
 pub data OfStep { step: StepId }
 pub data Rename { step: StepId, old_name: Text, new_name: Text }
 pub data Bypass { link: Link, to: StepId, skips: List<Text> }
-pub data Relabel { transition: Transition, new_label: Label }
 pub data OfLink { link: Link, to: StepId }
 
 pub fn between(base: Diagram, edited: Diagram) -> List<Change> {
   var changes = List<Change>(), relabeled_base = copy base
-  for relabel in relabels(base, edited) {
+  for relabel in relabels.between(base, edited) {
     relabeled_base.relabel(relabel.transition, relabel.new_label)
     changes.push(:relabeled(relabel))
   }
@@ -126,32 +126,4 @@ fn skipped_steps(base: Diagram, link: Link, to: Str) -> List<Text>? {
 
   _ = path.pop()
   if path.is_empty() { none } else { path }
-}
-
-// A transition was relabeled if it's gone, and a new one from the same step leads to the same
-// place, perhaps through new steps. If either could be matched in two ways, neither is.
-pub fn relabels(base: Diagram, edited: Diagram) -> List<Relabel> {
-  var found = List<Relabel>()
-  for from, was in base.steps {
-    step = edited.steps.get(from) else continue
-    gone = was.transitions.filter((label, _) => not step.transitions.has(label))
-    var matches = Map<Label, List<Label>>(), match_counts = Map<Label, Int>()
-    for new_label, target in step.transitions {
-      if was.transitions.has(new_label) { continue }
-      landings = detour_from(base, edited, target).landings
-      for label, old_target in gone {
-        if not landings.has(old_target) { continue }
-        matches.get_or_insert(label, []).push(new_label)
-        match_counts.increment(new_label)
-      }
-    }
-
-    for label, new_labels in matches {
-      if new_labels is [new_label] and match_counts[new_label] == 1 {
-        found.push(Relabel { transition: Transition { from, label }, new_label })
-      }
-    }
-  }
-
-  found
 }

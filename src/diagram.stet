@@ -80,3 +80,12 @@ pub fn Diagram.relabel(edit self, transition: Transition, new_label: Label) {
   target = step.transitions.swap_remove(transition.label) else return
   step.transitions[new_label] = target
 }
+
+// Only the steps that the upgrade adds, so a path stops where it lands at one of the client's.
+pub fn new_steps(was: Diagram, now: Diagram) -> Diagram {
+  claim every id: Text {
+    identical(result.steps.get(id), if was.steps.has(id) { none } else { now.steps.get(id) })
+  }
+
+  Diagram { start: now.start, steps: now.steps.filter((id, _) => not was.steps.has(id)) }
+}

@@ -1,6 +1,6 @@
 // Whether an upgrade opens a way around a mandatory step. `was` is the client's diagram, and `now`
 // is the one that would replace it.
-import ./changes
+import ./relabels
 import ./diagram { Diagram, Step, StepId, Transition }
 import ./paths { leads, reached }
 import ./problems { AtStep, Problem, WayAround }
@@ -179,7 +179,7 @@ fn origins_at(id: Str, source: Step, now: Diagram) -> Set<(Text, Text)> {
 
 fn relabeled_origins(was: Diagram, now: Diagram) -> Set<(Text, Text)> {
   var origins = Set<(Text, Text)>()
-  for relabel in changes.relabels(was, now) {
+  for relabel in relabels.between(was, now) {
     Transition { from, label } = relabel.transition
     origins.add(
       (was.steps[from].transitions[label], now.steps[from].transitions[relabel.new_label])

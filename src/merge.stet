@@ -7,6 +7,7 @@ part merge/insertions, merge/labels, merge/removals
 import ./changes { Insertion }
 import ./diagram { Diagram, Label, Link, Step, StepId, Transition }
 import ./disputes { Choices, Dispute, Referee, Side, Subject }
+import ./relabels
 
 // `base` is the revision of the standard that both the vendor and the client changed.
 pub data Sides { base: Diagram, vendor: Diagram, client: Diagram }

@@ -1,5 +1,5 @@
 import random
-import ./changes
+import ./relabels
 import ./random_edits { edited, pick }
 import ./sketches { sketch }
 import ./slow_paths { distance, gets_to }
@@ -9,7 +9,7 @@ import ./slow_paths { distance, gets_to }
 fn evidence(was: Diagram, now: Diagram, step: Str, link: Link, first: Str) -> List<(Int, Text)> {
   :transition(Transition { from, label }) = link else return []
   var old_link = copy link
-  for relabel in changes.relabels(was, now) {
+  for relabel in relabels.between(was, now) {
     if relabel.transition.from == from and relabel.new_label == label {
       old_link = :transition(relabel.transition)
     }

@@ -1,7 +1,7 @@
 // Whether an upgrade adds a shortcut past a mandatory step. Each link is judged by where it lands,
 // so a way around that the client already has excuses no other. `was` is the client's diagram, and
 // `now` is the one that would replace it.
-import ./changes
+import ./relabels
 import ./diagram { Diagram, Link, StepId, Transition }
 import ./paths { Path, is_path, leads, reached }
 
@@ -9,7 +9,7 @@ import ./paths { Path, is_path, leads, reached }
 pub type Relabeled = Map<Link, StepId>
 
 pub fn relabeled(was: Diagram, now: Diagram) -> Relabeled {
-  Map.of(changes.relabels(was, now), relabel => {
+  Map.of(relabels.between(was, now), relabel => {
     Transition { from, label } = relabel.transition
     link: Link = :transition(Transition { from, label: relabel.new_label })
     (link, was.steps[from].transitions[label])
@@ -50,7 +50,7 @@ pub proof fn no_new_transition_jumps_it(
 
   paths.is_witness(was, Path { steps: route[..at + 1] }, route[0], route[at], to)
   paths.is_witness(was, Path { steps: route[at..] }, route[at], to, route[0])
-  paths.leads_to_itself(new_steps(was, now), to, none)
+  paths.leads_to_itself(diagram.new_steps(was, now), to, none)
   prove comes_after(was, route[at], route[0], to) and comes_before(now, route[at], to, to)
 }
 
@@ -68,7 +68,7 @@ pub spec fn is_landing(
   if link is :transition(it) and not leads(was, was.start, it.from, step) { return false }
   was.steps.has(landing)
     and (was.target(link) else relabeled.get(link)) != landing
-    and leads(new_steps(was, now), first, landing, none)
+    and leads(diagram.new_steps(was, now), first, landing, none)
 }
 
 // The link's old target, or the step that it leaves if the upgrade adds it.
@@ -95,15 +95,6 @@ pub spec fn comes_after(diagram: Diagram, step: Str, from: Str, to: Str) -> Bool
 // An order at `from` is at `to` or can get there, but can't get to the step first.
 pub spec fn comes_before(diagram: Diagram, step: Str, from: Str, to: Str) -> Bool {
   leads(diagram, from, to, none) and not leads(diagram, from, step, to)
-}
-
-// Only the steps that the upgrade adds, so a path stops where it lands at one of the client's.
-pub fn new_steps(was: Diagram, now: Diagram) -> Diagram {
-  claim every id: Text {
-    identical(result.steps.get(id), if was.steps.has(id) { none } else { now.steps.get(id) })
-  }
-
-  Diagram { start: now.start, steps: now.steps.filter((id, _) => not was.steps.has(id)) }
 }
 
 // A link that now lands at steps other than its old target. `origin` is that target, or the step
@@ -142,7 +133,8 @@ pub fn find(was: Diagram, now: Diagram, relabeled: Relabeled, step: Str) -> List
 
     if lane.landings.any(landing => early[landing].has_any(after)) {
       source: List<Text> = if lane.link is :transition(it) { [it.from] } else { [] }
-      return source + nearest_way(new_steps(was, now), now, lane.first, lane.landings, early, after)
+      return source
+        + nearest_way(diagram.new_steps(was, now), now, lane.first, lane.landings, early, after)
     }
   }
 
@@ -160,7 +152,7 @@ fn lanes_before(was: Diagram, now: Diagram, relabeled: Relabeled, step: Str) -> 
     }
   }
 
-  (open, added) = (reached(was, was.start, step), new_steps(was, now))
+  (open, added) = (reached(was, was.start, step), diagram.new_steps(was, now))
   var lanes = List<Lane>()
   links = now.links()
   for at, (link, first) in links {

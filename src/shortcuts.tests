@@ -8,7 +8,7 @@ fn evidence(was: Diagram, now: Diagram, step: Str, link: Link, first: Str) -> Li
   var old_target = was.target(link), origin = copy was.start
   if link is :transition(Transition { from, label }) {
     if not gets_to(was, was.start, from, step) { return [] }
-    for relabel in changes.relabels(was, now) {
+    for relabel in relabels.between(was, now) {
       if relabel.transition.from == from and relabel.new_label == label {
         old_target = was.target(:transition(relabel.transition))
       }

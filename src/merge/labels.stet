@@ -6,8 +6,8 @@ part of merge
 fn Sides.align_labels(edit self, edit referee: Referee) {
   claim keeps_client_additions(old self, self)
 
-  by_vendor = Map.of(changes.relabels(@base, @vendor), it => (it.transition, it.new_label))
-  by_client = Map.of(changes.relabels(@base, @client), it => (it.transition, it.new_label))
+  by_vendor = Map.of(relabels.between(@base, @vendor), it => (it.transition, it.new_label))
+  by_client = Map.of(relabels.between(@base, @client), it => (it.transition, it.new_label))
   for transition in Set.of(by_vendor.keys() + by_client.keys()) {
     Transition { from, label } = transition
     vendors = label_in(@vendor, transition, by_vendor)
