@@ -1,10 +1,10 @@
 // Whether an upgrade opens a way around a mandatory step. `was` is the client's diagram, and `now`
 // is the one that would replace it.
-import ./relabels
-import ./diagram { Diagram, Step, StepId, Transition }
+import ./diagram { Diagram, Link, Step, StepId, Transition }
 import ./paths { leads, reached }
 import ./problems { AtStep, Problem, WayAround }
 import ./rejoins
+import ./relabels { Relabeled, are_old_targets, former_target }
 import ./shortcuts
 
 // The step is still there, and an order has to pass it wherever it had to before. Nor can an order
@@ -29,26 +29,11 @@ pub proof fn no_order_ends_without_it(was: Diagram, now: Diagram, step: Str) {
   claim every id, last in now.steps { not (last.is_ending and leads(now, now.start, id, step)) }
 }
 
-// An order may set out from the start, from a step or along a transition. That puts it at
+// An order may set out from a step or along a link, even one that was relabeled. That puts it at
 // `old_from` in the old diagram, and at `new_from` in the new.
 pub spec fn is_origin(was: Diagram, now: Diagram, old_from: Str, new_from: Str) -> Bool {
-  (old_from == was.start and new_from == now.start)
-    or any id, source in was.steps { is_origin_at(id, source, now, old_from, new_from) }
-}
-
-pub spec fn is_origin_at(
-  id: Str,
-  source: Step,
-  now: Diagram,
-  old_from: Str,
-  new_from: Str,
-) -> Bool {
-  if old_from == id and new_from == id { return true }
-  kept = now.steps.get(id) else return false
-  any label, target in source.transitions {
-    old_from == target
-      and kept.transitions.get(label) is some(new_target)
-      and new_from == new_target
+  (old_from == new_from and was.steps.has(old_from)) or any link: Link {
+    former_target(was, now, link) == old_from and now.target(link) == new_from
   }
 }
 
@@ -84,16 +69,15 @@ pub fn problems(was: Diagram, now: Diagram, steps: Set<StepId>) -> List<Problem>
   }
 
   claim if result.is_empty() {
-    relabeled = shortcuts.relabeled(was, now)
-    every step in steps { shortcuts.has_none(was, now, relabeled, step) }
+    every step in steps { shortcuts.has_none(was, now, step) }
   }
 
   claim if result.is_empty() {
-    relabeled = shortcuts.relabeled(was, now)
-    every step in steps { rejoins.has_none(was, now, relabeled, step) }
+    every step in steps { rejoins.has_none(was, now, step) }
   }
 
-  (origins, relabeled) = (origins_to_compare(was, now), shortcuts.relabeled(was, now))
+  relabeled = relabels.old_targets(was, now)
+  origins = origins_to_compare(was, now, relabeled)
   exits = rejoins.exits_before(was, now, relabeled, steps)
   var found = List<Problem>()
   for step in steps {
@@ -102,15 +86,11 @@ pub fn problems(was: Diagram, now: Diagram, steps: Set<StepId>) -> List<Problem>
     }
 
     invariant if found.is_empty() {
-      every done in steps {
-        _rest.has(done) or shortcuts.has_none(was, now, relabeled, done)
-      }
+      every done in steps { _rest.has(done) or shortcuts.has_none(was, now, done) }
     }
 
     invariant if found.is_empty() {
-      every done in steps {
-        _rest.has(done) or rejoins.has_none(was, now, relabeled, done)
-      }
+      every done in steps { _rest.has(done) or rejoins.has_none(was, now, done) }
     }
 
     if not now.steps.has(step) {
@@ -119,7 +99,7 @@ pub fn problems(was: Diagram, now: Diagram, steps: Set<StepId>) -> List<Problem>
       found.push(:mandatory_bypassed(WayAround { step, path }))
     } else if shortcuts.find(was, now, relabeled, step) is some(path) {
       found.push(:mandatory_bypassed(WayAround { step, path }))
-    } else if rejoins.find(was, now, proof_only(relabeled), step, exits) is some(path) {
+    } else if rejoins.find(was, now, step, exits) is some(path) {
       found.push(:mandatory_bypassed(WayAround { step, path }))
     }
   }
@@ -127,66 +107,74 @@ pub fn problems(was: Diagram, now: Diagram, steps: Set<StepId>) -> List<Problem>
   found
 }
 
-// It also has each transition that was relabeled, which `is_origin` takes for a different one.
-fn origins_to_compare(was: Diagram, now: Diagram) -> Set<(Text, Text)> {
+// Their order decides which way around is reported.
+fn origins_to_compare(was: Diagram, now: Diagram, relabeled: Relabeled) -> Set<(Text, Text)> {
+  proved require are_old_targets(relabeled, was, now)
+  claim every origin in result { is_origin(was, now, origin.0, origin.1) }
   claim every old_from: Text {
     every new_from: Text {
       if is_origin(was, now, old_from, new_from) { result.has((old_from, new_from)) }
     }
   }
 
-  var origins = relabeled_origins(was, now)
-  origins.add((was.start, now.start))
+  var origins = Set<(Text, Text)>()
+  for link, _ in relabeled {
+    invariant every origin in origins { is_origin(was, now, origin.0, origin.1) }
+    invariant every done, _ in relabeled {
+      _rest.has(done) or has_origin_of(origins, was, now, done)
+    }
+
+    add_origin(edit origins, was, now, link, relabeled[link])
+  }
+
+  add_origin(edit origins, was, now, :start, was.start)
   for id, source in was.steps {
-    invariant origins.has((was.start, now.start))
-    invariant every done, seen in was.steps {
-      _rest.has(done) or has_origins_at(origins, done, seen, now)
+    invariant every origin in origins { is_origin(was, now, origin.0, origin.1) }
+    invariant every done, _ in was.steps { _rest.has(done) or origins.has((done, done)) }
+    invariant every link: Link {
+      has_origin_of(origins, was, now, link)
+        or (link is :transition(it) and _rest.has(it.from) and was.target(link) is not none)
     }
 
-    origins.add_all(origins_at(id, source, now))
-  }
+    origins.add((id, id))
+    spec earlier = origins
+    for label, target in source.transitions {
+      invariant every origin in origins { is_origin(was, now, origin.0, origin.1) }
 
-  origins
-}
-
-spec fn has_origins_at(origins: Set<(Text, Text)>, id: Str, source: Step, now: Diagram) -> Bool {
-  every old_from: Text {
-    every new_from: Text {
-      if is_origin_at(id, source, now, old_from, new_from) { origins.has((old_from, new_from)) }
-    }
-  }
-}
-
-fn origins_at(id: Str, source: Step, now: Diagram) -> Set<(Text, Text)> {
-  claim has_origins_at(result, id, source, now)
-
-  var origins = Set<(Text, Text)>()
-  origins.add((id, id))
-  kept = now.steps.get(id) else return origins
-  for label, target in source.transitions {
-    invariant origins.has((id, id))
-    invariant every done, seen in source.transitions {
-      if not _rest.has(done) and kept.transitions.get(done) is some(next) {
-        origins.has((seen, next))
+      invariant every origin in earlier { origins.has(origin) }
+      invariant every done, _ in source.transitions {
+        _rest.has(done)
+          or has_origin_of(origins, was, now, :transition(Transition { from: id, label: done }))
       }
-    }
 
-    if kept.transitions.get(label) is some(new_target) { origins.add((target, new_target)) }
+      add_origin(edit origins, was, now, :transition(Transition { from: id, label }), target)
+    }
   }
 
   origins
 }
 
-fn relabeled_origins(was: Diagram, now: Diagram) -> Set<(Text, Text)> {
-  var origins = Set<(Text, Text)>()
-  for relabel in relabels.between(was, now) {
-    Transition { from, label } = relabel.transition
-    origins.add(
-      (was.steps[from].transitions[label], now.steps[from].transitions[relabel.new_label])
-    )
+fn add_origin(
+  edit origins: Set<(Text, Text)>,
+  was: Diagram,
+  now: Diagram,
+  link: Link,
+  old_target: Str,
+) {
+  proved require former_target(was, now, link) == old_target
+  claim has_origin_of(origins, was, now, link)
+  claim every origin in old origins { origins.has(origin) }
+  claim every origin in origins {
+    (old origins).has(origin) or is_origin(was, now, origin.0, origin.1)
   }
 
-  origins
+  if now.target(link) is some(new_target) { origins.add((old_target, new_target)) }
+}
+
+spec fn has_origin_of(origins: Set<(Text, Text)>, was: Diagram, now: Diagram, link: Link) -> Bool {
+  old_from = former_target(was, now, link) else return true
+  new_from = now.target(link) else return true
+  origins.has((old_from, new_from))
 }
 
 fn way_around(was: Diagram, now: Diagram, step: Str, origins: Set<(Text, Text)>) -> List<Text>? {

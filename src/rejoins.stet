@@ -3,10 +3,11 @@
 // transition's lane is its old target, and every step that orders could reach from there.
 import ./diagram { Diagram, Link, StepId, Transition }
 import ./paths { Path, is_path, leads, reached }
-import ./shortcuts { Relabeled, comes_after, comes_before }
+import ./relabels { Relabeled, are_old_targets, former_target }
+import ./shortcuts { comes_after, comes_before }
 
-pub spec fn has_none(was: Diagram, now: Diagram, relabeled: Relabeled, step: Str) -> Bool {
-  every link: Link { not is_rejoin(was, now, relabeled, step, link) }
+pub spec fn has_none(was: Diagram, now: Diagram, step: Str) -> Bool {
+  every link: Link { not is_rejoin(was, now, step, link) }
 }
 
 // The harm that this is there to prevent. One of the client's routes passes the mandatory step on
@@ -15,7 +16,6 @@ pub spec fn has_none(was: Diagram, now: Diagram, relabeled: Relabeled, step: Str
 pub proof fn orders_only_rejoin_ahead_of_it(
   was: Diagram,
   now: Diagram,
-  relabeled: Relabeled,
   route: [Text],
   turn_at: Int,
   step_at: Int,
@@ -23,7 +23,7 @@ pub proof fn orders_only_rejoin_ahead_of_it(
   way: [Text],
   to: Str,
 ) {
-  require 0 <= turn_at < step_at < route.size - 1, has_none(was, now, relabeled, route[step_at])
+  require 0 <= turn_at < step_at < route.size - 1, has_none(was, now, route[step_at])
   require is_path(was, route, was.start, to, none), was.steps.has(to)
   require every i in 0..route.size {
     every j in 0..i { route[i] != route[j] }
@@ -31,10 +31,10 @@ pub proof fn orders_only_rejoin_ahead_of_it(
 
   require link is :transition(it) and it.from == route[turn_at]
   require now.target(link) is some(first) and is_path(now, way, first, to, none)
-  require was.target(link) is some(target)
+  require former_target(was, now, link) is some(target)
     and not leads(was, target, route[step_at], none)
     and not leads(was, target, to, none)
-  claim was.target(link) is some(target)
+  claim former_target(was, now, link) is some(target)
     and way.find_where(id => was.steps.has(id) and not leads(was, target, id, none)) is some(at)
     and leads(now, way[at], route[step_at], to)
 
@@ -43,7 +43,7 @@ pub proof fn orders_only_rejoin_ahead_of_it(
   paths.is_witness(was, Path { steps: route[..step_at + 1] }, was.start, step, to)
   paths.is_witness(was, Path { steps: route[turn_at..step_at + 1] }, from, step, to)
   paths.is_witness(was, Path { steps: route[step_at..] }, step, to, from)
-  old_target = shortcuts.origin_of(was, relabeled, link)
+  old_target = shortcuts.origin_of(was, now, link)
   prove is_later(was, step, from, to) and turns_off(was, step, from, old_target)
   if way.find_where(id => was.steps.has(id) and not leads(was, old_target, id, none))
       is some(back) {
@@ -58,15 +58,9 @@ pub proof fn orders_only_rejoin_ahead_of_it(
 
 // The link is one of the client's transitions, changed or not. It turned off ahead of the step, and
 // now goes around it.
-pub spec fn is_rejoin(
-  was: Diagram,
-  now: Diagram,
-  relabeled: Relabeled,
-  step: Str,
-  link: Link,
-) -> Bool {
+pub spec fn is_rejoin(was: Diagram, now: Diagram, step: Str, link: Link) -> Bool {
   :transition(transition) = link else return false
-  old_target = (was.target(link) else relabeled.get(link)) else return false
+  old_target = former_target(was, now, link) else return false
   first = now.target(link) else return false
   turns_off(was, step, transition.from, old_target) and any landing: Text {
     lands_at(was, now, old_target, first, landing)
@@ -131,24 +125,34 @@ pub fn exits_before(
   relabeled: Relabeled,
   steps: Set<StepId>,
 ) -> List<Exit> {
-  claim every step in steps { are_exits(was, now, relabeled, step, result) }
+  proved require are_old_targets(relabeled, was, now)
+  claim every step in steps { are_exits(was, now, step, result) }
 
   upstream = steps.map(step => paths.upstream_of(was, step))
   var exits = List<Exit>()
   links = now.links()
   for at, (link, first) in links {
-    invariant every exit in exits { is_exit(was, now, relabeled, exit) }
+    invariant every exit in exits { is_exit(was, now, exit) }
     invariant every i in 0..at {
       every step in steps {
-        if is_rejoin(was, now, relabeled, step, links[i].0) {
+        if is_rejoin(was, now, step, links[i].0) {
           any exit in exits { exit.link == links[i].0 }
         }
       }
     }
 
     :transition(Transition { from, .. }) = link else continue
+    prove (was.target(link) else relabeled.get(link)) == former_target(was, now, link)
     old_target = (was.target(link) else relabeled.get(link)) else continue
-    if not upstream.any(ids => ids.has(from) and not ids.has(old_target)) { continue }
+    if not upstream.any(ids => ids.has(from) and not ids.has(old_target)) {
+      // Without this, the search for the invariant's proof is long and only just succeeds.
+      prove every step in steps { not is_rejoin(was, now, step, link) } by {
+        prove not leads(was, from, step, none) or leads(was, old_target, step, none)
+        rejoin_turns_off(was, now, step, link)
+      }
+
+      continue
+    }
 
     lane = reached(was, old_target)
     landings = landings_from(was, now, old_target, lane, first)
@@ -159,24 +163,18 @@ pub fn exits_before(
 }
 
 // Each is an exit, and none that rejoins beyond the step is missing.
-pub spec fn are_exits(
-  was: Diagram,
-  now: Diagram,
-  relabeled: Relabeled,
-  step: Str,
-  exits: [Exit],
-) -> Bool {
-  are_real = every exit in exits { is_exit(was, now, relabeled, exit) }
+pub spec fn are_exits(was: Diagram, now: Diagram, step: Str, exits: [Exit]) -> Bool {
+  are_real = every exit in exits { is_exit(was, now, exit) }
   are_real and every link: Link {
-    if is_rejoin(was, now, relabeled, step, link) {
+    if is_rejoin(was, now, step, link) {
       any exit in exits { exit.link == link }
     }
   }
 }
 
-pub spec fn is_exit(was: Diagram, now: Diagram, relabeled: Relabeled, exit: Exit) -> Bool {
+pub spec fn is_exit(was: Diagram, now: Diagram, exit: Exit) -> Bool {
   :transition(transition) = exit.link else return false
-  old_target = (was.target(exit.link) else relabeled.get(exit.link)) else return false
+  old_target = former_target(was, now, exit.link) else return false
   first = now.target(exit.link) else return false
   has_lane = every id: Text { exit.lane.has(id) == leads(was, old_target, id, none) }
   exit.from == transition.from and has_lane and every id: Text {
@@ -214,19 +212,13 @@ fn lane_and_new_steps(was: Diagram, now: Diagram, lane: Set<Text>) -> Diagram {
 }
 
 // The path along the first exit that rejoins beyond the step, to the nearest step that shows it.
-pub fn find(
-  was: Diagram,
-  now: Diagram,
-  relabeled: ProofOnly<Relabeled>,
-  step: Str,
-  exits: [Exit],
-) -> List<Text>? {
-  proved require are_exits(was, now, relabeled, step, exits)
-  claim (result is none) == has_none(was, now, relabeled, step)
+pub fn find(was: Diagram, now: Diagram, step: Str, exits: [Exit]) -> List<Text>? {
+  proved require are_exits(was, now, step, exits)
+  claim (result is none) == has_none(was, now, step)
 
   open = reached(was, was.start, step)
   prove every exit in exits {
-    if is_rejoin(was, now, relabeled, step, exit.link) { exit.turns_off(open, step) }
+    if is_rejoin(was, now, step, exit.link) { exit.turns_off(open, step) }
   }
 
   if not exits.any(exit => exit.turns_off(open, step)) { return none }  // This saves the searches.
@@ -244,13 +236,13 @@ pub fn find(
   sources = paths.leading_to(was, step, beyond)
   early = shortcuts.early_steps(now, step, beyond, landings)
   for at, exit in exits {
-    invariant every i in 0..at { not is_rejoin(was, now, relabeled, step, exits[i].link) }
+    invariant every i in 0..at { not is_rejoin(was, now, step, exits[i].link) }
 
     if not exit.turns_off(open, step) { continue }
     later = later_steps(was, step, exit, sources)
     prove every landing in exit.landings { early.has(landing) }
     prove every to in later { beyond.has(to) }
-    proof shows_a_rejoin(was, now, relabeled, step, exit, later, beyond, early)
+    proof shows_a_rejoin(was, now, step, exit, later, beyond, early)
     if exit.landings.any(landing => early[landing].has_any(later)) {
       through = lane_and_new_steps(was, now, exit.lane)
       way = shortcuts.nearest_way(through, now, exit.first, exit.landings, early, later)
@@ -288,16 +280,13 @@ fn later_steps(was: Diagram, step: Str, exit: Exit, sources: Map<Text, Set<Text>
 proof fn shows_a_rejoin(
   was: Diagram,
   now: Diagram,
-  relabeled: Relabeled,
   step: Str,
   exit: Exit,
   later: Set<Text>,
   beyond: Set<Text>,
   early: Map<Text, Set<Text>>,
 ) {
-  require is_exit(was, now, relabeled, exit),
-    leads(was, was.start, exit.from, step),
-    not exit.lane.has(step)
+  require is_exit(was, now, exit), leads(was, was.start, exit.from, step), not exit.lane.has(step)
   require every to: Text {
     later.has(to) == (is_later(was, step, exit.from, to) and not exit.lane.has(to))
   }
@@ -310,11 +299,34 @@ proof fn shows_a_rejoin(
     }
   }
 
-  claim is_rejoin(was, now, relabeled, step, exit.link)
+  claim is_rejoin(was, now, step, exit.link)
     == any landing in exit.landings { early[landing].has_any(later) }
 
-  old_target = shortcuts.origin_of(was, relabeled, exit.link)
+  old_target = shortcuts.origin_of(was, now, exit.link)
   prove every landing in exit.landings {
     early[landing].has_any(later) == goes_around(was, now, step, exit.from, old_target, landing)
+  }
+
+  // Without these, the search for this proof is long and only just succeeds.
+  first = now.target(exit.link) else return
+  prove is_rejoin(was, now, step, exit.link) == any landing: Text {
+    lands_at(was, now, old_target, first, landing)
+      and goes_around(was, now, step, exit.from, old_target, landing)
+  }
+
+  prove every landing: Text {
+    if lands_at(was, now, old_target, first, landing)
+        and goes_around(was, now, step, exit.from, old_target, landing) {
+      exit.landings.has(landing) and early[landing].has_any(later)
+    }
+  }
+}
+
+proof fn rejoin_turns_off(was: Diagram, now: Diagram, step: Str, link: Link) {
+  claim if is_rejoin(was, now, step, link) {
+    link is :transition(it)
+      and leads(was, it.from, step, none)
+      and former_target(was, now, link) is some(target)
+      and not leads(was, target, step, none)
   }
 }

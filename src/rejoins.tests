@@ -52,10 +52,10 @@ test "the path follows the first rejoin to the nearest step that shows it" (seed
     now.steps[pick(edit rng, ids)].transitions["fork{i}"] = pick(edit rng, ids)
   }
 
-  (steps, relabeled) = (Set.of(was.steps.keys()), shortcuts.relabeled(was, now))
+  (steps, relabeled) = (Set.of(was.steps.keys()), relabels.old_targets(was, now))
   exits = exits_before(was, now, relabeled, steps)
   for step in steps {
-    reported = find(was, now, proof_only(relabeled), step, exits)
+    reported = find(was, now, step, exits)
     (link, first) = now.links()
         .first_where(it => not evidence(was, now, step, it.0, it.1).is_empty()) else {
       expect reported is none

@@ -1,6 +1,6 @@
 // Which transitions were relabeled between two diagrams, `was` and `now`. The merge and the checks
 // on mandatory steps both follow a transition through its change of label.
-import ./diagram { Diagram, Label, Step, StepId, Transition, new_steps }
+import ./diagram { Diagram, Label, Link, Step, StepId, Transition, new_steps }
 import ./paths { leads, reached }
 
 pub data Relabel { transition: Transition, new_label: Label }
@@ -41,6 +41,80 @@ pub spec fn is_match(
     and not before.transitions.has(new_label)
     and was.steps.has(old_target)
     and leads(new_steps(was, now), first, old_target, none)
+}
+
+// Where a link pointed in `was`, under its old label if it was relabeled. It's none for a new link.
+pub spec fn former_target(was: Diagram, now: Diagram, link: Link) -> StepId? {
+  opaque
+
+  claim if was.target(link) is not none { result == was.target(link) }
+  claim if link is :transition(it) {
+    every label: Label {
+      if is_relabel(was, now, it.from, label, it.label) {
+        result == was.steps[it.from].transitions.get(label)
+      }
+    }
+  }
+
+  claim if was.target(link) is none and result is not none {
+    link is :transition(it) and any label: Label { is_relabel(was, now, it.from, label, it.label) }
+  }
+
+  if was.target(link) is some(target) { return target }
+  :transition(it) = link else return none
+  source = try was.steps.get(it.from)
+  label = try source.transitions.keys()
+    .first_where(label => is_relabel(was, now, it.from, label, it.label))
+  source.transitions.get(label)
+}
+
+// The old target of each transition that was relabeled, under its new label.
+pub type Relabeled = Map<Link, StepId>
+
+pub spec fn are_old_targets(relabeled: Relabeled, was: Diagram, now: Diagram) -> Bool {
+  every link: Link {
+    relabeled.get(link)
+      == if was.target(link) is none { former_target(was, now, link) } else { none }
+  }
+}
+
+pub fn old_targets(was: Diagram, now: Diagram) -> Relabeled {
+  claim are_old_targets(result, was, now)
+
+  var targets: Relabeled = Map()
+  found = between(was, now)
+  for at, relabel in found {
+    invariant every link, target in targets {
+      was.target(link) is none and former_target(was, now, link) == target
+    }
+
+    invariant every i in 0..at { targets.has(found[i].new_link()) }
+
+    Transition { from, label } = relabel.transition
+    prove is_relabel(was, now, from, label, relabel.new_label)
+    targets[relabel.new_link()] = was.steps[from].transitions[label]
+  }
+
+  prove every link: Link {
+    every label: Label {
+      if link is :transition(it) and is_relabel(was, now, it.from, label, it.label) {
+        targets.has(link)
+      }
+    }
+  } by {
+    if link is :transition(it) {
+      prove found.has(Relabel {
+        transition: Transition { from: it.from, label },
+        new_label: it.label,
+      })
+    }
+  }
+
+  targets
+}
+
+fn Relabel.new_link(self) -> Link {
+  :transition(Transition { from: @transition.from, label: @new_label })
 }
 
 pub fn between(was: Diagram, now: Diagram) -> List<Relabel> {

@@ -1,26 +1,15 @@
 // Whether an upgrade adds a shortcut past a mandatory step. Each link is judged by where it lands,
 // so a way around that the client already has excuses no other. `was` is the client's diagram, and
 // `now` is the one that would replace it.
-import ./relabels
-import ./diagram { Diagram, Link, StepId, Transition }
+import ./diagram { Diagram, Link, new_steps }
 import ./paths { Path, is_path, leads, reached }
+import ./relabels { Relabeled, are_old_targets, former_target }
 
-// The old target of each transition that was relabeled, under its new label.
-pub type Relabeled = Map<Link, StepId>
-
-pub fn relabeled(was: Diagram, now: Diagram) -> Relabeled {
-  Map.of(relabels.between(was, now), relabel => {
-    Transition { from, label } = relabel.transition
-    link: Link = :transition(Transition { from, label: relabel.new_label })
-    (link, was.steps[from].transitions[label])
-  })
-}
-
-pub spec fn has_none(was: Diagram, now: Diagram, relabeled: Relabeled, step: Str) -> Bool {
+pub spec fn has_none(was: Diagram, now: Diagram, step: Str) -> Bool {
   every link: Link {
     every landing: Text {
-      if is_landing(was, now, relabeled, step, link, landing) {
-        not goes_around(was, now, step, origin_of(was, relabeled, link), landing)
+      if is_landing(was, now, step, link, landing) {
+        not goes_around(was, now, step, origin_of(was, now, link), landing)
       }
     }
   }
@@ -31,13 +20,12 @@ pub spec fn has_none(was: Diagram, now: Diagram, relabeled: Relabeled, step: Str
 pub proof fn no_new_transition_jumps_it(
   was: Diagram,
   now: Diagram,
-  relabeled: Relabeled,
   route: [Text],
   at: Int,
   link: Link,
   to: Str,
 ) {
-  require 0 < at < route.size - 1, has_none(was, now, relabeled, route[at])
+  require 0 < at < route.size - 1, has_none(was, now, route[at])
   require is_path(was, route, route[0], to, none), was.steps.has(to)
   require every i in 0..route.size {
     every j in 0..i { route[i] != route[j] }
@@ -45,37 +33,30 @@ pub proof fn no_new_transition_jumps_it(
 
   require leads(was, was.start, route[0], route[at])
   require link is :transition(it) and it.from == route[0]
-  require was.target(link) is none, not relabeled.has(link)
+  require former_target(was, now, link) is none
   claim now.target(link) != to
 
   paths.is_witness(was, Path { steps: route[..at + 1] }, route[0], route[at], to)
   paths.is_witness(was, Path { steps: route[at..] }, route[at], to, route[0])
-  paths.leads_to_itself(diagram.new_steps(was, now), to, none)
+  paths.leads_to_itself(new_steps(was, now), to, none)
   prove comes_after(was, route[at], route[0], to) and comes_before(now, route[at], to, to)
 }
 
 // An order could take the link without the mandatory step, and now lands at this step of the
 // client's, directly or through new steps. The link's old target doesn't count.
-pub spec fn is_landing(
-  was: Diagram,
-  now: Diagram,
-  relabeled: Relabeled,
-  step: Str,
-  link: Link,
-  landing: Str,
-) -> Bool {
+pub spec fn is_landing(was: Diagram, now: Diagram, step: Str, link: Link, landing: Str) -> Bool {
   first = now.target(link) else return false
   if link is :transition(it) and not leads(was, was.start, it.from, step) { return false }
   was.steps.has(landing)
-    and (was.target(link) else relabeled.get(link)) != landing
-    and leads(diagram.new_steps(was, now), first, landing, none)
+    and former_target(was, now, link) != landing
+    and leads(new_steps(was, now), first, landing, none)
 }
 
 // The link's old target, or the step that it leaves if the upgrade adds it.
-pub spec fn origin_of(was: Diagram, relabeled: Relabeled, link: Link) -> Text {
+pub spec fn origin_of(was: Diagram, now: Diagram, link: Link) -> Text {
   match link {
     :start => was.start
-    :transition(it) => was.target(link) else relabeled.get(link) else it.from
+    :transition(it) => former_target(was, now, link) else it.from
   }
 }
 
@@ -103,7 +84,8 @@ data Lane { link: Link, origin: Text, first: Text, landings: Set<Text> }
 
 // The path along the first link that's a shortcut, as far as the nearest step that shows it.
 pub fn find(was: Diagram, now: Diagram, relabeled: Relabeled, step: Str) -> List<Text>? {
-  claim (result is none) == has_none(was, now, relabeled, step)
+  proved require are_old_targets(relabeled, was, now)
+  claim (result is none) == has_none(was, now, step)
 
   lanes = lanes_before(was, now, relabeled, step)
   if lanes.is_empty() { return none }  // This saves the searches below.
@@ -133,8 +115,7 @@ pub fn find(was: Diagram, now: Diagram, relabeled: Relabeled, step: Str) -> List
 
     if lane.landings.any(landing => early[landing].has_any(after)) {
       source: List<Text> = if lane.link is :transition(it) { [it.from] } else { [] }
-      return source
-        + nearest_way(diagram.new_steps(was, now), now, lane.first, lane.landings, early, after)
+      return source + nearest_way(new_steps(was, now), now, lane.first, lane.landings, early, after)
     }
   }
 
@@ -143,23 +124,24 @@ pub fn find(was: Diagram, now: Diagram, relabeled: Relabeled, step: Str) -> List
 
 // The lanes that an order can take without the mandatory step, in the order of the new diagram.
 fn lanes_before(was: Diagram, now: Diagram, relabeled: Relabeled, step: Str) -> List<Lane> {
-  claim every lane in result { is_lane(was, now, relabeled, step, lane) }
+  proved require are_old_targets(relabeled, was, now)
+  claim every lane in result { is_lane(was, now, step, lane) }
   claim every link: Link {
     every landing: Text {
-      if is_landing(was, now, relabeled, step, link, landing) {
+      if is_landing(was, now, step, link, landing) {
         any lane in result { lane.link == link }
       }
     }
   }
 
-  (open, added) = (reached(was, was.start, step), diagram.new_steps(was, now))
+  (open, added) = (reached(was, was.start, step), new_steps(was, now))
   var lanes = List<Lane>()
   links = now.links()
   for at, (link, first) in links {
-    invariant every lane in lanes { is_lane(was, now, relabeled, step, lane) }
+    invariant every lane in lanes { is_lane(was, now, step, lane) }
     invariant every i in 0..at {
       every landing: Text {
-        if is_landing(was, now, relabeled, step, links[i].0, landing) {
+        if is_landing(was, now, step, links[i].0, landing) {
           any lane in lanes { lane.link == links[i].0 }
         }
       }
@@ -167,9 +149,10 @@ fn lanes_before(was: Diagram, now: Diagram, relabeled: Relabeled, step: Str) -> 
 
     if link is :transition(it) and not open.has(it.from) { continue }
     old_target = was.target(link) else relabeled.get(link)
+    prove old_target == former_target(was, now, link)
     landings = reached(added, first).filter(id => was.steps.has(id) and old_target != id)
     prove every landing: Text {
-      landings.has(landing) == is_landing(was, now, relabeled, step, link, landing)
+      landings.has(landing) == is_landing(was, now, step, link, landing)
     }
 
     if landings.is_empty() { continue }
@@ -180,9 +163,9 @@ fn lanes_before(was: Diagram, now: Diagram, relabeled: Relabeled, step: Str) -> 
   lanes
 }
 
-spec fn is_lane(was: Diagram, now: Diagram, relabeled: Relabeled, step: Str, lane: Lane) -> Bool {
-  lane.origin == origin_of(was, relabeled, lane.link) and every landing: Text {
-    lane.landings.has(landing) == is_landing(was, now, relabeled, step, lane.link, landing)
+spec fn is_lane(was: Diagram, now: Diagram, step: Str, lane: Lane) -> Bool {
+  lane.origin == origin_of(was, now, lane.link) and every landing: Text {
+    lane.landings.has(landing) == is_landing(was, now, step, lane.link, landing)
   }
 }
 

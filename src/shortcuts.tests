@@ -1,4 +1,5 @@
 import random
+import ./diagram { Transition }
 import ./random_edits { any_standard, edited, pick }
 import ./slow_paths { distance, gets_to }
 
@@ -45,7 +46,7 @@ test "the path follows the first shortcut to the nearest step that shows it" (se
   }
 
   for step, _ in was.steps {
-    reported = find(was, now, relabeled(was, now), step)
+    reported = find(was, now, relabels.old_targets(was, now), step)
     (link, first) = now.links()
         .first_where(it => not evidence(was, now, step, it.0, it.1).is_empty()) else {
       expect reported is none

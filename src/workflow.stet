@@ -79,14 +79,12 @@ pub fn Workflow.upgraded(self, upgrade: Upgrade, settlement: Settlement) -> Outc
 
   claim if result is :upgraded(next) {
     (was, now) = (@accepted.diagram, next.accepted.diagram)
-    relabeled = shortcuts.relabeled(was, now)
-    every step in @mandatory { shortcuts.has_none(was, now, relabeled, step) }
+    every step in @mandatory { shortcuts.has_none(was, now, step) }
   }
 
   claim if result is :upgraded(next) {
     (was, now) = (@accepted.diagram, next.accepted.diagram)
-    relabeled = shortcuts.relabeled(was, now)
-    every step in @mandatory { rejoins.has_none(was, now, relabeled, step) }
+    every step in @mandatory { rejoins.has_none(was, now, step) }
   }
 
   claim if result is :upgraded(next) {
