@@ -3,9 +3,16 @@
 import ./diagram { Diagram, Link, Step, StepId, Transition }
 import ./paths { leads, reached }
 import ./problems { AtStep, Problem, WayAround }
-import ./rejoins
+import ./rejoins { Exit }
 import ./relabels { Relabeled, are_old_targets, former_target }
 import ./shortcuts
+
+// All that an upgrade owes a mandatory step.
+pub spec fn is_respected(was: Diagram, now: Diagram, step: Str) -> Bool {
+  stays_mandatory(was, now, step)
+    and shortcuts.has_none(was, now, step)
+    and rejoins.has_none(was, now, step)
+}
 
 // The step is still there, and an order has to pass it wherever it had to before. Nor can an order
 // end anywhere new without passing it.
@@ -64,16 +71,15 @@ pub spec fn opens_no_ending(was: Diagram, now: Diagram, step: Str) -> Bool {
 // One problem for each of the steps that doesn't stay mandatory, that a shortcut goes past, or
 // beyond which orders that had turned off rejoin.
 pub fn problems(was: Diagram, now: Diagram, steps: Set<StepId>) -> List<Problem> {
-  claim if result.is_empty() {
-    every step in steps { stays_mandatory(was, now, step) }
+  claim result.is_empty() == every step in steps { is_respected(was, now, step) }
+  claim every problem in result {
+    any step in steps {
+      is_about(problem, now, step) and not is_respected(was, now, step)
+    }
   }
 
-  claim if result.is_empty() {
-    every step in steps { shortcuts.has_none(was, now, step) }
-  }
-
-  claim if result.is_empty() {
-    every step in steps { rejoins.has_none(was, now, step) }
+  claim every step in steps {
+    is_respected(was, now, step) or any problem in result { is_about(problem, now, step) }
   }
 
   relabeled = relabels.old_targets(was, now)
@@ -81,41 +87,66 @@ pub fn problems(was: Diagram, now: Diagram, steps: Set<StepId>) -> List<Problem>
   exits = rejoins.exits_before(was, now, relabeled, steps)
   var found = List<Problem>()
   for step in steps {
-    invariant if found.is_empty() {
-      every done in steps { _rest.has(done) or stays_mandatory(was, now, done) }
+    invariant every problem in found {
+      any done in steps {
+        is_about(problem, now, done) and not is_respected(was, now, done)
+      }
     }
 
-    invariant if found.is_empty() {
-      every done in steps { _rest.has(done) or shortcuts.has_none(was, now, done) }
+    invariant every done in steps {
+      _rest.has(done)
+        or is_respected(was, now, done)
+        or any problem in found { is_about(problem, now, done) }
     }
 
-    invariant if found.is_empty() {
-      every done in steps { _rest.has(done) or rejoins.has_none(was, now, done) }
-    }
-
-    if not now.steps.has(step) {
-      found.push(:mandatory_removed(AtStep { step }))
-    } else if way_around(was, now, step, origins) is some(path) {
-      found.push(:mandatory_bypassed(WayAround { step, path }))
-    } else if shortcuts.find(was, now, relabeled, step) is some(path) {
-      found.push(:mandatory_bypassed(WayAround { step, path }))
-    } else if rejoins.find(was, now, step, exits) is some(path) {
-      found.push(:mandatory_bypassed(WayAround { step, path }))
+    if problem_with(was, now, step, origins, relabeled, exits) is some(problem) {
+      found.push(problem)
     }
   }
 
   found
 }
 
+pub spec fn is_about(problem: Problem, now: Diagram, step: Str) -> Bool {
+  match problem {
+    :mandatory_removed(it) => it.step == step and not now.steps.has(step)
+    :mandatory_bypassed(it) => it.step == step and now.steps.has(step)
+    else => false
+  }
+}
+
+fn problem_with(
+  was: Diagram,
+  now: Diagram,
+  step: Str,
+  origins: Set<(Text, Text)>,
+  relabeled: Relabeled,
+  exits: [Exit],
+) -> Problem? {
+  proved require are_origins(origins, was, now), are_old_targets(relabeled, was, now)
+  proved require rejoins.are_exits(was, now, step, exits)
+  claim (result is none) == is_respected(was, now, step)
+  claim if result is some(problem) { is_about(problem, now, step) }
+
+  if not now.steps.has(step) { return :mandatory_removed(AtStep { step }) }
+  path = way_around(was, now, step, origins)
+    else shortcuts.find(was, now, relabeled, step)
+    else rejoins.find(was, now, step, exits)
+  :mandatory_bypassed(WayAround { step, path: try path })
+}
+
+spec fn are_origins(origins: Set<(Text, Text)>, was: Diagram, now: Diagram) -> Bool {
+  every old_from: Text {
+    every new_from: Text {
+      origins.has((old_from, new_from)) == is_origin(was, now, old_from, new_from)
+    }
+  }
+}
+
 // Their order decides which way around is reported.
 fn origins_to_compare(was: Diagram, now: Diagram, relabeled: Relabeled) -> Set<(Text, Text)> {
   proved require are_old_targets(relabeled, was, now)
-  claim every origin in result { is_origin(was, now, origin.0, origin.1) }
-  claim every old_from: Text {
-    every new_from: Text {
-      if is_origin(was, now, old_from, new_from) { result.has((old_from, new_from)) }
-    }
-  }
+  claim are_origins(result, was, now)
 
   var origins = Set<(Text, Text)>()
   for link, _ in relabeled {
@@ -178,10 +209,9 @@ spec fn has_origin_of(origins: Set<(Text, Text)>, was: Diagram, now: Diagram, li
 }
 
 fn way_around(was: Diagram, now: Diagram, step: Str, origins: Set<(Text, Text)>) -> List<Text>? {
-  claim if result is none {
-    opens_no_ending(was, now, step)
-      and every origin in origins { stays_on_the_way(was, now, step, origin.0, origin.1) }
-  }
+  claim (result is none)
+    == (opens_no_ending(was, now, step)
+      and every origin in origins { stays_on_the_way(was, now, step, origin.0, origin.1) })
 
   for (old_from, new_from) in origins {
     if opened_step(was, now, step, old_from, new_from) is some(to) {

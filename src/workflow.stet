@@ -3,11 +3,9 @@ import error
 import server/store
 import ./diagram { Diagram, StepId }
 import ./disputes { Choices, Dispute }
-import ./mandatory as marks { stays_mandatory }
+import ./mandatory as marks { is_respected }
 import ./merge { Draft, Sides }
 import ./problems { Problem }
-import ./rejoins
-import ./shortcuts
 import ./soundness { Accepted }
 
 // Checking an upgrade takes a few searches from each step, for each mandatory step.
@@ -72,24 +70,24 @@ pub fn Workflow.upgraded(self, upgrade: Upgrade, settlement: Settlement) -> Outc
   }
 
   claim if result is :upgraded(next) {
-    every step in @mandatory {
-      stays_mandatory(@accepted.diagram, next.accepted.diagram, step)
-    }
-  }
-
-  claim if result is :upgraded(next) {
-    (was, now) = (@accepted.diagram, next.accepted.diagram)
-    every step in @mandatory { shortcuts.has_none(was, now, step) }
-  }
-
-  claim if result is :upgraded(next) {
-    (was, now) = (@accepted.diagram, next.accepted.diagram)
-    every step in @mandatory { rejoins.has_none(was, now, step) }
+    every step in @mandatory { is_respected(@accepted.diagram, next.accepted.diagram, step) }
   }
 
   claim if result is :upgraded(next) {
     draft = @draft(upgrade, settlement)
     draft.disputes.is_empty() and next.accepted.diagram == draft.diagram
+  }
+
+  // A clean upgrade goes live.
+  claim if upgrade.revision > @revision {
+    draft = @draft(upgrade, settlement)
+    (result is :upgraded(_)) == (draft.disputes.is_empty() and @may_become(draft.diagram))
+  }
+
+  // One that's held up shows the client the merge, and all of its disputes.
+  claim if result is :blocked(conflicts) {
+    draft = @draft(upgrade, settlement)
+    identical(conflicts.draft, draft.diagram) and conflicts.disputes == draft.disputes
   }
 
   if upgrade.revision <= @revision { return :already_applied }
@@ -113,6 +111,12 @@ pub fn Workflow.upgraded(self, upgrade: Upgrade, settlement: Settlement) -> Outc
     accepted,
     mandatory: @mandatory,
   })
+}
+
+pub spec fn Workflow.may_become(self, draft: Diagram) -> Bool {
+  soundness.fits(draft)
+    and soundness.is_sound(draft)
+    and every step in @mandatory { is_respected(@accepted.diagram, draft, step) }
 }
 
 pub fn Workflow.draft(self, upgrade: Upgrade, settlement: Settlement) -> Draft {
