@@ -1,7 +1,9 @@
 // Whether an upgrade opens a way around a mandatory step. `was` is the client's diagram, and `now`
 // is the one that would replace it.
-import ./diagram { Diagram, Link, Step, StepId, Transition }
-import ./paths { leads, reached }
+part mandatory/false_alarms
+
+import ./diagram { Diagram, Label, Link, Step, StepId, Transition, new_steps }
+import ./paths { Path, has_transition, is_path, leads, reached }
 import ./problems { AtStep, Problem, WayAround }
 import ./rejoins { Exit }
 import ./relabels { Relabeled, are_old_targets, former_target }

@@ -19,6 +19,13 @@ pub spec fn leads(diagram: Diagram, from: Str, to: Str, avoided: Str?) -> Bool {
   any path: Path { is_path(diagram, path.steps, from, to, avoided) }
 }
 
+// The start is one of its steps, and so is each transition's target.
+pub spec fn is_closed(diagram: Diagram) -> Bool {
+  diagram.steps.has(diagram.start) and every _, step in diagram.steps {
+    every _, target in step.transitions { diagram.steps.has(target) }
+  }
+}
+
 // The steps that an order can get to without being at `avoided`, nearest first.
 pub fn reached(diagram: Diagram, from: Str, avoided: Str? = none) -> Set<Text> {
   claim every to: Text { result.has(to) == leads(diagram, from, to, avoided) }
@@ -197,6 +204,38 @@ proof fn leads_further(diagram: Diagram, from: Str, via: Str, to: Str, avoided: 
   } by {
     is_witness(diagram, Path { steps: path.steps + [to] }, from, to, avoided)
   }
+}
+
+pub proof fn leads_from(diagram: Diagram, from: Str, via: Str, to: Str, avoided: Str?) {
+  require has_transition(diagram, from, via), leads(diagram, via, to, avoided), avoided != from
+  claim leads(diagram, from, to, avoided)
+
+  prove every path: Path {
+    if is_path(diagram, path.steps, via, to, avoided) { leads(diagram, from, to, avoided) }
+  } by {
+    is_witness(diagram, Path { steps: [from] + path.steps }, from, to, avoided)
+  }
+}
+
+pub proof fn ends_at_steps(diagram: Diagram, from: Str, to: Str, avoided: Str?) {
+  require is_closed(diagram), diagram.steps.has(from), leads(diagram, from, to, avoided)
+  claim diagram.steps.has(to)
+
+  prove every path: Path {
+    if is_path(diagram, path.steps, from, to, avoided) { diagram.steps.has(to) }
+  } by {
+    if path.steps.size > 1 {
+      points_at_a_step(diagram, path.steps[path.steps.size - 2], to)
+    }
+  }
+}
+
+proof fn points_at_a_step(diagram: Diagram, from: Str, to: Str) {
+  require is_closed(diagram), has_transition(diagram, from, to)
+  claim diagram.steps.has(to)
+
+  step = diagram.steps.get(from) else return
+  prove every _, target in step.transitions { diagram.steps.has(target) }
 }
 
 proof fn leads_back(diagram: Diagram, backward: Diagram, from: Str, to: Str, avoided: Str?) {

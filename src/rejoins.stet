@@ -81,10 +81,20 @@ pub spec fn lands_at(
   first: Str,
   landing: Str,
 ) -> Bool {
-  is_outside(was, old_target, landing) and any path: Path {
-    is_path(now, path.steps, first, landing, none)
-      and every i in 0..path.steps.size - 1 { not is_outside(was, old_target, path.steps[i]) }
-  }
+  is_outside(was, old_target, landing)
+    and any path: Path { is_way_out(was, now, old_target, path.steps, first, landing) }
+}
+
+pub spec fn is_way_out(
+  was: Diagram,
+  now: Diagram,
+  old_target: Str,
+  steps: [Text],
+  first: Str,
+  landing: Str,
+) -> Bool {
+  is_path(now, steps, first, landing, none)
+    and every i in 0..steps.size - 1 { not is_outside(was, old_target, steps[i]) }
 }
 
 // It's one of the client's steps, and isn't in the lane.
@@ -329,4 +339,17 @@ proof fn rejoin_turns_off(was: Diagram, now: Diagram, step: Str, link: Link) {
       and former_target(was, now, link) is some(target)
       and not leads(was, target, step, none)
   }
+}
+
+pub proof fn shows_a_landing(
+  was: Diagram,
+  now: Diagram,
+  old_target: Str,
+  way: Path,
+  first: Str,
+  landing: Str,
+) {
+  require is_outside(was, old_target, landing),
+    is_way_out(was, now, old_target, way.steps, first, landing)
+  claim lands_at(was, now, old_target, first, landing)
 }
