@@ -138,20 +138,31 @@ skipped, and that they hold for every path through the diagram:
 
 - An upgrade keeps each mandatory step and its mark. Wherever an order had to pass that step to get
   from the start, a step or a transition to another step, it still has to, and no new ending can be
-  reached without it. Following a transition through a change of its label is only tested.
+  reached without it. That follows a transition through a change of its label too.
 - An upgrade adds no shortcut past a mandatory step, and the search for one finds nothing else. In
   particular, no added transition jumps over the step on any of the client's routes, whatever
-  exemptions they have. Which transitions count as relabeled, and the `path`, are only tested.
+  exemptions they have. The `path` is only tested.
 - An upgrade lets no lane rejoin beyond a mandatory step, as defined above, and the search for one
   finds nothing else. In particular, say orders turned off one of the client's routes ahead of the
   step, and couldn't get to some step after it on that route. If the same transition now takes them
-  there, they rejoin where the mandatory step is still ahead. Relabels and the `path` are only
-  tested here too.
+  there, they rejoin where the mandatory step is still ahead. The `path` is only tested here too.
 - In every stored diagram, each step can be reached from the start and can reach an ending. Every
   such diagram within the limits is accepted, unless it points at a missing step or leaves an ending.
 
 It's also proved that:
 
+- The transitions that count as relabeled, in those checks and in the merge, are exactly the ones
+  that NOTES.md describes.
+- An upgrade goes live exactly when its draft has no dispute, is within the limits, has sound paths
+  and passes those checks. A mandatory step is flagged exactly when it fails one of them.
+- An unchanged diagram has no way around a mandatory step. Nor does a draft gain one from a new step
+  that only leads on to its transition's target, whatever else the upgrade changes.
+- For every route and job, a saved change of revision keeps the client's marks and opens no way
+  around them. What's saved is the upgrade of their stored workflow between those two published
+  revisions, with no conflict left. This rests on a check at each save, that the upgrade was worked
+  out from diagrams with the same steps and transitions as the stored ones.
+- Only `POST /workflow` makes a new workflow, and only `PUT /workflow` edits one. So a client who
+  has conflicts keeps their diagram.
 - An upgrade to a revision that the client has reached gives no new workflow, however it's settled.
 - A merge that has a dispute gives no new workflow, and one that's held up names a conflict.
 - A merge keeps every step that the client added. Where in the diagram it goes is only tested.
@@ -159,8 +170,9 @@ It's also proved that:
 Checked as each change is saved: only the vendor publishes, revisions never change, a client changes
 only their own workflow, and it moves on one version at a time and never to an older revision.
 
-The proofs are about the functions that accept a diagram and work out an upgrade. That the routes and
-the rollout give them the right diagrams, and save what they return, is only tested.
+The proofs are about calls that return. That a merge doesn't panic or run out of time, that the
+routes and the rollout do save a clean upgrade, and that they pass on the client's own choices, are
+only tested.
 
 Also only tested: which changes are recognized and how they combine, on examples and generated edits;
 that harmless upgrades aren't flagged; the routes, and that they keep clients' diagrams private; and

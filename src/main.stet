@@ -18,6 +18,7 @@ import ./revisions
 import ./rollout
 import ./state { database, vendor_role }
 import ./upgrading
+import ./workflow
 
 claim never uses private_rows.read_as except [
   access.own_workflow,
@@ -26,6 +27,11 @@ claim never uses private_rows.read_as except [
   access.progress,
   state.State.rules,
 ]
+
+// The store's rules cover a change of revision. Nothing but the client's own request changes their
+// diagram in any other way, so one who has conflicts keeps it.
+claim never uses workflow.Workflow.edited except [customizing.replace_workflow]
+claim never uses workflow.Workflow.new except [customizing.start]
 
 fn add_routes(edit router: http.Router<Text>) {
   accounts.add_routes(edit router)

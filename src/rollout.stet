@@ -7,7 +7,7 @@ import server/jobs
 import server/saved_state { Operator, Tx }
 import ./access
 import ./state { Holdup, State, database }
-import ./workflow { Outcome }
+import ./workflow { Attempt }
 
 // A job holds the id of the last client who has been given an upgrade job, or "" at first.
 data Announcements {}
@@ -67,9 +67,6 @@ fn schedule(edit tx: Tx, client: Str) {
   if Upgrades {}.count_for(tx, client) == 0 { Upgrades {}.add(edit tx, client, client) }
 }
 
-// What came of merging this revision into this version of a workflow.
-data Attempt { revision: Int, version: Int, outcome: Outcome }
-
 // Returns none if the client has left.
 fn attempt_upgrade(operator: Operator, client: Str) -> Attempt? {
   (workflow, upgrade) = {
@@ -78,19 +75,13 @@ fn attempt_upgrade(operator: Operator, client: Str) -> Attempt? {
     (workflow, state.upgrade_for(workflow, state.latest_revision()))
   }
 
-  outcome = cores.compute(() => workflow.upgraded(upgrade, :choices(Map())))
+  cores.compute(() => Attempt(workflow, upgrade, :choices(Map())))
     else fail error.unavailable("the merge was put off")
-  Attempt { revision: upgrade.revision, version: workflow.version, outcome }
 }
 
-fn save_attempt(
-  edit state: State,
-  edit tx: Tx,
-  operator: Operator,
-  client: Str,
-  attempt: Attempt?,
-) {
-  Attempt { revision, version, outcome } = attempt else return
+fn save_attempt(edit state: State, edit tx: Tx, operator: Operator, client: Str, made: Attempt?) {
+  attempt = made else return
+  (revision, version) = (attempt.upgrade.revision, attempt.workflow.version)
   current = access.workflow_for_rollout(state, operator, client) else return
 
   // Whatever changed during the merge found this job still queued, and so didn't add another.
@@ -99,8 +90,8 @@ fn save_attempt(
   }
 
   tx.act_for(operator, client)
-  match outcome {
-    :upgraded(next) => state.save_workflow(tx, next)
+  match attempt.outcome {
+    :upgraded(_) => state.save_upgrade(tx, attempt)
     :blocked(conflicts) => {
       conflict_count = conflicts.disputes.size + conflicts.problems.size
       state.holdups.put(client, Holdup { revision, version, conflict_count })

@@ -3,8 +3,11 @@ import error
 import server/private_rows { Private }
 import server/saved_state { Tx }
 import server/store
+import ./access
+import ./diagram { Diagram }
+import ./mandatory { is_respected }
 import ./soundness { Accepted }
-import ./workflow { Upgrade, Workflow }
+import ./workflow { Attempt, Upgrade, Workflow }
 
 // The vendor's accounts have this role, and clients have none.
 pub const vendor_role = 1
@@ -45,6 +48,23 @@ pub fn State.save_workflow(edit self, tx: Tx, take workflow: Workflow) {
   @workflows.put(tx.user_id, Private(tx.user_id, workflow))
 }
 
+// Saves the workflow that an attempt led to, if it led to one. Check first that the stored version
+// is the one that was merged.
+pub fn State.save_upgrade(edit self, tx: Tx, attempt: Attempt) {
+  claim upgrades_keep_marks(old self, self) and upgrades_are_settled(old self, self)
+
+  :upgraded(next) = attempt.outcome else return
+  current = access.workflow_to_change(self, tx)
+  if not attempt.is_for(current, @upgrade_for(current, attempt.upgrade.revision)) {
+    panic("a workflow's version and a revision's number each stand for one diagram")
+  }
+
+  prove @workflow_of(tx.user_id) is some(was) and identical(was, current)
+  prove are_respected(current, attempt.workflow.accepted.diagram, next)
+  prove keeps_marks(current, next) and @is_settled_upgrade(current, next)
+  @save_workflow(tx, next)
+}
+
 // The library calls this as the member who has left.
 pub fn State.remove_member(edit self, edit tx: Tx, _member_id: Str) {
   // A new table won't compile until it's listed here.
@@ -82,5 +102,60 @@ pub State is saved_state.Stored {
     })
 
     tx.guard_rule("a workflow moves on a version at a time, and never back", moves_forward)
+
+    // These two would take seconds to check, so they're only proved.
+    if not tx.skips_proof {
+      proved require upgrades_keep_marks(before, after)
+      proved require upgrades_are_settled(before, after)
+    }
+  }
+}
+
+pub spec fn upgrades_keep_marks(before: State, after: State) -> Bool {
+  every client: Text {
+    if before.workflow_of(client) is some(was) and after.workflow_of(client) is some(now) {
+      now.revision == was.revision or keeps_marks(was, now)
+    }
+  }
+}
+
+pub spec fn upgrades_are_settled(before: State, after: State) -> Bool {
+  every client: Text {
+    if before.workflow_of(client) is some(was) and after.workflow_of(client) is some(now) {
+      now.revision == was.revision or before.is_settled_upgrade(was, now)
+    }
+  }
+}
+
+spec fn State.workflow_of(self, client: Str) -> Workflow? {
+  stored = try @workflows.row(client)
+  stored.read(private_rows.read_as(stored.owner))
+}
+
+// The same steps are mandatory, and there's no new way around any of them. The diagram that was
+// checked may list the stored one's steps and transitions in another order.
+spec fn keeps_marks(was: Workflow, now: Workflow) -> Bool {
+  opaque
+
+  now.mandatory == was.mandatory and any checked: Diagram { are_respected(was, checked, now) }
+}
+
+spec fn are_respected(was: Workflow, checked: Diagram, now: Workflow) -> Bool {
+  checked == was.accepted.diagram
+    and every step in was.mandatory { is_respected(checked, now.accepted.diagram, step) }
+}
+
+// It's what comes of upgrading between those two published revisions, with no conflict left.
+spec fn State.is_settled_upgrade(self, was: Workflow, now: Workflow) -> Bool {
+  opaque
+
+  base = @revisions.row(was.revision) else return false
+  target = @revisions.row(now.revision) else return false
+  any attempt: Attempt {
+    attempt.workflow == was
+      and attempt.upgrade.base == base.standard.diagram
+      and attempt.upgrade.standard == target.standard.diagram
+      and attempt.outcome is :upgraded(next)
+      and identical(next, now)
   }
 }

@@ -11,7 +11,7 @@ import ./problems { Problem }
 import ./replies { WorkflowReply }
 import ./rollout
 import ./state { database }
-import ./workflow { Conflicts, Settlement, Workflow }
+import ./workflow { Attempt, Conflicts, Settlement, Workflow }
 
 pub fn add_routes(edit router: http.Router<Text>) {
   // The largest merge takes seconds. It's made in `database.read`, so other requests go on.
@@ -82,10 +82,10 @@ data Blocked is Json {
 // that the workflow is still the one that was merged.
 fn apply(caller: SignedIn<Text>, request: Request, wanted: Wanted) -> Response {
   settlement = wanted.settlement()
-  (seen_version, outcome) = database.read(request, state => {
+  attempt = database.read(request, state => {
     workflow = access.own_workflow(state, caller)
     upgrade = state.upgrade_for(workflow, wanted.revision)
-    (workflow.version, workflow.upgraded(upgrade, settlement))
+    Attempt(workflow, upgrade, settlement)
   })
 
   database.write(request, caller, (state, tx) => {
@@ -94,10 +94,10 @@ fn apply(caller: SignedIn<Text>, request: Request, wanted: Wanted) -> Response {
     // This comes before the version, so that a repeated request gets no error.
     if current.revision >= wanted.revision { return applied(:already_applied, current) }
     current.check_version(wanted.version)
-    current.check_version(seen_version)
-    match outcome {
+    current.check_version(attempt.workflow.version)
+    match attempt.outcome {
       :upgraded(next) => {
-        state.save_workflow(tx, next)
+        state.save_upgrade(tx, attempt)
         rollout.retry_if_behind(state, edit tx, next.revision)
         applied(:upgraded, next)
       }

@@ -30,6 +30,10 @@ pub fn Workflow.edited(self, take accepted: Accepted, take mandatory: Set<StepId
     result.revision == @revision and result.version == @version + 1
   }
 
+  claim if succeeds {
+    identical(result.accepted, old accepted) and identical(result.mandatory, old mandatory)
+  }
+
   if not mandatory.all(id => accepted.diagram.steps.has(id)) {
     fail error.new(422, "each mandatory step has to be in the diagram", code: "unknown_step")
   }
@@ -127,6 +131,30 @@ pub fn Workflow.draft(self, upgrade: Upgrade, settlement: Settlement) -> Draft {
       merge.merge(sides, @mandatory, choices)
     }
   }
+}
+
+// What came of an upgrade, along with all that it was worked out from. A merge is too slow to make
+// or check while a change is being saved, so this carries the proof there.
+pub type Attempt {
+  pub readonly workflow: Workflow,
+  pub readonly upgrade: Upgrade,
+  pub readonly settlement: Settlement,
+  pub readonly outcome: Outcome,
+}
+  claim @workflow.upgraded(@upgrade, @settlement) returns _
+  claim identical(@outcome, @workflow.upgraded(@upgrade, @settlement))
+
+pub fn Attempt.new(
+  take workflow: Workflow,
+  take upgrade: Upgrade,
+  take settlement: Settlement,
+) -> Attempt {
+  outcome = workflow.upgraded(upgrade, settlement)
+  Attempt { workflow, upgrade, settlement, outcome }
+}
+
+pub fn Attempt.is_for(self, workflow: Workflow, upgrade: Upgrade) -> Bool {
+  @workflow == workflow and @upgrade == upgrade
 }
 
 // However it's settled the second time.

@@ -324,3 +324,14 @@ test "steps that only lead on are never a way around, whatever the client has dr
   corrected = edited(edit rng, client, "s", 6, [Move.insert])
   expect workflow.upgraded(upgrade, :corrected(corrected)) is :upgraded(_)
 }
+
+test "an attempt is only for the workflow and the revisions that it was worked out from" {
+  (workflow, upgrade) = (customized(audit, ["audit"]), upgrade_by(express))
+  attempt = Attempt(workflow, upgrade, :choices(Map()))
+  expect attempt.is_for(workflow, upgrade)
+
+  // These have the same version and revision numbers.
+  expect not attempt.is_for(each(customized(audit, ["pack"]), customized([])), upgrade)
+  expect not attempt.is_for(workflow, upgrade_by([]))
+  expect not attempt.is_for(workflow, Upgrade { ..upgrade, base: upgrade.standard })
+}
