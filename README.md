@@ -165,7 +165,16 @@ It's also proved that:
   has conflicts keeps their diagram.
 - An upgrade to a revision that the client has reached gives no new workflow, however it's settled.
 - A merge that has a dispute gives no new workflow, and one that's held up names a conflict.
-- A merge keeps every step that the client added. Where in the diagram it goes is only tested.
+- A merge keeps every step that the client added, and each new step of the vendor's that it points
+  at.
+- If only one side changed a step's name, whether it's an ending, a transition or the start, the
+  merge has that change, whatever else is in dispute. So the vendor's changes arrive, and a client's
+  inserted step stays on its transition. It stays there if the vendor redirects or removes the
+  transition too, unless the client chooses the vendor's side in some dispute.
+
+  This leaves out a step that either side removed, a transition from or to one, and a transition
+  that was relabeled. Those are only tested, as are two insertions on one transition, and where a
+  new step leads on to.
 
 Checked as each change is saved: only the vendor publishes, revisions never change, a client changes
 only their own workflow, and it moves on one version at a time and never to an older revision.

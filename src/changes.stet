@@ -85,6 +85,12 @@ fn link_changes(base: Diagram, edited: Diagram) -> List<Change> {
 
 // Returns none unless the link now leads through new steps to where it led before.
 pub fn insertion(base: Diagram, edited: Diagram, link: Link) -> Insertion? {
+  claim if result is some(found) {
+    edited.target(link) is some(first)
+      and not base.steps.has(first)
+      and every id in found.steps { not base.steps.has(id) }
+  }
+
   before = try base.target(link)
   detour = detour_from(base, edited, try edited.target(link))
   if detour.new_steps.is_empty() or not detour.landings.has(before) { return none }
@@ -103,8 +109,16 @@ pub fn insertion(base: Diagram, edited: Diagram, link: Link) -> Insertion? {
 data Detour { new_steps: Set<StepId> = Set(), landings: Set<StepId> = Set() }
 
 fn detour_from(base: Diagram, edited: Diagram, first: StepId) -> Detour {
+  claim every id in result.new_steps { not base.steps.has(id) }
+  claim if base.steps.has(first) { result.new_steps.is_empty() }
+
   var detour = Detour {}, waiting: List<StepId> = [first]
   while waiting.pop() is some(id) {
+    invariant every added in detour.new_steps { not base.steps.has(added) }
+    invariant if base.steps.has(first) {
+      detour.new_steps.is_empty() and every next in waiting { next == first }
+    }
+
     if base.steps.has(id) {
       detour.landings.add(id)
     } else if edited.steps.get(id) is some(step) and detour.new_steps.add(id) {

@@ -2,12 +2,12 @@
 //
 // The early passes rewrite the two sides so that they agree wherever their changes can be combined.
 // The last pass takes each part from whichever side changed it.
-part merge/insertions, merge/labels, merge/removals
+part merge/insertions, merge/labels, merge/promises, merge/removals
 
 import ./changes { Insertion }
 import ./diagram { Diagram, Label, Link, Step, StepId, Transition }
 import ./disputes { Choices, Dispute, Referee, Side, Subject }
-import ./relabels
+import ./relabels { is_relabel }
 
 // `base` is the revision of the standard that both the vendor and the client changed.
 pub data Sides { base: Diagram, vendor: Diagram, client: Diagram }
@@ -20,12 +20,45 @@ pub fn merge(take sides: Sides, mandatory: Set<StepId>, choices: Choices) -> Dra
     (old sides.base).steps.has(id) or result.diagram.steps.has(id)
   }
 
+  // Whatever else is in dispute, a change that only one side made comes through.
+  claim every id: StepId {
+    if (old sides).is_kept(id) { (old sides).takes_step_changes(id, result.diagram) }
+  }
+
+  claim every link: Link {
+    if (old sides).has_kept_ends(link) and not (old sides).is_relabeled(link) {
+      (old sides).takes_link_change(link, result.diagram)
+    }
+  }
+
+  claim (old sides).has_vendors_steps(result.diagram)
+
+  // The client's step stays on its link even if the vendor redirects or removes that.
+  claim every link: Link {
+    if (old sides).has_kept_ends(link)
+        and not (old sides).is_relabeled(link)
+        and (old sides).has_only_clients_step(link)
+        and never_picks_vendor(choices) {
+      result.diagram.target(link) == (old sides).client.target(link)
+    }
+  }
+
+  spec given = sides
   var referee = Referee { choices }
   sides.align_labels(edit referee)
   sides.carry_insertions(remover: :vendor, staying: mandatory)
   sides.carry_insertions(remover: :client, staying: Set())
   sides.settle_removals(mandatory, edit referee)
+  spec settled = sides
+  prove keeps_steps(given, settled)
+  prove every link: Link {
+    if given.has_kept_ends(link) and not given.is_relabeled(link) {
+      keeps_link(given, settled, link) and settled.has_kept_source(link)
+    }
+  }
+
   sides.chain_insertions()
+  prove keeps_steps(given, sides) and identical(referee.choices, choices)
   diagram = sides.combine(edit referee)
   Draft { diagram, disputes: referee.unsettled }
 }
@@ -57,9 +90,31 @@ fn Sides.combine(self, edit referee: Referee) -> Diagram {
     if @is_client_addition(id) { result.steps.has(id) }
   }
 
+  claim every id: StepId {
+    if @is_kept(id) { @takes_step_changes(id, result) }
+  }
+
+  claim every link: Link {
+    if @has_kept_source(link) { @is_combined(link, old referee.choices, result.target(link)) }
+  }
+
+  claim @has_vendors_steps(result)
+
   start = @combine_link(:start, edit referee) else panic("both sides have a start")
   var steps = Map<StepId, Step>()
   for id, step in @client.steps {
+    invariant identical(referee.choices, old referee.choices)
+    invariant every done: StepId {
+      if @is_client_addition(done) { _rest.has(done) or steps.has(done) }
+    }
+
+    invariant every done: StepId {
+      if @is_kept(done) {
+        _rest.has(done)
+          or (steps.get(done) is some(made) and @is_combined_step(done, old referee.choices, made))
+      }
+    }
+
     if @vendor.steps.get(id) is some(vendors) {
       steps[id] = @combine_step(id, vendors, step, edit referee)
     } else if not @base.steps.has(id) {
@@ -67,19 +122,39 @@ fn Sides.combine(self, edit referee: Referee) -> Diagram {
     }
   }
 
-  // A new step of the vendor's is left out if the client chose against every way to it.
-  var waiting = Diagram { start, steps }.links().map(((_, target)) => target)
+  @with_vendors_steps(Diagram { start, steps })
+}
+
+// A new step of the vendor's is left out if the client chose against every way to it.
+fn Sides.with_vendors_steps(self, take merged: Diagram) -> Diagram {
+  claim result.start == old merged.start and @has_vendors_steps(result)
+  claim every id, step in old merged.steps { identical(result.steps.get(id), some(step)) }
+
+  var waiting = merged.links().map(((_, target)) => target)
   while waiting.pop() is some(id) {
-    if steps.has(id) or @base.steps.has(id) { continue }
+    invariant merged.start == old merged.start
+    invariant every kept, step in old merged.steps { identical(merged.steps.get(kept), some(step)) }
+    invariant every link: Link {
+      if merged.target(link) is some(to) and @vendor.steps.has(to) and not @base.steps.has(to) {
+        merged.steps.has(to) or waiting.has(to)
+      }
+    }
+
+    if merged.steps.has(id) or @base.steps.has(id) { continue }
     step = @vendor.steps.get(id) else continue
     waiting.append(step.transitions.values())
-    steps[id] = step
+    merged.steps[id] = step
   }
 
-  Diagram { start, steps }
+  merged
 }
 
 fn Sides.combine_step(self, id: StepId, vendor: Step, client: Step, edit referee: Referee) -> Step {
+  proved require identical(@vendor.steps.get(id), some(vendor)),
+    identical(@client.steps.get(id), some(client))
+  claim identical(referee.choices, old referee.choices)
+  claim if @is_kept(id) { @is_combined_step(id, old referee.choices, result) }
+
   base = @base.steps.get(id) else {
     // Two new steps may share an id by chance, so their parts are never mixed.
     if vendor == client { return client }
@@ -98,7 +173,27 @@ fn Sides.combine_step(self, id: StepId, vendor: Step, client: Step, edit referee
     is_ending: if client.is_ending == base.is_ending { vendor.is_ending } else { client.is_ending },
   }
 
-  for label in Set.of(client.transitions.keys() + vendor.transitions.keys()) {
+  spec named = step
+  labels = Set.of(client.transitions.keys() + vendor.transitions.keys())
+  prove every label: Label {
+    labels.has(label) == (client.transitions.has(label) or vendor.transitions.has(label))
+  }
+
+  for label in labels {
+    invariant identical(referee.choices, old referee.choices)
+    invariant step.name == named.name and step.is_ending == named.is_ending
+    invariant every done: Label {
+      if _rest.has(done) or not labels.has(done) {
+        not step.transitions.has(done)
+      } else {
+        @is_combined(
+          :transition(Transition { from: id, label: done }),
+          old referee.choices,
+          step.transitions.get(done),
+        )
+      }
+    }
+
     link: Link = :transition(Transition { from: id, label })
     if @combine_link(link, edit referee) is some(target) { step.transitions[label] = target }
   }
@@ -108,6 +203,9 @@ fn Sides.combine_step(self, id: StepId, vendor: Step, client: Step, edit referee
 
 // Returns none if the merge has no such link.
 fn Sides.combine_link(self, link: Link, edit referee: Referee) -> StepId? {
+  claim identical(referee.choices, old referee.choices)
+  claim @is_combined(link, old referee.choices, result)
+
   (vendor, client) = (@vendor.target(link), @client.target(link))
   side = changed_side(@base.target(link), vendor, client)
     else referee.decide(disputes.link_subject(link), pointing(vendor), pointing(client))

@@ -5,9 +5,12 @@ part of merge
 // The client's steps go first if they can, so that no way out of the vendor's goes around them.
 fn Sides.chain_insertions(edit self) {
   claim keeps_client_additions(old self, self)
+  claim keeps_steps(old self, self) and chains_fairly(old self, self)
 
   before = copy self
   for (link, old_target) in before.base.links() {
+    invariant keeps_steps(old self, self) and chains_fairly(old self, self)
+
     vendors = before.vendor.target(link) else continue
     clients = before.client.target(link) else continue
     if changed_side(old_target, vendors, clients) is not none { continue }
@@ -28,12 +31,22 @@ fn Sides.chain_insertions(edit self) {
 
 // Whether this side inserted that step along the link too, behind others of its own.
 fn Sides.passes_through(self, side: Side, link: Link, step: StepId) -> Bool {
+  claim if result {
+    @of(side).target(link) is some(first) and not @base.steps.has(first)
+  }
+
   changes.insertion(@base, @of(side), link) is some(insertion) and insertion.steps.has(step)
 }
 
 // The side's insertion along the link, if it can lead on to the other side's target without sending
 // there any order that comes into it by another link.
 fn Sides.movable_insertion(self, side: Side, link: Link) -> Insertion? {
+  claim if result is some(found) {
+    @of(side).target(link) is some(first)
+      and not @base.steps.has(first)
+      and every id in found.steps { not @base.steps.has(id) }
+  }
+
   (own, other) = (@of(side), @of(side.other()))
   insertion = try changes.insertion(@base, own, link)
   steps = Set.of(insertion.steps)
@@ -51,7 +64,19 @@ fn Sides.movable_insertion(self, side: Side, link: Link) -> Insertion? {
 }
 
 fn lead_on(edit diagram: Diagram, insertion: Insertion, new_target: StepId) {
+  claim every other: StepId { keeps_step(old diagram, diagram, other) }
+  claim every link: Link {
+    diagram.target(link) == (old diagram).target(link)
+      or (link is :transition(it) and insertion.steps.has(it.from))
+  }
+
   for id in insertion.steps {
+    invariant every other: StepId { keeps_step(old diagram, diagram, other) }
+    invariant every link: Link {
+      diagram.target(link) == (old diagram).target(link)
+        or (link is :transition(it) and insertion.steps.has(it.from))
+    }
+
     for _, edit target in diagram.steps[id].transitions {
       if target == insertion.before { target = new_target }
     }

@@ -5,13 +5,27 @@ part of merge
 // it for the same one.
 fn Sides.align_labels(edit self, edit referee: Referee) {
   claim keeps_client_additions(old self, self)
+  claim keeps_steps(old self, self) and keeps_unrelabeled_links(old self, self)
+  claim identical(referee.choices, old referee.choices)
 
-  by_vendor = Map.of(relabels.between(@base, @vendor), it => (it.transition, it.new_label))
-  by_client = Map.of(relabels.between(@base, @client), it => (it.transition, it.new_label))
+  (by_vendor, by_client) = (new_labels(@base, @vendor), new_labels(@base, @client))
   for transition in Set.of(by_vendor.keys() + by_client.keys()) {
+    invariant keeps_steps(old self, self) and keeps_unrelabeled_links(old self, self)
+    invariant identical(referee.choices, old referee.choices)
+
     Transition { from, label } = transition
     vendors = label_in(@vendor, transition, by_vendor)
     clients = label_in(@client, transition, by_client)
+    prove by_vendor.has(transition) or by_client.has(transition)
+    prove (old self).is_relabeled(:transition(transition))
+    prove if vendors is some(it) {
+      (old self).is_relabeled(:transition(Transition { from, label: it }))
+    }
+
+    prove if clients is some(it) {
+      (old self).is_relabeled(:transition(Transition { from, label: it }))
+    }
+
     subject = Subject { kind: :label, step: from, label }
     side = changed_side(some(label), vendors, clients)
       else referee.decide(subject, labeling(vendors), labeling(clients))
@@ -20,7 +34,7 @@ fn Sides.align_labels(edit self, edit referee: Referee) {
     // Against a removal, the relabeled transition counts as a new one, which stays or goes.
     old_label = losing else continue
     new_label = winning else {
-      @of(side.other()).steps[from].transitions.swap_remove(old_label)
+      remove_transition(edit @of(side.other()), Transition { from, label: old_label })
       continue
     }
 
@@ -28,18 +42,41 @@ fn Sides.align_labels(edit self, edit referee: Referee) {
     link: Link = :transition(Transition { from, label: new_label })
     if old_label != new_label and @of(side.other()).target(link) is not none { continue }
 
-    @base.relabel(transition, new_label)
-    @of(side.other()).relabel(Transition { from, label: old_label }, new_label)
+    relabel(edit @base, transition, new_label)
+    relabel(edit @of(side.other()), Transition { from, label: old_label }, new_label)
   }
 }
 
+fn new_labels(base: Diagram, edited: Diagram) -> Map<Transition, Label> {
+  claim every it, new_label in result { is_relabel(base, edited, it.from, it.label, new_label) }
+
+  Map.of(relabels.between(base, edited), it => (it.transition, it.new_label))
+}
+
+fn relabel(edit diagram: Diagram, transition: Transition, new_label: Label) {
+  claim every id: StepId { keeps_step(old diagram, diagram, id) }
+  claim every link: Link {
+    diagram.target(link) == (old diagram).target(link)
+      or (link is :transition(it)
+        and it.from == transition.from
+        and (it.label == transition.label or it.label == new_label))
+  }
+
+  diagram.relabel(transition, new_label)
+}
+
+fn remove_transition(edit diagram: Diagram, transition: Transition) {
+  claim every id: StepId { keeps_step(old diagram, diagram, id) }
+  claim every link: Link {
+    diagram.target(link) == (old diagram).target(link) or link == :transition(transition)
+  }
+
+  diagram.steps[transition.from].transitions.swap_remove(transition.label)
+}
+
 // Returns none if this side removed the transition, but kept its step.
-fn label_in(
-  diagram: Diagram,
-  transition: Transition,
-  new_labels: Map<Transition, Label>,
-) -> Label? {
-  if new_labels.get(transition) is some(new_label) { return new_label }
+fn label_in(diagram: Diagram, transition: Transition, relabeled: Map<Transition, Label>) -> Label? {
+  if relabeled.get(transition) is some(new_label) { return new_label }
   step = diagram.steps.get(transition.from) else return transition.label
   if step.transitions.has(transition.label) { transition.label } else { none }
 }

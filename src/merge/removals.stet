@@ -5,17 +5,22 @@ part of merge
 // between A and C. The steps in `staying` are left for a dispute.
 fn Sides.carry_insertions(edit self, remover: Side, staying: Set<StepId>) {
   claim keeps_client_additions(old self, self)
+  claim keeps_steps(old self, self) and keeps_links_with_kept_ends(old self, self)
 
   before = copy self
   (cut, other) = (before.of(remover), before.of(remover.other()))
   base_links = before.base.links()
   for id, was in before.base.steps {
+    invariant keeps_steps(old self, self) and keeps_links_with_kept_ends(old self, self)
+
     if cut.steps.has(id) or staying.has(id) { continue }
     insertion = sole_insertion(before.base, other, id) else continue
     first = other.target(insertion.along) else panic("an insertion is along a link")
     if cut.steps.has(first) { continue }
 
     for (link, target) in base_links {
+      invariant keeps_steps(old self, self) and keeps_links_with_kept_ends(old self, self)
+
       if target != id or cut.target(link) != insertion.before { continue }
       @of(remover).set_target(link, first)
       @of(remover.other()).steps[id] = was
@@ -38,10 +43,15 @@ fn sole_insertion(base: Diagram, edited: Diagram, id: StepId) -> Insertion? {
 // to stay, its removal is undone here. Any that's left takes effect.
 fn Sides.settle_removals(edit self, mandatory: Set<StepId>, edit referee: Referee) {
   claim keeps_client_additions(old self, self)
+  claim keeps_steps(old self, self) and keeps_links_with_kept_ends(old self, self)
+  claim identical(referee.choices, old referee.choices)
 
   base = copy @base
   var undone = List<(Side, StepId)>()
   for id, was in base.steps {
+    invariant identical(referee.choices, old referee.choices)
+    invariant every it in undone { base.steps.has(it.1) and not @is_kept(it.1) }
+
     subject = Subject { kind: :removal, step: id }
     if not @vendor.steps.has(id) and @client.steps.get(id) is some(step) {
       if step == was and not mandatory.has(id) { continue }
@@ -54,13 +64,31 @@ fn Sides.settle_removals(edit self, mandatory: Set<StepId>, edit referee: Refere
     }
   }
 
-  for (remover, id) in undone { restore(edit @of(remover), base, id) }
+  for (remover, id) in undone {
+    invariant keeps_steps(old self, self) and keeps_links_with_kept_ends(old self, self)
+
+    restore(edit @of(remover), base, id)
+  }
 }
 
 // Puts a step back, along with the links that led to it.
 fn restore(edit diagram: Diagram, base: Diagram, id: StepId) {
+  claim every other: StepId { other == id or keeps_step(old diagram, diagram, other) }
+  claim every it: Link {
+    diagram.target(it) == (old diagram).target(it)
+      or base.target(it) == id
+      or (it is :transition(transition) and transition.from == id)
+  }
+
   diagram.steps[id] = base.steps[id]
   for (link, target) in base.links() {
+    invariant every other: StepId { other == id or keeps_step(old diagram, diagram, other) }
+    invariant every it: Link {
+      diagram.target(it) == (old diagram).target(it)
+        or base.target(it) == id
+        or (it is :transition(transition) and transition.from == id)
+    }
+
     if target == id { diagram.set_target(link, id) }
   }
 }
