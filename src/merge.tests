@@ -224,3 +224,61 @@ test "merging the vendor's changes into their own merge changes nothing" (seed: 
   twice = merged(base, vendor, once.diagram)
   expect not twice.disputes.is_empty() or twice.diagram == once.diagram
 }
+
+// The new steps that an order may pass from the link, before it's back at a step of `base`.
+fn new_steps_along(base: Diagram, diagram: Diagram, link: Link) -> Set<StepId> {
+  var passed = Set<StepId>(), waiting: List<StepId> = [diagram.target(link) else return Set()]
+  while waiting.pop() is some(id) {
+    step = diagram.steps.get(id) else continue
+    if not base.steps.has(id) and passed.add(id) { waiting.append(step.transitions.values()) }
+  }
+
+  passed
+}
+
+// Unlike the merge's claims, this covers transitions that were relabeled or lead to removed steps.
+test "without a dispute, a client's inserted step stays on its transition, whatever the vendor did" (
+  seed: u32,
+) {
+  var rng = random.new(seed)
+  base = any_standard(edit rng)
+  vendor = edited(edit rng, base, "v", 5)
+  client = edited(edit rng, base, "c", 4, [Move.insert, Move.rename, Move.add_transition])
+  draft = merged(base, vendor, client)
+  if not draft.disputes.is_empty() { return }
+
+  found = relabels.between(base, vendor)
+  for (link, _) in base.links() {
+    if not vendor.has_source_of(link) { continue }
+    relabel = found.first_where(it => link == :transition(it.transition))
+    new_link: Link = if relabel is some(it) {
+      :transition(Transition { from: it.transition.from, label: it.new_label })
+    } else {
+      link
+    }
+
+    along = new_steps_along(base, draft.diagram, new_link)
+    expect along.has_all(new_steps_along(base, client, link))
+    expect along.has_all(new_steps_along(base, vendor, new_link))
+  }
+}
+
+test "edits to different steps are never in dispute, and each step is as its side left it" (
+  seed: u32,
+) {
+  var rng = random.new(seed)
+  base = any_standard(edit rng)
+  (vendor, client) = (edited(edit rng, base, "v", 3), edited(edit rng, base, "c", 2))
+  if vendor.start != base.start and client.start != base.start { return }
+  if base.steps.any((id, was) => vendor.steps.get(id) != was and client.steps.get(id) != was) {
+    return
+  }
+
+  draft = merged(base, vendor, client)
+  expect draft.disputes.is_empty()
+  expect draft.diagram.start == if client.start == base.start { vendor.start } else { client.start }
+  for id in base.steps.keys() + vendor.steps.keys() + client.steps.keys() {
+    side = if client.steps.get(id) == base.steps.get(id) { vendor } else { client }
+    expect draft.diagram.steps.get(id) == side.steps.get(id)
+  }
+}
