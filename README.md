@@ -184,6 +184,7 @@ routes and the rollout do save a clean upgrade, and that they pass on the client
 only tested.
 
 Also only tested: which changes are recognized and how they combine, on examples and generated edits;
-that harmless upgrades aren't flagged; the routes, and that they keep clients' diagrams private; and
+that harmless upgrades aren't flagged; the routes, and that no reply to anyone else depends on a
+client's diagram, but for the vendor's count of its conflicts; and
 the rollout, under races, crashes and disk faults. The scripts in test/ run the largest diagrams
 through the built program. The slowest of those merges takes 5 to 10 seconds.

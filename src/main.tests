@@ -6,6 +6,7 @@ import server/request_search
 import server/scenarios {
   Reply, TestClient, anonymous, as_user, becomes_true, day, kill, start, wait,
 }
+import server/two_worlds
 import ./diagram { Diagram }
 import ./sketches { approval, orders, sketch, standard, standard_with, with_edits }
 
@@ -429,6 +430,31 @@ fn set_up_customer(name: Str) -> Customer {
 test "each route keeps clients apart" with scenarios {
   set_time_limit(5m)
   access_test.run(with_server, set_up_customer, [:shared("GET /revisions/*")])
+}
+
+// Ann and Bo are both held up by revision 2. The secret is one of two edits of Ann's, which leave
+// her with as many conflicts. That count is all that the vendor may learn.
+test "nobody else can tell what a client's diagram and marks are" with scenarios {
+  set_time_limit(5m)
+  two_worlds.run(with_server, worlds => {
+    (ann, bo) = (client_with("ann", [own_name]), client_with("bo", [own_name]))
+    vendor = log_in("vendor")
+    _ = publish(vendor, standard_with([rename_pack]))
+    wait(1m)
+
+    plain = edit_body(2, standard_with(["pack: => pack=Crate:"]), [])
+    marked = edit_body(2, with_edits(audited(), [own_name]), ["audit"])
+    reply = worlds.secretly_either(
+      owner: ann,
+      outsiders: [bo, vendor, anonymous()],
+      () => ann.put("/workflow", plain),
+      () => ann.put("/workflow", marked),
+    )
+
+    expect reply.status() == 200
+    wait(1m)
+    expect choose(bo, 2, 2, "name:pack", "client").text_at("status") == "upgraded"
+  })
 }
 
 test "no sequence of requests breaks a rule" (seed: request_search.Seed) with scenarios {
