@@ -14,6 +14,9 @@ SPEC.md is a short brief. These are the decisions that its owner is most likely 
   step only leads back to the transition's old target.
 - **Does a clean merge go live without the client's consent?** Here it does, soon after the vendor
   publishes. Only conflicts wait for the client.
+- **May the vendor see how many conflicts a client has?** Here they may, as well as the client's
+  revision. By publishing trial revisions, they could learn from that count which steps a client
+  has changed or marked, though rule 6 says that nobody else sees the diagram.
 - **Who is a client?** Here one account is one client, and anyone who can reach the service may
   sign up and read the vendor's standard. Several administrators would share an account.
 

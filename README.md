@@ -151,10 +151,11 @@ skipped, and that they hold for every path through the diagram:
 
 It's also proved that:
 
-- The transitions that count as relabeled, in those checks and in the merge, are exactly the ones
-  that NOTES.md describes.
-- An upgrade goes live exactly when its draft has no dispute, is within the limits, has sound paths
-  and passes those checks. A mandatory step is flagged exactly when it fails one of them.
+- The search for relabeled transitions finds exactly those that NOTES.md describes, and the checks
+  above follow each of them.
+- An upgrade to a later revision is accepted exactly when its draft has no dispute, is within the
+  limits, has sound paths and passes those checks. Once the paths are checked, a mandatory step is
+  flagged exactly when it fails one of them.
 - An unchanged diagram has no way around a mandatory step. Nor does a draft gain one from a new step
   that only leads on to its transition's target, whatever else the upgrade changes.
 - For every route and job, a saved change of revision keeps the client's marks and opens no way
@@ -169,12 +170,12 @@ It's also proved that:
   at.
 - If only one side changed a step's name, whether it's an ending, a transition or the start, the
   merge has that change, whatever else is in dispute. So the vendor's changes arrive, and a client's
-  inserted step stays on its transition. It stays there if the vendor redirects or removes the
-  transition too, unless the client chooses the vendor's side in some dispute.
+  inserted step stays on its transition. It stays there if the vendor removes the transition or
+  points it at another old step too, unless the client chooses the vendor's side in some dispute.
 
-  This leaves out a step that either side removed, a transition from or to one, and a transition
-  that was relabeled. Those are only tested, as are two insertions on one transition, and where a
-  new step leads on to.
+  This leaves out a step that either side removed, a transition that led from or to one, and a
+  transition that was relabeled. Those are only tested, as is what happens where both sides put new
+  steps on one transition, and where a new step leads on to.
 
 Checked as each change is saved: only the vendor publishes, revisions never change, a client changes
 only their own workflow, and it moves on one version at a time and never to an older revision.
@@ -183,8 +184,8 @@ The proofs are about calls that return. That a merge doesn't panic or run out of
 routes and the rollout do save a clean upgrade, and that they pass on the client's own choices, are
 only tested.
 
-Also only tested: which changes are recognized and how they combine, on examples and generated edits;
-that harmless upgrades aren't flagged; the routes, and that no reply to anyone else depends on a
-client's diagram, but for the vendor's count of its conflicts; and
-the rollout, under races, crashes and disk faults. The scripts in test/ run the largest diagrams
-through the built program. The slowest of those merges takes 5 to 10 seconds.
+Also only tested: which changes are recognized; that edits to different steps raise no dispute; the
+limits' values; the routes, and that no reply to anyone else depends on a client's diagram, but for
+the vendor's count of its conflicts; and the rollout, under races, crashes and disk faults. The
+scripts in test/ run the largest diagrams through the built program. The slowest of those merges
+takes 5 to 10 seconds.
