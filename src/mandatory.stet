@@ -89,18 +89,6 @@ pub fn problems(was: Diagram, now: Diagram, steps: Set<StepId>) -> List<Problem>
   exits = rejoins.exits_before(was, now, relabeled, steps)
   var found = List<Problem>()
   for step in steps {
-    invariant every problem in found {
-      any done in steps {
-        is_about(problem, now, done) and not is_respected(was, now, done)
-      }
-    }
-
-    invariant every done in steps {
-      _rest.has(done)
-        or is_respected(was, now, done)
-        or any problem in found { is_about(problem, now, done) }
-    }
-
     if problem_with(was, now, step, origins, relabeled, exits) is some(problem) {
       found.push(problem)
     }

@@ -233,9 +233,6 @@ pub proof fn ends_at_steps(diagram: Diagram, from: Str, to: Str, avoided: Str?) 
 proof fn points_at_a_step(diagram: Diagram, from: Str, to: Str) {
   require is_closed(diagram), has_transition(diagram, from, to)
   claim diagram.steps.has(to)
-
-  step = diagram.steps.get(from) else return
-  prove every _, target in step.transitions { diagram.steps.has(target) }
 }
 
 proof fn leads_back(diagram: Diagram, backward: Diagram, from: Str, to: Str, avoided: Str?) {

@@ -91,7 +91,6 @@ pub fn old_targets(was: Diagram, now: Diagram) -> Relabeled {
     invariant every i in 0..at { targets.has(found[i].new_link()) }
 
     Transition { from, label } = relabel.transition
-    prove is_relabel(was, now, from, label, relabel.new_label)
     targets[relabel.new_link()] = was.steps[from].transitions[label]
   }
 
@@ -245,12 +244,6 @@ fn ahead_of_new_labels(before: Step, after: Step, added: Diagram) -> Map<Label, 
         == (after.transitions.has(done)
           and not before.transitions.has(done)
           and not _rest.has(done))
-    }
-
-    invariant every done, ids in ahead {
-      every to: Text {
-        ids.has(to) == leads(added, after.transitions[done], to, none)
-      }
     }
 
     if not before.transitions.has(label) { ahead[label] = reached(added, first) }

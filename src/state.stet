@@ -59,7 +59,6 @@ pub fn State.save_upgrade(edit self, tx: Tx, attempt: Attempt) {
     panic("a workflow's version and a revision's number each stand for one diagram")
   }
 
-  prove @workflow_of(tx.user_id) is some(was) and identical(was, current)
   prove are_respected(current, attempt.workflow.accepted.diagram, next)
   prove keeps_marks(current, next) and @is_settled_upgrade(current, next)
   @save_workflow(tx, next)

@@ -5,14 +5,6 @@ part of mandatory
 pub proof fn no_change_is_no_way_around(was: Diagram, step: Str) {
   require was.steps.has(step), paths.is_closed(was)
   claim is_respected(was, was, step)
-
-  prove every link: Link { former_target(was, was, link) == was.target(link) }
-  prove stays_mandatory(was, was, step)
-  prove every link: Link {
-    every landing: Text { not shortcuts.is_landing(was, was, step, link, landing) }
-  }
-
-  prove every link: Link { not rejoins.is_rejoin(was, was, step, link) }
 }
 
 // Whatever else the upgrade does. So by repeating this, it may insert any number of such steps.
@@ -100,15 +92,6 @@ proof fn inserting_stretches(now: Diagram, longer: Diagram, inserted: Inserted) 
 proof fn stretches_new_steps(was: Diagram, now: Diagram, longer: Diagram, inserted: Inserted) {
   require stretches(now, longer, inserted), not was.steps.has(inserted.id)
   claim stretches(new_steps(was, now), new_steps(was, longer), inserted)
-
-  prove every from: Text {
-    every to: Text {
-      has_transition(new_steps(was, now), from, to)
-          == (not was.steps.has(from) and has_transition(now, from, to))
-        and has_transition(new_steps(was, longer), from, to)
-          == (not was.steps.has(from) and has_transition(longer, from, to))
-    }
-  }
 }
 
 proof fn leads_alike(
@@ -154,12 +137,8 @@ proof fn shortened(
   claim leads(short, inserted.skipped(from), to, avoided)
   decreases steps.size
 
-  if steps.size == 1 {
-    paths.leads_to_itself(short, to, avoided)
-    return
-  }
+  if steps.size == 1 { return }
 
-  prove has_transition(long, from, steps[1])
   shortened(short, long, inserted, steps[1..], steps[1], to, avoided)
   if from != inserted.id {
     paths.leads_from(short, from, inserted.skipped(steps[1]), to, avoided)
@@ -180,16 +159,13 @@ proof fn lengthened(
   claim leads(long, from, to, avoided)
   decreases steps.size
 
-  if steps.size == 1 {
-    paths.leads_to_itself(long, to, avoided)
-    return
-  }
+  if steps.size == 1 { return }
 
-  prove has_transition(short, from, steps[1])
   lengthened(short, long, inserted, steps[1..], steps[1], to, avoided)
   if has_transition(long, from, steps[1]) {
     paths.leads_from(long, from, steps[1], to, avoided)
   } else {
+    // This transition now goes by the new step.
     paths.leads_from(long, inserted.id, steps[1], to, avoided)
     paths.leads_from(long, from, inserted.id, to, avoided)
   }
@@ -239,7 +215,6 @@ proof fn matches_alike(
   first = longer.steps.get(from)?.transitions.get(new_label) else return
   if not was.steps.has(old_target) { return }
   inserting_stretches(now, longer, inserted)
-  stretches_new_steps(was, now, longer, inserted)
   leads_alike(new_steps(was, now), new_steps(was, longer), inserted, first, old_target, none)
 }
 
@@ -357,7 +332,6 @@ proof fn still_no_shortcut(
       leads_alike(new_steps(was, now), new_steps(was, longer), inserted, first, landing, none)
     }
 
-    prove shortcuts.is_landing(was, now, step, link, landing)
     origin = shortcuts.origin_of(was, now, link)
     prove not shortcuts.goes_around(was, now, step, origin, landing)
     prove every to: Text {
@@ -457,15 +431,10 @@ proof fn lands_alike(
   claim rejoins.lands_at(was, now, old_target, inserted.skipped(first), landing)
   decreases steps.size
 
-  if steps.size == 1 {
-    rejoins.shows_a_landing(was, now, old_target, Path { steps }, first, landing)
-    return
-  }
+  if steps.size == 1 { return }
 
-  prove has_transition(longer, first, steps[1])
   lands_alike(was, now, longer, inserted, old_target, steps[1..], steps[1], landing)
   if first == inserted.id { return }
-  prove has_transition(now, first, inserted.skipped(steps[1]))
   prove every path: Path {
     if rejoins.is_way_out(was, now, old_target, path.steps, inserted.skipped(steps[1]), landing) {
       rejoins.lands_at(was, now, old_target, first, landing)

@@ -71,12 +71,6 @@ fn lead_on(edit diagram: Diagram, insertion: Insertion, new_target: StepId) {
   }
 
   for id in insertion.steps {
-    invariant every other: StepId { keeps_step(old diagram, diagram, other) }
-    invariant every link: Link {
-      diagram.target(link) == (old diagram).target(link)
-        or (link is :transition(it) and insertion.steps.has(it.from))
-    }
-
     for _, edit target in diagram.steps[id].transitions {
       if target == insertion.before { target = new_target }
     }

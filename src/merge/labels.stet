@@ -10,9 +10,6 @@ fn Sides.align_labels(edit self, edit referee: Referee) {
 
   (by_vendor, by_client) = (new_labels(@base, @vendor), new_labels(@base, @client))
   for transition in Set.of(by_vendor.keys() + by_client.keys()) {
-    invariant keeps_steps(old self, self) and keeps_unrelabeled_links(old self, self)
-    invariant identical(referee.choices, old referee.choices)
-
     Transition { from, label } = transition
     vendors = label_in(@vendor, transition, by_vendor)
     clients = label_in(@client, transition, by_client)

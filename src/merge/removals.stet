@@ -19,8 +19,6 @@ fn Sides.carry_insertions(edit self, remover: Side, staying: Set<StepId>) {
     if cut.steps.has(first) { continue }
 
     for (link, target) in base_links {
-      invariant keeps_steps(old self, self) and keeps_links_with_kept_ends(old self, self)
-
       if target != id or cut.target(link) != insertion.before { continue }
       @of(remover).set_target(link, first)
       @of(remover.other()).steps[id] = was
@@ -49,7 +47,6 @@ fn Sides.settle_removals(edit self, mandatory: Set<StepId>, edit referee: Refere
   base = copy @base
   var undone = List<(Side, StepId)>()
   for id, was in base.steps {
-    invariant identical(referee.choices, old referee.choices)
     invariant every it in undone { base.steps.has(it.1) and not @is_kept(it.1) }
 
     subject = Subject { kind: :removal, step: id }
@@ -64,11 +61,7 @@ fn Sides.settle_removals(edit self, mandatory: Set<StepId>, edit referee: Refere
     }
   }
 
-  for (remover, id) in undone {
-    invariant keeps_steps(old self, self) and keeps_links_with_kept_ends(old self, self)
-
-    restore(edit @of(remover), base, id)
-  }
+  for (remover, id) in undone { restore(edit @of(remover), base, id) }
 }
 
 // Puts a step back, along with the links that led to it.
