@@ -149,16 +149,33 @@ test "an exempt lane's new cancellation is a way around if the mandatory step ca
   expect way_past_approval(vendor) == ""
 }
 
-// This and the next test show where the check stops. NOTES.md has both as open questions.
+// This shows where the check stops. NOTES.md has it as an open question.
 test "a lane that could already get to a later step may get there in another way" {
   first = notice + ["notify: => notify: vip>pick"]
   expect way_past_approval(["sent>cancelled => sent>pick"], first) == ""
 }
 
-test "a transition that's split in two counts as added, so it has no lane" {
-  split = ["fail>notify => declined>notify expired>notify", "notify: => notify: prepaid>pick"]
-  expect way_past_approval(split, notice) == "credit notify pick"
-  expect way_past_approval(split[..] + ["notify: => notify: retry>credit"], notice) == ""
+const prepaid_or_retry = "notify: => notify: prepaid>pick retry>credit"
+
+test "a transition that's split in two doesn't hide a way around further along its lane" {
+  split = "fail>notify => declined>notify expired>notify"
+  around = each("notify: => notify: prepaid>pick", prepaid_or_retry)
+  expect way_past_approval([split, around], notice) == "credit notify pick"
+  expect way_past_approval([split, "notify: => notify: retry>credit"], notice) == ""
+}
+
+test "nor does moving the lane to another transition, or to the start" {
+  moved = ["fail>notify => fail>cancelled", prepaid_or_retry]
+  way_in = each("recv: => recv: risky>notify", "cancel>cancelled => cancel>notify")
+  expect way_past_approval(moved[..] + [way_in], notice) == "recv notify pick"
+  expect way_past_approval(moved[..] + ["recv: => vet: ok>recv risky>notify; recv:"], notice)
+    == "vet notify pick"
+}
+
+test "a new way into a lane that skips the step isn't excused by a new way back" {
+  vendor = ["recv: => recv: wallet>capture", "capture: => capture: failed>credit"]
+  expect way_past_approval(vendor, card_lane) == "recv capture pick"
+  expect way_past_approval(vendor[1..], card_lane) == ""
 }
 
 test "choosing the vendor's side doesn't remove a mandatory step" {
