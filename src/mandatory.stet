@@ -38,6 +38,33 @@ pub proof fn no_order_ends_without_it(was: Diagram, now: Diagram, step: Str) {
   claim every id, last in now.steps { not (last.is_ending and leads(now, now.start, id, step)) }
 }
 
+// The same harm where the client has exemptions, however the upgrade splits or moves transitions.
+// One of their routes passes the step on its way to `to`. If a link off that route now gets there
+// only by steps that never led to the mandatory one, then it's an old link that already led to one
+// of the two.
+pub proof fn no_side_way_opens(
+  was: Diagram,
+  now: Diagram,
+  route: [Text],
+  turn_at: Int,
+  step_at: Int,
+  link: Link,
+  way: [Text],
+  to: Str,
+) {
+  require 0 <= turn_at < step_at < route.size - 1, is_respected(was, now, route[step_at])
+  require is_path(was, route, was.start, to, none), was.steps.has(to)
+  require every i in 0..route.size {
+    every j in 0..i { route[i] != route[j] }
+  }
+
+  require link is :transition(it) and it.from == route[turn_at]
+  require now.target(link) is some(first) and is_path(now, way, first, to, none)
+  require every i in 0..way.size - 1 { not leads(was, way[i], route[step_at], none) }
+  claim former_target(was, now, link) is some(target)
+    and (leads(was, target, route[step_at], none) or leads(was, target, to, none))
+}
+
 // An order may set out from a step or along a link, even one that was relabeled. That puts it at
 // `old_from` in the old diagram, and at `new_from` in the new.
 pub spec fn is_origin(was: Diagram, now: Diagram, old_from: Str, new_from: Str) -> Bool {

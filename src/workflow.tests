@@ -327,6 +327,37 @@ test "orders that turned off can't rejoin past a mandatory step, whatever exempt
   }
 }
 
+test "a lane can't rejoin past a mandatory step, however the way into it is changed" (seed: u32) {
+  var rng = random.new(seed)
+  base =
+    sketch(with_edits(orders, notice + ["cancel>cancelled => cancel>ack", "ack: ok>cancelled"]))
+  var client = copy base
+  client.steps["credit"].transitions["digital"] = "ship"
+  workflow =
+    Workflow.new(1, soundness.accept(base)).edited(soundness.accept(client), Set.of(["pick"]))
+
+  // The ways into the two lanes are drawn afresh, and each lane may lead back or on.
+  var now = copy client
+  (ahead, lanes): ([StepId], [StepId]) = (["recv", "credit"], ["ack", "notify"])
+  now.steps["recv"].transitions["cancel"] = pick(edit rng, lanes)
+  now.steps["credit"].transitions.swap_remove("fail")
+  for _ in 0..rng.below(4) {
+    label = pick(edit rng, ["fail", "declined", "expired"])
+    now.steps[pick(edit rng, ahead + lanes)].transitions[label] = pick(edit rng, lanes)
+  }
+
+  for id in lanes {
+    if rng.below(4) > 0 { now.steps[id].transitions["retry"] = pick(edit rng, ahead) }
+  }
+
+  _ = soundness.accept(now) catch _ { return }
+  upgrade = Upgrade { revision: 2, base, standard: base }
+  expect workflow.upgraded(upgrade, :corrected(now)) is :upgraded(_)
+  now.steps[pick(edit rng, lanes)].transitions["prepaid"] = pick(edit rng, ["ship", "done"])
+  expect workflow.upgraded(upgrade, :corrected(now)) is :blocked(conflicts)
+    and conflicts.problems is [:mandatory_bypassed(_)]
+}
+
 test "steps that only lead on are never a way around, whatever the client has drawn" (seed: u32) {
   var rng = random.new(seed)
   base = any_standard(edit rng)
