@@ -3,10 +3,6 @@
 ## Open questions
 SPEC.md is a short brief. These are the decisions that its owner is most likely to want to review.
 
-- **Should rule 8 cover a transition that can't be followed?** One that's split in two has no lane,
-  and is only checked as a shortcut. Say `credit: fail→notify` becomes `declined` and `expired`, and
-  `notify` gains `prepaid→pick`. That's held up, but it goes live if `notify` also gains
-  `retry→credit`, since the approval then counts as still ahead.
 - **Is a step "somewhere new" if the lane could already get there?** Here it isn't. If `notify`
   already has `vip→pick`, pointing `sent` at `pick` in place of `cancelled` goes live.
 - **Does rule 7 cover the client's own steps?** Here it covers only new ones. If an upgrade points a

@@ -119,6 +119,9 @@ whether the vendor changes that transition or one further along its lane. They c
 back to the credit check. A rejoin's `path` begins at the step where the orders turned off, follows
 the lane, and ends at the nearest of those later steps.
 
+Both checks follow orders through new steps, and through any of the client's that didn't lead to the
+mandatory one. So giving such a step a way back, such as a retry, excuses none of its other ways on.
+
 The check has limits:
 
 - A diagram can't tell a cancellation from a shortcut. If the mandatory step can lead to
@@ -128,8 +131,7 @@ The check has limits:
   `cancelled` and the small orders that skip it couldn't, a new way to cancel after picking is held
   up too.
 - A step that a lane could already get to isn't somewhere new, so more of its orders may be sent
-  there. And a transition whose new label can't be matched has no lane, so it's only checked as a
-  shortcut.
+  there.
 
 ## What's proved, and what's tested
 
@@ -146,6 +148,9 @@ skipped, and that they hold for every path through the diagram:
   finds nothing else. In particular, say orders turned off one of the client's routes ahead of the
   step, and couldn't get to some step after it on that route. If the same transition now takes them
   there, they rejoin where the mandatory step is still ahead. The `path` is only tested here too.
+- Say a transition off one of the client's routes, ahead of the step, now gets to a step after it on
+  that route, by only steps that didn't lead to the mandatory one. Then the client already had that
+  transition, perhaps under another label, and it led to one of the two.
 - In every stored diagram, each step can be reached from the start and can reach an ending. Every
   such diagram within the limits is accepted, unless it points at a missing step or leaves an ending.
 
@@ -188,4 +193,4 @@ Also only tested: which changes are recognized; that edits to different steps ra
 limits' values; the routes, and that no reply to anyone else depends on a client's diagram, but for
 the vendor's count of its conflicts; and the rollout, under races, crashes and disk faults. The
 scripts in test/ run the largest diagrams through the built program. The slowest of those merges
-takes 5 to 10 seconds.
+takes 10 to 15 seconds.

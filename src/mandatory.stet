@@ -5,9 +5,10 @@ part mandatory/false_alarms
 import ./diagram { Diagram, Label, Link, Step, StepId, Transition, new_steps }
 import ./paths { Path, has_transition, is_path, leads, reached }
 import ./problems { AtStep, Problem, WayAround }
-import ./rejoins { Exit }
+import ./rejoins
 import ./relabels { Relabeled, are_old_targets, former_target }
 import ./shortcuts
+import ./side_ways { is_side_way, lands_at }
 
 // All that an upgrade owes a mandatory step.
 pub spec fn is_respected(was: Diagram, now: Diagram, step: Str) -> Bool {
@@ -63,6 +64,19 @@ pub proof fn no_side_way_opens(
   require every i in 0..way.size - 1 { not leads(was, way[i], route[step_at], none) }
   claim former_target(was, now, link) is some(target)
     and (leads(was, target, route[step_at], none) or leads(was, target, to, none))
+
+  (from, step) = (route[turn_at], route[step_at])
+  paths.is_witness(was, Path { steps: route[..turn_at + 1] }, was.start, from, step)
+  paths.is_witness(was, Path { steps: route[..step_at + 1] }, was.start, step, to)
+  paths.is_witness(was, Path { steps: route[turn_at..step_at + 1] }, from, step, to)
+  paths.is_witness(was, Path { steps: route[step_at..] }, step, to, from)
+  side_ways.shows_a_landing(was, now, step, Path { steps: way }, way[0], to)
+  paths.leads_to_itself(now, to, none)
+  prove rejoins.is_later(was, step, from, to) and shortcuts.comes_before(now, step, to, to)
+
+  // A new link would be a shortcut, and one that led to neither would be a rejoin.
+  prove if former_target(was, now, link) is none { shortcuts.is_landing(was, now, step, link, to) }
+  prove not rejoins.is_rejoin(was, now, step, link)
 }
 
 // An order may set out from a step or along a link, even one that was relabeled. That puts it at
@@ -113,12 +127,9 @@ pub fn problems(was: Diagram, now: Diagram, steps: Set<StepId>) -> List<Problem>
 
   relabeled = relabels.old_targets(was, now)
   origins = origins_to_compare(was, now, relabeled)
-  exits = rejoins.exits_before(was, now, relabeled, steps)
   var found = List<Problem>()
   for step in steps {
-    if problem_with(was, now, step, origins, relabeled, exits) is some(problem) {
-      found.push(problem)
-    }
+    if problem_with(was, now, step, origins, relabeled) is some(problem) { found.push(problem) }
   }
 
   found
@@ -138,17 +149,15 @@ fn problem_with(
   step: Str,
   origins: Set<(Text, Text)>,
   relabeled: Relabeled,
-  exits: [Exit],
 ) -> Problem? {
   proved require are_origins(origins, was, now), are_old_targets(relabeled, was, now)
-  proved require rejoins.are_exits(was, now, step, exits)
   claim (result is none) == is_respected(was, now, step)
   claim if result is some(problem) { is_about(problem, now, step) }
 
   if not now.steps.has(step) { return :mandatory_removed(AtStep { step }) }
   path = way_around(was, now, step, origins)
     else shortcuts.find(was, now, relabeled, step)
-    else rejoins.find(was, now, step, exits)
+    else rejoins.find(was, now, relabeled, step)
   :mandatory_bypassed(WayAround { step, path: try path })
 }
 

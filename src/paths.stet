@@ -217,6 +217,22 @@ pub proof fn leads_from(diagram: Diagram, from: Str, via: Str, to: Str, avoided:
   }
 }
 
+pub proof fn leads_on(diagram: Diagram, from: Str, via: Str, to: Str) {
+  require leads(diagram, from, via, none), leads(diagram, via, to, none)
+  claim leads(diagram, from, to, none)
+
+  prove every there: Path {
+    every onward: Path {
+      if is_path(diagram, there.steps, from, via, none)
+          and is_path(diagram, onward.steps, via, to, none) {
+        leads(diagram, from, to, none)
+      }
+    }
+  } by {
+    is_witness(diagram, Path { steps: there.steps + onward.steps[1..] }, from, to, none)
+  }
+}
+
 pub proof fn ends_at_steps(diagram: Diagram, from: Str, to: Str, avoided: Str?) {
   require is_closed(diagram), diagram.steps.has(from), leads(diagram, from, to, avoided)
   claim diagram.steps.has(to)

@@ -1,10 +1,11 @@
 // Whether an upgrade lets orders that had turned off ahead of a mandatory step rejoin the workflow
 // beyond it. `was` is the client's diagram, and `now` is the one that would replace it. A
 // transition's lane is its old target, and every step that orders could reach from there.
-import ./diagram { Diagram, Link, StepId, Transition }
+import ./diagram { Diagram, Link, Transition }
 import ./paths { Path, is_path, leads, reached }
 import ./relabels { Relabeled, are_old_targets, former_target }
 import ./shortcuts { comes_after, comes_before }
+import ./side_ways { are_side_steps }
 
 pub spec fn has_none(was: Diagram, now: Diagram, step: Str) -> Bool {
   every link: Link { not is_rejoin(was, now, step, link) }
@@ -50,7 +51,15 @@ pub proof fn orders_only_rejoin_ahead_of_it(
     way_in = Path { steps: way[..back + 1] }
     paths.is_witness(now, way_in, way[0], way[back], none)
     paths.is_witness(now, Path { steps: way[back..] }, way[back], to, none)
-    prove lands_at(was, now, old_target, way[0], way[back])
+
+    // The steps before that are new or in the lane, so they're side steps.
+    prove every i in 0..back { not leads(was, way[i], step, none) } by {
+      if was.steps.has(way[i]) and leads(was, way[i], step, none) {
+        paths.leads_on(was, old_target, way[i], step)
+      }
+    }
+
+    side_ways.shows_a_landing(was, now, step, way_in, way[0], way[back])
     prove not goes_around(was, now, step, from, old_target, way[back])
     prove not comes_before(now, step, way[back], to)
   }
@@ -63,7 +72,7 @@ pub spec fn is_rejoin(was: Diagram, now: Diagram, step: Str, link: Link) -> Bool
   old_target = former_target(was, now, link) else return false
   first = now.target(link) else return false
   turns_off(was, step, transition.from, old_target) and any landing: Text {
-    lands_at(was, now, old_target, first, landing)
+    lands_at(was, now, step, old_target, first, landing)
       and goes_around(was, now, step, transition.from, old_target, landing)
   }
 }
@@ -73,33 +82,16 @@ pub spec fn turns_off(diagram: Diagram, step: Str, from: Str, target: Str) -> Bo
   leads(diagram, diagram.start, from, step) and not leads(diagram, target, step, none)
 }
 
-// From `first`, an order can now leave the lane at `landing`, after only its steps and new ones.
+// From `first`, an order can now get to this step outside the lane, after only side steps.
 pub spec fn lands_at(
   was: Diagram,
   now: Diagram,
+  step: Str,
   old_target: Str,
   first: Str,
   landing: Str,
 ) -> Bool {
-  is_outside(was, old_target, landing)
-    and any path: Path { is_way_out(was, now, old_target, path.steps, first, landing) }
-}
-
-pub spec fn is_way_out(
-  was: Diagram,
-  now: Diagram,
-  old_target: Str,
-  steps: [Text],
-  first: Str,
-  landing: Str,
-) -> Bool {
-  is_path(now, steps, first, landing, none)
-    and every i in 0..steps.size - 1 { not is_outside(was, old_target, steps[i]) }
-}
-
-// It's one of the client's steps, and isn't in the lane.
-pub spec fn is_outside(was: Diagram, old_target: Str, id: Str) -> Bool {
-  was.steps.has(id) and not leads(was, old_target, id, none)
+  side_ways.lands_at(was, now, step, first, landing) and not leads(was, old_target, landing, none)
 }
 
 // From the landing, some later step outside the lane comes before the mandatory one.
@@ -124,122 +116,75 @@ pub spec fn is_later(diagram: Diagram, step: Str, from: Str, to: Str) -> Bool {
   comes_after(diagram, step, from, to) and leads(diagram, diagram.start, step, to)
 }
 
-// One of the client's transitions, whose orders can now leave its lane at each of the `landings`.
-pub data Exit { link: Link, from: Text, first: Text, lane: Set<Text>, landings: Set<Text> }
+// A transition that turned off, and whose orders can now leave its lane for each of the `landings`.
+data Exit { link: Link, from: Text, first: Text, lane: Set<Text>, landings: Set<Text> }
 
-// The exits that turn off ahead of any of the mandatory steps, in the order of the new diagram.
-// Following a lane is slow, so it's done once for all of those steps.
-pub fn exits_before(
+// The exits ahead of the mandatory step, in the order of the new diagram.
+fn exits_before(
   was: Diagram,
   now: Diagram,
   relabeled: Relabeled,
-  steps: Set<StepId>,
+  step: Str,
+  side: Diagram,
 ) -> List<Exit> {
-  proved require are_old_targets(relabeled, was, now)
-  claim every step in steps { are_exits(was, now, step, result) }
+  proved require are_old_targets(relabeled, was, now), are_side_steps(side, was, now, step)
+  claim every exit in result { is_exit(was, now, step, exit) }
+  claim every link: Link {
+    if is_rejoin(was, now, step, link) {
+      any exit in result { exit.link == link }
+    }
+  }
 
-  upstream = steps.map(step => paths.upstream_of(was, step))
+  (open, upstream) = (reached(was, was.start, step), paths.upstream_of(was, step))
   var exits = List<Exit>()
   links = now.links()
   for at, (link, first) in links {
-    invariant every exit in exits { is_exit(was, now, exit) }
+    invariant every exit in exits { is_exit(was, now, step, exit) }
     invariant every i in 0..at {
-      every step in steps {
-        if is_rejoin(was, now, step, links[i].0) {
-          any exit in exits { exit.link == links[i].0 }
-        }
+      if is_rejoin(was, now, step, links[i].0) {
+        any exit in exits { exit.link == links[i].0 }
       }
     }
 
     :transition(Transition { from, .. }) = link else continue
     prove (was.target(link) else relabeled.get(link)) == former_target(was, now, link)
     old_target = (was.target(link) else relabeled.get(link)) else continue
-    if not upstream.any(ids => ids.has(from) and not ids.has(old_target)) {
-      // Without this, the search for the invariant's proof is long and only just succeeds.
-      prove every step in steps { not is_rejoin(was, now, step, link) } by {
-        prove not leads(was, from, step, none) or leads(was, old_target, step, none)
-        rejoin_turns_off(was, now, step, link)
-      }
-
-      continue
-    }
+    proof rejoin_turns_off(was, now, step, link)
+    if not open.has(from) or not upstream.has(from) or upstream.has(old_target) { continue }
 
     lane = reached(was, old_target)
-    landings = landings_from(was, now, old_target, lane, first)
+    landings = side_ways.landings_from(was, now, step, side, first).difference(lane)
     if not landings.is_empty() { exits.push(Exit { link, from, first, lane, landings }) }
   }
 
   exits
 }
 
-// Each is an exit, and none that rejoins beyond the step is missing.
-pub spec fn are_exits(was: Diagram, now: Diagram, step: Str, exits: [Exit]) -> Bool {
-  are_real = every exit in exits { is_exit(was, now, exit) }
-  are_real and every link: Link {
-    if is_rejoin(was, now, step, link) {
-      any exit in exits { exit.link == link }
-    }
-  }
-}
-
-pub spec fn is_exit(was: Diagram, now: Diagram, exit: Exit) -> Bool {
+spec fn is_exit(was: Diagram, now: Diagram, step: Str, exit: Exit) -> Bool {
   :transition(transition) = exit.link else return false
   old_target = former_target(was, now, exit.link) else return false
   first = now.target(exit.link) else return false
   has_lane = every id: Text { exit.lane.has(id) == leads(was, old_target, id, none) }
-  exit.from == transition.from and has_lane and every id: Text {
-    exit.landings.has(id) == lands_at(was, now, old_target, first, id)
-  }
-}
-
-fn landings_from(
-  was: Diagram,
-  now: Diagram,
-  old_target: Str,
-  lane: Set<Text>,
-  first: Str,
-) -> Set<Text> {
-  proved require every id: Text { lane.has(id) == leads(was, old_target, id, none) }
-  claim every id: Text { result.has(id) == lands_at(was, now, old_target, first, id) }
-
-  reached(lane_and_new_steps(was, now, lane), first)
-    .filter(id => was.steps.has(id) and not lane.has(id))
-}
-
-// Only these steps, so a path stops where it lands at one of the client's outside the lane.
-fn lane_and_new_steps(was: Diagram, now: Diagram, lane: Set<Text>) -> Diagram {
-  claim every id: Text {
-    identical(
-      result.steps.get(id),
-      if lane.has(id) or not was.steps.has(id) { now.steps.get(id) } else { none },
-    )
-  }
-
-  Diagram {
-    start: now.start,
-    steps: now.steps.filter((id, _) => lane.has(id) or not was.steps.has(id)),
+  is_turnoff = exit.from == transition.from and turns_off(was, step, exit.from, old_target)
+  is_turnoff and has_lane and every id: Text {
+    exit.landings.has(id) == lands_at(was, now, step, old_target, first, id)
   }
 }
 
 // The path along the first exit that rejoins beyond the step, to the nearest step that shows it.
-pub fn find(was: Diagram, now: Diagram, step: Str, exits: [Exit]) -> List<Text>? {
-  proved require are_exits(was, now, step, exits)
+pub fn find(was: Diagram, now: Diagram, relabeled: Relabeled, step: Str) -> List<Text>? {
+  proved require are_old_targets(relabeled, was, now)
   claim (result is none) == has_none(was, now, step)
 
-  open = reached(was, was.start, step)
-  prove every exit in exits {
-    if is_rejoin(was, now, step, exit.link) { exit.turns_off(open, step) }
-  }
-
-  if not exits.any(exit => exit.turns_off(open, step)) { return none }  // This saves the searches.
+  side = side_ways.side_steps(was, now, step)
+  exits = exits_before(was, now, relabeled, step, side)
+  if exits.is_empty() { return none }  // This saves the searches below.
 
   var landings = Set<Text>()
   for at, exit in exits {
-    invariant every i in 0..at {
-      if exits[i].turns_off(open, step) { landings.has_all(exits[i].landings) }
-    }
+    invariant every i in 0..at { landings.has_all(exits[i].landings) }
 
-    if exit.turns_off(open, step) { landings.add_all(exit.landings) }
+    landings.add_all(exit.landings)
   }
 
   beyond = reached(was, step)
@@ -248,24 +193,17 @@ pub fn find(was: Diagram, now: Diagram, step: Str, exits: [Exit]) -> List<Text>?
   for at, exit in exits {
     invariant every i in 0..at { not is_rejoin(was, now, step, exits[i].link) }
 
-    if not exit.turns_off(open, step) { continue }
     later = later_steps(was, step, exit, sources)
     prove every landing in exit.landings { early.has(landing) }
     prove every to in later { beyond.has(to) }
     proof shows_a_rejoin(was, now, step, exit, later, beyond, early)
     if exit.landings.any(landing => early[landing].has_any(later)) {
-      through = lane_and_new_steps(was, now, exit.lane)
-      way = shortcuts.nearest_way(through, now, exit.first, exit.landings, early, later)
+      way = shortcuts.nearest_way(side, now, exit.first, exit.landings, early, later)
       return [exit.from] + way
     }
   }
 
   none
-}
-
-// `open` has the steps that an order can get to without the mandatory one.
-fn Exit.turns_off(self, open: Set<Text>, step: Str) -> Bool {
-  open.has(@from) and not @lane.has(step)
 }
 
 // The later steps outside the exit's lane. `sources` says which steps lead to the mandatory one
@@ -286,7 +224,7 @@ fn later_steps(was: Diagram, step: Str, exit: Exit, sources: Map<Text, Set<Text>
     .filter(to => sources[to].has(was.start) and not exit.lane.has(to))
 }
 
-// An exit that turns off is a rejoin exactly when a later step is early for one of its landings.
+// An exit is a rejoin exactly when a later step is early for one of its landings.
 proof fn shows_a_rejoin(
   was: Diagram,
   now: Diagram,
@@ -296,7 +234,7 @@ proof fn shows_a_rejoin(
   beyond: Set<Text>,
   early: Map<Text, Set<Text>>,
 ) {
-  require is_exit(was, now, exit), leads(was, was.start, exit.from, step), not exit.lane.has(step)
+  require is_exit(was, now, step, exit)
   require every to: Text {
     later.has(to) == (is_later(was, step, exit.from, to) and not exit.lane.has(to))
   }
@@ -320,12 +258,12 @@ proof fn shows_a_rejoin(
   // Without these, the search for this proof is long and only just succeeds.
   first = now.target(exit.link) else return
   prove is_rejoin(was, now, step, exit.link) == any landing: Text {
-    lands_at(was, now, old_target, first, landing)
+    lands_at(was, now, step, old_target, first, landing)
       and goes_around(was, now, step, exit.from, old_target, landing)
   }
 
   prove every landing: Text {
-    if lands_at(was, now, old_target, first, landing)
+    if lands_at(was, now, step, old_target, first, landing)
         and goes_around(was, now, step, exit.from, old_target, landing) {
       exit.landings.has(landing) and early[landing].has_any(later)
     }
@@ -339,17 +277,4 @@ proof fn rejoin_turns_off(was: Diagram, now: Diagram, step: Str, link: Link) {
       and former_target(was, now, link) is some(target)
       and not leads(was, target, step, none)
   }
-}
-
-pub proof fn shows_a_landing(
-  was: Diagram,
-  now: Diagram,
-  old_target: Str,
-  way: Path,
-  first: Str,
-  landing: Str,
-) {
-  require is_outside(was, old_target, landing),
-    is_way_out(was, now, old_target, way.steps, first, landing)
-  claim lands_at(was, now, old_target, first, landing)
 }

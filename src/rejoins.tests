@@ -2,7 +2,7 @@ import random
 import ./relabels
 import ./random_edits { edited, pick }
 import ./sketches { sketch }
-import ./slow_paths { distance, gets_to }
+import ./slow_paths { distance, gets_to, is_side_step }
 
 // A slow model of the rule: each step that shows the link to go around the mandatory one, and how
 // far it is from the link's new target.
@@ -27,7 +27,7 @@ fn evidence(was: Diagram, now: Diagram, step: Str, link: Link, first: Str) -> Li
 
   var found = List<(Int, Text)>()
   for landing in outside {
-    way_in = distance(now, first, landing, id => not outside.has(id)) else continue
+    way_in = distance(now, first, landing, id => is_side_step(was, step, id)) else continue
     for to in later {
       if gets_to(now, landing, step, to) { continue }
       if distance(now, landing, to, _ => true) is some(way_on) { found.push((way_in + way_on, to)) }
@@ -52,10 +52,8 @@ test "the path follows the first rejoin to the nearest step that shows it" (seed
     now.steps[pick(edit rng, ids)].transitions["fork{i}"] = pick(edit rng, ids)
   }
 
-  (steps, relabeled) = (Set.of(was.steps.keys()), relabels.old_targets(was, now))
-  exits = exits_before(was, now, relabeled, steps)
-  for step in steps {
-    reported = find(was, now, step, exits)
+  for step, _ in was.steps {
+    reported = find(was, now, relabels.old_targets(was, now), step)
     (link, first) = now.links()
         .first_where(it => not evidence(was, now, step, it.0, it.1).is_empty()) else {
       expect reported is none

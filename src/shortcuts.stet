@@ -1,9 +1,10 @@
 // Whether an upgrade adds a shortcut past a mandatory step. Each link is judged by where it lands,
 // so a way around that the client already has excuses no other. `was` is the client's diagram, and
 // `now` is the one that would replace it.
-import ./diagram { Diagram, Link, new_steps }
+import ./diagram { Diagram, Link }
 import ./paths { Path, is_path, leads, reached }
 import ./relabels { Relabeled, are_old_targets, former_target }
+import ./side_ways { are_side_steps, lands_at }
 
 pub spec fn has_none(was: Diagram, now: Diagram, step: Str) -> Bool {
   every link: Link {
@@ -38,18 +39,19 @@ pub proof fn no_new_transition_jumps_it(
 
   paths.is_witness(was, Path { steps: route[..at + 1] }, route[0], route[at], to)
   paths.is_witness(was, Path { steps: route[at..] }, route[at], to, route[0])
-  paths.leads_to_itself(new_steps(was, now), to, none)
+  if now.target(link) == to {
+    side_ways.shows_a_landing(was, now, route[at], Path { steps: [to] }, to, to)
+  }
+
   prove comes_after(was, route[at], route[0], to) and comes_before(now, route[at], to, to)
 }
 
 // An order could take the link without the mandatory step, and now lands at this step of the
-// client's, directly or through new steps. The link's old target doesn't count.
+// client's, directly or through side steps. The link's old target doesn't count.
 pub spec fn is_landing(was: Diagram, now: Diagram, step: Str, link: Link, landing: Str) -> Bool {
   first = now.target(link) else return false
   if link is :transition(it) and not leads(was, was.start, it.from, step) { return false }
-  was.steps.has(landing)
-    and former_target(was, now, link) != landing
-    and leads(new_steps(was, now), first, landing, none)
+  former_target(was, now, link) != landing and lands_at(was, now, step, first, landing)
 }
 
 // The link's old target, or the step that it leaves if the upgrade adds it.
@@ -87,7 +89,8 @@ pub fn find(was: Diagram, now: Diagram, relabeled: Relabeled, step: Str) -> List
   proved require are_old_targets(relabeled, was, now)
   claim (result is none) == has_none(was, now, step)
 
-  lanes = lanes_before(was, now, relabeled, step)
+  side = side_ways.side_steps(was, now, step)
+  lanes = lanes_before(was, now, relabeled, step, side)
   if lanes.is_empty() { return none }  // This saves the searches below.
 
   var landings = Set<Text>()
@@ -115,33 +118,41 @@ pub fn find(was: Diagram, now: Diagram, relabeled: Relabeled, step: Str) -> List
 
     if lane.landings.any(landing => early[landing].has_any(after)) {
       source: List<Text> = if lane.link is :transition(it) { [it.from] } else { [] }
-      return source + nearest_way(new_steps(was, now), now, lane.first, lane.landings, early, after)
+      return source + nearest_way(side, now, lane.first, lane.landings, early, after)
     }
   }
 
   none
 }
 
-// The lanes that an order can take without the mandatory step, in the order of the new diagram.
-fn lanes_before(was: Diagram, now: Diagram, relabeled: Relabeled, step: Str) -> List<Lane> {
-  proved require are_old_targets(relabeled, was, now)
+// The lanes whose orders had the mandatory step ahead of them, in the order of the new diagram.
+fn lanes_before(
+  was: Diagram,
+  now: Diagram,
+  relabeled: Relabeled,
+  step: Str,
+  side: Diagram,
+) -> List<Lane> {
+  proved require are_old_targets(relabeled, was, now), are_side_steps(side, was, now, step)
   claim every lane in result { is_lane(was, now, step, lane) }
   claim every link: Link {
     every landing: Text {
-      if is_landing(was, now, step, link, landing) {
+      if is_landing(was, now, step, link, landing)
+          and leads(was, origin_of(was, now, link), step, none) {
         any lane in result { lane.link == link }
       }
     }
   }
 
-  (open, added) = (reached(was, was.start, step), new_steps(was, now))
+  (open, upstream) = (reached(was, was.start, step), paths.upstream_of(was, step))
   var lanes = List<Lane>()
   links = now.links()
   for at, (link, first) in links {
     invariant every lane in lanes { is_lane(was, now, step, lane) }
     invariant every i in 0..at {
       every landing: Text {
-        if is_landing(was, now, step, links[i].0, landing) {
+        if is_landing(was, now, step, links[i].0, landing)
+            and leads(was, origin_of(was, now, links[i].0), step, none) {
           any lane in lanes { lane.link == links[i].0 }
         }
       }
@@ -150,13 +161,15 @@ fn lanes_before(was: Diagram, now: Diagram, relabeled: Relabeled, step: Str) -> 
     if link is :transition(it) and not open.has(it.from) { continue }
     old_target = was.target(link) else relabeled.get(link)
     prove old_target == former_target(was, now, link)
-    landings = reached(added, first).filter(id => was.steps.has(id) and old_target != id)
+    origin = old_target else if link is :transition(it) { it.from } else { was.start }
+    if not upstream.has(origin) { continue }
+
+    landings = side_ways.landings_from(was, now, step, side, first).filter(id => old_target != id)
     prove every landing: Text {
       landings.has(landing) == is_landing(was, now, step, link, landing)
     }
 
     if landings.is_empty() { continue }
-    origin = old_target else if link is :transition(it) { it.from } else { was.start }
     lanes.push(Lane { link, origin, first, landings })
   }
 

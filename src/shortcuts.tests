@@ -1,7 +1,7 @@
 import random
 import ./diagram { Transition }
 import ./random_edits { any_standard, edited, pick }
-import ./slow_paths { distance, gets_to }
+import ./slow_paths { distance, gets_to, is_side_step }
 
 // A slow model of the rule: each step that shows the link to be a shortcut, and how far it is from
 // the link's new target.
@@ -21,7 +21,7 @@ fn evidence(was: Diagram, now: Diagram, step: Str, link: Link, first: Str) -> Li
   var found = List<(Int, Text)>()
   for landing, _ in was.steps {
     if old_target == landing { continue }
-    way_in = distance(now, first, landing, id => not was.steps.has(id)) else continue
+    way_in = distance(now, first, landing, id => is_side_step(was, step, id)) else continue
     for to, _ in was.steps {
       if not gets_to(was, origin, step, to) or gets_to(now, landing, step, to) { continue }
       if distance(was, step, to, id => id == step or id != origin) is none { continue }

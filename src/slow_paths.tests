@@ -20,3 +20,7 @@ pub fn distance(diagram: Diagram, from: Str, to: Str, through: fn(Str) -> Bool) 
 pub fn gets_to(diagram: Diagram, from: Str, to: Str, without: Str) -> Bool {
   to != without and distance(diagram, from, to, id => id != without) is not none
 }
+
+pub fn is_side_step(was: Diagram, mandatory: Str, id: Str) -> Bool {
+  not was.steps.has(id) or distance(was, id, mandatory, _ => true) is none
+}

@@ -89,11 +89,6 @@ proof fn inserting_stretches(now: Diagram, longer: Diagram, inserted: Inserted) 
   }
 }
 
-proof fn stretches_new_steps(was: Diagram, now: Diagram, longer: Diagram, inserted: Inserted) {
-  require stretches(now, longer, inserted), not was.steps.has(inserted.id)
-  claim stretches(new_steps(was, now), new_steps(was, longer), inserted)
-}
-
 proof fn leads_alike(
   short: Diagram,
   long: Diagram,
@@ -312,7 +307,6 @@ proof fn still_no_shortcut(
   claim shortcuts.has_none(was, longer, step)
 
   inserting_stretches(now, longer, inserted)
-  stretches_new_steps(was, now, longer, inserted)
   prove every link: Link {
     every landing: Text {
       if shortcuts.is_landing(was, longer, step, link, landing) {
@@ -329,7 +323,7 @@ proof fn still_no_shortcut(
     if link is :transition(it) { paths.ends_at_steps(was, was.start, it.from, step) }
     links_alike(was, now, longer, inserted, link)
     if longer.target(link) is some(first) {
-      leads_alike(new_steps(was, now), new_steps(was, longer), inserted, first, landing, none)
+      lands_alike(was, now, longer, step, inserted, first, landing)
     }
 
     origin = shortcuts.origin_of(was, now, link)
@@ -384,17 +378,11 @@ proof fn rejoins_alike(
   links_alike(was, now, longer, inserted, link)
   inserting_stretches(now, longer, inserted)
   prove every landing: Text {
-    if rejoins.lands_at(was, longer, old_target, first, landing) {
-      rejoins.lands_at(was, now, old_target, inserted.skipped(first), landing)
+    if rejoins.lands_at(was, longer, step, old_target, first, landing) {
+      rejoins.lands_at(was, now, step, old_target, inserted.skipped(first), landing)
     }
   } by {
-    prove every path: Path {
-      if rejoins.is_way_out(was, longer, old_target, path.steps, first, landing) {
-        rejoins.lands_at(was, now, old_target, inserted.skipped(first), landing)
-      }
-    } by {
-      lands_alike(was, now, longer, inserted, old_target, path.steps, first, landing)
-    }
+    lands_alike(was, now, longer, step, inserted, first, landing)
   }
 
   prove every landing: Text {
@@ -419,35 +407,49 @@ proof fn lands_alike(
   was: Diagram,
   now: Diagram,
   longer: Diagram,
+  step: Str,
   inserted: Inserted,
-  old_target: Text,
+  first: Text,
+  landing: Text,
+) {
+  require stretches(now, longer, inserted), not was.steps.has(inserted.id)
+  require lands_at(was, longer, step, first, landing)
+  claim lands_at(was, now, step, inserted.skipped(first), landing)
+
+  prove every path: Path {
+    if is_side_way(was, longer, step, path.steps, first, landing) {
+      lands_at(was, now, step, inserted.skipped(first), landing)
+    }
+  } by {
+    side_way_shortened(was, now, longer, step, inserted, path.steps, first, landing)
+  }
+}
+
+proof fn side_way_shortened(
+  was: Diagram,
+  now: Diagram,
+  longer: Diagram,
+  step: Str,
+  inserted: Inserted,
   steps: [Text],
   first: Text,
   landing: Text,
 ) {
   require stretches(now, longer, inserted), not was.steps.has(inserted.id)
-  require rejoins.is_outside(was, old_target, landing)
-  require rejoins.is_way_out(was, longer, old_target, steps, first, landing)
-  claim rejoins.lands_at(was, now, old_target, inserted.skipped(first), landing)
+  require was.steps.has(landing), is_side_way(was, longer, step, steps, first, landing)
+  claim lands_at(was, now, step, inserted.skipped(first), landing)
   decreases steps.size
 
   if steps.size == 1 { return }
 
-  lands_alike(was, now, longer, inserted, old_target, steps[1..], steps[1], landing)
+  side_way_shortened(was, now, longer, step, inserted, steps[1..], steps[1], landing)
   if first == inserted.id { return }
   prove every path: Path {
-    if rejoins.is_way_out(was, now, old_target, path.steps, inserted.skipped(steps[1]), landing) {
-      rejoins.lands_at(was, now, old_target, first, landing)
+    if is_side_way(was, now, step, path.steps, inserted.skipped(steps[1]), landing) {
+      lands_at(was, now, step, first, landing)
     }
   } by {
-    rejoins.shows_a_landing(
-      was,
-      now,
-      old_target,
-      Path { steps: [first] + path.steps },
-      first,
-      landing,
-    )
+    side_ways.shows_a_landing(was, now, step, Path { steps: [first] + path.steps }, first, landing)
   }
 }
 
