@@ -141,6 +141,13 @@ test "a new label doesn't overwrite the other side's own transition" {
   expect draft.disputes.map(dispute => dispute.id) == ["transition:pay:ok"]
 }
 
+test "a transition whose new label is turned down keeps its old one" {
+  (relabel, own) = (["paid>pack => ok>pack"], ["paid>pack => paid>pack ok>ship"])
+  expect_dispute("transition:pay:ok", relabel, own)
+  expect_dispute("transition:pay:ok", own, relabel)
+  expect_dispute("transition:pay:ok", relabel, ["failed>canceled => ok>canceled"])
+}
+
 const weigh: [Str] = ["packed>ship => packed>weigh", "weigh: ok>ship"]
 
 test "a step that's inserted after one that the other side cut out takes its place" {
