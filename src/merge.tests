@@ -1,4 +1,6 @@
 import random
+import ./diagram { new_steps }
+import ./paths
 import ./random_edits { Move, any_standard, edited, pick }
 import ./soundness
 import ./sketches { sketch, standard, standard_with }
@@ -207,17 +209,52 @@ test "along each link, an order passes the client's inserted steps and then the 
   }
 }
 
+fn settled_at_random(
+  edit rng: random.Rng,
+  base: Diagram,
+  vendor: Diagram,
+  client: Diagram,
+) -> Diagram {
+  // A choice may bring up another dispute, but never one that's been settled.
+  var choices: Choices = Map()
+  loop {
+    draft = merged(base, vendor, client, choices)
+    dispute = draft.disputes.first() else return draft.diagram
+    expect not choices.has(dispute.id)
+    choices[dispute.id] = pick(edit rng, Side.all)
+  }
+}
+
 test "a choice for each dispute settles them all" (seed: u32) {
   var rng = random.new(seed)
   base = any_standard(edit rng)
   vendor = edited(edit rng, base, pick(edit rng, ["v", "c"]), 6)
   client = edited(edit rng, base, "c", 6)
+  _ = settled_at_random(edit rng, base, vendor, client)
+}
 
-  // A choice may bring up another dispute, but never one that's been settled.
-  var choices: Choices = Map()
-  while merged(base, vendor, client, choices).disputes is [dispute, ..] {
-    expect not choices.has(dispute.id)
-    choices[dispute.id] = pick(edit rng, Side.all)
+test "whatever is chosen, a transition that neither side removed still gets to its target" (
+  seed: u32,
+) {
+  var rng = random.new(seed)
+  base = any_standard(edit rng)
+
+  // The sides' new labels may clash, but their new steps don't.
+  moves = [Move.relabel, Move.add_transition]
+  (vendors, clients) =
+    (edited(edit rng, base, "x", 6, moves), edited(edit rng, base, "x", 6, moves))
+  vendor = edited(edit rng, vendors, "v", 2, [Move.insert])
+  client = edited(edit rng, clients, "c", 2, [Move.insert])
+
+  draft = settled_at_random(edit rng, base, vendor, client)
+  for (link, target) in base.links() {
+    :transition(transition) = link else continue
+    vendors_label = label_in(vendor, transition, new_labels(base, vendor)) else continue
+    clients_label = label_in(client, transition, new_labels(base, client)) else continue
+    expect [transition.label, vendors_label, clients_label].any(label => {
+      first = draft.steps[transition.from].transitions.get(label) else return false
+      paths.reached(new_steps(base, draft), first).has(target)
+    })
   }
 }
 
