@@ -34,6 +34,8 @@ SPEC.md is a short brief. These are the decisions that its owner is most likely 
 - A transition is known by its step and its label. It counts as relabeled if it's gone, and exactly
   one new transition from that step leads to the same place, perhaps through new steps. That one
   mustn't also match another that's gone.
+- If a new label clashes with another transition of the other side's, and the client chooses that
+  one, the relabeled transition keeps its old label.
 - If other transitions share the client's inserted steps, the vendor's go first instead, so that
   those transitions don't pick them up. If both sides' steps are shared, it's a dispute.
 - If one side cuts B out of A → B → C, and the other only inserted steps between B and C, those go

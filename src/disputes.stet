@@ -34,10 +34,12 @@ fn Subject.id(self) -> Text {
 
 pub data Referee { choices: Choices, unsettled: List<Dispute> = [] }
 
-// Until the client has chosen, the dispute is recorded, and the draft keeps the client's side.
-pub fn Referee.decide(edit self, take subject: Subject, vendor: Str, client: Str) -> Side {
+// Until the client has chosen, the draft keeps their side.
+pub fn Referee.winner(self, subject: Subject) -> Side { @choices.get(subject.id()) else :client }
+
+// Returns the winner, and records the dispute if the client hasn't chosen.
+pub fn Referee.decide(edit self, subject: Subject, vendor: Str, client: Str) -> Side {
   id = subject.id()
-  if @choices.get(id) is some(side) { return side }
-  @unsettled.push(Dispute { id, subject, vendor, client })
-  :client
+  if not @choices.has(id) { @unsettled.push(Dispute { id, subject, vendor, client }) }
+  @winner(subject)
 }

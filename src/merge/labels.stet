@@ -9,7 +9,10 @@ fn Sides.align_labels(edit self, edit referee: Referee) {
   claim identical(referee.choices, old referee.choices)
 
   (by_vendor, by_client) = (new_labels(@base, @vendor), new_labels(@base, @client))
+  var clashes = List<(Side, Transition, Label)>()
   for transition in Set.of(by_vendor.keys() + by_client.keys()) {
+    invariant every clash in clashes { (old self).is_relabeled(:transition(clash.1)) }
+
     Transition { from, label } = transition
     vendors = label_in(@vendor, transition, by_vendor)
     clients = label_in(@client, transition, by_client)
@@ -37,10 +40,31 @@ fn Sides.align_labels(edit self, edit referee: Referee) {
 
     // If the other side has that label on another transition, the two are left to be disputed.
     link: Link = :transition(Transition { from, label: new_label })
-    if old_label != new_label and @of(side.other()).target(link) is not none { continue }
+    if old_label != new_label and @of(side.other()).target(link) is not none {
+      clashes.extend([(side, transition, new_label), (side.other(), transition, old_label)])
+      continue
+    }
 
     relabel(edit @base, transition, new_label)
     relabel(edit @of(side.other()), Transition { from, label: old_label }, new_label)
+  }
+
+  for (side, transition, label) in clashes { @fall_back(side, transition, label, referee) }
+}
+
+// If this side's label for the transition goes to another of the other side's, it has its old one
+// again, so that it isn't lost with the dispute.
+fn Sides.fall_back(edit self, side: Side, transition: Transition, label: Label, referee: Referee) {
+  claim keeps_client_additions(old self, self) and keeps_steps(old self, self)
+  claim every it: Link {
+    it == :transition(transition) or keeps_link(old self, self, it)
+  }
+
+  link: Link = :transition(Transition { from: transition.from, label })
+  own = @of(side).target(link) else return
+  others = @of(side.other()).target(link) else return
+  if own != others and referee.winner(disputes.link_subject(link)) != side {
+    @of(side).set_target(:transition(transition), own)
   }
 }
 
