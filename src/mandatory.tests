@@ -40,6 +40,12 @@ test "a step on one branch stays mandatory for that branch" {
   expect way(was, "sort: small>ship big>a; a: ok>vet skip>ship; {rest}", "m") == "sort a ship"
 }
 
+test "a redirected transition isn't mistaken for an exemption at another step" {
+  was =
+    "recv: big>vet free>ship other>sort; sort: small>ship large>vet; vet: ok>m; m: ok>ship; ship."
+  expect way(was, was.replace("large>vet", "large>ship"), "m") == "sort ship"
+}
+
 // The client has an exemption, and has made the edits in `own` too.
 fn way_around_approval(edits: [Str], own: [Str] = []) -> Text {
   was = with_edits(orders, approval + own)
