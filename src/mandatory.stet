@@ -155,7 +155,7 @@ fn problem_with(
   claim if result is some(problem) { is_about(problem, now, step) }
 
   if not now.steps.has(step) { return :mandatory_removed(AtStep { step }) }
-  path = way_around(was, now, step, origins)
+  path = way_around(was, now, relabeled, step, origins)
     else shortcuts.find(was, now, relabeled, step)
     else rejoins.find(was, now, relabeled, step)
   :mandatory_bypassed(WayAround { step, path: try path })
@@ -234,14 +234,20 @@ spec fn has_origin_of(origins: Set<(Text, Text)>, was: Diagram, now: Diagram, li
   origins.has((old_from, new_from))
 }
 
-fn way_around(was: Diagram, now: Diagram, step: Str, origins: Set<(Text, Text)>) -> List<Text>? {
+fn way_around(
+  was: Diagram,
+  now: Diagram,
+  relabeled: Relabeled,
+  step: Str,
+  origins: Set<(Text, Text)>,
+) -> List<Text>? {
   claim (result is none)
     == (opens_no_ending(was, now, step)
       and every origin in origins { stays_on_the_way(was, now, step, origin.0, origin.1) })
 
   for (old_from, new_from) in origins {
     if opened_step(was, now, step, old_from, new_from) is some(to) {
-      return lead_in(was, now, old_from, new_from) + path_around(now, step, new_from, to)
+      return lead_in(was, now, relabeled, old_from, new_from) + path_around(now, step, new_from, to)
     }
   }
 
@@ -250,12 +256,18 @@ fn way_around(was: Diagram, now: Diagram, step: Str, origins: Set<(Text, Text)>)
 
 // If the origin is a transition that was pointed elsewhere, the path begins with its step, so that
 // the client can tell which one it is.
-fn lead_in(was: Diagram, now: Diagram, old_from: Str, new_from: Str) -> List<Text> {
+fn lead_in(
+  was: Diagram,
+  now: Diagram,
+  relabeled: Relabeled,
+  old_from: Str,
+  new_from: Str,
+) -> List<Text> {
   if old_from == new_from or (old_from == was.start and new_from == now.start) { return [] }
-  for id, source in was.steps {
-    kept = now.steps.get(id) else continue
-    led_there = source.transitions.any((_, target) => target == old_from)
-    if led_there and kept.transitions.any((_, target) => target == new_from) { return [id] }
+  for (link, target) in now.links() {
+    :transition(Transition { from, .. }) = link else continue
+    old_target = was.target(link) else relabeled.get(link)
+    if old_target == old_from and target == new_from { return [from] }
   }
 
   panic("any other origin is a transition")
