@@ -241,6 +241,23 @@ test "two settlements at once upgrade a workflow once" with scenarios {
   })
 }
 
+fn stored_bytes() -> Int { scenarios.stored_rows().sum(row => row.value.size) }
+
+test "a client's writes take no more room for having idempotency keys" with scenarios {
+  with_server(() => {
+    ann = client_with("ann", [])
+    before = stored_bytes()
+    for version in 2..5 {
+      editing = ann.with_header("idempotency-key", "edit-{version}")
+      expect editing.put("/workflow", edit_body(version, standard, [])).status() == 200
+      upgrading = ann.with_header("idempotency-key", "upgrade-{version}")
+      expect choose(upgrading, 1, 1, "start", "client").text_at("status") == "already_applied"
+    }
+
+    expect stored_bytes() == before
+  })
+}
+
 fn reaches_revision(client: TestClient, revision: Int) -> Bool {
   becomes_true(15m, () => client.get("/workflow").int_at("revision") == revision)
 }
