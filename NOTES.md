@@ -55,4 +55,6 @@ SPEC.md is a short brief. These are the decisions that its owner is most likely 
 - A client who is several revisions behind is merged straight to the latest. They may apply an
   earlier one by hand, and can never go back.
 - Publishing the latest diagram again adds no revision. Revisions are never changed or removed.
+- `PUT /workflow` and `POST /workflow/upgrade` ignore an `idempotency-key` header. A repeat gets
+  `stale_version` or `already_applied`, as it does without one.
 - Deleting an account deletes its workflow. Earlier versions of a workflow aren't kept.

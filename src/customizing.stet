@@ -9,7 +9,7 @@ import ./diagram { Diagram, StepId }
 import ./replies
 import ./rollout
 import ./soundness
-import ./state { database }
+import ./state { database, without_key }
 import ./workflow { Workflow }
 
 pub fn add_routes(edit router: http.Router<Text>) {
@@ -45,7 +45,7 @@ data Edit is Json { version: Int, diagram: Diagram, mandatory: List<StepId> }
 
 fn replace_workflow(caller: SignedIn<Text>, request: Request, wanted: Edit) -> Response {
   accepted = soundness.accept(wanted.diagram) catch e { return replies.unsound(e) }
-  database.write(request, caller, (state, tx) => {
+  database.write(request, without_key(caller), (state, tx) => {
     current = access.workflow_to_change(state, tx)
     current.check_version(wanted.version)
     workflow = current.edited(accepted, Set.of(wanted.mandatory))

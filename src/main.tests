@@ -42,6 +42,17 @@ test "only the vendor publishes, and a repeated diagram adds no revision" with s
   })
 }
 
+test "a publication that's repeated under its idempotency key doesn't undo a later one"
+    with scenarios {
+  with_server(() => {
+    vendor = log_in("vendor")
+    retrying = vendor.with_header("idempotency-key", "first")
+    expect publish(retrying, standard).int_at("revision") == 1
+    expect publish(vendor, "done.").int_at("revision") == 2
+    expect publish(retrying, standard).int_at("revision") == 1
+  })
+}
+
 test "a revision with a broken path is refused, and the reply says where" with scenarios {
   with_server(() => {
     refused = publish(log_in("vendor"), "pay: paid>done; stray: on>done; done.")

@@ -1,6 +1,8 @@
 // The stored data, and the rules that every change to it follows.
 import error
+import server/http { SignedIn }
 import server/private_rows { Private }
+import server/rules { Actor }
 import server/saved_state { Tx }
 import server/store
 import ./access
@@ -26,6 +28,12 @@ pub type State {
 pub State is store.Tables
 
 pub const database = saved_state.Database<State>.new()
+
+// The caller, for a write that the workflow's version already makes safe to repeat. Otherwise each
+// idempotency key would store its reply for a day, with the whole diagram in it.
+pub fn without_key(caller: SignedIn<Text>) -> Actor<Text> {
+  rules.caller(caller).ignore_idempotency_key()
+}
 
 // The number of the newest revision, or 0 if the vendor hasn't published one.
 pub fn State.latest_revision(self) -> Int { @revisions.size() }

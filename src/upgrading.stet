@@ -10,7 +10,7 @@ import ./disputes { Choices, Dispute }
 import ./problems { Problem }
 import ./replies { WorkflowReply }
 import ./rollout
-import ./state { database }
+import ./state { database, without_key }
 import ./workflow { Attempt, Conflicts, Settlement, Workflow }
 
 pub fn add_routes(edit router: http.Router<Text>) {
@@ -88,7 +88,7 @@ fn apply(caller: SignedIn<Text>, request: Request, wanted: Wanted) -> Response {
     Attempt(workflow, upgrade, settlement)
   })
 
-  database.write(request, caller, (state, tx) => {
+  database.write(request, without_key(caller), (state, tx) => {
     current = access.workflow_to_change(state, tx)
 
     // This comes before the version, so that a repeated request gets no error.
