@@ -30,27 +30,47 @@ pub spec fn is_closed(diagram: Diagram) -> Bool {
 pub fn reached(diagram: Diagram, from: Str, avoided: Str? = none) -> Set<Text> {
   claim every to: Text { result.has(to) == leads(diagram, from, to, avoided) }
 
-  var found = Set<Text>(), done = 0
-  if avoided == from { return found }
-  found.add(from)
-  proof leads_to_itself(diagram, from, avoided)
+  var starts = Set<Text>()
+  if avoided == from { return starts }
+  starts.add(from)
+  reached_from_any(diagram, starts, avoided)
+}
+
+spec fn any_leads(diagram: Diagram, starts: Set<Text>, to: Str, avoided: Str?) -> Bool {
+  any from in starts { leads(diagram, from, to, avoided) }
+}
+
+fn reached_from_any(diagram: Diagram, starts: Set<Text>, avoided: Str?) -> Set<Text> {
+  proved require every from in starts { avoided != from }
+  claim every to: Text { result.has(to) == any_leads(diagram, starts, to, avoided) }
+
+  var found = copy starts, done = 0
+  prove every from in starts { leads(diagram, from, from, avoided) } by {
+    leads_to_itself(diagram, from, avoided)
+  }
+
   while done < found.size {
-    invariant 0 <= done <= found.size and found.has(from)
-    invariant every id in found { leads(diagram, from, id, avoided) }
+    invariant 0 <= done <= found.size and found.has_all(starts)
+    invariant every id in found { any_leads(diagram, starts, id, avoided) }
     invariant every i in 0..done { has_successors(diagram, found, found.key_at(i), avoided) }
 
     spec current = found.key_at(done)
     if diagram.steps.get(found.key_at(done)) is some(step) {
       for _, target in step.transitions {
-        invariant done < found.size and found.has(from) and found.key_at(done) == current
-        invariant every id in found { leads(diagram, from, id, avoided) }
+        invariant done < found.size and found.has_all(starts) and found.key_at(done) == current
+        invariant every id in found { any_leads(diagram, starts, id, avoided) }
         invariant every i in 0..done { has_successors(diagram, found, found.key_at(i), avoided) }
         invariant every other, next in step.transitions {
           _rest.has(other) or avoided == next or found.has(next)
         }
 
         if avoided != target {
-          proof leads_further(diagram, from, current, target, avoided)
+          prove every from in starts {
+            if leads(diagram, from, current, avoided) { leads(diagram, from, target, avoided) }
+          } by {
+            leads_further(diagram, from, current, target, avoided)
+          }
+
           found.add(target)
         }
       }
@@ -59,7 +79,14 @@ pub fn reached(diagram: Diagram, from: Str, avoided: Str? = none) -> Set<Text> {
     done += 1
   }
 
-  proof no_path_leaves(diagram, found, from, avoided)
+  prove every from in starts {
+    every to: Text {
+      if leads(diagram, from, to, avoided) { found.has(to) }
+    }
+  } by {
+    no_path_leaves(diagram, found, from, avoided)
+  }
+
   found
 }
 
@@ -67,16 +94,28 @@ pub fn reached(diagram: Diagram, from: Str, avoided: Str? = none) -> Set<Text> {
 pub fn upstream_of(diagram: Diagram, to: Str) -> Set<Text> {
   claim every from: Text { result.has(from) == leads(diagram, from, to, none) }
 
+  var targets = Set<Text>()
+  targets.add(to)
+  upstream_of_any(diagram, targets)
+}
+
+pub fn upstream_of_any(diagram: Diagram, targets: Set<Text>) -> Set<Text> {
+  claim every from: Text {
+    result.has(from) == any to in targets { leads(diagram, from, to, none) }
+  }
+
   backward = reversed(diagram)
   prove every from: Text {
-    leads(backward, to, from, none) == leads(diagram, from, to, none)
+    every to in targets {
+      leads(backward, to, from, none) == leads(diagram, from, to, none)
+    }
   } by {
     // A path in either diagram, read backward, is a path in the other.
     leads_back(diagram, backward, from, to, none)
     leads_back(backward, diagram, to, from, none)
   }
 
-  reached(backward, to)
+  reached_from_any(backward, targets, none)
 }
 
 // For each step in `avoided`, the steps from which an order can get to `to` without being at it.

@@ -4,7 +4,7 @@ import ./diagram { Diagram, Step }
 import ./paths { leads, reached }
 import ./problems { AtStep, AtTransition, Limits, Problem }
 
-// Checking a diagram takes a search from each step.
+// Checking an upgrade takes a few searches from each step.
 pub const limits = Limits { max_steps: 250, max_transitions: 1_000 }
 
 // A diagram in which no order can get lost. Only these are stored.
@@ -46,9 +46,12 @@ pub spec fn is_sound(diagram: Diagram) -> Bool {
 
 pub spec fn can_go_on(diagram: Diagram, id: Str, step: Step) -> Bool {
   has_real_targets = every _, target in step.transitions { diagram.steps.has(target) }
-  can_end = any other, last in diagram.steps { last.is_ending and leads(diagram, id, other, none) }
   stops_if_ending = not step.is_ending or step.transitions.is_empty()
-  can_end and has_real_targets and stops_if_ending
+  leads_to_ending(diagram, id) and has_real_targets and stops_if_ending
+}
+
+pub spec fn leads_to_ending(diagram: Diagram, id: Str) -> Bool {
+  any other, last in diagram.steps { last.is_ending and leads(diagram, id, other, none) }
 }
 
 fn path_problems(diagram: Diagram) -> List<Problem> {
@@ -58,7 +61,7 @@ fn path_problems(diagram: Diagram) -> List<Problem> {
     return [:missing_start(AtStep { step: diagram.start })]
   }
 
-  reachable = reached(diagram, diagram.start)
+  (reachable, can_end) = (reached(diagram, diagram.start), steps_that_can_end(diagram))
   var problems = List<Problem>()
   for id, step in diagram.steps {
     invariant problems.is_empty() == every done, seen in diagram.steps {
@@ -66,13 +69,30 @@ fn path_problems(diagram: Diagram) -> List<Problem> {
     }
 
     if not reachable.has(id) { problems.push(:unreachable(AtStep { step: id })) }
-    problems.append(onward_problems(diagram, id, step))
+    problems.append(onward_problems(diagram, id, step, can_end.has(id)))
   }
 
   problems
 }
 
-fn onward_problems(diagram: Diagram, id: Str, step: Step) -> List<Problem> {
+// It's one search back from all the endings, since each stored diagram is checked at every start.
+fn steps_that_can_end(diagram: Diagram) -> Set<Text> {
+  claim every id: Text { result.has(id) == leads_to_ending(diagram, id) }
+
+  var endings = Set<Text>()
+  for id, step in diagram.steps {
+    invariant every done: Text {
+      endings.has(done) == (diagram.steps.get(done)?.is_ending == true and not _rest.has(done))
+    }
+
+    if step.is_ending { endings.add(id) }
+  }
+
+  paths.upstream_of_any(diagram, endings)
+}
+
+fn onward_problems(diagram: Diagram, id: Str, step: Step, can_end: Bool) -> List<Problem> {
+  proved require can_end == leads_to_ending(diagram, id)
   claim result.is_empty() == can_go_on(diagram, id, step)
 
   var problems = List<Problem>()
@@ -86,10 +106,6 @@ fn onward_problems(diagram: Diagram, id: Str, step: Step) -> List<Problem> {
     problems.push(:ending_continues(AtStep { step: id }))
   }
 
-  ahead = reached(diagram, id)
-  if not diagram.steps.any((other, last) => last.is_ending and ahead.has(other)) {
-    problems.push(:cannot_end(AtStep { step: id }))
-  }
-
+  if not can_end { problems.push(:cannot_end(AtStep { step: id })) }
   problems
 }
