@@ -49,7 +49,6 @@ pub proof fn orders_only_rejoin_ahead_of_it(
   if way.find_where(id => was.steps.has(id) and not leads(was, old_target, id, none))
       is some(back) {
     way_in = Path { steps: way[..back + 1] }
-    paths.is_witness(now, way_in, way[0], way[back], none)
     paths.is_witness(now, Path { steps: way[back..] }, way[back], to, none)
 
     // The steps before that are new or in the lane, so they're side steps.
@@ -194,8 +193,6 @@ pub fn find(was: Diagram, now: Diagram, relabeled: Relabeled, step: Str) -> List
     invariant every i in 0..at { not is_rejoin(was, now, step, exits[i].link) }
 
     later = later_steps(was, step, exit, sources)
-    prove every landing in exit.landings { early.has(landing) }
-    prove every to in later { beyond.has(to) }
     proof shows_a_rejoin(was, now, step, exit, later, beyond, early)
     if exit.landings.any(landing => early[landing].has_any(later)) {
       way = shortcuts.nearest_way(side, now, exit.first, exit.landings, early, later)

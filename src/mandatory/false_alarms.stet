@@ -327,7 +327,6 @@ proof fn still_no_shortcut(
     }
 
     origin = shortcuts.origin_of(was, now, link)
-    prove not shortcuts.goes_around(was, now, step, origin, landing)
     prove every to: Text {
       if shortcuts.comes_after(was, step, origin, to) {
         not shortcuts.comes_before(longer, step, landing, to)
