@@ -5,16 +5,16 @@ SPEC.md is a short brief. These are the decisions that its owner is most likely 
 
 - **Is a step "somewhere new" if the lane could already get there?** Here it isn't. If `notify`
   already has `vip→pick`, pointing `sent` at `pick` in place of `cancelled` goes live.
-- **Does rule 7 cover the client's own steps?** Here it covers only new ones. If an upgrade points a
-  transition at a rework step that comes after the mandatory one, that's a shortcut, even if the
-  step only leads back to the transition's old target.
-- **Does a clean merge go live without the client's consent?** Here it does, soon after the vendor
-  publishes. Only conflicts wait for the client.
+- **Is my step still mine once the standard has it too?** Here it isn't, so rule 5 stops there. If
+  one revision adds a step that's identical to the client's, and a later one removes it, it goes
+  without a dispute unless it's mandatory. Keeping it would mean storing who added each step.
 - **May the vendor see how many conflicts a client has?** Here they may, as well as the client's
   revision. By publishing trial revisions, they could learn from that count which steps a client
   has changed or marked, though rule 6 says that nobody else sees the diagram.
-- **Who is a client?** Here one account is one client, and anyone who can reach the service may
-  sign up and read the vendor's standard. Several administrators would share an account.
+- **May the vendor delete their own account?** Here they may. Nobody can then publish until the
+  server is started with another `VENDOR_NAME`.
+- **Should accounts be limited?** Here they aren't. Each can store a diagram of about 250 KB, and add
+  seconds to every rollout, which the clients after it wait for.
 
 ## Rules that must always hold
 1. No upgrade adds a way around a step that I marked mandatory, whatever exemptions I've drawn
@@ -30,6 +30,10 @@ SPEC.md is a short brief. These are the decisions that its owner is most likely 
    somewhere new beyond it.
 
 ## Other rules
+- One account is one client, and anyone who can reach the service may sign up and read the standard.
+- A clean merge goes live without the client's consent.
+- Rule 7 covers only new steps. Pointing a transition at a rework step of the client's that comes
+  after the mandatory one is a shortcut, even if it only leads back to the transition's old target.
 - A step is the same step for as long as it keeps its id. A new id is a removal and an addition.
 - A transition is known by its step and its label. It counts as relabeled if it's gone, and exactly
   one new transition from that step leads to the same place, perhaps through new steps. That one

@@ -171,8 +171,8 @@ It's also proved that:
   has conflicts keeps their diagram.
 - An upgrade to a revision that the client has reached gives no new workflow, however it's settled.
 - A merge that has a dispute gives no new workflow, and one that's held up names a conflict.
-- A merge keeps every step that the client added, and each new step of the vendor's that it points
-  at.
+- A merge keeps every step of the client's that isn't in their revision of the standard, and each
+  new step of the vendor's that it points at.
 - If only one side changed a step's name, whether it's an ending, a transition or the start, the
   merge has that change, whatever else is in dispute. So the vendor's changes arrive, and a client's
   inserted step stays on its transition. It stays there if the vendor removes the transition or
@@ -189,8 +189,9 @@ The proofs are about calls that return. That a merge doesn't panic or run out of
 routes and the rollout do save a clean upgrade, and that they pass on the client's own choices, are
 only tested.
 
-Also only tested: which changes are recognized; that edits to different steps raise no dispute; the
-limits' values; the routes, and that no reply to anyone else depends on a client's diagram, but for
-the vendor's count of its conflicts; and the rollout, under races, crashes and disk faults. The
-scripts in test/ run the largest diagrams through the built program. The slowest of those merges
-takes 10 to 15 seconds.
+Also only tested: which changes are recognized; that edits to different steps raise no dispute; that
+a clash of labels loses no transition; the limits' values; the routes, and that no reply to anyone
+else depends on a client's diagram, but for the revision, status and count of conflicts that the
+vendor sees; that a client's edits and upgrades store no replies; and the rollout, under races,
+crashes and disk faults. The scripts in test/ run the largest diagrams through the built program,
+and time a restart. The slowest of those merges takes 10 to 15 seconds.
