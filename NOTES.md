@@ -1,20 +1,10 @@
 # Notes
 
 ## Open questions
-SPEC.md is a short brief. These are the decisions that its owner is most likely to want to review.
-
-- **Is a step "somewhere new" if the lane could already get there?** Here it isn't. If `notify`
-  already has `vip→pick`, pointing `sent` at `pick` in place of `cancelled` goes live.
-- **Is my step still mine once the standard has it too?** Here it isn't, so rule 5 stops there. If
-  one revision adds a step that's identical to the client's, and a later one removes it, it goes
-  without a dispute unless it's mandatory. Keeping it would mean storing who added each step.
-- **May the vendor see how many conflicts a client has?** Here they may, as well as the client's
-  revision. By publishing trial revisions, they could learn from that count which steps a client
-  has changed or marked, though rule 6 says that nobody else sees the diagram.
-- **May the vendor delete their own account?** Here they may. Nobody can then publish until the
-  server is started with another `VENDOR_NAME`.
-- **Should accounts be limited?** Here they aren't. Each can store a diagram of about 250 KB, and add
-  seconds to every rollout, which the clients after it wait for.
+- **Has an upgrade request "succeeded" if it got `already_applied`?** Here it hasn't, so rule 11
+  covers the requests that saved a version. That answer still ignores the request's `version`. If
+  one names a version that doesn't exist yet, and a restore then makes that version at an earlier
+  revision, sending it again does upgrade. Closing that would mean refusing it with `stale_version`.
 
 ## Rules that must always hold
 1. No upgrade adds a way around a step that I marked mandatory, whatever exemptions I've drawn
@@ -23,17 +13,33 @@ SPEC.md is a short brief. These are the decisions that its owner is most likely 
    ending.
 3. Applying the same upgrade twice changes nothing.
 4. I keep my old diagram until every conflict is settled.
-5. A merge never drops a step that I inserted.
-6. Nobody else sees or changes my diagram, and only the vendor publishes the standard.
+5. A merge never drops a step that I inserted, until the standard has that step too.
+6. Nobody else sees or changes my diagram or its history, and only the vendor publishes the
+   standard. The one exception is that the vendor sees my revision, status and count of conflicts.
 7. A new step that only leads on to its transition's old target is never taken for a way around.
 8. No upgrade lets orders that had turned off ahead of my mandatory step rejoin the workflow
    somewhere new beyond it.
+9. While my upgrades are manual, nothing but my own request changes my diagram, marks or revision.
+10. A kept version never changes, and restoring it gives me exactly its diagram, marks and revision.
+11. However I go back and forth, sending the same upgrade or restore request again after it
+    succeeded changes nothing.
 
 ## Other rules
 - One account is one client, and anyone who can reach the service may sign up and read the standard.
-- A clean merge goes live without the client's consent.
+- Accounts aren't limited. Each can store about 5 MB of diagrams with its history, and add seconds
+  to every rollout, which the clients after it wait for.
+- The vendor may delete their own account. Nobody can then publish until it's replaced.
+- The vendor may publish trial revisions, though a client's status and count of conflicts could then
+  show which steps they've changed or marked.
+- A clean merge goes live without the client's consent, unless their upgrades are `manual`. A merge
+  that's under way when they choose that doesn't go live either.
+- The vendor sees a manual client as `merging` until their merge has been tried.
 - Rule 7 covers only new steps. Pointing a transition at a rework step of the client's that comes
   after the mandatory one is a shortcut, even if it only leads back to the transition's old target.
+- For rule 8, a step isn't somewhere new if the lane could already get there. If `notify` already
+  has `vip→pick`, pointing `sent` at `pick` in place of `cancelled` goes live.
+- If one revision adds a step that's identical to the client's, and a later one removes it, it goes
+  without a dispute unless it's mandatory.
 - A step is the same step for as long as it keeps its id. A new id is a removal and an addition.
 - A transition is known by its step and its label. It counts as relabeled if it's gone, and exactly
   one new transition from that step leads to the same place, perhaps through new steps. That one
@@ -55,10 +61,14 @@ SPEC.md is a short brief. These are the decisions that its owner is most likely 
 - A transition whose new label can't be matched with an old one counts as added, so it may be a
   shortcut.
 - Choices aren't saved. Each request sends them all, and one that names no dispute is ignored.
-- A client's own edit may go around their mandatory step. A diagram that settles an upgrade may not.
+- A client's own edit or restore may drop a mark or go around one. A diagram that settles an upgrade
+  may not.
 - A client who is several revisions behind is merged straight to the latest. They may apply an
-  earlier one by hand, and can never go back.
+  earlier one by hand. Only a restore goes back, and later merges start from the restored revision.
+- Restoring the current version saves a new one too.
 - Publishing the latest diagram again adds no revision. Revisions are never changed or removed.
-- `PUT /workflow` and `POST /workflow/upgrade` ignore an `idempotency-key` header. A repeat gets
-  `stale_version` or `already_applied`, as it does without one.
-- Deleting an account deletes its workflow. Earlier versions of a workflow aren't kept.
+- Edits, upgrades, restores and settings ignore an `idempotency-key` header. A repeat gets the answer
+  that it would without one, such as `stale_version` or `already_applied`.
+- A workflow keeps its newest 20 versions. The one before those stays stored until the next is saved,
+  for the oldest one's `changes`, but can't be read or restored.
+- Deleting an account deletes its workflow, its history and its setting.
