@@ -1,3 +1,6 @@
+import random
+import ./merge { Sides }
+import ./random_edits { any_standard, edited, pick }
 import ./sketches { link, sketch, standard, standard_with }
 
 fn changes_after(edits: [Str]) -> List<Change> {
@@ -66,4 +69,20 @@ test "a redirected transition, a new branch and a former ending" {
     :ending_changed(OfStep { step: "done" }),
     :step_added(OfStep { step: "back" }),
   ]
+}
+
+// A preview lists these, and its draft may have broken paths.
+test "a draft has changes exactly when it differs from the client's diagram" (seed: u32) {
+  var rng = random.new(seed)
+  base = any_standard(edit rng)
+  vendor = edited(edit rng, base, pick(edit rng, ["v", "c"]), 6)
+  client = edited(edit rng, base, "c", 6)
+  draft = merge.merge(Sides { base, vendor, client }, Set(), Map()).diagram
+  expect between(client, draft).is_empty() == (draft == client)
+}
+
+test "a draft that points at a missing step" {
+  expect changes_after(["paid>pack => paid>gone"])
+    == [:redirected(OfLink { link: link("pay", "paid"), to: "gone" })]
+  expect changes_after(["pack: packed>ship;  => "]) == [:step_removed(OfStep { step: "pack" })]
 }

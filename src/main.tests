@@ -439,6 +439,36 @@ test "the vendor sees who is held up, and nothing of their diagrams" with scenar
   })
 }
 
+const plain_order = "pay: paid>ship; ship."
+const with_fraud = "pay: paid>fraud; fraud: clear>ship; ship."
+const with_tax = "pay: paid>tax; tax: taxed>ship; ship."
+const with_express = "pay: paid>tax express>ship; tax: taxed>ship; ship."
+
+const tax_change = `[{"kind":"step_inserted","steps":["tax"],`
+  + `"along":{"kind":"transition","from":"fraud","label":"clear"},"before":"ship"}]`
+
+// Acme is at version 2 of revision 1, with a mandatory fraud check.
+fn vendor_and_acme() -> (TestClient, TestClient) {
+  (vendor, acme) = (log_in("vendor"), sign_up("acme"))
+  _ = publish(vendor, plain_order)
+  _ = acme.post("/workflow", "")
+  expect customize(acme, with_fraud, ["fraud"]).int_at("version") == 2
+  (vendor, acme)
+}
+
+test "a preview lists the changes from the client's own diagram to the draft" with scenarios {
+  with_server(() => {
+    (vendor, acme) = vendor_and_acme()
+    expect acme.get("/workflow/upgrade").json_at("changes") == "[]"
+    _ = publish(vendor, with_express)
+    preview = acme.get("/workflow/upgrade")
+    expect preview.text_at("status") == "conflicts" and preview.int_at("changes.size") == 2
+    expect preview.text_at("changes.0.kind") == "bypass"
+    expect preview.json_at("changes.0.skips") == `["fraud"]`
+    expect "[{preview.json_at("changes.1")}]" == tax_change
+  })
+}
+
 fn set_up_customer(name: Str) -> Customer {
   (owner, spare, vendor) = (sign_up(name), log_in(name), log_in("vendor"))
   _ = publish(vendor, standard)

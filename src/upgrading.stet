@@ -29,6 +29,7 @@ data Preview is Json {
   revision: Int,
   version: Int,
   vendor_changes: List<Change>,
+  changes: List<Change>,  // from the client's own diagram to the draft
   disputes: List<Dispute>,
   problems: List<Problem>,
   draft: Diagram,
@@ -49,6 +50,7 @@ fn preview(caller: SignedIn<Text>, request: Request) -> Preview {
       revision: upgrade.revision,
       version: workflow.version,
       vendor_changes: changes.between(upgrade.base, upgrade.standard),
+      changes: changes.between(workflow.accepted.diagram, found.draft),
       disputes: found.disputes,
       problems: found.problems,
       draft: found.draft,
