@@ -32,12 +32,14 @@ fn start(caller: SignedIn<Text>, request: Request) -> Response {
 
     workflow = Workflow.new(revision, state.standard(revision))
     state.save_workflow(tx, workflow)
-    Created(replies.workflow(workflow)).respond()
+    Created(replies.workflow(workflow, state.upgrade_mode(tx.user_id))).respond()
   })
 }
 
 fn show(caller: SignedIn<Text>, request: Request) -> replies.WorkflowReply {
-  database.read(request, state => replies.workflow(access.own_workflow(state, caller)))
+  database.read(request, state => {
+    replies.workflow(access.own_workflow(state, caller), state.upgrade_mode(caller.id))
+  })
 }
 
 // `mandatory` has no default, so that forgetting it can't clear the marks.
@@ -51,7 +53,7 @@ fn replace_workflow(caller: SignedIn<Text>, request: Request, wanted: Edit) -> R
     workflow = current.edited(accepted, Set.of(wanted.mandatory))
     state.save_workflow(tx, workflow)
     rollout.retry_if_behind(state, edit tx, workflow.revision)
-    http.json_of(200, replies.workflow(workflow))
+    http.json_of(200, replies.workflow(workflow, state.upgrade_mode(tx.user_id)))
   })
 }
 

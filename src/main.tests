@@ -257,10 +257,13 @@ fn stored_bytes() -> Int { scenarios.stored_rows().sum(row => row.value.size) }
 test "a client's writes take no more room for having idempotency keys" with scenarios {
   with_server(() => {
     ann = client_with("ann", [])
+    _ = set_upgrades(ann, "automatic")
     before = stored_bytes()
     for version in 2..5 {
       editing = ann.with_header("idempotency-key", "edit-{version}")
       expect editing.put("/workflow", edit_body(version, standard, [])).status() == 200
+      setting = ann.with_header("idempotency-key", "setting-{version}")
+      expect set_upgrades(setting, "automatic").status() == 200
       upgrading = ann.with_header("idempotency-key", "upgrade-{version}")
       expect choose(upgrading, 1, 1, "start", "client").text_at("status") == "already_applied"
     }
@@ -469,6 +472,121 @@ test "a preview lists the changes from the client's own diagram to the draft" wi
   })
 }
 
+const with_dispatch = "pay: paid>tax; tax: taxed>ship; ship=Dispatch."
+const with_both = "pay: paid>fraud; fraud: clear>tax; tax: taxed>ship; ship."
+
+fn set_upgrades(client: TestClient, mode: Str) -> Reply {
+  client.put("/workflow/settings", json.object().put("upgrades", mode).finish())
+}
+
+fn upgrade(client: TestClient, revision: Int, version: Int) -> Reply {
+  body = json.object().put("revision", revision).put("version", version)
+  client.post("/workflow/upgrade", body.finish())
+}
+
+fn fields_of(reply: Reply, prefix: Str, fields: [Str]) -> Text {
+  fields.map(field => reply.json_at("{prefix}{field}").replace(`"`, "")).join(" ")
+}
+
+// A workflow's version, revision and setting, such as "3 2 manual".
+fn summary(reply: Reply, prefix: Str = "") -> Text {
+  fields_of(reply, prefix, ["version", "revision", "upgrades"])
+}
+
+// The client's summary, once the rollout has finished.
+fn settled(client: TestClient) -> Text {
+  wait(5s)
+  summary(client.get("/workflow"))
+}
+
+// The first client's revision, status and count of conflicts, such as "1 ready 0".
+fn seen_by(vendor: TestClient) -> Text {
+  fields_of(vendor.get("/clients"), "clients.0.", ["revision", "status", "conflict_count"])
+}
+
+test "a manual client reviews a clean upgrade, and applies it themselves" with scenarios {
+  with_server(() => {
+    (vendor, acme) = vendor_and_acme()
+    expect settled(acme) == "2 1 automatic"
+    expect summary(set_upgrades(acme, "manual")) == "2 1 manual"
+    for body in [`{"upgrades":"never"}`, `{"upgrades":null}`, `{"upgrades":0}`, `{}`] {
+      expect acme.put("/workflow/settings", body).status() == 400
+    }
+
+    _ = publish(vendor, with_tax)
+    expect settled(acme) == "2 1 manual" and seen_by(vendor) == "1 ready 0"
+    kill()
+    start([])
+    expect settled(acme) == "2 1 manual" and seen_by(vendor) == "1 ready 0"
+
+    preview = acme.get("/workflow/upgrade")
+    expect preview.text_at("status") == "ready" and preview.json_at("changes") == tax_change
+    expect preview.json_at("vendor_changes")
+      == tax_change.replace("fraud", "pay").replace("clear", "paid")
+
+    for status in ["upgraded", "already_applied"] {
+      reply = upgrade(acme, 2, 2)
+      expect reply.text_at("status") == status and summary(reply, "workflow.") == "3 2 manual"
+    }
+
+    expect has_diagram(acme, with_both) and seen_by(vendor) == "2 up_to_date 0"
+    expect acme.get("/workflow/upgrade").json_at("changes") == "[]"
+  })
+}
+
+test "a manual client's edit makes their upgrade ready, and switching back applies it"
+    with scenarios {
+  with_server(() => {
+    (vendor, acme) = vendor_and_acme()
+    _ = set_upgrades(acme, "manual")
+    _ = publish(vendor, with_express)
+    expect settled(acme) == "2 1 manual" and seen_by(vendor) == "1 conflicts 1"
+    expect summary(customize(acme, with_fraud)) == "3 1 manual"
+    expect settled(acme) == "3 1 manual" and seen_by(vendor) == "1 ready 0"
+    expect summary(set_upgrades(acme, "automatic")) == "3 1 automatic"
+    expect settled(acme) == "4 2 automatic"
+  })
+}
+
+test "a manual client is only upgraded to the revision that they name" with scenarios {
+  with_server(() => {
+    (vendor, acme) = vendor_and_acme()
+    _ = set_upgrades(acme, "manual")
+    _ = publish(vendor, with_tax)
+    _ = publish(vendor, with_dispatch)
+    expect upgrade(acme, 2, 2).text_at("status") == "upgraded"
+    expect settled(acme) == "3 2 manual" and seen_by(vendor) == "2 ready 0"
+  })
+}
+
+test "a rollout that's under way stops for a client once they're told that they're manual"
+    with scenarios {
+  with_server(() => {
+    (vendor, acme) = vendor_and_acme()
+    answer = simulate(only: [], () => {
+      _ = publish(vendor, with_tax)
+      summary(set_upgrades(acme, "manual"))
+    })
+
+    expect settled(acme) == answer
+    expect (answer, seen_by(vendor)) is ("2 1 manual", "1 ready 0")
+      | ("3 2 manual", "2 up_to_date 0")
+  })
+}
+
+test "a rollout that's under way goes live for a client who switches to automatic" with scenarios {
+  with_server(() => {
+    (vendor, acme) = vendor_and_acme()
+    _ = set_upgrades(acme, "manual")
+    simulate(only: [], () => {
+      _ = publish(vendor, with_tax)
+      _ = set_upgrades(acme, "automatic")
+    })
+
+    expect settled(acme) == "3 2 automatic"
+  })
+}
+
 fn set_up_customer(name: Str) -> Customer {
   (owner, spare, vendor) = (sign_up(name), log_in(name), log_in("vendor"))
   _ = publish(vendor, standard)
@@ -477,6 +595,7 @@ fn set_up_customer(name: Str) -> Customer {
     name,
     "pay",
   ])
+  for mode in ["manual", "automatic"] { _ = set_upgrades(owner, mode) }
   Customer {
     people: [owner],
     staff: [vendor],

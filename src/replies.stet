@@ -4,6 +4,7 @@ import server/http { Response }
 import ./diagram { Diagram, StepId }
 import ./problems { Problem }
 import ./soundness { Unsound }
+import ./state { UpgradeMode }
 import ./workflow { Workflow }
 
 data Refusal is Json { error: Text, message: Text, problems: List<Problem> }
@@ -17,14 +18,22 @@ pub fn unsound(failure: Unsound) -> Response {
   }))
 }
 
-pub data WorkflowReply { revision: Int, version: Int, diagram: Diagram, mandatory: List<StepId> }
+pub data WorkflowReply {
+  revision: Int,
+  version: Int,
+  diagram: Diagram,
+  mandatory: List<StepId>,
+  upgrades: UpgradeMode,
+}
+
 pub WorkflowReply is Json
 
-pub fn workflow(stored: Workflow) -> WorkflowReply {
+pub fn workflow(stored: Workflow, upgrades: UpgradeMode) -> WorkflowReply {
   WorkflowReply {
     revision: stored.revision,
     version: stored.version,
     diagram: stored.accepted.diagram,
     mandatory: stored.mandatory.keys(),
+    upgrades,
   }
 }

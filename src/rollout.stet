@@ -1,4 +1,5 @@
-// Merges each new revision into every client's workflow, in the background.
+// Merges each new revision into every client's workflow, in the background. For a manual client,
+// it only records what the merge would come to.
 import cores
 import error
 import tasks
@@ -57,8 +58,7 @@ fn announce_next(edit state: State, edit tx: Tx, last_client: Text, _: ()) {
   if clients.last() is some(last) { Announcements {}.add(edit tx, "vendor", last) }
 }
 
-// Call this in a change that edits the caller's workflow, since that may have settled its
-// conflicts.
+// Call this in a change that may have settled the caller's conflicts, or let their upgrade go live.
 pub fn retry_if_behind(state: State, edit tx: Tx, revision: Int) {
   if revision < state.latest_revision() { schedule(edit tx, copy tx.user_id) }
 }
@@ -91,7 +91,11 @@ fn save_attempt(edit state: State, edit tx: Tx, operator: Operator, client: Str,
 
   tx.act_for(operator, client)
   match attempt.outcome {
-    :upgraded(_) => state.save_upgrade(tx, attempt)
+    // The setting is read here, since it may have changed during the merge.
+    :upgraded(_) => match state.upgrade_mode(client) {
+      :automatic => state.save_upgrade(tx, attempt)
+      :manual => state.holdups.put(client, Holdup { revision, version, conflict_count: 0 })
+    }
     :blocked(conflicts) => {
       conflict_count = conflicts.disputes.size + conflicts.problems.size
       state.holdups.put(client, Holdup { revision, version, conflict_count })

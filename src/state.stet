@@ -1,5 +1,6 @@
 // The stored data, and the rules that every change to it follows.
 import error
+import json { Json }
 import server/http { SignedIn }
 import server/private_rows { Private }
 import server/rules { Actor }
@@ -16,21 +17,27 @@ pub const vendor_role = 1
 
 pub data Revision { standard: Accepted, published_at: Moment }
 
-// The last merge that the rollout couldn't make for a client, of this revision into this version.
+// Whether the rollout may save a client's clean merge, or has to leave it to them.
+pub type UpgradeMode = automatic | manual
+pub UpgradeMode is Json
+
+// The last merge that the rollout didn't save for a client, of this revision into this version. It
+// has no conflicts if it only waits for a manual client.
 pub data Holdup { revision: Int, version: Int, conflict_count: Int }
 
 pub type State {
   pub revisions: store.Table<Int, Revision> = store.Table(),  // of the standard, numbered from 1
   pub workflows: store.Table<Text, Private<Workflow>> = store.Table(),  // by the client's id
   pub holdups: store.Table<Text, Holdup> = store.Table(),  // by the client's id
+  pub upgrade_modes: store.Table<Text, UpgradeMode> = store.Table(),  // by the client's id
 }
 
 pub State is store.Tables
 
 pub const database = saved_state.Database<State>.new()
 
-// The caller, for a write that the workflow's version already makes safe to repeat. Otherwise each
-// idempotency key would store its reply for a day, with the whole diagram in it.
+// The caller, for a write that's already safe to repeat. Otherwise each idempotency key would store
+// its reply for a day, with the whole diagram in it.
 pub fn without_key(caller: SignedIn<Text>) -> Actor<Text> {
   rules.caller(caller).ignore_idempotency_key()
 }
@@ -50,6 +57,10 @@ pub fn State.upgrade_for(self, workflow: Workflow, revision: Int) -> Upgrade {
     base: @standard(workflow.revision).diagram,
     standard: target.standard.diagram,
   }
+}
+
+pub fn State.upgrade_mode(self, client: Str) -> UpgradeMode {
+  @upgrade_modes.get(client) else :automatic
 }
 
 pub fn State.save_workflow(edit self, tx: Tx, take workflow: Workflow) {
@@ -75,9 +86,10 @@ pub fn State.save_upgrade(edit self, tx: Tx, attempt: Attempt) {
 // The library calls this as the member who has left.
 pub fn State.remove_member(edit self, edit tx: Tx, _member_id: Str) {
   // A new table won't compile until it's listed here.
-  State { revisions: _, workflows: _, holdups: _ } = self
+  State { revisions: _, workflows: _, holdups: _, upgrade_modes: _ } = self
   @workflows.remove(tx.user_id)
   @holdups.remove(tx.user_id)
+  @upgrade_modes.remove(tx.user_id)
 }
 
 pub State is saved_state.Stored {
@@ -85,7 +97,7 @@ pub State is saved_state.Stored {
   keeps_jobs = true
 
   fn rules(before: State, after: State, edit tx: Tx) {
-    State { revisions, workflows, holdups: _ } = after
+    State { revisions, workflows, holdups: _, upgrade_modes } = after
 
     // Each client's customizations are worked out from the revision that they're on.
     is_history_kept = revisions.all_old_rows(before.revisions, _ => false)
@@ -109,6 +121,19 @@ pub State is saved_state.Stored {
     })
 
     tx.guard_rule("a workflow moves on a version at a time, and never back", moves_forward)
+
+    // A job may act for a client, but it has no caller.
+    is_asked_for = workflows.all_changes(before.workflows, (client, _, row) => {
+      row is none or client == tx.caller_id or before.upgrade_mode(client) is :automatic
+    })
+
+    tx.guard_rule("only a manual client's own request changes their workflow", is_asked_for)
+
+    is_own_choice = upgrade_modes.all_changes(before.upgrade_modes, (client, _, _) => {
+      client == tx.caller_id or (client == tx.user_id and not workflows.has(client))
+    })
+
+    tx.guard_rule("only a client's own request changes their setting", is_own_choice)
 
     // These two would take seconds to check, so they're only proved.
     if not tx.skips_proof {

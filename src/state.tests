@@ -11,17 +11,35 @@ fn row_of(owner: Str) -> Private<Workflow> {
   Private(owner, Workflow.new(1, revision(standard).standard))
 }
 
-// Whether the rules let this user make this edit, once revision 1 is published and Ann has a
-// workflow.
-fn is_allowed(user_id: Str, make_edit: fn(edit State)) -> Bool {
-  var before = State {}
-  before.revisions.put(1, revision(standard))
-  before.workflows.put("ann", row_of("ann"))
+// Revision 1 is published, and Ann has a workflow.
+fn started(mode: UpgradeMode = :automatic) -> State {
+  var state = State {}
+  state.revisions.put(1, revision(standard))
+  state.workflows.put("ann", row_of("ann"))
+  state.upgrade_modes.put("ann", mode)
+  state
+}
+
+fn request_by(user_id: Str) -> Tx {
   role = if user_id == "vendor" { vendor_role } else { 0 }
-  var after = copy before, tx = saved_state.fake_tx(user_id, Moment.epoch(), role: role)
+  saved_state.fake_tx(user_id, Moment.epoch(), role: role)
+}
+
+fn job_for(user_id: Str) -> Tx {
+  var tx = request_by("")
+  saved_state.act_as(edit tx, user_id)
+  tx
+}
+
+fn keeps_rules(before: State, take tx: Tx, make_edit: fn(edit State)) -> Bool {
+  var after = copy before
   make_edit(edit after)
   saved_state.run_rules(before, after, edit tx)
   tx.broken_rule is none
+}
+
+fn is_allowed(user_id: Str, make_edit: fn(edit State)) -> Bool {
+  keeps_rules(started(), request_by(user_id), make_edit)
 }
 
 test "only the vendor publishes" {
@@ -43,9 +61,13 @@ test "a client changes only their own workflow" {
 
 test "a client who leaves takes their workflow, and nobody else's" {
   var state = State {}, tx = saved_state.fake_tx("ann", Moment.epoch())
-  for owner in ["ann", "bo"] { state.workflows.put(owner, row_of(owner)) }
+  for owner in ["ann", "bo"] {
+    state.workflows.put(owner, row_of(owner))
+    state.upgrade_modes.put(owner, :manual)
+  }
+
   state.remove_member(edit tx, "ann")
-  expect state.workflows.all().keys() == ["bo"]
+  expect state.workflows.all().keys() == ["bo"] and state.upgrade_modes.all().keys() == ["bo"]
 }
 
 // Ann's workflow after some edits, which begins at version 1.
@@ -65,4 +87,18 @@ test "a workflow moves on a version at a time, and never back" {
     "ann",
     state => state.workflows.put("ann", each(skipping, older, unversioned)),
   )
+}
+
+test "only a manual client's own request changes their workflow" {
+  (next, mode) = (anns(1, 1), each(UpgradeMode.all))
+  expect keeps_rules(started(mode), request_by("ann"), state => state.workflows.put("ann", next))
+  expect keeps_rules(started(mode), job_for("ann"), state => state.workflows.put("ann", next))
+    == (mode is :automatic)
+}
+
+test "only a client's own request changes their setting" {
+  before = started(:manual)
+  expect keeps_rules(before, request_by("ann"), state => state.upgrade_modes.put("ann", :automatic))
+  tx = each(job_for("ann"), request_by("bo"), request_by("vendor"))
+  expect not keeps_rules(before, tx, state => state.upgrade_modes.remove("ann"))
 }

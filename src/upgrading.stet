@@ -1,4 +1,5 @@
-// The routes by which a client looks at an upgrade, and settles its conflicts.
+// The routes by which a client looks at an upgrade, settles its conflicts, and chooses whether
+// upgrades wait for them.
 import error
 import json { Json }
 import server/http { Request, Response, SignedIn }
@@ -10,7 +11,7 @@ import ./disputes { Choices, Dispute }
 import ./problems { Problem }
 import ./replies { WorkflowReply }
 import ./rollout
-import ./state { database, without_key }
+import ./state { UpgradeMode, database, without_key }
 import ./workflow { Attempt, Conflicts, Settlement, Workflow }
 
 pub fn add_routes(edit router: http.Router<Text>) {
@@ -19,6 +20,8 @@ pub fn add_routes(edit router: http.Router<Text>) {
     group.read("GET /workflow/upgrade", preview)
     group.write("POST /workflow/upgrade", apply)
   })
+
+  router.write("PUT /workflow/settings", change_settings)
 }
 
 type Readiness = up_to_date | ready | conflicts
@@ -91,17 +94,17 @@ fn apply(caller: SignedIn<Text>, request: Request, wanted: Wanted) -> Response {
   })
 
   database.write(request, without_key(caller), (state, tx) => {
-    current = access.workflow_to_change(state, tx)
+    (current, mode) = (access.workflow_to_change(state, tx), state.upgrade_mode(tx.user_id))
 
     // This comes before the version, so that a repeated request gets no error.
-    if current.revision >= wanted.revision { return applied(:already_applied, current) }
+    if current.revision >= wanted.revision { return applied(:already_applied, current, mode) }
     current.check_version(wanted.version)
     current.check_version(attempt.workflow.version)
     match attempt.outcome {
       :upgraded(next) => {
         state.save_upgrade(tx, attempt)
         rollout.retry_if_behind(state, edit tx, next.revision)
-        applied(:upgraded, next)
+        applied(:upgraded, next, mode)
       }
       :blocked(conflicts) => blocked(conflicts)
       :already_applied => panic("a workflow never goes back to an older revision")
@@ -109,12 +112,23 @@ fn apply(caller: SignedIn<Text>, request: Request, wanted: Wanted) -> Response {
   })
 }
 
-fn applied(status: Effect, workflow: Workflow) -> Response {
-  http.json_of(200, Applied { status, workflow: replies.workflow(workflow) })
+fn applied(status: Effect, workflow: Workflow, mode: UpgradeMode) -> Response {
+  http.json_of(200, Applied { status, workflow: replies.workflow(workflow, mode) })
 }
 
 fn blocked(conflicts: Conflicts) -> Response {
   Conflicts { draft, disputes, problems } = conflicts
   message = "The workflow stays as it is until these are settled."
   http.json(409, json.encode(Blocked { error: "conflicts", message, disputes, problems, draft }))
+}
+
+data Settings is Json { upgrades: UpgradeMode }
+
+fn change_settings(caller: SignedIn<Text>, request: Request, wanted: Settings) -> Response {
+  database.write(request, without_key(caller), (state, tx) => {
+    workflow = access.workflow_to_change(state, tx)
+    state.upgrade_modes.put(tx.user_id, wanted.upgrades)
+    if wanted.upgrades is :automatic { rollout.retry_if_behind(state, edit tx, workflow.revision) }
+    http.json_of(200, replies.workflow(workflow, wanted.upgrades))
+  })
 }
