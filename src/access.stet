@@ -3,8 +3,9 @@ import error
 import server/http { SignedIn, Staff }
 import server/private_rows { Private }
 import server/saved_state { Operator, Tx }
+import ./diagram { Diagram }
 import ./state { State }
-import ./workflow { Workflow }
+import ./workflow { Workflow, kept_version_count }
 
 pub fn own_workflow(state: State, caller: SignedIn<Text>) -> Workflow {
   claim if succeeds { state.workflows.row(caller.id)?.owner == caller.id }
@@ -19,6 +20,29 @@ pub fn workflow_to_change(state: State, tx: Tx) -> Workflow {
 
   stored = error.found(state.workflows.get(tx.user_id))
   stored.read(private_rows.read_as(tx.user_id)) else panic("a workflow is stored under its owner")
+}
+
+// Returns none if the caller has no such version, or it's no longer kept.
+pub fn own_version(state: State, caller: SignedIn<Text>, number: Int) -> Workflow? {
+  kept_version(state, caller.id, number)
+}
+
+// The diagram that a version replaced, even if that one is no longer kept. Returns none for the
+// version that the history begins with.
+pub fn own_diagram_before(state: State, caller: SignedIn<Text>, kept: Workflow) -> Diagram? {
+  earlier_version(state, caller.id, kept.version - 1)?.accepted.diagram
+}
+
+fn kept_version(state: State, client: Str, number: Int) -> Workflow? {
+  stored = try state.workflows.get(client)
+  current = try stored.read(private_rows.read_as(client))
+  if number == current.version { return current }
+  if number <= current.version - kept_version_count { return none }
+  earlier_version(state, client, number)
+}
+
+fn earlier_version(state: State, client: Str, number: Int) -> Workflow? {
+  (try state.earlier_versions.get((client, number))).read(private_rows.read_as(client))
 }
 
 // Only background work has an Operator.

@@ -31,7 +31,7 @@ fn start(caller: SignedIn<Text>, request: Request) -> Response {
     }
 
     workflow = Workflow.new(revision, state.standard(revision))
-    state.save_workflow(tx, workflow)
+    state.save_workflow(tx, workflow, :started)
     Created(replies.workflow(workflow, state.upgrade_mode(tx.user_id))).respond()
   })
 }
@@ -51,7 +51,7 @@ fn replace_workflow(caller: SignedIn<Text>, request: Request, wanted: Edit) -> R
     current = access.workflow_to_change(state, tx)
     current.check_version(wanted.version)
     workflow = current.edited(accepted, Set.of(wanted.mandatory))
-    state.save_workflow(tx, workflow)
+    state.save_workflow(tx, workflow, :edited)
     rollout.retry_if_behind(state, edit tx, workflow.revision)
     http.json_of(200, replies.workflow(workflow, state.upgrade_mode(tx.user_id)))
   })

@@ -14,6 +14,7 @@ import ./access
 import ./accounts
 import ./clients
 import ./customizing
+import ./history
 import ./revisions
 import ./rollout
 import ./state { database, vendor_role }
@@ -22,6 +23,8 @@ import ./workflow
 
 claim never uses private_rows.read_as except [
   access.own_workflow,
+  access.own_version,
+  access.own_diagram_before,
   access.workflow_to_change,
   access.workflow_for_rollout,
   access.progress,
@@ -36,6 +39,7 @@ claim never uses workflow.Workflow.new except [customizing.start]
 fn add_routes(edit router: http.Router<Text>) {
   accounts.add_routes(edit router)
   clients.add_routes(edit router)
+  history.add_routes(edit router)
   router.with(http.Options { max_body: 1 << 20 }, group => {
     revisions.add_routes(edit group)
     customizing.add_routes(edit group)

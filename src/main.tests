@@ -1,6 +1,7 @@
 // These tests run the real server on a simulated network, disk and clock.
 import json
 import tasks
+import time
 import server/access_test { Customer }
 import server/request_search
 import server/scenarios {
@@ -252,13 +253,16 @@ test "two settlements at once upgrade a workflow once" with scenarios {
   })
 }
 
-fn stored_bytes() -> Int { scenarios.stored_rows().sum(row => row.value.size) }
+fn stored_bytes(table: Str = "") -> Int { scenarios.stored_rows(table).sum(row => row.value.size) }
+
+// An edit does add a version to the history.
+fn bytes_besides_history() -> Int { stored_bytes() - stored_bytes("earlier_versions") }
 
 test "a client's writes take no more room for having idempotency keys" with scenarios {
   with_server(() => {
     ann = client_with("ann", [])
     _ = set_upgrades(ann, "automatic")
-    before = stored_bytes()
+    before = bytes_besides_history()
     for version in 2..5 {
       editing = ann.with_header("idempotency-key", "edit-{version}")
       expect editing.put("/workflow", edit_body(version, standard, [])).status() == 200
@@ -268,7 +272,7 @@ test "a client's writes take no more room for having idempotency keys" with scen
       expect choose(upgrading, 1, 1, "start", "client").text_at("status") == "already_applied"
     }
 
-    expect stored_bytes() == before
+    expect bytes_besides_history() == before
   })
 }
 
@@ -530,6 +534,7 @@ test "a manual client reviews a clean upgrade, and applies it themselves" with s
     }
 
     expect has_diagram(acme, with_both) and seen_by(vendor) == "2 up_to_date 0"
+    expect versions_of(acme) == ["3 2 upgraded", "2 1 edited", "1 1 started"]
     expect acme.get("/workflow/upgrade").json_at("changes") == "[]"
   })
 }
@@ -544,7 +549,7 @@ test "a manual client's edit makes their upgrade ready, and switching back appli
     expect summary(customize(acme, with_fraud)) == "3 1 manual"
     expect settled(acme) == "3 1 manual" and seen_by(vendor) == "1 ready 0"
     expect summary(set_upgrades(acme, "automatic")) == "3 1 automatic"
-    expect settled(acme) == "4 2 automatic"
+    expect settled(acme) == "4 2 automatic" and versions_of(acme)[0] == "4 2 auto_upgraded"
   })
 }
 
@@ -584,6 +589,79 @@ test "a rollout that's under way goes live for a client who switches to automati
     })
 
     expect settled(acme) == "3 2 automatic"
+  })
+}
+
+// Each kept version's number, revision and cause, such as "3 2 upgraded".
+fn versions_of(client: TestClient) -> List<Text> {
+  reply = client.get("/workflow/versions")
+  List.filled_by(reply.int_at("versions.size"), i => {
+    fields_of(reply, "versions.{i}.", ["version", "revision", "cause"])
+  })
+}
+
+fn version_of(client: TestClient, number: Int) -> Reply {
+  client.get("/workflow/versions/{number}")
+}
+
+fn time_at(reply: Reply, field: Str) -> Moment {
+  time.parse(reply.text_at(field)) else panic("it isn't a time")
+}
+
+test "a client's history shows each version and what it changed, to them alone" with scenarios {
+  with_server(() => {
+    (vendor, acme) = vendor_and_acme()
+    wait(1m)
+    _ = publish(vendor, with_tax)
+    expect settled(acme) == "3 2 automatic"
+    expect customize(acme, with_both, ["gone"]).status() == 422
+    expect versions_of(acme) == ["3 2 auto_upgraded", "2 1 edited", "1 1 started"]
+
+    (first, second, third) = (version_of(acme, 1), version_of(acme, 2), version_of(acme, 3))
+    expect fields_of(third, "", ["version", "revision", "cause"]) == "3 2 auto_upgraded"
+    expect third.json_at("changes") == tax_change
+    expect second.json_at("diagram") == json.encode(sketch(with_fraud))
+    expect second.json_at("mandatory") == `["fraud"]`
+    expect first.json_at("mandatory") == "[]" and first.json_at("changes") == "[]"
+    for number in [4, 0, -1, Int.min_value(), Int.max_value()] {
+      expect version_of(acme, number).status() == 404
+    }
+
+    published_at = time_at(acme.get("/revisions/2"), "published_at")
+    expect time_at(second, "saved_at") < published_at
+    expect published_at <= time_at(third, "saved_at") <= published_at + 5s
+    expect acme.get("/workflow/versions").json_at("versions.1.saved_at")
+      == second.json_at("saved_at")
+
+    bolt = sign_up("bolt")
+    _ = bolt.post("/workflow", "")
+    expect versions_of(bolt) == ["1 2 started"] and version_of(bolt, 2).status() == 404
+    expect vendor.get("/workflow/versions").status() == 404
+  })
+}
+
+// Acme has been upgraded in version 3, and has then edited until version 22.
+fn acme_with_long_history() -> TestClient {
+  (vendor, acme) = vendor_and_acme()
+  _ = publish(vendor, with_tax)
+  expect settled(acme) == "3 2 automatic"
+  for number in 4..=22 {
+    _ = customize(acme, with_edits(with_both, ["tax: => tax=Tax{number}:"]))
+  }
+
+  acme
+}
+
+test "a history keeps the newest 20 versions, and the oldest one's changes" with scenarios {
+  with_server(() => {
+    acme = acme_with_long_history()
+    versions = versions_of(acme)
+    expect versions.size == 20
+      and versions[0] == "22 2 edited"
+      and versions[19] == "3 2 auto_upgraded"
+    expect version_of(acme, 2).status() == 404
+    expect version_of(acme, 3).json_at("changes") == tax_change
+    expect scenarios.stored_rows("earlier_versions").size == 20
   })
 }
 

@@ -10,7 +10,7 @@ import ./access
 import ./diagram { Diagram }
 import ./mandatory { is_respected }
 import ./soundness { Accepted }
-import ./workflow { Attempt, Upgrade, Workflow }
+import ./workflow { Attempt, Cause, Upgrade, Workflow, kept_version_count }
 
 // The vendor's accounts have this role, and clients have none.
 pub const vendor_role = 1
@@ -30,6 +30,10 @@ pub type State {
   pub workflows: store.Table<Text, Private<Workflow>> = store.Table(),  // by the client's id
   pub holdups: store.Table<Text, Holdup> = store.Table(),  // by the client's id
   pub upgrade_modes: store.Table<Text, UpgradeMode> = store.Table(),  // by the client's id
+
+  // By the client's id and the version. It has one more than they can read, from which the oldest
+  // one's changes are worked out. Storing the changes could take many times the room of a diagram.
+  pub earlier_versions: store.Table<(Text, Int), Private<Workflow>> = store.Table(),
 }
 
 pub State is store.Tables
@@ -63,8 +67,15 @@ pub fn State.upgrade_mode(self, client: Str) -> UpgradeMode {
   @upgrade_modes.get(client) else :automatic
 }
 
-pub fn State.save_workflow(edit self, tx: Tx, take workflow: Workflow) {
-  @workflows.put(tx.user_id, Private(tx.user_id, workflow))
+// Saves the client's next version, and moves the one that it replaces to their history.
+pub fn State.save_workflow(edit self, tx: Tx, take workflow: Workflow, cause: Cause) {
+  if @workflows.get(tx.user_id) is some(replaced) {
+    previous = workflow.version - 1
+    @earlier_versions.insert((tx.user_id, previous), replaced)
+    @earlier_versions.remove((tx.user_id, previous - kept_version_count))
+  }
+
+  @workflows.put(tx.user_id, Private(tx.user_id, workflow.stamped(cause, tx.now)))
 }
 
 // Saves the workflow that an attempt led to, if it led to one. Check first that the stored version
@@ -80,16 +91,19 @@ pub fn State.save_upgrade(edit self, tx: Tx, attempt: Attempt) {
 
   prove are_respected(current, attempt.workflow.accepted.diagram, next)
   prove keeps_marks(current, next) and @is_settled_upgrade(current, next)
-  @save_workflow(tx, next)
+
+  // The rollout acts for a client, but it has no caller.
+  @save_workflow(tx, next, if tx.caller_id == tx.user_id { :upgraded } else { :auto_upgraded })
 }
 
 // The library calls this as the member who has left.
 pub fn State.remove_member(edit self, edit tx: Tx, _member_id: Str) {
   // A new table won't compile until it's listed here.
-  State { revisions: _, workflows: _, holdups: _, upgrade_modes: _ } = self
+  State { revisions: _, workflows: _, holdups: _, upgrade_modes: _, earlier_versions: _ } = self
   @workflows.remove(tx.user_id)
   @holdups.remove(tx.user_id)
   @upgrade_modes.remove(tx.user_id)
+  _ = @earlier_versions.remove_range(:under(tx.user_id))
 }
 
 pub State is saved_state.Stored {
@@ -97,7 +111,7 @@ pub State is saved_state.Stored {
   keeps_jobs = true
 
   fn rules(before: State, after: State, edit tx: Tx) {
-    State { revisions, workflows, holdups: _, upgrade_modes } = after
+    State { revisions, workflows, holdups: _, upgrade_modes, earlier_versions } = after
 
     // Each client's customizations are worked out from the revision that they're on.
     is_history_kept = revisions.all_old_rows(before.revisions, _ => false)
@@ -134,6 +148,13 @@ pub State is saved_state.Stored {
     })
 
     tx.guard_rule("only a client's own request changes their setting", is_own_choice)
+
+    is_as_saved = earlier_versions.all_changes(before.earlier_versions, ((client, _), was, row) => {
+      client == tx.user_id
+        and (row is none or (was is none and row == before.workflows.get(client)))
+    })
+
+    tx.guard_rule("a history only gains its client's own version, as it was saved", is_as_saved)
 
     // These two would take seconds to check, so they're only proved.
     if not tx.skips_proof {
@@ -188,6 +209,7 @@ spec fn State.is_settled_upgrade(self, was: Workflow, now: Workflow) -> Bool {
       and attempt.upgrade.base == base.standard.diagram
       and attempt.upgrade.standard == target.standard.diagram
       and attempt.outcome is :upgraded(next)
-      and identical(next, now)
+      and now.version == next.version
+      and now.has_contents_of(next)
   }
 }

@@ -64,10 +64,12 @@ test "a client who leaves takes their workflow, and nobody else's" {
   for owner in ["ann", "bo"] {
     state.workflows.put(owner, row_of(owner))
     state.upgrade_modes.put(owner, :manual)
+    for version in 1..=2 { state.earlier_versions.put((owner, version), row_of(owner)) }
   }
 
   state.remove_member(edit tx, "ann")
   expect state.workflows.all().keys() == ["bo"] and state.upgrade_modes.all().keys() == ["bo"]
+  expect state.earlier_versions.all().keys() == [("bo", 1), ("bo", 2)]
 }
 
 // Ann's workflow after some edits, which begins at version 1.
@@ -101,4 +103,23 @@ test "only a client's own request changes their setting" {
   expect keeps_rules(before, request_by("ann"), state => state.upgrade_modes.put("ann", :automatic))
   tx = each(job_for("ann"), request_by("bo"), request_by("vendor"))
   expect not keeps_rules(before, tx, state => state.upgrade_modes.remove("ann"))
+}
+
+test "a history only gains its client's own version, as it was saved" {
+  (first, other) = (row_of("ann"), anns(1, 1))
+  expect is_allowed("ann", state => state.earlier_versions.put(("ann", 1), first))
+  expect not is_allowed("ann", state => state.earlier_versions.put(("ann", 1), other))
+  expect not is_allowed("bo", state => state.earlier_versions.put(("ann", 1), first))
+
+  var before = started()
+  before.earlier_versions.put(("ann", 0), other)
+  expect not keeps_rules(before, request_by("ann"), state => {
+    state.earlier_versions.put(("ann", 0), first)
+  })
+
+  expect not keeps_rules(
+    before,
+    request_by("bo"),
+    state => state.earlier_versions.remove(("ann", 0)),
+  )
 }

@@ -1,5 +1,6 @@
 // One client's version of the workflow.
 import error
+import json { Json }
 import server/store
 import ./diagram { Diagram, StepId }
 import ./disputes { Choices, Dispute }
@@ -11,17 +12,37 @@ import ./soundness { Accepted }
 // Checking an upgrade takes a few searches from each step, for each mandatory step.
 const max_mandatory = 50
 
+// How many versions a client can read, counting the current one.
+pub const kept_version_count = 20
+
+// Why a version was saved. It's `unknown` if that was before histories were kept.
+pub type Cause = started | edited | upgraded | auto_upgraded | unknown
+pub Cause is Json
+
 pub type Workflow {
   pub readonly revision: Int,  // of the standard, which the client's customizations are made to
   pub readonly version: Int,   // goes up with each edit and upgrade
   pub readonly accepted: Accepted,
   pub readonly mandatory: Set<StepId>,
+  pub readonly cause: Cause = :unknown,  // These two are set as it's saved.
+  pub readonly saved_at: Moment? = none,
 }
 
 pub Workflow is store.Row, Equal
 
 pub fn Workflow.new(revision: Int, take standard: Accepted) -> Workflow {
   Workflow { revision, version: 1, accepted: standard, mandatory: Set() }
+}
+
+pub fn Workflow.stamped(take self, cause: Cause, saved_at: Moment) -> Workflow {
+  Workflow { ..self, cause, saved_at }
+}
+
+// The same diagram, marks and revision, each in the same order.
+pub spec fn Workflow.has_contents_of(self, other: Workflow) -> Bool {
+  identical(@accepted, other.accepted)
+    and identical(@mandatory, other.mandatory)
+    and @revision == other.revision
 }
 
 // A client's own edit may go around a mandatory step. It's upgrades that the marks hold back.

@@ -1,0 +1,67 @@
+// The routes by which a client reads their workflow's versions.
+import error
+import json { Json }
+import server/http { Request, SignedIn }
+import server/verbs { Verbs }
+import ./access
+import ./changes { Change }
+import ./diagram { Diagram, StepId }
+import ./state { database }
+import ./workflow { Cause }
+
+pub fn add_routes(edit router: http.Router<Text>) {
+  router.read("GET /workflow/versions", list)
+  router.read("GET /workflow/versions/:number", show)
+}
+
+data Entry { version: Int, revision: Int, saved_at: Moment?, cause: Cause }
+Entry is Json { writes_null = true }
+
+data Versions is Json { versions: List<Entry> }
+
+fn list(caller: SignedIn<Text>, request: Request) -> Versions {
+  database.read(request, state => {
+    var versions = List<Entry>(), number = access.own_workflow(state, caller).version
+    while access.own_version(state, caller, number) is some(kept) {
+      versions.push(Entry {
+        version: kept.version,
+        revision: kept.revision,
+        saved_at: kept.saved_at,
+        cause: kept.cause,
+      })
+
+      number -= 1
+    }
+
+    Versions { versions }
+  })
+}
+
+data VersionReply {
+  version: Int,
+  revision: Int,
+  saved_at: Moment?,
+  cause: Cause,
+  diagram: Diagram,
+  mandatory: List<StepId>,
+  changes: List<Change>,  // from the version before it
+}
+
+VersionReply is Json { writes_null = true }
+
+fn show(caller: SignedIn<Text>, request: Request, number: Int) -> VersionReply {
+  database.read(request, state => {
+    kept = error.found(access.own_version(state, caller, number))
+    diagram = kept.accepted.diagram
+    previous = access.own_diagram_before(state, caller, kept) else diagram
+    VersionReply {
+      version: kept.version,
+      revision: kept.revision,
+      saved_at: kept.saved_at,
+      cause: kept.cause,
+      diagram,
+      mandatory: kept.mandatory.keys(),
+      changes: changes.between(previous, diagram),
+    }
+  })
+}
