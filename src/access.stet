@@ -27,6 +27,11 @@ pub fn own_version(state: State, caller: SignedIn<Text>, number: Int) -> Workflo
   kept_version(state, caller.id, number)
 }
 
+// The same, for the client whom a change is for.
+pub fn version_to_restore(state: State, tx: Tx, number: Int) -> Workflow? {
+  kept_version(state, tx.user_id, number)
+}
+
 // The diagram that a version replaced, even if that one is no longer kept. Returns none for the
 // version that the history begins with.
 pub fn own_diagram_before(state: State, caller: SignedIn<Text>, kept: Workflow) -> Diagram? {

@@ -1,17 +1,20 @@
-// The routes by which a client reads their workflow's versions.
+// The routes by which a client reads their workflow's versions, and goes back to one.
 import error
 import json { Json }
-import server/http { Request, SignedIn }
+import server/http { Request, Response, SignedIn }
 import server/verbs { Verbs }
 import ./access
 import ./changes { Change }
 import ./diagram { Diagram, StepId }
-import ./state { database }
+import ./replies
+import ./rollout
+import ./state { database, without_key }
 import ./workflow { Cause }
 
 pub fn add_routes(edit router: http.Router<Text>) {
   router.read("GET /workflow/versions", list)
   router.read("GET /workflow/versions/:number", show)
+  router.write("POST /workflow/restore", restore)
 }
 
 data Entry { version: Int, revision: Int, saved_at: Moment?, cause: Cause }
@@ -63,5 +66,15 @@ fn show(caller: SignedIn<Text>, request: Request, number: Int) -> VersionReply {
       mandatory: kept.mandatory.keys(),
       changes: changes.between(previous, diagram),
     }
+  })
+}
+
+data Restore is Json { to: Int, version: Int }
+
+fn restore(caller: SignedIn<Text>, request: Request, wanted: Restore) -> Response {
+  database.write(request, without_key(caller), (state, tx) => {
+    workflow = state.save_restore(tx, wanted.to, wanted.version)
+    rollout.retry_if_behind(state, edit tx, workflow.revision)
+    http.json_of(200, replies.workflow(workflow, state.upgrade_mode(tx.user_id)))
   })
 }

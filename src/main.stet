@@ -26,6 +26,7 @@ claim never uses private_rows.read_as except [
   access.own_version,
   access.own_diagram_before,
   access.workflow_to_change,
+  access.version_to_restore,
   access.workflow_for_rollout,
   access.progress,
   state.State.rules,
@@ -34,6 +35,7 @@ claim never uses private_rows.read_as except [
 // The store's rules cover a change of revision. Nothing but the client's own request changes their
 // diagram in any other way, so one who has conflicts keeps it.
 claim never uses workflow.Workflow.edited except [customizing.replace_workflow]
+claim never uses workflow.Workflow.restored except [history.restore]
 claim never uses workflow.Workflow.new except [customizing.start]
 
 fn add_routes(edit router: http.Router<Text>) {

@@ -255,7 +255,7 @@ test "two settlements at once upgrade a workflow once" with scenarios {
 
 fn stored_bytes(table: Str = "") -> Int { scenarios.stored_rows(table).sum(row => row.value.size) }
 
-// An edit does add a version to the history.
+// An edit or a restore does add a version to the history.
 fn bytes_besides_history() -> Int { stored_bytes() - stored_bytes("earlier_versions") }
 
 test "a client's writes take no more room for having idempotency keys" with scenarios {
@@ -263,9 +263,12 @@ test "a client's writes take no more room for having idempotency keys" with scen
     ann = client_with("ann", [])
     _ = set_upgrades(ann, "automatic")
     before = bytes_besides_history()
-    for version in 2..5 {
+    for version in 2..8 by 2 {
+      restoring = ann.with_header("idempotency-key", "restore-{version}")
+      expect restore(restoring, 1, version).status() == 200
+      expect restore(restoring, 1, version).status() == 409
       editing = ann.with_header("idempotency-key", "edit-{version}")
-      expect editing.put("/workflow", edit_body(version, standard, [])).status() == 200
+      expect editing.put("/workflow", edit_body(version + 1, standard, [])).status() == 200
       setting = ann.with_header("idempotency-key", "setting-{version}")
       expect set_upgrades(setting, "automatic").status() == 200
       upgrading = ann.with_header("idempotency-key", "upgrade-{version}")
@@ -553,7 +556,8 @@ test "a manual client's edit makes their upgrade ready, and switching back appli
   })
 }
 
-test "a manual client is only upgraded to the revision that they name" with scenarios {
+test "a manual client is only upgraded to the revision that they name, and only once"
+    with scenarios {
   with_server(() => {
     (vendor, acme) = vendor_and_acme()
     _ = set_upgrades(acme, "manual")
@@ -561,6 +565,11 @@ test "a manual client is only upgraded to the revision that they name" with scen
     _ = publish(vendor, with_dispatch)
     expect upgrade(acme, 2, 2).text_at("status") == "upgraded"
     expect settled(acme) == "3 2 manual" and seen_by(vendor) == "2 ready 0"
+
+    expect summary(restore(acme, 2, 3)) == "4 1 manual"
+    repeat = upgrade(acme, 2, 2)
+    expect repeat.status() == 409 and repeat.text_at("error") == "stale_version"
+    expect settled(acme) == "4 1 manual"
   })
 }
 
@@ -661,7 +670,99 @@ test "a history keeps the newest 20 versions, and the oldest one's changes" with
       and versions[19] == "3 2 auto_upgraded"
     expect version_of(acme, 2).status() == 404
     expect version_of(acme, 3).json_at("changes") == tax_change
+
+    expect restore(acme, 2, 22).status() == 404
+    expect restore(acme, 2, 21).text_at("error") == "stale_version"
+    expect summary(restore(acme, 3, 22)) == "23 2 automatic" and has_diagram(acme, with_both)
+    later = versions_of(acme)
+    expect later.size == 20 and later[0] == "23 2 restored" and later[19] == "4 2 edited"
     expect scenarios.stored_rows("earlier_versions").size == 20
+  })
+}
+
+fn restore(client: TestClient, to: Int, version: Int) -> Reply {
+  client.post("/workflow/restore", json.object().put("to", to).put("version", version).finish())
+}
+
+test "a client undoes an upgrade, which stays undone until they undo that" with scenarios {
+  with_server(() => {
+    (vendor, acme) = vendor_and_acme()
+    _ = publish(vendor, with_tax)
+    expect settled(acme) == "3 2 automatic"
+
+    reply = restore(acme, 2, 3)
+    expect summary(reply) == "4 1 manual" and reply.json_at("mandatory") == `["fraud"]`
+    expect reply.json_at("diagram") == version_of(acme, 2).json_at("diagram")
+    expect versions_of(acme)[0] == "4 1 restored"
+    repeat = restore(acme, 2, 3)
+    expect repeat.status() == 409 and repeat.text_at("error") == "stale_version"
+    expect acme.get("/workflow/customizations").json_at("changes")
+      == `[{"kind":"step_inserted","steps":["fraud"],`
+        + `"along":{"kind":"transition","from":"pay","label":"paid"},"before":"ship"}]`
+    expect settled(acme) == "4 1 manual" and seen_by(vendor) == "1 ready 0"
+
+    _ = publish(vendor, with_dispatch)
+    kill()
+    start([])
+    expect settled(acme) == "4 1 manual"
+    expect summary(restore(acme, 3, 4)) == "5 2 manual" and has_diagram(acme, with_both)
+    expect summary(upgrade(acme, 3, 5), "workflow.") == "6 3 manual"
+    expect version_of(acme, 6).json_at("changes")
+      == `[{"kind":"step_renamed","step":"ship","old_name":"ship","new_name":"Dispatch"}]`
+  })
+}
+
+test "a restore that drops a mark lets an automatic upgrade through" with scenarios {
+  with_server(() => {
+    (vendor, acme) = vendor_and_acme()
+    _ = publish(vendor, with_express)
+    expect settled(acme) == "2 1 automatic"
+    reply = restore(acme, 1, 2)
+    expect summary(reply) == "3 1 automatic" and reply.json_at("mandatory") == "[]"
+    expect settled(acme) == "4 2 automatic" and versions_of(acme)[0] == "4 2 auto_upgraded"
+    expect has_diagram(acme, with_express)
+  })
+}
+
+test "a restore races with its repeat and a rollout, and only one of them is saved" with scenarios {
+  with_server(() => {
+    (vendor, acme) = vendor_and_acme()
+    _ = publish(vendor, with_tax)
+    expect settled(acme) == "3 2 automatic"
+    statuses = simulate(only: [], () => {
+      _ = publish(vendor, with_dispatch)
+      tasks.map_index(2, _ => restore(acme, 2, 3).status())
+    })
+
+    expect (statuses.sorted(), settled(acme), seen_by(vendor)) is (
+      [200, 409],
+      "4 1 manual",
+      "1 ready 0",
+    ) | ([409, 409], "4 3 automatic", "3 up_to_date 0")
+  })
+}
+
+test "whatever fails, a restore is saved once, along with its setting" with scenarios {
+  with_server(() => {
+    (vendor, acme) = vendor_and_acme()
+    _ = publish(vendor, with_tax)
+    expect settled(acme) == "3 2 automatic"
+    reply = simulate(() => restore(acme, 2, 3))
+    repeat = restore(acme, 2, 3)
+    if reply.end is :status(200) { expect repeat.status() == 409 }
+    expect settled(acme) == "4 1 manual" and has_diagram(acme, with_fraud)
+    expect versions_of(acme) == ["4 1 restored", "3 2 auto_upgraded", "2 1 edited", "1 1 started"]
+  })
+}
+
+test "settings, history and restores need a sign-in and a workflow" with scenarios {
+  with_server(() => {
+    (vendor, _) = vendor_and_acme()
+    for (caller, status) in [(anonymous(), 401), (sign_up("bolt"), 404), (vendor, 404)] {
+      expect set_upgrades(caller, "manual").status() == status
+      expect caller.get("/workflow/versions").status() == status
+      expect version_of(caller, 1).status() == status and restore(caller, 1, 2).status() == status
+    }
   })
 }
 
@@ -673,6 +774,7 @@ fn set_up_customer(name: Str) -> Customer {
     name,
     "pay",
   ])
+  _ = restore(owner, 2, 2)
   for mode in ["manual", "automatic"] { _ = set_upgrades(owner, mode) }
   Customer {
     people: [owner],

@@ -96,6 +96,18 @@ pub fn State.save_upgrade(edit self, tx: Tx, attempt: Attempt) {
   @save_workflow(tx, next, if tx.caller_id == tx.user_id { :upgraded } else { :auto_upgraded })
 }
 
+// Saves a copy of the kept version `to`, if `version` is the current one, and returns it.
+pub fn State.save_restore(edit self, tx: Tx, to: Int, version: Int) -> Workflow {
+  current = access.workflow_to_change(self, tx)
+  current.check_version(version)
+  next = current.restored(error.found(access.version_to_restore(self, tx, to)))
+
+  // Otherwise the upgrade would come straight back.
+  if next.revision < current.revision { @upgrade_modes.put(tx.user_id, :manual) }
+  @save_workflow(tx, next, :restored)
+  next
+}
+
 // The library calls this as the member who has left.
 pub fn State.remove_member(edit self, edit tx: Tx, _member_id: Str) {
   // A new table won't compile until it's listed here.
@@ -127,14 +139,18 @@ pub State is saved_state.Stored {
     tx.guard_rule("a client changes only their own workflow", is_own)
 
     // A merge is worked out before its change, and mustn't overwrite an edit that came between.
-    moves_forward = workflows.all_changes(before.workflows, (_, old_row, new_row) => {
+    moves_forward = workflows.all_changes(before.workflows, (client, old_row, new_row) => {
       (was_row, row) = (old_row else return true, new_row else return true)
       reader = private_rows.read_as(was_row.owner)
       (was, now) = (was_row.read(reader) else return false, row.read(reader) else return false)
-      now.version == was.version + 1 and now.revision >= was.revision
+      may_go_back = now.cause is :restored and after.upgrade_mode(client) is :manual
+      now.version == was.version + 1 and (now.revision >= was.revision or may_go_back)
     })
 
-    tx.guard_rule("a workflow moves on a version at a time, and never back", moves_forward)
+    tx.guard_rule(
+      "a workflow moves on a version at a time, and only a restore goes back",
+      moves_forward,
+    )
 
     // A job may act for a client, but it has no caller.
     is_asked_for = workflows.all_changes(before.workflows, (client, _, row) => {
@@ -167,7 +183,7 @@ pub State is saved_state.Stored {
 pub spec fn upgrades_keep_marks(before: State, after: State) -> Bool {
   every client: Text {
     if before.workflow_of(client) is some(was) and after.workflow_of(client) is some(now) {
-      now.revision == was.revision or keeps_marks(was, now)
+      now.revision == was.revision or now.cause is :restored or keeps_marks(was, now)
     }
   }
 }
@@ -175,7 +191,7 @@ pub spec fn upgrades_keep_marks(before: State, after: State) -> Bool {
 pub spec fn upgrades_are_settled(before: State, after: State) -> Bool {
   every client: Text {
     if before.workflow_of(client) is some(was) and after.workflow_of(client) is some(now) {
-      now.revision == was.revision or before.is_settled_upgrade(was, now)
+      now.revision == was.revision or now.cause is :restored or before.is_settled_upgrade(was, now)
     }
   }
 }

@@ -82,13 +82,20 @@ fn anns(revision_number: Int, edit_count: Int) -> Private<Workflow> {
   Private("ann", workflow)
 }
 
-test "a workflow moves on a version at a time, and never back" {
+test "a workflow moves on a version at a time, and only a restore goes back" {
   (next, skipping, older, unversioned) = (anns(1, 1), anns(1, 2), anns(0, 1), anns(2, 0))
   expect is_allowed("ann", state => state.workflows.put("ann", next))
   expect not is_allowed(
     "ann",
     state => state.workflows.put("ann", each(skipping, older, unversioned)),
   )
+
+  first = Workflow.new(1, revision(standard).standard)
+  restored = first.restored(Workflow.new(0, revision("done.").standard))
+  (cause, mode) = (each(Cause.all), each(UpgradeMode.all))
+  row = Private("ann", restored.stamped(cause, Moment.epoch()))
+  expect keeps_rules(started(mode), request_by("ann"), state => state.workflows.put("ann", row))
+    == (cause is :restored and mode is :manual)
 }
 
 test "only a manual client's own request changes their workflow" {

@@ -96,7 +96,8 @@ fn apply(caller: SignedIn<Text>, request: Request, wanted: Wanted) -> Response {
   database.write(request, without_key(caller), (state, tx) => {
     (current, mode) = (access.workflow_to_change(state, tx), state.upgrade_mode(tx.user_id))
 
-    // This comes before the version, so that a repeated request gets no error.
+    // This comes before the version, so that a repeated request gets no error. If a restore has
+    // undone it since, the version stops it.
     if current.revision >= wanted.revision { return applied(:already_applied, current, mode) }
     current.check_version(wanted.version)
     current.check_version(attempt.workflow.version)
@@ -107,7 +108,7 @@ fn apply(caller: SignedIn<Text>, request: Request, wanted: Wanted) -> Response {
         applied(:upgraded, next, mode)
       }
       :blocked(conflicts) => blocked(conflicts)
-      :already_applied => panic("a workflow never goes back to an older revision")
+      :already_applied => panic("a version is at only one revision")
     }
   })
 }

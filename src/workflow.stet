@@ -16,12 +16,12 @@ const max_mandatory = 50
 pub const kept_version_count = 20
 
 // Why a version was saved. It's `unknown` if that was before histories were kept.
-pub type Cause = started | edited | upgraded | auto_upgraded | unknown
+pub type Cause = started | edited | upgraded | auto_upgraded | restored | unknown
 pub Cause is Json
 
 pub type Workflow {
   pub readonly revision: Int,  // of the standard, which the client's customizations are made to
-  pub readonly version: Int,   // goes up with each edit and upgrade
+  pub readonly version: Int,   // goes up with each edit, upgrade and restore
   pub readonly accepted: Accepted,
   pub readonly mandatory: Set<StepId>,
   pub readonly cause: Cause = :unknown,  // These two are set as it's saved.
@@ -66,6 +66,11 @@ pub fn Workflow.edited(self, take accepted: Accepted, take mandatory: Set<StepId
   Workflow { revision: @revision, version: @version + 1, accepted, mandatory }
 }
 
+// The next version, as a copy of a kept one. Like an edit, it may drop a mark or go around one.
+pub fn Workflow.restored(self, take kept: Workflow) -> Workflow {
+  Workflow { ..kept, version: @version + 1 }
+}
+
 // Refuses a request that was made from an earlier version, since it could undo what came after.
 pub fn Workflow.check_version(self, version: Int) {
   if version != @version {
@@ -84,7 +89,7 @@ pub type Outcome = already_applied | upgraded(Workflow) | blocked(Conflicts)
 // The paths are only checked once there are no disputes, since those decide what the paths are.
 pub data Conflicts { draft: Diagram, disputes: List<Dispute> = [], problems: List<Problem> = [] }
 
-// This is the only way that a workflow moves to another revision.
+// Apart from a restore, this is the only way that a workflow moves to another revision.
 pub fn Workflow.upgraded(self, upgrade: Upgrade, settlement: Settlement) -> Outcome {
   claim (result is :already_applied) == (upgrade.revision <= @revision)
   claim if result is :blocked(conflicts) { conflicts.disputes.size + conflicts.problems.size > 0 }
