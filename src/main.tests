@@ -766,6 +766,17 @@ test "settings, history and restores need a sign-in and a workflow" with scenari
   })
 }
 
+test "a deleted account's history and setting are erased" with scenarios {
+  with_server(() => {
+    (_, acme) = vendor_and_acme()
+    _ = set_upgrades(acme, "manual")
+    tables = ["workflows", "earlier_versions", "upgrade_modes"]
+    expect tables.all(table => stored_bytes(table) > 0)
+    expect acme.delete("/me").status() == 204
+    expect becomes_true(15m, () => tables.all(table => stored_bytes(table) == 0))
+  })
+}
+
 fn set_up_customer(name: Str) -> Customer {
   (owner, spare, vendor) = (sign_up(name), log_in(name), log_in("vendor"))
   _ = publish(vendor, standard)
