@@ -777,6 +777,141 @@ test "a deleted account's history and setting are erased" with scenarios {
   })
 }
 
+// A model of one client's history. Each revision renames `pay`, and every third has an express
+// lane. Each edit has a fraud check with a new name, and if that's marked, a new lane is a
+// conflict.
+data Contents { revision: Int, edit_number: Int = 0, is_marked: Bool = false }
+
+fn has_express(revision: Int) -> Bool { revision % 3 == 0 }
+
+fn Contents.diagram(self) -> Text {
+  lane = if has_express(@revision) { "express>ship" } else { "" }
+  if @edit_number == 0 { return "pay=Pay{@revision}: paid>ship {lane}; ship." }
+  "pay=Pay{@revision}: paid>fraud {lane}; fraud=Check{@edit_number}: clear>ship; ship."
+}
+
+fn Contents.marks(self) -> List<Str> {
+  if @is_marked { ["fraud"] } else { [] }
+}
+
+data Model {
+  latest: Int = 1,
+  is_manual: Bool = false,
+  versions: List<(Contents, Text)> = [(Contents { revision: 1 }, "started")],  // none are dropped
+  successes: List<(Text, Text)> = [],  // the path and body of each upgrade and restore
+}
+
+fn Model.current(self) -> Contents { @versions[@versions.size - 1].0 }
+
+fn Model.can_upgrade_to(self, revision: Int) -> Bool {
+  current = @current()
+  is_bypassed = current.is_marked and has_express(revision) and not has_express(current.revision)
+  revision > current.revision and not is_bypassed
+}
+
+type Distance = Int where 0 <= it <= 22
+
+type Action =
+  | publish
+  | customize(is_marked: Bool)
+  | customize_often
+  | set_manual(Bool)
+  | upgrade(is_to_latest: Bool)
+  | restore(Distance)
+  | repeat_all
+  | crash
+
+type Actions = List<Action> where it.size <= 12
+
+fn Model.act(edit self, action: Action, vendor: TestClient, client: TestClient) {
+  (version, current) = (@versions.size, @current())
+  match action {
+    :publish => {
+      @latest += 1
+      expect publish(vendor, Contents { revision: @latest }.diagram()).status() == 201
+    }
+    :customize(is_marked) => {
+      next = Contents { ..current, edit_number: version, is_marked }
+      expect client.put("/workflow", edit_body(version, next.diagram(), next.marks())).status()
+        == 200
+      @versions.push((next, "edited"))
+    }
+    :customize_often => for _ in 0..10 { @act(:customize(current.is_marked), vendor, client) }
+    :set_manual(is_manual) => {
+      expect set_upgrades(client, if is_manual { "manual" } else { "automatic" }).status() == 200
+      @is_manual = is_manual
+    }
+    :upgrade(is_to_latest) => {
+      revision = if is_to_latest { @latest } else { min(current.revision + 1, @latest) }
+      body = json.object().put("revision", revision).put("version", version).finish()
+      status = client.post("/workflow/upgrade", body).status()
+      expect status
+        == if revision == current.revision or @can_upgrade_to(revision) { 200 } else { 409 }
+      if status == 200 { @successes.push(("/workflow/upgrade", body)) }
+      if @can_upgrade_to(revision) {
+        @versions.push((Contents { ..current, revision }, "upgraded"))
+      }
+    }
+    :restore(distance) => {
+      to = version - distance % (version + 1)
+      body = json.object().put("to", to).put("version", version).finish()
+      is_kept = to >= 1 and to > version - 20
+      expect client.post("/workflow/restore", body).status() == if is_kept { 200 } else { 404 }
+      if is_kept {
+        kept = @versions[to - 1].0
+        if kept.revision < current.revision { @is_manual = true }
+        @versions.push((kept, "restored"))
+        @successes.push(("/workflow/restore", body))
+      }
+    }
+    :repeat_all => for (path, body) in @successes {
+      expect client.post(path, body).status() is 200 | 409
+    }
+    :crash => {
+      kill()
+      start([])
+    }
+  }
+
+  if not @is_manual and @can_upgrade_to(@latest) {
+    @versions.push((Contents { ..@current(), revision: @latest }, "auto_upgraded"))
+  }
+}
+
+fn Model.vendors_view(self) -> Text {
+  revision = @current().revision
+  if revision == @latest { return "{revision} up_to_date 0" }
+  if @can_upgrade_to(@latest) { "{revision} ready 0" } else { "{revision} conflicts 1" }
+}
+
+test "the server agrees with a plain list of versions" (actions: Actions) with scenarios {
+  set_time_limit(5m)
+  with_server(() => {
+    var model = Model {}, first_replies = Map<Int, Text>()
+    (vendor, acme) = (log_in("vendor"), sign_up("acme"))
+    _ = publish(vendor, model.current().diagram())
+    _ = acme.post("/workflow", "")
+    for action in actions + [:repeat_all] {
+      model.act(action, vendor, acme)
+      (version, mode) = (model.versions.size, if model.is_manual { "manual" } else { "automatic" })
+      expect settled(acme) == "{version} {model.current().revision} {mode}"
+      expect has_diagram(acme, model.current().diagram())
+        and seen_by(vendor) == model.vendors_view()
+
+      var listed = List<Text>()
+      for number in reverse max(1, version - 19)..=version {
+        ((contents, cause), reply) = (model.versions[number - 1], version_of(acme, number))
+        expect json.decode<Diagram>(reply.json_at("diagram")) == sketch(contents.diagram())
+        expect reply.json_at("mandatory") == json.encode(contents.marks())
+        expect first_replies.get_or_insert(number, reply.body) == reply.body
+        listed.push("{number} {contents.revision} {cause}")
+      }
+
+      expect versions_of(acme) == listed and version_of(acme, version - 20).status() == 404
+    }
+  })
+}
+
 fn set_up_customer(name: Str) -> Customer {
   (owner, spare, vendor) = (sign_up(name), log_in(name), log_in("vendor"))
   _ = publish(vendor, standard)
