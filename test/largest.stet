@@ -52,5 +52,10 @@ fn main() {
     "it's blocked",
   )
 
+  check(
+    ann.get_json<Changes>("/workflow/versions/5").changes.size > 600,
+    "the history lacks changes",
+  )
+
   stop(server)
 }

@@ -1,0 +1,51 @@
+// Runs the built server on a full history of the largest diagrams, in the shape whose changes are
+// longest: each of 750 new transitions skips nearly every step.
+import json { Json }
+import web
+import /src/diagram { Diagram }
+import ./harness { Workflow, check, diagram_of, publish, sign_in, start, stop }
+
+fn chain(has_bypasses: Bool) -> Diagram {
+  var ends = List.filled_by(249, i => (i, i + 1)) + [(248, 0)]
+  while has_bypasses and ends.size < 1_000 { ends.push((0, 249)) }
+  diagram_of(ends)
+}
+
+data Bypass is Json { skips: List<Text> }
+data Changes is Json { changes: List<Bypass> }
+data Versions is Json { versions: List<json.RawJson> }
+
+fn lists_every_bypass(client: web.Client, path: Url) -> Bool {
+  reply = client.request(path, web.Request { max_body: 32 << 20 })
+  changes = json.decode<Changes>(reply.full_body()).changes
+  changes.size == 750 and changes.all(bypass => bypass.skips.size == 248)
+}
+
+fn restore(client: web.Client, to: Int, version: Int) -> Workflow {
+  body = json.object().put("to", to).put("version", version)
+  client.post_json<Workflow>("/workflow/restore", body.finish())
+}
+
+fn main() {
+  var server = start()
+  (vendor, ann) = (sign_in("/login", "vendor"), sign_in("/join", "ann"))
+  publish(vendor, chain(has_bypasses: false))
+  _ = ann.post_json<Workflow>("/workflow", "\{}")
+  _ = ann.request("/workflow/settings", web.Request {
+    method: "PUT",
+    body: :json(`{"upgrades":"manual"}`),
+  })
+
+  publish(vendor, chain(has_bypasses: true))
+  check(lists_every_bypass(ann, "/workflow/upgrade"), "the preview's changes are wrong")
+  _ = ann.post("/workflow/upgrade", :json(`{"revision":2,"version":1}`))
+
+  // From here on, the even versions have the bypasses.
+  for version in 2..23 { _ = restore(ann, version - 1, version) }
+  stop(server)
+  server = start()
+  check(ann.get_json<Versions>("/workflow/versions").versions.size == 20, "versions are missing")
+  check(lists_every_bypass(ann, "/workflow/versions/4"), "the oldest version's changes are wrong")
+  check(restore(ann, 4, 23).diagram == chain(has_bypasses: true), "the restore is wrong")
+  stop(server)
+}
