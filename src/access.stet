@@ -24,6 +24,9 @@ pub fn workflow_to_change(state: State, tx: Tx) -> Workflow {
 
 // Returns none if the caller has no such version, or it's no longer kept.
 pub fn own_version(state: State, caller: SignedIn<Text>, number: Int) -> Workflow? {
+  spec is_owner = state.workflows.row(caller.id)?.owner == caller.id
+  claim identical(result, if is_owner { state.kept_version(caller.id, number) } else { none })
+
   kept_version(state, caller.id, number)
 }
 
@@ -42,7 +45,7 @@ fn kept_version(state: State, client: Str, number: Int) -> Workflow? {
   stored = try state.workflows.get(client)
   current = try stored.read(private_rows.read_as(client))
   if number == current.version { return current }
-  if number <= current.version - kept_version_count { return none }
+  if not (current.version - kept_version_count < number < current.version) { return none }
   earlier_version(state, client, number)
 }
 

@@ -80,6 +80,10 @@ fn attempt_upgrade(operator: Operator, client: Str) -> Attempt? {
 }
 
 fn save_attempt(edit state: State, edit tx: Tx, operator: Operator, client: Str, made: Attempt?) {
+  claim if (old state).upgrade_mode(client) is :manual {
+    identical(state.workflows, old state.workflows)
+  }
+
   attempt = made else return
   (revision, version) = (attempt.upgrade.revision, attempt.workflow.version)
   current = access.workflow_for_rollout(state, operator, client) else return

@@ -69,6 +69,12 @@ pub fn State.upgrade_mode(self, client: Str) -> UpgradeMode {
 
 // Saves the client's next version, and moves the one that it replaces to their history.
 pub fn State.save_workflow(edit self, tx: Tx, take workflow: Workflow, cause: Cause) {
+  claim if (old self).workflows.row(tx.user_id)?.owner == tx.user_id
+      and (old self).workflow_of(tx.user_id) is some(was)
+      and old workflow.version == was.version + 1 {
+    versions_stay(old self, self)
+  }
+
   if @workflows.get(tx.user_id) is some(replaced) {
     previous = workflow.version - 1
     @earlier_versions.insert((tx.user_id, previous), replaced)
@@ -82,6 +88,7 @@ pub fn State.save_workflow(edit self, tx: Tx, take workflow: Workflow, cause: Ca
 // is the one that was merged.
 pub fn State.save_upgrade(edit self, tx: Tx, attempt: Attempt) {
   claim upgrades_keep_marks(old self, self) and upgrades_are_settled(old self, self)
+  claim restores_are_exact(old self, self) and versions_stay(old self, self)
 
   :upgraded(next) = attempt.outcome else return
   current = access.workflow_to_change(self, tx)
@@ -90,6 +97,7 @@ pub fn State.save_upgrade(edit self, tx: Tx, attempt: Attempt) {
   }
 
   prove are_respected(current, attempt.workflow.accepted.diagram, next)
+  prove next.version == current.version + 1
   prove keeps_marks(current, next) and @is_settled_upgrade(current, next)
 
   // The rollout acts for a client, but it has no caller.
@@ -98,6 +106,26 @@ pub fn State.save_upgrade(edit self, tx: Tx, attempt: Attempt) {
 
 // Saves a copy of the kept version `to`, if `version` is the current one, and returns it.
 pub fn State.save_restore(edit self, tx: Tx, to: Int, version: Int) -> Workflow {
+  claim upgrades_keep_marks(old self, self) and upgrades_are_settled(old self, self)
+  claim restores_are_exact(old self, self) and versions_stay(old self, self)
+  claim succeeds
+    == ((old self).workflow_of(tx.user_id)?.version == version
+      and (old self).kept_version(tx.user_id, to) is not none)
+
+  // So a repeat fails, as a workflow's version only goes up.
+  claim if succeeds {
+    (old self).kept_version(tx.user_id, to) is some(kept)
+      and @workflow_of(tx.user_id) is some(now)
+      and now.has_contents_of(kept)
+      and result.has_contents_of(kept)
+      and now.version == version + 1
+  }
+
+  claim if succeeds and (old self).workflow_of(tx.user_id) is some(was) {
+    @upgrade_mode(tx.user_id)
+      == if result.revision < was.revision { :manual } else { (old self).upgrade_mode(tx.user_id) }
+  }
+
   current = access.workflow_to_change(self, tx)
   current.check_version(version)
   next = current.restored(error.found(access.version_to_restore(self, tx, to)))
@@ -172,10 +200,12 @@ pub State is saved_state.Stored {
 
     tx.guard_rule("a history only gains its client's own version, as it was saved", is_as_saved)
 
-    // These two would take seconds to check, so they're only proved.
+    // These are only proved. The first two would take seconds to check.
     if not tx.skips_proof {
       proved require upgrades_keep_marks(before, after)
       proved require upgrades_are_settled(before, after)
+      proved require restores_are_exact(before, after)
+      proved require versions_stay(before, after)
     }
   }
 }
@@ -194,6 +224,35 @@ pub spec fn upgrades_are_settled(before: State, after: State) -> Bool {
       now.revision == was.revision or now.cause is :restored or before.is_settled_upgrade(was, now)
     }
   }
+}
+
+// The two rules above leave out a restore, so nothing else may pass for one.
+pub spec fn restores_are_exact(before: State, after: State) -> Bool {
+  every client: Text {
+    if after.workflow_of(client) is some(now) and now.cause is :restored {
+      identical(before.workflow_of(client), some(now)) or any number: Int {
+        before.kept_version(client, number) is some(kept) and now.has_contents_of(kept)
+      }
+    }
+  }
+}
+
+// A version stays just as it was saved, until there are 20 newer ones or the workflow is deleted.
+pub spec fn versions_stay(before: State, after: State) -> Bool {
+  every client: Text, number: Int {
+    if before.kept_version(client, number) is some(kept)
+        and after.workflow_of(client) is some(now) {
+      now.version >= number + 20 or identical(after.kept_version(client, number), some(kept))
+    }
+  }
+}
+
+pub spec fn State.kept_version(self, client: Str, number: Int) -> Workflow? {
+  current = try @workflow_of(client)
+  if number == current.version { return current }
+  if not (current.version - 20 < number < current.version) { return none }
+  stored = try @earlier_versions.row((client, number))
+  stored.read(private_rows.read_as(client))
 }
 
 spec fn State.workflow_of(self, client: Str) -> Workflow? {
