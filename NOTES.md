@@ -5,6 +5,9 @@
   covers the requests that saved a version. That answer still ignores the request's `version`. If
   one names a version that doesn't exist yet, and a restore then makes that version at an earlier
   revision, sending it again does upgrade. Closing that would mean refusing it with `stale_version`.
+- **Should accounts stay unlimited now that each has a history?** Here they do, as the ticket says.
+  But one can now store 21 diagrams in place of one. 300 clients with full histories of the largest
+  would take about 2.4 GB of memory, and 9 s to start. Keeping histories on disk would avoid that.
 
 ## Rules that must always hold
 1. No upgrade adds a way around a step that I marked mandatory, whatever exemptions I've drawn

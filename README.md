@@ -2,7 +2,8 @@
 
 An HTTP service that merges a vendor's changes to a standard workflow diagram with each client's
 customizations. When the vendor publishes a revision, each client gets the merged diagram, or keeps
-their old one until they've settled specific conflicts.
+their old one until they've settled specific conflicts. A client may choose to review each upgrade
+first, see what each version changed, and go back to an earlier one.
 
 ## Running it
 
@@ -11,6 +12,10 @@ their old one until they've settled specific conflicts.
 
 It listens on `HOST` and `PORT` (127.0.0.1:8080), and keeps its data in the folder `DATA` (data/).
 The two other settings create the vendor's account. Clients sign up for their own.
+
+To replace a vendor's account that was deleted, restart the server on the same data with a new
+`VENDOR_NAME` and a `VENDOR_PASSWORD`. The name can't be a client's, or one that a vendor has had
+before. The revisions and the clients' workflows stay as they were.
 
 ## An example
 
@@ -58,13 +63,17 @@ call $acme POST /workflow/upgrade '{"revision": 2, "version": 2, "diagram": {"st
 | `POST /logout`, `DELETE /me` | Signed in | Ends the session, or deletes the account |
 | `POST /revisions` | Vendor | Publishes a `diagram`, and starts merging it into every client's |
 | `GET /revisions/:number`, `GET /revisions/latest` | Signed in | A revision, and the changes that it made |
-| `GET /clients` | Vendor | Each client's revision and status. Pass a page's `next` as `?from=` |
+| `GET /clients` | Vendor | Each client's revision, status and count of conflicts. Pass a page's `next` as `?from=` |
 | `POST /workflow` | Client | Starts their workflow from the latest revision |
-| `GET /workflow` | Client | Their diagram, mandatory steps, revision and version |
+| `GET /workflow` | Client | Their diagram, mandatory steps, revision, version and `upgrades` setting |
 | `PUT /workflow` | Client | Replaces the `diagram` and `mandatory` of that `version` |
 | `GET /workflow/customizations` | Client | How their diagram differs from the standard |
-| `GET /workflow/upgrade` | Client | The merge with the latest revision: its `disputes`, `problems` and `draft` |
+| `GET /workflow/upgrade` | Client | The merge with the latest revision: its `disputes`, `problems` and `draft`, and the `changes` from their diagram to that |
 | `POST /workflow/upgrade` | Client | Applies a `revision` to a `version`, with `choices` or a corrected `diagram` |
+| `PUT /workflow/settings` | Client | Sets `upgrades` to `automatic` or `manual` |
+| `GET /workflow/versions` | Client | Their newest 20 versions, each with its `revision`, `saved_at` and `cause` |
+| `GET /workflow/versions/:number` | Client | One of those, with its `diagram`, `mandatory` and `changes` |
+| `POST /workflow/restore` | Client | Saves a copy of version `to`, if `version` is the current one |
 | `GET /healthz` | Anyone | Whether the service is up |
 
 An error is `{"error": CODE, "message": …}`. A diagram with broken paths gets 422 and its
@@ -72,6 +81,23 @@ An error is `{"error": CODE, "message": …}`. A diagram with broken paths gets 
 
 A diagram has up to 250 steps and 1,000 transitions, and up to 50 steps can be mandatory. An id has
 up to 64 letters, digits, hyphens or underscores, a label up to 100 bytes and a name up to 200.
+
+## Reviewing first, and going back
+
+Upgrades are `automatic` at first, so a clean merge goes live. A `manual` client is upgraded only by
+their own `POST /workflow/upgrade`, to the revision that it names. The vendor sees each client as
+`up_to_date`, `merging`, `conflicts`, or `ready` if a clean merge is waiting for them. Changing the
+setting makes no version, and switching to `automatic` tries the merge.
+
+A version's `cause` is `started`, `edited`, `upgraded`, `auto_upgraded` or `restored`, and its
+`changes` are from the version before it. A workflow that was saved before histories were kept
+begins with its version at that time, with the cause `unknown`, a null `saved_at` and no changes.
+
+A restore saves a new version with the diagram, marks and revision of a kept one, so it can be undone
+too. Like an edit, it may drop a mark or go around one. If it lowers the revision, `upgrades` becomes
+`manual`, so that the upgrade doesn't come straight back. Otherwise the merge is tried again.
+
+A full history of the largest diagrams takes about 8 MB of memory, and adds 30 ms to each start.
 
 ## Merges and conflicts
 
@@ -163,12 +189,18 @@ It's also proved that:
   flagged exactly when it fails one of them.
 - An unchanged diagram has no way around a mandatory step. Nor does a draft gain one from a new step
   that only leads on to its transition's target, whatever else the upgrade changes.
-- For every route and job, a saved change of revision keeps the client's marks and opens no way
-  around them. What's saved is the upgrade of their stored workflow between those two published
-  revisions, with no conflict left. This rests on a check at each save, that the upgrade was worked
-  out from diagrams with the same steps and transitions as the stored ones.
-- Only `POST /workflow` makes a new workflow, and only `PUT /workflow` edits one. So a client who
-  has conflicts keeps their diagram.
+- For every route and job, a saved change of revision that isn't a restore keeps the client's marks
+  and opens no way around them. What's saved is the upgrade of their stored workflow between those
+  two published revisions, with no conflict left. This rests on a check at each save, that the
+  upgrade was worked out from diagrams with the same steps and transitions as the stored ones.
+- Only `POST /workflow` makes a new workflow, only `PUT /workflow` edits one, and only
+  `POST /workflow/restore` restores one. So a client who has conflicts keeps their diagram.
+- The rollout saves no workflow when it finishes the merge of a client who is manual by then.
+- For every route and job, a version stays just as it was saved, until there are 20 newer ones or
+  the workflow is deleted. Its `changes` are worked out when it's read, and are only tested.
+- A restore is accepted exactly when it's for the current version and `to` is kept. The next version
+  then has exactly that one's diagram, marks and revision. The client becomes manual if that lowers
+  the revision, and otherwise keeps their setting.
 - An upgrade to a revision that the client has reached gives no new workflow, however it's settled.
 - A merge that has a dispute gives no new workflow, and one that's held up names a conflict.
 - A merge keeps every step of the client's that isn't in their revision of the standard, and each
@@ -183,15 +215,20 @@ It's also proved that:
   steps on one transition, and where a new step leads on to.
 
 Checked as each change is saved: only the vendor publishes, revisions never change, a client changes
-only their own workflow, and it moves on one version at a time and never to an older revision.
+only their own workflow and history, and it moves on one version at a time. Only a restore takes it
+to an older revision, and the client is then manual. Nothing but a client's own request changes
+their setting, or their workflow while they're manual.
 
 The proofs are about calls that return. That a merge doesn't panic or run out of time, that the
-routes and the rollout do save a clean upgrade, and that they pass on the client's own choices, are
-only tested.
+routes and the rollout do save a clean upgrade, and that they pass on the client's own choices and
+version numbers, are only tested.
 
 Also only tested: which changes are recognized; that edits to different steps raise no dispute; that
 a clash of labels loses no transition; the limits' values; the routes, and that no reply to anyone
-else depends on a client's diagram, but for the revision, status and count of conflicts that the
-vendor sees; that a client's edits and upgrades store no replies; and the rollout, under races,
-crashes and disk faults. The scripts in test/ run the largest diagrams through the built program,
-and time a restart. The slowest of those merges takes 10 to 15 seconds.
+else depends on a client's diagram or history, but for the revision, status and count of conflicts that
+the vendor sees; that a client's edits, upgrades, restores and settings store no replies; that an
+upgrade or a restore changes nothing when it's sent again after going back and forth; each version's
+cause and time; that a history is deleted with its account; and the rollout and restores, under
+races, crashes and disk faults. The scripts in test/ run the largest diagrams and a full history
+through the built program, open data from before histories were kept, and time a restart. The
+slowest of those merges takes 10 to 15 seconds.

@@ -972,3 +972,22 @@ test "an old session needs the password to delete the account" with scenarios {
     expect ann.call("DELETE", "/me", `{"password":"ann password"}`).status() == 204
   })
 }
+
+test "a deleted vendor's account is replaced under a name that hasn't been used" with scenarios {
+  with_server(() => {
+    (vendor, acme) = vendor_and_acme()
+    expect vendor.delete("/me").status() == 204
+    kill()
+    start([])
+    expect anonymous().post("/login", "name=vendor&password=vendor+password", :form).status() == 401
+
+    kill()
+    start(["VENDOR_NAME=acme", "VENDOR_PASSWORD=acme password"])
+    expect publish(log_in("acme"), with_tax).status() == 403
+
+    kill()
+    start(["VENDOR_NAME=maker", "VENDOR_PASSWORD=maker password"])
+    expect publish(log_in("maker"), with_tax).int_at("revision") == 2
+    expect settled(acme) == "3 2 automatic"
+  })
+}
