@@ -70,8 +70,8 @@
   earlier one by hand. Only a restore goes back, and later merges start from the restored revision.
 - Restoring the current version saves a new one too.
 - Publishing the latest diagram again adds no revision. Revisions are never changed or removed.
-- Edits, upgrades, restores and settings ignore an `idempotency-key` header. A repeat gets the answer
-  that it would without one, such as `stale_version` or `already_applied`.
-- A workflow keeps its newest 20 versions. The one before those stays stored until the next is saved,
-  for the oldest one's `changes`, but can't be read or restored.
+- Edits, upgrades, restores and settings ignore an `idempotency-key` header. A repeat gets the
+  answer that it would without one, such as `stale_version` or `already_applied`.
+- A workflow keeps its newest 20 versions. The one before those stays stored until the next is
+  saved, for the oldest one's `changes`, but can't be read or restored.
 - Deleting an account deletes its workflow, its history and its setting.

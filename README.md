@@ -93,9 +93,10 @@ A version's `cause` is `started`, `edited`, `upgraded`, `auto_upgraded` or `rest
 `changes` are from the version before it. A workflow that was saved before histories were kept
 begins with its version at that time, with the cause `unknown`, a null `saved_at` and no changes.
 
-A restore saves a new version with the diagram, marks and revision of a kept one, so it can be undone
-too. Like an edit, it may drop a mark or go around one. If it lowers the revision, `upgrades` becomes
-`manual`, so that the upgrade doesn't come straight back. Otherwise the merge is tried again.
+A restore saves a new version with the diagram, marks and revision of a kept one, so it can be
+undone too. Like an edit, it may drop a mark or go around one. If it lowers the revision, `upgrades`
+becomes `manual`, so that the upgrade doesn't come straight back. Otherwise the merge is tried
+again.
 
 A full history of the largest diagrams takes about 8 MB of memory, and adds 30 ms to each start.
 
