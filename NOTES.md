@@ -1,13 +1,7 @@
 # Notes
 
 ## Open questions
-- **Has an upgrade request "succeeded" if it got `already_applied`?** Here it hasn't, so rule 11
-  covers the requests that saved a version. That answer still ignores the request's `version`. If
-  one names a version that doesn't exist yet, and a restore then makes that version at an earlier
-  revision, sending it again does upgrade. Closing that would mean refusing it with `stale_version`.
-- **Should accounts stay unlimited now that each has a history?** Here they do, as the ticket says.
-  But one can now store 21 diagrams in place of one. 300 clients with full histories of the largest
-  would take about 2.4 GB of memory, and 9 s to start. Keeping histories on disk would avoid that.
+None.
 
 ## Rules that must always hold
 1. No upgrade adds a way around a step that I marked mandatory, whatever exemptions I've drawn
@@ -25,12 +19,14 @@
 9. While my upgrades are manual, nothing but my own request changes my diagram, marks or revision.
 10. A kept version never changes, and restoring it gives me exactly its diagram, marks and revision.
 11. However I go back and forth, sending the same upgrade or restore request again after it
-    succeeded changes nothing.
+    succeeded changes nothing. An upgrade request has succeeded only if it saved a version.
+12. A version that I pinned stays in my history until I unpin it or delete my account.
+13. Pinning and unpinning make no new version, and leave my diagram, marks, revision and setting as
+    they are.
 
 ## Other rules
 - One account is one client, and anyone who can reach the service may sign up and read the standard.
-- Accounts aren't limited. Each can store about 5 MB of diagrams with its history, and add seconds
-  to every rollout, which the clients after it wait for.
+- Accounts aren't limited. README.md says what one can cost.
 - The vendor may delete their own account. Nobody can then publish until it's replaced.
 - The vendor may publish trial revisions, though a client's status and count of conflicts could then
   show which steps they've changed or marked.
@@ -70,8 +66,13 @@
   earlier one by hand. Only a restore goes back, and later merges start from the restored revision.
 - Restoring the current version saves a new one too.
 - Publishing the latest diagram again adds no revision. Revisions are never changed or removed.
-- Edits, upgrades, restores and settings ignore an `idempotency-key` header. A repeat gets the
+- Edits, upgrades, restores, settings and pins ignore an `idempotency-key` header. A repeat gets the
   answer that it would without one, such as `stale_version` or `already_applied`.
-- A workflow keeps its newest 20 versions. The one before those stays stored until the next is
-  saved, for the oldest one's `changes`, but can't be read or restored.
-- Deleting an account deletes its workflow, its history and its setting.
+- `already_applied` ignores the request's `version`, and saves nothing, so rule 11 doesn't cover it.
+  If a restore later makes that version at an earlier revision, the same request does upgrade.
+- A workflow keeps its newest 20 versions, and up to 5 pinned ones however old they are. A pin
+  counts toward the 5 even while its version is among the newest 20.
+- A version's `changes` are always from the one numbered just before it, even where the list has a
+  gap. That one stays stored for as long as they can be read. Unless it's kept too, it can't be
+  read, restored or pinned.
+- Deleting an account deletes its workflow, its history, its pins and its setting.
