@@ -31,7 +31,7 @@ pub fn own_version(state: State, caller: SignedIn<Text>, number: Int) -> Workflo
 }
 
 // The same, for the client whom a change is for.
-pub fn version_to_restore(state: State, tx: Tx, number: Int) -> Workflow? {
+pub fn version_for_change(state: State, tx: Tx, number: Int) -> Workflow? {
   kept_version(state, tx.user_id, number)
 }
 

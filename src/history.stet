@@ -1,4 +1,4 @@
-// The routes by which a client reads their workflow's versions, and goes back to one.
+// The routes by which a client reads their workflow's versions, pins them, and goes back to one.
 import error
 import json { Json }
 import server/http { Request, Response, SignedIn }
@@ -8,35 +8,53 @@ import ./changes { Change }
 import ./diagram { Diagram, StepId }
 import ./replies
 import ./rollout
-import ./state { database, without_key }
+import ./state { State, database, without_key }
 import ./workflow { Cause }
 
 pub fn add_routes(edit router: http.Router<Text>) {
   router.read("GET /workflow/versions", list)
   router.read("GET /workflow/versions/:number", show)
+  router.write("PUT /workflow/versions/:number/pin", pin)
+  router.write("DELETE /workflow/versions/:number/pin", unpin)
   router.write("POST /workflow/restore", restore)
 }
 
 data Entry { version: Int, revision: Int, saved_at: Moment?, cause: Cause }
 Entry is Json { writes_null = true }
 
-data Versions is Json { versions: List<Entry> }
+data Versions is Json { versions: List<Entry>, pinned: List<Int> }
 
 fn list(caller: SignedIn<Text>, request: Request) -> Versions {
-  database.read(request, state => {
-    var versions = List<Entry>(), number = access.own_workflow(state, caller).version
-    while access.own_version(state, caller, number) is some(kept) {
-      versions.push(Entry {
-        version: kept.version,
-        revision: kept.revision,
-        saved_at: kept.saved_at,
-        cause: kept.cause,
-      })
+  database.read(request, state => own_versions(state, caller))
+}
 
-      number -= 1
-    }
+fn own_versions(state: State, caller: SignedIn<Text>) -> Versions {
+  var versions = List<Entry>(), number = access.own_workflow(state, caller).version
+  while access.own_version(state, caller, number) is some(kept) {
+    versions.push(Entry {
+      version: kept.version,
+      revision: kept.revision,
+      saved_at: kept.saved_at,
+      cause: kept.cause,
+    })
 
-    Versions { versions }
+    number -= 1
+  }
+
+  Versions { versions, pinned: state.pinned(caller.id) }
+}
+
+fn pin(caller: SignedIn<Text>, request: Request, number: Int) -> Response {
+  database.write(request, without_key(caller), (state, tx) => {
+    state.pin(tx, number)
+    http.json_of(200, own_versions(state, caller))
+  })
+}
+
+fn unpin(caller: SignedIn<Text>, request: Request, number: Int) -> Response {
+  database.write(request, without_key(caller), (state, tx) => {
+    state.unpin(tx, number)
+    http.json_of(200, own_versions(state, caller))
   })
 }
 

@@ -26,7 +26,7 @@ claim never uses private_rows.read_as except [
   access.own_version,
   access.own_diagram_before,
   access.workflow_to_change,
-  access.version_to_restore,
+  access.version_for_change,
   access.workflow_for_rollout,
   access.progress,
   state.State.rules,

@@ -273,6 +273,8 @@ test "a client's writes take no more room for having idempotency keys" with scen
       expect set_upgrades(setting, "automatic").status() == 200
       upgrading = ann.with_header("idempotency-key", "upgrade-{version}")
       expect choose(upgrading, 1, 1, "start", "client").text_at("status") == "already_applied"
+      pinning = ann.with_header("idempotency-key", "pin-{version}")
+      expect pin(pinning, 1).status() == 200 and unpin(pinning, 1).status() == 200
     }
 
     expect bytes_besides_history() == before
@@ -755,25 +757,116 @@ test "whatever fails, a restore is saved once, along with its setting" with scen
   })
 }
 
-test "settings, history and restores need a sign-in and a workflow" with scenarios {
+test "settings, history, restores and pins need a sign-in and a workflow" with scenarios {
   with_server(() => {
     (vendor, _) = vendor_and_acme()
     for (caller, status) in [(anonymous(), 401), (sign_up("bolt"), 404), (vendor, 404)] {
       expect set_upgrades(caller, "manual").status() == status
       expect caller.get("/workflow/versions").status() == status
       expect version_of(caller, 1).status() == status and restore(caller, 1, 2).status() == status
+      expect pin(caller, 1).status() == status and unpin(caller, 1).status() == status
     }
   })
 }
 
-test "a deleted account's history and setting are erased" with scenarios {
+test "a deleted account's history, pins and setting are erased" with scenarios {
   with_server(() => {
     (_, acme) = vendor_and_acme()
     _ = set_upgrades(acme, "manual")
-    tables = ["workflows", "earlier_versions", "upgrade_modes"]
+    _ = pin(acme, 1)
+    tables = ["workflows", "earlier_versions", "upgrade_modes", "pins"]
     expect tables.all(table => stored_bytes(table) > 0)
     expect acme.delete("/me").status() == 204
     expect becomes_true(15m, () => tables.all(table => stored_bytes(table) == 0))
+  })
+}
+
+fn pin(client: TestClient, number: Int) -> Reply {
+  client.put("/workflow/versions/{number}/pin", "")
+}
+
+fn unpin(client: TestClient, number: Int) -> Reply {
+  client.delete("/workflow/versions/{number}/pin")
+}
+
+fn numbers_in(reply: Reply) -> List<Int> {
+  List.filled_by(reply.int_at("versions.size"), i => reply.int_at("versions.{i}.version"))
+}
+
+fn pinned_in(reply: Reply) -> List<Int> { json.decode<List<Int>>(reply.json_at("pinned")) }
+
+fn pins_of(client: TestClient) -> List<Int> { pinned_in(client.get("/workflow/versions")) }
+
+// Each edit only gives `ship` a new name.
+fn edit_until(client: TestClient, last_version: Int) {
+  current = client.get("/workflow")
+  var diagram = json.decode<Diagram>(current.json_at("diagram"))
+  marks = json.decode<List<Text>>(current.json_at("mandatory"))
+  for version in current.int_at("version")..last_version {
+    diagram.steps["ship"].name = "Ship{version + 1}"
+    body = json.object().put("version", version).put("diagram", diagram).put("mandatory", marks)
+    expect client.put("/workflow", body.finish()).status() == 200
+  }
+}
+
+test "pinning and unpinning answer with the history, and change nothing else" with scenarios {
+  with_server(() => {
+    (_, acme) = vendor_and_acme()
+    workflow = acme.get("/workflow").body
+    expect pins_of(acme) == []
+    pinned = pin(acme, 2)
+    expect pinned.status() == 200 and numbers_in(pinned) == [2, 1] and pinned_in(pinned) == [2]
+    for reply in [acme.get("/workflow/versions"), pin(acme, 2), unpin(acme, 1)] {
+      expect reply.status() == 200 and reply.body == pinned.body
+    }
+
+    for number in [3, 0, -1, Int.min_value(), Int.max_value()] {
+      expect pin(acme, number).status() == 404 and unpin(acme, number).status() == 404
+    }
+
+    unpinned = unpin(acme, 2)
+    expect unpinned.status() == 200 and numbers_in(unpinned) == [2, 1] and pinned_in(unpinned) == []
+    expect settled(acme) == "2 1 automatic" and acme.get("/workflow").body == workflow
+  })
+}
+
+test "a workflow has at most 5 pins" with scenarios {
+  with_server(() => {
+    (_, acme) = vendor_and_acme()
+    edit_until(acme, 8)
+    for number in [3, 1, 8, 5, 2] { expect pin(acme, number).status() == 200 }
+    expect pins_of(acme) == [8, 5, 3, 2, 1]
+    refused = pin(acme, 4)
+    expect refused.status() == 422 and refused.text_at("error") == "too_many_pins"
+    expect pin(acme, 5).status() == 200 and pin(acme, 9).status() == 404
+    _ = unpin(acme, 3)
+    expect pinned_in(pin(acme, 4)) == [8, 5, 4, 2, 1]
+  })
+}
+
+test "a pin that's sent again under its idempotency key is carried out again" with scenarios {
+  with_server(() => {
+    acme = vendor_and_acme().1.with_header("idempotency-key", "same")
+    for _ in 0..2 {
+      expect pinned_in(pin(acme, 2)) == [2] and pinned_in(unpin(acme, 2)) == []
+    }
+  })
+}
+
+test "each account has its own pins, and a new one under the same name has none" with scenarios {
+  with_server(() => {
+    (_, acme) = vendor_and_acme()
+    _ = pin(acme, 2)
+    bolt = sign_up("bolt")
+    _ = bolt.post("/workflow", "")
+    expect pin(bolt, 2).status() == 404 and unpin(bolt, 2).status() == 404
+    expect pinned_in(pin(bolt, 1)) == [1] and pins_of(acme) == [2]
+
+    expect acme.delete("/me").status() == 204
+    newcomer = sign_up("acme")
+    _ = newcomer.post("/workflow", "")
+    expect versions_of(newcomer) == ["1 1 started"] and pins_of(newcomer) == []
+    expect pins_of(bolt) == [1]
   })
 }
 
@@ -921,6 +1014,9 @@ fn set_up_customer(name: Str) -> Customer {
     "pay",
   ])
   _ = restore(owner, 2, 2)
+  _ = pin(owner, 1)
+  _ = unpin(owner, 1)
+  _ = pin(owner, 2)
   for mode in ["manual", "automatic"] { _ = set_upgrades(owner, mode) }
   Customer {
     people: [owner],

@@ -15,6 +15,8 @@ import ./workflow { Attempt, Cause, Upgrade, Workflow, kept_version_count }
 // The vendor's accounts have this role, and clients have none.
 pub const vendor_role = 1
 
+const max_pins = 5
+
 pub data Revision { standard: Accepted, published_at: Moment }
 
 // Whether the rollout may save a client's clean merge, or has to leave it to them.
@@ -34,6 +36,8 @@ pub type State {
   // By the client's id and the version. It has one more than they can read, from which the oldest
   // one's changes are worked out. Storing the changes could take many times the room of a diagram.
   pub earlier_versions: store.Table<(Text, Int), Private<Workflow>> = store.Table(),
+
+  pub pins: store.Table<(Text, Int), ()> = store.Table(),  // by the client's id and the version
 }
 
 pub State is store.Tables
@@ -128,7 +132,7 @@ pub fn State.save_restore(edit self, tx: Tx, to: Int, version: Int) -> Workflow 
 
   current = access.workflow_to_change(self, tx)
   current.check_version(version)
-  next = current.restored(error.found(access.version_to_restore(self, tx, to)))
+  next = current.restored(error.found(access.version_for_change(self, tx, to)))
 
   // Otherwise the upgrade would come straight back.
   if next.revision < current.revision { @upgrade_modes.put(tx.user_id, :manual) }
@@ -136,14 +140,36 @@ pub fn State.save_restore(edit self, tx: Tx, to: Int, version: Int) -> Workflow 
   next
 }
 
+// The numbers of the client's pinned versions, newest first.
+pub fn State.pinned(self, client: Str) -> List<Int> {
+  @pins.all().under(client).reversed().keys().map(((_, number)) => number)
+}
+
+pub fn State.pin(edit self, tx: Tx, number: Int) {
+  _ = error.found(access.version_for_change(self, tx, number))
+  if @pins.has((tx.user_id, number)) { return }
+  if @pins.count_under(tx.user_id) >= max_pins {
+    fail error.new(422, "at most 5 versions can be pinned", code: "too_many_pins")
+  }
+
+  @pins.insert((tx.user_id, number), ())
+}
+
+pub fn State.unpin(edit self, tx: Tx, number: Int) {
+  _ = error.found(access.version_for_change(self, tx, number))
+  @pins.remove((tx.user_id, number))
+}
+
 // The library calls this as the member who has left.
 pub fn State.remove_member(edit self, edit tx: Tx, _member_id: Str) {
   // A new table won't compile until it's listed here.
-  State { revisions: _, workflows: _, holdups: _, upgrade_modes: _, earlier_versions: _ } = self
+  State { revisions: _, workflows: _, holdups: _, upgrade_modes: _, earlier_versions: _, pins: _ } =
+    self
   @workflows.remove(tx.user_id)
   @holdups.remove(tx.user_id)
   @upgrade_modes.remove(tx.user_id)
   _ = @earlier_versions.remove_range(:under(tx.user_id))
+  _ = @pins.remove_range(:under(tx.user_id))
 }
 
 pub State is saved_state.Stored {
@@ -151,7 +177,7 @@ pub State is saved_state.Stored {
   keeps_jobs = true
 
   fn rules(before: State, after: State, edit tx: Tx) {
-    State { revisions, workflows, holdups: _, upgrade_modes, earlier_versions } = after
+    State { revisions, workflows, holdups: _, upgrade_modes, earlier_versions, pins } = after
 
     // Each client's customizations are worked out from the revision that they're on.
     is_history_kept = revisions.all_old_rows(before.revisions, _ => false)
@@ -199,6 +225,12 @@ pub State is saved_state.Stored {
     })
 
     tx.guard_rule("a history only gains its client's own version, as it was saved", is_as_saved)
+
+    is_own_pin = pins.all_changes(before.pins, ((client, _), _, _) => {
+      client == tx.caller_id or (client == tx.user_id and not workflows.has(client))
+    })
+
+    tx.guard_rule("only a client's own request changes their pins", is_own_pin)
 
     // These are only proved. The first two would take seconds to check.
     if not tx.skips_proof {

@@ -65,11 +65,13 @@ test "a client who leaves takes their workflow, and nobody else's" {
     state.workflows.put(owner, row_of(owner))
     state.upgrade_modes.put(owner, :manual)
     for version in 1..=2 { state.earlier_versions.put((owner, version), row_of(owner)) }
+    state.pins.put((owner, 1), ())
   }
 
   state.remove_member(edit tx, "ann")
   expect state.workflows.all().keys() == ["bo"] and state.upgrade_modes.all().keys() == ["bo"]
   expect state.earlier_versions.all().keys() == [("bo", 1), ("bo", 2)]
+  expect state.pins.all().keys() == [("bo", 1)]
 }
 
 // Ann's workflow after some edits, which begins at version 1.
@@ -129,4 +131,19 @@ test "a history only gains its client's own version, as it was saved" {
     request_by("bo"),
     state => state.earlier_versions.remove(("ann", 0)),
   )
+}
+
+fn with_pin() -> State {
+  var state = started()
+  state.pins.put(("ann", 1), ())
+  state
+}
+
+test "only a client's own request changes their pins" {
+  expect is_allowed("ann", state => state.pins.put(("ann", 1), ()))
+  expect keeps_rules(with_pin(), request_by("ann"), state => state.pins.remove(("ann", 1)))
+  tx = each(job_for("ann"), request_by("bo"), request_by("vendor"))
+  expect not keeps_rules(with_pin(), tx, state => {
+    if each(true, false) { state.pins.put(("ann", 2), ()) } else { state.pins.remove(("ann", 1)) }
+  })
 }
