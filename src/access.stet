@@ -5,7 +5,7 @@ import server/private_rows { Private }
 import server/saved_state { Operator, Tx }
 import ./diagram { Diagram }
 import ./state { State }
-import ./workflow { Workflow, kept_version_count }
+import ./workflow { Workflow }
 
 pub fn own_workflow(state: State, caller: SignedIn<Text>) -> Workflow {
   claim if succeeds { state.workflows.row(caller.id)?.owner == caller.id }
@@ -45,7 +45,7 @@ fn kept_version(state: State, client: Str, number: Int) -> Workflow? {
   stored = try state.workflows.get(client)
   current = try stored.read(private_rows.read_as(client))
   if number == current.version { return current }
-  if not (current.version - kept_version_count < number < current.version) { return none }
+  if number > current.version or not state.keeps(client, current.version, number) { return none }
   earlier_version(state, client, number)
 }
 

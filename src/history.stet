@@ -9,7 +9,7 @@ import ./diagram { Diagram, StepId }
 import ./replies
 import ./rollout
 import ./state { State, database, without_key }
-import ./workflow { Cause }
+import ./workflow { Cause, Workflow }
 
 pub fn add_routes(edit router: http.Router<Text>) {
   router.read("GET /workflow/versions", list)
@@ -31,17 +31,27 @@ fn list(caller: SignedIn<Text>, request: Request) -> Versions {
 fn own_versions(state: State, caller: SignedIn<Text>) -> Versions {
   var versions = List<Entry>(), number = access.own_workflow(state, caller).version
   while access.own_version(state, caller, number) is some(kept) {
-    versions.push(Entry {
-      version: kept.version,
-      revision: kept.revision,
-      saved_at: kept.saved_at,
-      cause: kept.cause,
-    })
-
+    versions.push(entry_for(kept))
     number -= 1
   }
 
-  Versions { versions, pinned: state.pinned(caller.id) }
+  // The list has a gap at `number`, and only pinned versions are older than that.
+  pinned = state.pinned(caller.id)
+  for older in pinned.filter(it => it < number) {
+    kept = access.own_version(state, caller, older) else panic("a pinned version is kept")
+    versions.push(entry_for(kept))
+  }
+
+  Versions { versions, pinned }
+}
+
+fn entry_for(kept: Workflow) -> Entry {
+  Entry {
+    version: kept.version,
+    revision: kept.revision,
+    saved_at: kept.saved_at,
+    cause: kept.cause,
+  }
 }
 
 fn pin(caller: SignedIn<Text>, request: Request, number: Int) -> Response {

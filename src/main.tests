@@ -678,7 +678,7 @@ test "a history keeps the newest 20 versions, and the oldest one's changes" with
     expect summary(restore(acme, 3, 22)) == "23 2 automatic" and has_diagram(acme, with_both)
     later = versions_of(acme)
     expect later.size == 20 and later[0] == "23 2 restored" and later[19] == "4 2 edited"
-    expect scenarios.stored_rows("earlier_versions").size == 20
+    expect stored_version_count() == 20
   })
 }
 
@@ -867,6 +867,77 @@ test "each account has its own pins, and a new one under the same name has none"
     _ = newcomer.post("/workflow", "")
     expect versions_of(newcomer) == ["1 1 started"] and pins_of(newcomer) == []
     expect pins_of(bolt) == [1]
+  })
+}
+
+fn down_from(newest: Int, oldest: Int) -> List<Int> {
+  List.filled_by(newest - oldest + 1, i => newest - i)
+}
+
+fn stored_version_count() -> Int { scenarios.stored_rows("earlier_versions").size }
+
+test "a pinned version outlasts the newest 20, and a restart" with scenarios {
+  with_server(() => {
+    (_, acme) = vendor_and_acme()
+    _ = pin(acme, 1)
+    edit_until(acme, 25)
+    for _ in 0..2 {
+      expect numbers_in(acme.get("/workflow/versions")) == down_from(25, 6) + [1]
+      first = version_of(acme, 1)
+      expect first.json_at("diagram") == json.encode(sketch(plain_order))
+      expect fields_of(first, "", ["mandatory", "cause", "changes"]) == "[] started []"
+      expect version_of(acme, 5).status() == 404 and pin(acme, 5).status() == 404
+      kill()
+      start([])
+    }
+  })
+}
+
+test "an old pinned version is read and restored, until it's unpinned" with scenarios {
+  with_server(() => {
+    (vendor, acme) = vendor_and_acme()
+    signed_off = version_of(acme, 2)
+    _ = pin(acme, 2)
+    _ = publish(vendor, with_tax)
+    expect settled(acme) == "3 2 automatic"
+    edit_until(acme, 25)
+    expect version_of(acme, 2).body == signed_off.body and signed_off.int_at("changes.size") == 1
+    expect version_of(acme, 1).status() == 404 and restore(acme, 1, 25).status() == 404
+
+    restored = restore(acme, 2, 25)
+    expect summary(restored) == "26 1 manual" and restored.json_at("mandatory") == `["fraud"]`
+    expect restored.json_at("diagram") == signed_off.json_at("diagram")
+    expect settled(acme) == "26 1 manual" and pins_of(acme) == [2]
+    expect numbers_in(acme.get("/workflow/versions")) == down_from(26, 7) + [2]
+
+    unpinned = unpin(acme, 2)
+    expect numbers_in(unpinned) == down_from(26, 7) and pinned_in(unpinned) == []
+    for reply in [version_of(acme, 2), pin(acme, 2), unpin(acme, 2), restore(acme, 2, 26)] {
+      expect reply.status() == 404
+    }
+
+    expect stored_version_count() == 20
+  })
+}
+
+// At version 22, the newest 20 go down to 3, whose changes are from 2.
+test "unpinning a version leaves its neighbors and their changes as they were" with scenarios {
+  with_server(() => {
+    (_, acme) = vendor_and_acme()
+    edit_until(acme, 3)
+    bodies = List.filled_by(3, i => version_of(acme, i + 1).body)
+    for number in 1..=3 { _ = pin(acme, number) }
+    (current, unpinned) = (each(22, 23, 30), each(1..=3))
+    edit_until(acme, current)
+    kept = [3, 2, 1][..].filter(number => number != unpinned or number > current - 20)
+    expect numbers_in(unpin(acme, unpinned)) == down_from(current, max(current - 19, 4)) + kept
+    for number in 1..=3 {
+      reply = version_of(acme, number)
+      expect if kept.has(number) { reply.body == bodies[number - 1] } else { reply.status() == 404 }
+    }
+
+    for number in kept { _ = unpin(acme, number) }
+    expect stored_version_count() == 20
   })
 }
 

@@ -33,8 +33,8 @@ pub type State {
   pub holdups: store.Table<Text, Holdup> = store.Table(),  // by the client's id
   pub upgrade_modes: store.Table<Text, UpgradeMode> = store.Table(),  // by the client's id
 
-  // By the client's id and the version. It has one more than they can read, from which the oldest
-  // one's changes are worked out. Storing the changes could take many times the room of a diagram.
+  // By the client's id and the version. It also has the one before each that's kept, from which its
+  // changes are worked out. Storing the changes could take many times the room of a diagram.
   pub earlier_versions: store.Table<(Text, Int), Private<Workflow>> = store.Table(),
 
   pub pins: store.Table<(Text, Int), ()> = store.Table(),  // by the client's id and the version
@@ -71,6 +71,16 @@ pub fn State.upgrade_mode(self, client: Str) -> UpgradeMode {
   @upgrade_modes.get(client) else :automatic
 }
 
+// Whether the client's history keeps an earlier version, while `current` is their newest.
+pub fn State.keeps(self, client: Str, current: Int, number: Int) -> Bool {
+  number > current - kept_version_count or @pins.has((client, number))
+}
+
+fn State.drop_unless_needed(edit self, client: Str, current: Int, number: Int) {
+  is_needed = @keeps(client, current, number) or @keeps(client, current, number + 1)
+  if not is_needed { @earlier_versions.remove((client, number)) }
+}
+
 // Saves the client's next version, and moves the one that it replaces to their history.
 pub fn State.save_workflow(edit self, tx: Tx, take workflow: Workflow, cause: Cause) {
   claim if (old self).workflows.row(tx.user_id)?.owner == tx.user_id
@@ -82,7 +92,7 @@ pub fn State.save_workflow(edit self, tx: Tx, take workflow: Workflow, cause: Ca
   if @workflows.get(tx.user_id) is some(replaced) {
     previous = workflow.version - 1
     @earlier_versions.insert((tx.user_id, previous), replaced)
-    @earlier_versions.remove((tx.user_id, previous - kept_version_count))
+    @drop_unless_needed(tx.user_id, workflow.version, previous - kept_version_count)
   }
 
   @workflows.put(tx.user_id, Private(tx.user_id, workflow.stamped(cause, tx.now)))
@@ -157,7 +167,10 @@ pub fn State.pin(edit self, tx: Tx, number: Int) {
 
 pub fn State.unpin(edit self, tx: Tx, number: Int) {
   _ = error.found(access.version_for_change(self, tx, number))
+  current = access.workflow_to_change(self, tx).version
   @pins.remove((tx.user_id, number))
+  @drop_unless_needed(tx.user_id, current, number)
+  @drop_unless_needed(tx.user_id, current, number - 1)
 }
 
 // The library calls this as the member who has left.
@@ -282,9 +295,14 @@ pub spec fn versions_stay(before: State, after: State) -> Bool {
 pub spec fn State.kept_version(self, client: Str, number: Int) -> Workflow? {
   current = try @workflow_of(client)
   if number == current.version { return current }
-  if not (current.version - 20 < number < current.version) { return none }
+  if number > current.version { return none }
+  if number <= current.version - 20 and not @is_pinned(client, number) { return none }
   stored = try @earlier_versions.row((client, number))
   stored.read(private_rows.read_as(client))
+}
+
+spec fn State.is_pinned(self, client: Str, number: Int) -> Bool {
+  @pins.row((client, number)) is not none
 }
 
 spec fn State.workflow_of(self, client: Str) -> Workflow? {

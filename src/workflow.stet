@@ -12,7 +12,7 @@ import ./soundness { Accepted }
 // Checking an upgrade takes a few searches from each step, for each mandatory step.
 const max_mandatory = 50
 
-// How many versions a client can read, counting the current one.
+// How many of their newest versions a client can read without a pin, counting the current one.
 pub const kept_version_count = 20
 
 // Why a version was saved. It's `unknown` if that was before histories were kept.
