@@ -941,6 +941,49 @@ test "unpinning a version leaves its neighbors and their changes as they were" w
   })
 }
 
+test "of two pins at once for the last place, only one is saved" with scenarios {
+  with_server(() => {
+    (_, acme) = vendor_and_acme()
+    edit_until(acme, 6)
+    for number in 1..=4 { _ = pin(acme, number) }
+    statuses = simulate(only: [], () => tasks.map_index(2, i => pin(acme, 5 + i).status()))
+    expect statuses.sorted() == [200, 422]
+    expect pins_of(acme) == [if statuses[0] == 200 { 5 } else { 6 }, 4, 3, 2, 1]
+  })
+}
+
+test "a pin races with the upgrade that would drop its version, and holds if it's accepted"
+    with scenarios {
+  with_server(() => {
+    (vendor, acme) = vendor_and_acme()
+    signed_off = version_of(acme, 2).body
+    edit_until(acme, 21)
+    status = simulate(only: [], () => {
+      _ = publish(vendor, with_tax)
+      pin(acme, 2).status()
+    })
+
+    expect settled(acme) == "22 2 automatic"
+    expect (status, pins_of(acme), version_of(acme, 2).body == signed_off) is (200, [2], true)
+      | (404, [], false)
+  })
+}
+
+test "whatever fails, an old version goes along with its pin, or both stay" with scenarios {
+  with_server(() => {
+    (_, acme) = vendor_and_acme()
+    signed_off = version_of(acme, 2).body
+    _ = pin(acme, 2)
+    edit_until(acme, 23)
+    reply = simulate(() => unpin(acme, 2))
+    if pins_of(acme) == [2] {
+      expect reply.end is not :status(200) and version_of(acme, 2).body == signed_off
+    } else {
+      expect version_of(acme, 2).status() == 404 and stored_version_count() == 20
+    }
+  })
+}
+
 // A model of one client's history. Each revision renames `pay`, and every third has an express
 // lane. Each edit has a fraud check with a new name, and if that's marked, a new lane is a
 // conflict.
@@ -963,6 +1006,12 @@ data Model {
   is_manual: Bool = false,
   versions: List<(Contents, Text)> = [(Contents { revision: 1 }, "started")],  // none are dropped
   successes: List<(Text, Text)> = [],  // the path and body of each upgrade and restore
+  pinned: Set<Int> = Set(),
+}
+
+// Newest first.
+fn Model.kept(self) -> List<Int> {
+  down_from(@versions.size, 1).filter(number => number > @versions.size - 20 or @pinned.has(number))
 }
 
 fn Model.current(self) -> Contents { @versions[@versions.size - 1].0 }
@@ -982,6 +1031,9 @@ type Action =
   | set_manual(Bool)
   | upgrade(is_to_latest: Bool)
   | restore(Distance)
+  | pin(Distance)
+  | unpin(Distance)
+  | unpin_oldest
   | repeat_all
   | crash
 
@@ -1019,7 +1071,7 @@ fn Model.act(edit self, action: Action, vendor: TestClient, client: TestClient) 
     :restore(distance) => {
       to = version - distance % (version + 1)
       body = json.object().put("to", to).put("version", version).finish()
-      is_kept = to >= 1 and to > version - 20
+      is_kept = @kept().has(to)
       expect client.post("/workflow/restore", body).status() == if is_kept { 200 } else { 404 }
       if is_kept {
         kept = @versions[to - 1].0
@@ -1028,6 +1080,15 @@ fn Model.act(edit self, action: Action, vendor: TestClient, client: TestClient) 
         @successes.push(("/workflow/restore", body))
       }
     }
+    :pin(distance) => {
+      number = version - distance % (version + 1)
+      has_room = @pinned.has(number) or @pinned.size < 5
+      status = if not @kept().has(number) { 404 } else if has_room { 200 } else { 422 }
+      expect pin(client, number).status() == status
+      if status == 200 { @pinned.add(number) }
+    }
+    :unpin(distance) => @unpin(client, version - distance % (version + 1))
+    :unpin_oldest => @unpin(client, @pinned.keys().min() else 1)
     :repeat_all => for (path, body) in @successes {
       expect client.post(path, body).status() is 200 | 409
     }
@@ -1040,6 +1101,11 @@ fn Model.act(edit self, action: Action, vendor: TestClient, client: TestClient) 
   if not @is_manual and @can_upgrade_to(@latest) {
     @versions.push((Contents { ..@current(), revision: @latest }, "auto_upgraded"))
   }
+}
+
+fn Model.unpin(edit self, client: TestClient, number: Int) {
+  expect unpin(client, number).status() == if @kept().has(number) { 200 } else { 404 }
+  @pinned.retain(other => other != number)
 }
 
 fn Model.vendors_view(self) -> Text {
@@ -1063,7 +1129,7 @@ test "the server agrees with a plain list of versions" (actions: Actions) with s
         and seen_by(vendor) == model.vendors_view()
 
       var listed = List<Text>()
-      for number in reverse max(1, version - 19)..=version {
+      for number in model.kept() {
         ((contents, cause), reply) = (model.versions[number - 1], version_of(acme, number))
         expect json.decode<Diagram>(reply.json_at("diagram")) == sketch(contents.diagram())
         expect reply.json_at("mandatory") == json.encode(contents.marks())
@@ -1071,7 +1137,11 @@ test "the server agrees with a plain list of versions" (actions: Actions) with s
         listed.push("{number} {contents.revision} {cause}")
       }
 
-      expect versions_of(acme) == listed and version_of(acme, version - 20).status() == 404
+      expect versions_of(acme) == listed
+        and pins_of(acme) == model.pinned.keys().sorted().reversed()
+      for number in model.kept() + [version - 19] {
+        if not model.kept().has(number - 1) { expect version_of(acme, number - 1).status() == 404 }
+      }
     }
   })
 }

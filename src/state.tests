@@ -147,3 +147,48 @@ test "only a client's own request changes their pins" {
     if each(true, false) { state.pins.put(("ann", 2), ()) } else { state.pins.remove(("ann", 1)) }
   })
 }
+
+type Number = Int where 0 <= it <= 12
+type HistoryStep = pin(Number) | unpin(Number) | save(count: Number)
+
+// The numbers are low, so that pins are often neighbors, and soon old.
+test "just the kept versions are read, and only they and the one before each are stored" (
+  steps: List<HistoryStep>,
+) {
+  var state = started(), pinned = Set<Int>(), current = Workflow.new(1, revision(standard).standard)
+  tx = request_by("ann")
+  for step in [HistoryStep.save(9)] + steps {
+    was_kept = Set.of(kept_numbers(current.version, pinned))
+    match step {
+      :pin(number) => if not was_kept.has(number) {
+        expect state.pin(tx, number) fails error.Error { status: 404, .. }
+      } else if pinned.size == 5 and not pinned.has(number) {
+        expect state.pin(tx, number) fails error.Error { status: 422, .. }
+      } else {
+        state.pin(tx, number)
+        pinned.add(number)
+      }
+      :unpin(number) => if was_kept.has(number) {
+        state.unpin(tx, number)
+        pinned.retain(other => other != number)
+      } else {
+        expect state.unpin(tx, number) fails error.Error { status: 404, .. }
+      }
+      :save(count) => for _ in 0..count {
+        current = current.edited(current.accepted, Set())
+        state.save_workflow(tx, current, :edited)
+      }
+    }
+
+    (all, kept) = (numbers_through(current.version), kept_numbers(current.version, pinned))
+    expect all.filter_map(number => access.version_for_change(state, tx, number)?.version) == kept
+    expect state.earlier_versions.all().keys().map(key => key.1) + [current.version]
+      == all.filter(number => kept.has(number) or kept.has(number + 1))
+  }
+}
+
+fn numbers_through(last: Int) -> List<Int> { List.filled_by(last, i => i + 1) }
+
+fn kept_numbers(current: Int, pinned: Set<Int>) -> List<Int> {
+  numbers_through(current).filter(number => current - number < 20 or pinned.has(number))
+}
