@@ -76,6 +76,23 @@ pub fn customize(client: web.Client, version: Int, diagram: Diagram) {
   _ = client.request("/workflow", web.Request { method: "PUT", body: :json(body.finish()) })
 }
 
+// Pins a version with "PUT" or unpins it with "DELETE", and returns the reply's status.
+pub fn set_pin(client: web.Client, method: Literal, number: Int) -> Int {
+  client.send("/workflow/versions/{number}/pin", web.Request { method }).status()
+    else panic("the server didn't answer")
+}
+
+data Entry is Json { version: Int }
+data History is Json { versions: List<Entry>, pinned: List<Int> }
+
+// The numbers of the kept versions, and of the pinned ones.
+pub fn history_of(client: web.Client) -> (List<Int>, List<Int>) {
+  history = client.get_json<History>("/workflow/versions")
+  (history.versions.map(entry => entry.version), history.pinned)
+}
+
+pub fn newest_20(current: Int) -> List<Int> { List.filled_by(20, i => current - i) }
+
 pub fn check(holds: Bool, complaint: Literal) {
   if not holds { panic(complaint) }
 }

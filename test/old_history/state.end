@@ -1,0 +1,2 @@
+
+3674792851 16898 32 2 4910
