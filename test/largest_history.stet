@@ -1,9 +1,11 @@
 // Runs the built server on a full history of the largest diagrams, in the shape whose changes are
-// longest: each of 750 new transitions skips nearly every step.
+// longest: each of 750 new transitions skips nearly every step. It ends with every pin in use.
 import json { Json }
 import web
 import /src/diagram { Diagram }
-import ./harness { Workflow, check, diagram_of, publish, sign_in, start, stop }
+import ./harness {
+  Workflow, check, diagram_of, history_of, newest_20, publish, set_pin, sign_in, start, stop,
+}
 
 fn chain(has_bypasses: Bool) -> Diagram {
   var ends = List.filled_by(249, i => (i, i + 1)) + [(248, 0)]
@@ -47,5 +49,23 @@ fn main() {
   check(ann.get_json<Versions>("/workflow/versions").versions.size == 20, "versions are missing")
   check(lists_every_bypass(ann, "/workflow/versions/4"), "the oldest version's changes are wrong")
   check(restore(ann, 4, 23).diagram == chain(has_bypasses: true), "the restore is wrong")
+
+  // No two are neighbors, so each keeps two diagrams stored.
+  pins: List<Int> = [24, 20, 16, 12, 8]
+  for number in pins {
+    check(set_pin(ann, "PUT", number) == 200, "a pin was refused")
+  }
+
+  for version in 24..46 { _ = restore(ann, version - 1, version) }
+  stop(server)
+  server = start()
+  check(history_of(ann) == (newest_20(46) + pins, pins), "pinned versions are missing")
+  check(lists_every_bypass(ann, "/workflow/versions/8"), "a pinned version's changes are wrong")
+  check(restore(ann, 8, 46).diagram == chain(has_bypasses: true), "a pinned restore is wrong")
+  for number in pins {
+    check(set_pin(ann, "DELETE", number) == 200, "an unpin was refused")
+  }
+
+  check(history_of(ann) == (newest_20(47), []), "unpinned versions are still kept")
   stop(server)
 }
