@@ -38,6 +38,9 @@ claim never uses workflow.Workflow.edited except [customizing.replace_workflow]
 claim never uses workflow.Workflow.restored except [history.restore]
 claim never uses workflow.Workflow.new except [customizing.start]
 
+// Apart from deleting the account, this is the only way to lose a pin.
+claim never uses state.State.unpin except [history.unpin]
+
 fn add_routes(edit router: http.Router<Text>) {
   accounts.add_routes(edit router)
   clients.add_routes(edit router)

@@ -4,7 +4,7 @@ import ./soundness
 import ./workflow { Workflow }
 
 test "an announcement gives each client one job, however many changes that takes" {
-  var state = State {}, tx = saved_state.fake_tx("", Moment.epoch()), change_count = 0
+  var state = State(), tx = saved_state.fake_tx("", Moment.epoch()), change_count = 0
   clients = List.filled_by(1_001, i => "client{i}")
   workflow = Workflow.new(1, soundness.accept(sketch("done.")))
   for client in clients { state.workflows.put(client, Private(client, workflow)) }

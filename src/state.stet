@@ -37,10 +37,13 @@ pub type State {
   // changes are worked out. Storing the changes could take many times the room of a diagram.
   pub earlier_versions: store.Table<(Text, Int), Private<Workflow>> = store.Table(),
 
-  pub pins: store.Table<(Text, Int), ()> = store.Table(),  // by the client's id and the version
+  // By the client's id and the version. It's private, so that no other module can drop a pin.
+  pins: store.Table<(Text, Int), ()> = store.Table(),
 }
 
 pub State is store.Tables
+
+pub fn State.new() -> State { State {} }
 
 pub const database = saved_state.Database<State>.new()
 
@@ -156,6 +159,13 @@ pub fn State.pinned(self, client: Str) -> List<Int> {
 }
 
 pub fn State.pin(edit self, tx: Tx, number: Int) {
+  claim identical(self, State { ..old self, pins: @pins })
+  claim @pins.differs_only_at(old @pins, (tx.user_id, number))
+  claim if succeeds { @is_pinned(tx.user_id, number) }
+  claim succeeds
+    == ((old self).has_own_version(tx.user_id, number)
+      and ((old self).is_pinned(tx.user_id, number) or (old @pins).count_under(tx.user_id) < 5))
+
   _ = error.found(access.version_for_change(self, tx, number))
   if @pins.has((tx.user_id, number)) { return }
   if @pins.count_under(tx.user_id) >= max_pins {
@@ -166,6 +176,12 @@ pub fn State.pin(edit self, tx: Tx, number: Int) {
 }
 
 pub fn State.unpin(edit self, tx: Tx, number: Int) {
+  claim identical(self, State { ..old self, pins: @pins, earlier_versions: @earlier_versions })
+  claim @pins.differs_only_at(old @pins, (tx.user_id, number))
+  claim if succeeds { not @is_pinned(tx.user_id, number) }
+  claim succeeds == (old self).has_own_version(tx.user_id, number)
+  claim versions_stay(old self, self)
+
   _ = error.found(access.version_for_change(self, tx, number))
   current = access.workflow_to_change(self, tx).version
   @pins.remove((tx.user_id, number))
@@ -251,6 +267,7 @@ pub State is saved_state.Stored {
       proved require upgrades_are_settled(before, after)
       proved require restores_are_exact(before, after)
       proved require versions_stay(before, after)
+      proved require pins_change_alone(before, after)
     }
   }
 }
@@ -282,12 +299,27 @@ pub spec fn restores_are_exact(before: State, after: State) -> Bool {
   }
 }
 
-// A version stays just as it was saved, until there are 20 newer ones or the workflow is deleted.
+// A version stays just as it was saved, until the workflow is deleted, or there are 20 newer ones
+// and it isn't pinned. So does the one that its changes are worked out from.
 pub spec fn versions_stay(before: State, after: State) -> Bool {
   every client: Text, number: Int {
     if before.kept_version(client, number) is some(kept)
         and after.workflow_of(client) is some(now) {
-      now.version >= number + 20 or identical(after.kept_version(client, number), some(kept))
+      if now.version < number + 20 or after.is_pinned(client, number) {
+        identical(after.kept_version(client, number), some(kept))
+          and identical(after.version_before(client, number), before.version_before(client, number))
+      }
+    }
+  }
+}
+
+// No edit, upgrade or restore adds or drops a pin, and no pin changes a workflow or its setting.
+pub spec fn pins_change_alone(before: State, after: State) -> Bool {
+  every client: Text, number: Int {
+    if after.is_pinned(client, number) != before.is_pinned(client, number)
+        and after.workflows.row(client) is some(now) {
+      identical(before.workflows.row(client), some(now))
+        and after.upgrade_modes.row(client) == before.upgrade_modes.row(client)
     }
   }
 }
@@ -299,6 +331,14 @@ pub spec fn State.kept_version(self, client: Str, number: Int) -> Workflow? {
   if number <= current.version - 20 and not @is_pinned(client, number) { return none }
   stored = try @earlier_versions.row((client, number))
   stored.read(private_rows.read_as(client))
+}
+
+spec fn State.version_before(self, client: Str, number: Int) -> Private<Workflow>? {
+  if number > 1 { @earlier_versions.row((client, number - 1)) } else { none }
+}
+
+spec fn State.has_own_version(self, client: Str, number: Int) -> Bool {
+  @workflows.row(client)?.owner == client and @kept_version(client, number) is not none
 }
 
 spec fn State.is_pinned(self, client: Str, number: Int) -> Bool {
