@@ -3,7 +3,7 @@
 An HTTP service that merges a vendor's changes to a standard workflow diagram with each client's
 customizations. When the vendor publishes a revision, each client gets the merged diagram, or keeps
 their old one until they've settled specific conflicts. A client may choose to review each upgrade
-first, see what each version changed, and go back to an earlier one.
+first, see what each version changed, go back to an earlier one, and pin one so that it's kept.
 
 ## Running it
 
@@ -71,8 +71,10 @@ call $acme POST /workflow/upgrade '{"revision": 2, "version": 2, "diagram": {"st
 | `GET /workflow/upgrade` | Client | The merge with the latest revision: its `disputes`, `problems` and `draft`, and the `changes` from their diagram to that |
 | `POST /workflow/upgrade` | Client | Applies a `revision` to a `version`, with `choices` or a corrected `diagram` |
 | `PUT /workflow/settings` | Client | Sets `upgrades` to `automatic` or `manual` |
-| `GET /workflow/versions` | Client | Their newest 20 versions, each with its `revision`, `saved_at` and `cause` |
+| `GET /workflow/versions` | Client | Their newest 20 versions and any older pinned ones, each with its `revision`, `saved_at` and `cause`, and the `pinned` numbers |
 | `GET /workflow/versions/:number` | Client | One of those, with its `diagram`, `mandatory` and `changes` |
+| `PUT /workflow/versions/:number/pin` | Client | Pins one of those, and answers as `GET /workflow/versions` then would |
+| `DELETE /workflow/versions/:number/pin` | Client | Unpins one of those, and answers likewise |
 | `POST /workflow/restore` | Client | Saves a copy of version `to`, if `version` is the current one |
 | `GET /healthz` | Anyone | Whether the service is up |
 
@@ -98,7 +100,30 @@ undone too. Like an edit, it may drop a mark or go around one. If it lowers the 
 becomes `manual`, so that the upgrade doesn't come straight back. Otherwise the merge is tried
 again.
 
-A full history of the largest diagrams takes about 8 MB of memory, and adds 30 ms to each start.
+## Pinning a version
+
+A pinned version is kept as well as the newest 20, however old it gets, and is read and restored as
+they are. The new version that a restore makes isn't pinned. `versions` and `pinned` are both newest
+first. Unpinning a version that's no longer among the newest 20 drops it at once, for good.
+
+A workflow has at most 5 pins, and a sixth gets 422 `too_many_pins`. A version that isn't kept gets
+404 from both routes. Pinning one that's already pinned, or unpinning a kept one that isn't, changes
+nothing. Neither route takes a body or makes a version.
+
+## What an account can cost
+
+Anyone who can reach the service may sign up, and accounts aren't limited. One stores up to 31
+diagrams: the newest 20, 5 pinned ones, and the version before each pin and before the oldest of the
+20, for their `changes`. With the largest diagrams, one account:
+
+- takes about 12 MB of memory, and 7 MB of rows on disk, for which the store needs five times the
+  room or more;
+- adds about 35 ms to each start; and
+- can add 10 to 15 seconds to each rollout, which the clients after it may wait for.
+
+Memory and startup were measured with 15 such accounts. At that rate, 300 would take 3.6 GB, and 11
+seconds to start. Once the disk is full, or three quarters of the memory limit (`STET_MEMORY`) is in
+use, everyone's writes that add data get 507.
 
 ## Merges and conflicts
 
@@ -197,8 +222,14 @@ It's also proved that:
 - Only `POST /workflow` makes a new workflow, only `PUT /workflow` edits one, and only
   `POST /workflow/restore` restores one. So a client who has conflicts keeps their diagram.
 - The rollout saves no workflow when it finishes the merge of a client who is manual by then.
-- For every route and job, a version stays just as it was saved, until there are 20 newer ones or
-  the workflow is deleted. Its `changes` are worked out when it's read, and are only tested.
+- For every route and job, a version stays just as it was saved, until the workflow is deleted, or
+  there are 20 newer ones and it isn't pinned. The version before it stays stored for as long. Its
+  `changes` are worked out from that when it's read, and are only tested, as is the list of
+  versions.
+- No edit, upgrade, restore or change of setting adds or drops a pin.
+- A pin is accepted exactly when the version is kept, and either it's pinned already or the client
+  has fewer than 5 pins. An unpin is accepted exactly when the version is kept. Each sets or clears
+  that one pin, and leaves the workflow and its setting as they were.
 - A restore is accepted exactly when it's for the current version and `to` is kept. The next version
   then has exactly that one's diagram, marks and revision. The client becomes manual if that lowers
   the revision, and otherwise keeps their setting.
@@ -218,7 +249,7 @@ It's also proved that:
 Checked as each change is saved: only the vendor publishes, revisions never change, a client changes
 only their own workflow and history, and it moves on one version at a time. Only a restore takes it
 to an older revision, and the client is then manual. Nothing but a client's own request changes
-their setting, or their workflow while they're manual.
+their setting or their pins, or their workflow while they're manual.
 
 The proofs are about calls that return. That a merge doesn't panic or run out of time, that the
 routes and the rollout do save a clean upgrade, and that they pass on the client's own choices and
@@ -227,9 +258,10 @@ version numbers, are only tested.
 Also only tested: which changes are recognized; that edits to different steps raise no dispute; that
 a clash of labels loses no transition; the limits' values; the routes, and that no reply to anyone
 else depends on a client's diagram or history, but for the revision, status and count of conflicts that
-the vendor sees; that a client's edits, upgrades, restores and settings store no replies; that an
-upgrade or a restore changes nothing when it's sent again after going back and forth; each version's
-cause and time; that a history is deleted with its account; and the rollout and restores, under
-races, crashes and disk faults. The scripts in test/ run the largest diagrams and a full history
-through the built program, open data from before histories were kept, and time a restart. The
-slowest of those merges takes 10 to 15 seconds.
+the vendor sees; that a client's edits, upgrades, restores, settings and pins store no replies; that
+an upgrade or a restore changes nothing when it's sent again after going back and forth; each
+version's cause and time; that a dropped version stops taking room; that a history and its pins are
+deleted with their account; pins under races; unpins under crashes and disk faults; and the rollout
+and restores under all three. The scripts in test/ run the largest diagrams and a full history with
+every pin through the built program, open data from before histories and from before pins, and time
+a restart. The slowest of those merges takes 10 to 15 seconds.
