@@ -116,8 +116,8 @@ Anyone who can reach the service may sign up, and accounts aren't limited. One s
 diagrams: the newest 20, 5 pinned ones, and the version before each pin and before the oldest of the
 20, for their `changes`. With the largest diagrams, one account:
 
-- takes about 12 MB of memory, and 7 MB of rows on disk, for which the store needs five times the
-  room or more;
+- holds about 7 MB of diagrams, which take about 12 MB of memory, and for which the disk should have
+  at least 35 MB free;
 - adds about 35 ms to each start; and
 - can add 10 to 15 seconds to each rollout, which the clients after it may wait for.
 
