@@ -187,22 +187,25 @@ The check has limits:
 
 ## What's proved, and what's tested
 
-These rules are checked on every upgrade or saved diagram. It's proved that the checks can't be
-skipped, and that they hold for every path through the diagram:
+Every upgrade and every saved diagram is checked. It's proved that the checks can't be skipped, and
+that they enforce these rules:
 
 - An upgrade keeps each mandatory step and its mark. Wherever an order had to pass that step to get
-  from the start, a step or a transition to another step, it still has to, and no new ending can be
-  reached without it. That follows a transition through a change of its label too.
-- An upgrade adds no shortcut past a mandatory step, and the search for one finds nothing else. In
-  particular, no added transition jumps over the step on any of the client's routes, whatever
-  exemptions they have. The `path` is only tested.
-- An upgrade lets no lane rejoin beyond a mandatory step, as defined above, and the search for one
-  finds nothing else. In particular, say orders turned off one of the client's routes ahead of the
-  step, and couldn't get to some step after it on that route. If the same transition now takes them
-  there, they rejoin where the mandatory step is still ahead. The `path` is only tested here too.
-- Say a transition off one of the client's routes, ahead of the step, now gets to a step after it on
-  that route, by only steps that didn't lead to the mandatory one. Then the client already had that
-  transition, perhaps under another label, and it led to one of the two.
+  from the start, a step or a transition to another step, it still has to, even if the transition
+  is relabeled. No new ending can be reached without it.
+- An upgrade adds no shortcut past a mandatory step, and lets no lane rejoin beyond it. Nothing else
+  is reported as a shortcut or a rejoin. Take any path from the client's start that passes the step,
+  and visits no step twice. Whatever exemptions they have:
+  - No added transition jumps over the step on that path.
+  - If a transition turned off ahead of the step, and now leads to a later part of the path that it
+    couldn't reach before, its orders rejoin where the step is still ahead.
+  - A detour around the step, made of new steps or ones that didn't lead to it, can only begin with
+    a transition that the client already had, perhaps under another label. That transition already
+    led to the step, or to where the detour ends.
+
+  **Shortcuts and rejoins are only checked, and proved absent, at the start and at steps that orders
+  can reach without the mandatory one.** In a loop that follows the step and leads back to it, such
+  as a second approval, an exemption can let a new way around go live. REVIEWS.md has the case.
 - In every stored diagram, each step can be reached from the start and can reach an ending. Every
   such diagram within the limits is accepted, unless it points at a missing step or leaves an ending.
 
@@ -221,7 +224,7 @@ It's also proved that:
   upgrade was worked out from diagrams with the same steps and transitions as the stored ones.
 - Only `POST /workflow` makes a new workflow, only `PUT /workflow` edits one, and only
   `POST /workflow/restore` restores one. So a client who has conflicts keeps their diagram.
-- The rollout saves no workflow when it finishes the merge of a client who is manual by then.
+- The rollout never upgrades a manual client, even one who became manual during the merge.
 - For every route and job, a version stays just as it was saved, until the workflow is deleted, or
   there are 20 newer ones and it isn't pinned. The version before it stays stored for as long. Its
   `changes` are worked out from that when it's read, and are only tested, as is the list of
@@ -233,8 +236,10 @@ It's also proved that:
 - A restore is accepted exactly when it's for the current version and `to` is kept. The next version
   then has exactly that one's diagram, marks and revision. The client becomes manual if that lowers
   the revision, and otherwise keeps their setting.
-- An upgrade to a revision that the client has reached gives no new workflow, however it's settled.
-- A merge that has a dispute gives no new workflow, and one that's held up names a conflict.
+- An upgrade to the client's current revision, or an earlier one, gives no new workflow, however
+  it's settled.
+- A merge that has a dispute gives no new workflow, and one that's held up names a conflict. Finding
+  the disputes, and following the client's choices, are only tested.
 - A merge keeps every step of the client's that isn't in their revision of the standard, and each
   new step of the vendor's that it points at.
 - If only one side changed a step's name, whether it's an ending, a transition or the start, the
@@ -244,7 +249,9 @@ It's also proved that:
 
   This leaves out a step that either side removed, a transition that led from or to one, and a
   transition that was relabeled. Those are only tested, as is what happens where both sides put new
-  steps on one transition, and where a new step leads on to.
+  steps on one transition, and where a new step leads on to. So it's proved that an inserted step
+  stays in the diagram, but not that the same orders pass it. REVIEWS.md has two cases where some
+  no longer do, unless the step is mandatory.
 
 Checked as each change is saved: only the vendor publishes, revisions never change, a client changes
 only their own workflow and history, and it moves on one version at a time. Only a restore takes it
@@ -255,13 +262,14 @@ The proofs are about calls that return. That a merge doesn't panic or run out of
 routes and the rollout do save a clean upgrade, and that they pass on the client's own choices and
 version numbers, are only tested.
 
-Also only tested: which changes are recognized; that edits to different steps raise no dispute; that
-a clash of labels loses no transition; the limits' values; the routes, and that no reply to anyone
-else depends on a client's diagram or history, but for the revision, status and count of conflicts that
-the vendor sees; that a client's edits, upgrades, restores, settings and pins store no replies; that
-an upgrade or a restore changes nothing when it's sent again after going back and forth; each
-version's cause and time; that a dropped version stops taking room; that a history and its pins are
-deleted with their account; pins under races; unpins under crashes and disk faults; and the rollout
-and restores under all three. The scripts in test/ run the largest diagrams and a full history with
-every pin through the built program, open data from before histories and from before pins, and time
-a restart. The slowest of those merges takes 10 to 15 seconds.
+Also only tested: which changes are recognized; the `path` that's reported for a way around; that
+edits to different steps raise no dispute; that a clash of labels loses no transition; the limits'
+values; the routes, and that no reply to anyone else depends on a client's diagram or history, but
+for the revision, status and count of conflicts that the vendor sees; that a client's edits,
+upgrades, restores, settings and pins store no replies; that an upgrade or a restore changes nothing
+when it's sent again after going back and forth; each version's cause and time; that a dropped
+version stops taking room; that a history and its pins are deleted with their account; pins under
+races; unpins under crashes and disk faults; and the rollout and restores under all three. The
+scripts in test/ run the largest diagrams and a full history with every pin through the built
+program, open data from before histories and from before pins, and time a restart. The slowest of
+those merges takes 10 to 15 seconds.
