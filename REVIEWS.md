@@ -94,3 +94,77 @@ README.md or NOTES.md allows each of these, and each went live with no conflict.
 - The largest diagrams. The slowest merge took 9 seconds, and eight merges at once held nobody else
   up. A list of `changes` can be 17 MB, and reading it took 0.2 to 0.3 seconds. None failed, but
   that's close to those routes' limit of 250 ms of CPU time, so one might on a slower machine.
+
+## 2027-01-07, second review, at e41bd4c
+
+One more bug, also in upgrades. The code hasn't changed, so the three above are still open. Cases
+are written and run as they are above.
+
+### 4. When a step is cut out, its orders can follow a change to another transition, and be cancelled
+
+Revision 1:
+
+    pay: card→pack, cheque→ship, gift→ship, failed→cancelled
+    pack: packed→ship
+
+The client points `packed` and `cheque` at one new step, `weigh: ok→ship`. Revision 2 cuts out
+`pack`, and stops taking cheques:
+
+    pay: card→ship, cheque→cancelled, gift→ship, failed→cancelled
+
+- **Right:** card orders still ship, as they do in all three diagrams, and `transition:pay:cheque`
+  is disputed. That's the answer if `pack` stays, or if the vendor makes the two changes in two
+  revisions. NOTES.md says that `weigh` goes between `pay` and `ship`, and that transitions which
+  share a client's step don't pick up the vendor's changes to another.
+- **Seen:** it goes live with no conflict, as `pay: card→weigh, cheque→weigh` and
+  `weigh: ok→cancelled`. **Every card order is now cancelled.** Marking `weigh` mandatory makes no
+  difference.
+
+If revision 2 has `cheque→clear` and `clear: ok→ship` instead, the merge has `weigh: ok→clear`, so
+card orders wait for a cheque to clear. If `pack` stays, it rightly has `cheque→clear` and
+`clear: ok→weigh`. Card orders are also cancelled with the sides swapped, so that the vendor adds
+`weigh` and the client makes the other two changes.
+
+### For the owner to decide
+
+README.md or NOTES.md allows each of these.
+
+- **Two new steps that share an id by chance have no right choice.** With
+  `pay: paid→ship, gift→ship, failed→cancelled, void→cancelled`, the client inserts a `review` on
+  `paid`, and the vendor inserts a `review` on `failed`. Choosing `client` ships the failed orders,
+  and choosing `vendor` cancels the paid ones. Both get 200, even if `review` is mandatory. Only a
+  corrected diagram keeps both steps. Should a choice be refused here?
+- **A choice goes live unseen.** The preview's draft always takes the client's side, so nothing
+  shows what `vendor` would give until it's saved. Should the preview take `choices`?
+- **Keeping a removed step drops what the other side inserted in its place.** The vendor replaces
+  `pack` with `tax`, and the client keeps `pack`, which they'd changed. `tax` never arrives.
+  Likewise, if the client cut out `pack` and sends both `card` and `cash` through an unmarked
+  `fraud`, taking the vendor's changed `pack` takes card orders off `fraud`. The dispute names
+  neither step.
+- **A step that was inserted for some orders can come to apply to all.** With
+  `stock: in→ship, out→ship`, the client inserts `backorder` on `out`. The vendor cuts out `stock`,
+  and every order now goes to `backorder`, with no conflict. Should that be a dispute?
+- **Steps that both sides add after an ending become alternatives.** The client adds
+  `ship: shipped→survey`, and the vendor `ship: sent→invoice`. Both go live, so an order is surveyed
+  or invoiced, but never both. Should that be a dispute?
+- **An exemption can be left as the only way on.** The client adds `small→pick` to
+  `credit: ok→approve, bad→cancelled`, and marks `approve`. If the vendor removes `ok`, and
+  `approve` can still be reached some other way, that goes live. Every order that gets from `credit`
+  to `pick` then skips the approval.
+
+### What else I tried, and found right
+
+- 56,000 random merges. Each clean one was compared with a model of which inserted steps a
+  transition's orders pass, and where they land. The differences that I read were bugs 2 and 4, and
+  new labels that NOTES.md's rule matches in another way. I ran 16,000 again with their steps and
+  transitions shuffled, and each gave the same draft. Another 27,000 had any disputes settled by
+  random choices.
+- 30,000 merges with branching steps, clashing ids and marks. Replaying each list of `changes` gave
+  the new diagram's steps and transitions, and each reported way around was a real path. Stray
+  choices were ignored, and no corrected diagram, however broken, caused a server error.
+- Twelve clients editing, restoring, upgrading, changing their setting and leaving, while the vendor
+  published 1,100 revisions. None was left `merging`, or with another revision's diagram.
+- Repeated, unknown and null JSON fields; signing up with a `role`, or under a deleted vendor's name
+  before a restart; paging through clients as some leave; and 3,000 idempotency keys on a refused
+  `POST /workflow`, which stored nothing.
+- Other shapes of the largest diagram, with replies of up to 26 MB. Each took under a second.
