@@ -377,6 +377,57 @@ test "a way for canceled orders to ship waits until the client sends it through 
   })
 }
 
+// A client who edited revision 1 to `own`, once the rollout of revision 2 has finished.
+fn client_after(first: Str, own: Str, second: Str, mandatory: [Str] = []) -> TestClient {
+  (vendor, ann) = (log_in("vendor"), sign_up("ann"))
+  _ = publish(vendor, first)
+  _ = ann.post("/workflow", "")
+  expect customize(ann, own, mandatory).status() == 200
+  expect publish(vendor, second).status() == 201
+  wait(1m)
+  ann
+}
+
+fn dispute_ids(reply: Reply) -> List<Text> {
+  List.filled_by(reply.int_at("disputes.size"), i => reply.text_at("disputes.{i}.id"))
+}
+
+const cheques =
+  "pay: card>pack cheque>ship gift>ship failed>cancelled; pack: packed>ship; ship.; cancelled."
+
+const weighed_cheques = "pay: card>pack cheque>weigh gift>ship failed>cancelled; "
+  + "pack: packed>weigh; weigh: ok>ship; ship.; cancelled."
+
+const no_cheques = "pay: card>ship cheque>cancelled gift>ship failed>cancelled; ship.; cancelled."
+
+fn weighed_cards(cheque: Str) -> Text {
+  "pay: card>weigh cheque>{cheque} gift>ship failed>cancelled; weigh: ok>ship; ship.; cancelled."
+}
+
+test "orders whose step is cut out aren't cancelled along with another transition's"
+    with scenarios {
+  with_server(() => {
+    (own, second) = each((weighed_cheques, no_cheques), (no_cheques, weighed_cheques))
+    marks: List<Str> = if own == weighed_cheques and each(true, false) { ["weigh"] } else { [] }
+    ann = client_after(cheques, own, second, marks)
+    expect has_diagram(ann, own)
+    expect dispute_ids(ann.get("/workflow/upgrade")) == ["transition:pay:cheque"]
+
+    (side, chosen) = each(("vendor", second), ("client", own))
+    expect choose(ann, 2, 2, "transition:pay:cheque", side).status() == 200
+    expect has_diagram(ann, weighed_cards(if chosen == no_cheques { "cancelled" } else { "weigh" }))
+  })
+}
+
+test "orders whose step is cut out don't pick up a step from another transition" with scenarios {
+  with_server(() => {
+    cleared = with_edits(no_cheques, ["cheque>cancelled => cheque>clear", "clear: ok>ship"])
+    (own, second) = each((weighed_cheques, cleared[..]), (cleared[..], weighed_cheques))
+    ann = client_after(cheques, own, second)
+    expect has_diagram(ann, with_edits(weighed_cards("clear"), ["clear: ok>weigh"]))
+  })
+}
+
 test "settling an older revision goes on to the latest" with scenarios {
   with_server(() => {
     ann = client_with("ann", [own_name])
