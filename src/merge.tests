@@ -1,9 +1,9 @@
 import random
 import ./diagram { new_steps }
 import ./paths
-import ./random_edits { Move, any_standard, edited, pick }
+import ./random_edits { Move, any_standard, cut_out, edited, pick }
 import ./soundness
-import ./sketches { sketch, standard, standard_with }
+import ./sketches { sketch, standard, standard_with, with_edits }
 
 fn draft_of(vendor: [Str], client: [Str], choices: Choices = Map()) -> Draft {
   sides = Sides {
@@ -324,5 +324,57 @@ test "edits to different steps are never in dispute, and each step is as its sid
   for id in base.steps.keys() + vendor.steps.keys() + client.steps.keys() {
     side = if client.steps.get(id) == base.steps.get(id) { vendor } else { client }
     expect draft.diagram.steps.get(id) == side.steps.get(id)
+  }
+}
+
+// Several transitions lead to `pack`, one of them by `wrap`, and several go straight to `ship`.
+const packing = "pay: card>pack cash>pack bulk>wrap cheque>ship gift>ship other>sort failed>void; "
+  + "sort: large>pack small>ship; wrap: on>pack; pack: on>ship; ship.; void."
+
+// One side cut steps out and changed other things, and the other only inserted steps.
+data CutMerge { base: Diagram, cut: Diagram, longer: Diagram, draft: Diagram }
+
+// Such merges, by either side, that would go live. There are many, since most changes don't meet.
+fn clean_cut_merges(seed: u32) -> List<CutMerge> {
+  var rng = random.new(seed), found = List<CutMerge>()
+  base = sketch(packing)
+  weighed = sketch(with_edits(packing, ["on>ship => on>weigh", "weigh: ok>ship"]))
+  for _ in 0..50 {
+    var shorter = copy base
+    if rng.below(2) == 0 { cut_out(edit shorter, "wrap", "pack") }
+    cut_out(edit shorter, "pack", "ship")
+    cut = edited(edit rng, shorter, "x", 3, [Move.insert, Move.share, Move.redirect])
+    longer = edited(edit rng, weighed, "y", 4, [Move.insert, Move.share])
+    draft = if rng.below(2) == 0 { merged(base, cut, longer) } else { merged(base, longer, cut) }
+    if not draft.disputes.is_empty() { continue }
+    accepted = soundness.accept(draft.diagram) catch _ { continue }
+    found.push(CutMerge { base, cut, longer, draft: accepted.diagram })
+  }
+
+  found
+}
+
+data Route { new_steps: Set<StepId>, landing: StepId }
+
+// Follows an order from the link, through new steps and those that were cut out.
+fn CutMerge.route(self, diagram: Diagram, link: Link) -> Route {
+  var passed = Set<StepId>(), at = diagram.target(link) else panic("the link is gone")
+  while not (@base.steps.has(at) and @cut.steps.has(at)) {
+    if not @base.steps.has(at) { passed.add(at) }
+    at = diagram.steps[at].transitions.value_at(0)
+  }
+
+  Route { new_steps: passed, landing: at }
+}
+
+test "when a step is cut out, orders follow no change but those to their own way" (seed: u32) {
+  for it in clean_cut_merges(seed) {
+    for (link, _) in it.base.links() {
+      if not it.cut.has_source_of(link) { continue }
+      (cut, longer) = (it.route(it.cut, link), it.route(it.longer, link))
+      Route { new_steps: passed, landing } = it.route(it.draft, link)
+      expect landing == cut.landing
+      expect cut.new_steps.union(longer.new_steps).has_all(passed)
+    }
   }
 }

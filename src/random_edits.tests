@@ -6,6 +6,7 @@ import ./soundness
 
 pub type Move =
   | insert
+  | share
   | rename
   | relabel
   | add_transition
@@ -49,6 +50,10 @@ fn make_move(edit rng: Rng, edit diagram: Diagram, move: Move, word: Str) {
       diagram.steps[word].transitions["ok"] = target
       diagram.set_target(link, word)
     }
+    :share => {
+      inserted = diagram.steps.filter((_, step) => step.transitions.get("ok") == target).keys()
+      if rng.choice(inserted) is some(shared) { diagram.set_target(link, shared) }
+    }
     :rename => diagram.steps[id].name = word
     :relabel => if link is :transition(transition) { diagram.relabel(transition, word) }
     :add_transition => diagram.steps[id].transitions[word] = other
@@ -57,14 +62,18 @@ fn make_move(edit rng: Rng, edit diagram: Diagram, move: Move, word: Str) {
       diagram.steps[from].transitions.swap_remove(label)
     }
     :cut_out => if diagram.steps[id].transitions.values() is [next, ..] {
-      diagram.steps.swap_remove(id)
-      for (entry, to) in diagram.links() {
-        if to == id { diagram.set_target(entry, next) }
-      }
+      cut_out(edit diagram, id, next)
     }
     :add_ending => {
       diagram.steps[id].transitions[word] = word
       diagram.steps[word] = Step { name: word, is_ending: true }
     }
+  }
+}
+
+pub fn cut_out(edit diagram: Diagram, id: StepId, next: StepId) {
+  diagram.steps.swap_remove(id)
+  for (entry, to) in diagram.links() {
+    if to == id { diagram.set_target(entry, next) }
   }
 }
