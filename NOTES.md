@@ -23,6 +23,8 @@ None.
 12. A version that I pinned stays in my history until I unpin it or delete my account.
 13. Pinning and unpinning make no new version, and leave my diagram, marks, revision and setting as
     they are.
+14. Unless there's a dispute, orders that passed a step that's cut out never follow a change to some
+    other transition.
 
 ## Other rules
 - One account is one client, and anyone who can reach the service may sign up and read the standard.
@@ -48,8 +50,8 @@ None.
 - If other transitions share the client's inserted steps, the vendor's go first instead, so that
   those transitions don't pick them up. If both sides' steps are shared, it's a dispute.
 - If one side cuts B out of A → B → C, and the other only inserted steps between B and C, those go
-  between A and C. Any other change to a removed step is a dispute, but a new label just goes with
-  the step.
+  between A and C. They're then on that transition, and shared with any other that they were on. Any
+  other change to a removed step is a dispute, but a new label just goes with the step.
 - Choosing to keep a removed step also brings back the transitions that led to it.
 - Two new steps with one id are one step if they're identical, and otherwise a dispute.
 - A vendor's new step is left out if the client chose against every way to it. A client's is kept,

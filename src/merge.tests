@@ -164,6 +164,17 @@ test "steps on both sides of one that's cut out are joined up" {
   expect draft_of(audit + weigh, without_pack) == expected
 }
 
+test "a disputed transition past a step that's cut out gets the steps that came after it" {
+  base = "pay: card>pack cash>pack failed>void; pack: packed>ship; ship.; void."
+  client = with_edits(base, ["cash>pack => cash>void"] + weigh)
+  vendor = "pay: card>ship cash>ship failed>void; ship.; void."
+  choice: Choices = Map.of_pairs([("transition:pay:cash", Side.vendor)])
+  expect merged(sketch(base), sketch(vendor), sketch(client), choice) == Draft {
+    diagram: sketch("pay: card>weigh cash>weigh failed>void; weigh: ok>ship; ship.; void."),
+    disputes: [],
+  }
+}
+
 test "a step that's cut out is still disputed if it has other changes" {
   expect_dispute("removal:pack", weigh + ["pack: => pack=Box:"], without_pack)
 }

@@ -9,7 +9,6 @@ fn Sides.carry_insertions(edit self, remover: Side, staying: Set<StepId>) {
 
   before = copy self
   (cut, other) = (before.of(remover), before.of(remover.other()))
-  base_links = before.base.links()
   for id, was in before.base.steps {
     invariant keeps_steps(old self, self) and keeps_links_with_kept_ends(old self, self)
 
@@ -18,11 +17,43 @@ fn Sides.carry_insertions(edit self, remover: Side, staying: Set<StepId>) {
     first = other.target(insertion.along) else panic("an insertion is along a link")
     if cut.steps.has(first) { continue }
 
-    for (link, target) in base_links {
-      if target != id or cut.target(link) != insertion.before { continue }
-      @of(remover).set_target(link, first)
-      @of(remover.other()).steps[id] = was
-    }
+    links = before.links_to_carry(remover, id, insertion.before) else continue
+    for link in links { @carry(before, remover, link, first, insertion.before) }
+    @of(remover.other()).steps[id] = was
+  }
+}
+
+// The links whose orders used to pass the removed step, and still go on to `next`. Returns none if
+// its removal is left for a dispute.
+fn Sides.links_to_carry(self, remover: Side, id: StepId, next: StepId) -> List<Link>? {
+  (cut, other) = (@of(remover), @of(remover.other()))
+  links = @base.links().filter_map(((link, target)) => {
+    if target == id and cut.target(link) == next { link } else { none }
+  })
+
+  if links.any(link => keeps_way(@base, other, link)) { links } else { none }
+}
+
+// Whether the link still leads to its old target, perhaps through inserted steps.
+fn keeps_way(base: Diagram, edited: Diagram, link: Link) -> Bool {
+  edited.target(link) == base.target(link) or changes.insertion(base, edited, link) is not none
+}
+
+// Makes the cut in the base and on the other side too, as an earlier revision would have. The steps
+// from `first` are then an insertion along the link, so the later passes see which links share
+// them.
+fn Sides.carry(edit self, before: Sides, remover: Side, link: Link, first: StepId, next: StepId) {
+  other = before.of(remover.other())
+  if not keeps_way(before.base, other, link) {
+    // Both sides changed the link, so this only counts if the remover's side is chosen.
+    return @of(remover).set_target(link, first)
+  }
+
+  @base.set_target(link, next)
+  if changes.insertion(before.base, other, link) is some(ahead) {
+    lead_on(edit @of(remover.other()), ahead, first)
+  } else {
+    @of(remover.other()).set_target(link, first)
   }
 }
 
