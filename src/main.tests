@@ -9,7 +9,9 @@ import server/scenarios {
 }
 import server/two_worlds
 import ./diagram { Diagram }
-import ./sketches { approval, orders, sketch, standard, standard_with, with_edits }
+import ./sketches {
+  approval, orders, revising, sketch, small_revisions, standard, standard_with, with_edits,
+}
 
 fn with_server(scenario: fn()) {
   scenarios.run(main, settings: ["VENDOR_NAME=vendor", "VENDOR_PASSWORD=vendor password"], scenario)
@@ -425,6 +427,30 @@ test "orders whose step is cut out don't pick up a step from another transition"
     (own, second) = each((weighed_cheques, cleared[..]), (cleared[..], weighed_cheques))
     ann = client_after(cheques, own, second)
     expect has_diagram(ann, with_edits(weighed_cards("clear"), ["clear: ok>weigh"]))
+  })
+}
+
+test "an exemption in a loop doesn't let refused orders ship without approval" with scenarios {
+  with_server(() => {
+    (edits, path): (List<Str>, Str) = each(
+      (["revise: => revise: rush>ship"], `["revise","ship"]`),
+      (["revise: => revise: rush>pick"], `["revise","pick"]`),
+      (
+        ["drop>cancelled => drop>prepay", "prepay: paid>pick unpaid>cancelled"],
+        `["revise","prepay","pick"]`,
+      ),
+    )
+
+    own = with_edits(revising, [small_revisions])
+    ann = client_after(revising, own, with_edits(revising, edits), ["approve"])
+    expect has_diagram(ann, own)
+    (preview, draft) = (ann.get("/workflow/upgrade"), with_edits(own, edits))
+    problems = `[{"kind":"mandatory_bypassed","step":"approve","path":` + path + "}]"
+    expect preview.json_at("disputes") == "[]" and preview.json_at("problems") == problems
+    expect json.decode<Diagram>(preview.json_at("draft")) == sketch(draft)
+
+    refused = correct(ann, 2, 2, draft)
+    expect refused.status() == 409 and refused.json_at("problems") == problems
   })
 }
 

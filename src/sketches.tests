@@ -32,6 +32,12 @@ pub const orders = "recv: ok>credit cancel>cancelled; credit: pass>pick fail>can
 
 pub const approval: [Str] = ["pass>pick => pass>approve small>pick", "approve: yes>pick"]
 
+// A standard in which refused orders are revised and come back, and a client's exemption in it.
+pub const revising = "recv: ok>approve; approve: yes>pick no>revise; "
+  + "revise: again>approve drop>cancelled; pick: picked>ship; ship.; cancelled."
+
+pub const small_revisions = "revise: => revise: small>pick"
+
 // The sketch, after each edit such as "paid>pack => paid>audit" has been made to it.
 pub fn with_edits(original: Str, edits: [Str]) -> Text {
   var text: Text = original

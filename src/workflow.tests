@@ -4,7 +4,9 @@ import ./disputes { Side }
 import ./paths { reached }
 import ./problems { AtStep, AtTransition, WayAround }
 import ./random_edits { Move, any_standard, edited, pick }
-import ./sketches { approval, orders, sketch, standard, standard_with, with_edits }
+import ./sketches {
+  approval, orders, revising, sketch, small_revisions, standard, standard_with, with_edits,
+}
 
 fn customized(edits: [Str], mandatory: [StepId] = []) -> Workflow {
   Workflow.new(1, soundness.accept(sketch(standard)))
@@ -54,9 +56,12 @@ test "a bypass is only a conflict if it goes around a mandatory step" {
 // The path around `approve` that holds up the vendor's edits, or "" if they go live. Revision 1 is
 // `orders` with the edits in `first`, and the client has made `own` as well as `approval`.
 fn way_past_approval(vendor: [Str], first: [Str] = [], own: [Str] = []) -> Text {
-  base = with_edits(orders, first)
+  way_past_approval_in(with_edits(orders, first), vendor, approval + own)
+}
+
+fn way_past_approval_in(base: Str, vendor: [Str], own: [Str]) -> Text {
   workflow = Workflow.new(1, soundness.accept(sketch(base)))
-    .edited(soundness.accept(sketch(with_edits(base, approval + own))), Set.of(["approve"]))
+    .edited(soundness.accept(sketch(with_edits(base, own))), Set.of(["approve"]))
   upgrade = Upgrade { revision: 2, base: sketch(base), standard: sketch(with_edits(base, vendor)) }
   :blocked(conflicts) = workflow.upgraded(upgrade, :choices(Map())) else return ""
   [:mandatory_bypassed(around)] = conflicts.problems else panic("it's another conflict")
@@ -176,6 +181,26 @@ test "a new way into a lane that skips the step isn't excused by a new way back"
   vendor = ["recv: => recv: wallet>capture", "capture: => capture: failed>credit"]
   expect way_past_approval(vendor, card_lane) == "recv capture pick"
   expect way_past_approval(vendor[1..], card_lane) == ""
+}
+
+fn way_in_loop(vendor: [Str]) -> Text { way_past_approval_in(revising, vendor, [small_revisions]) }
+
+test "a change in a loop, or after it, goes live if it keeps to one side of the step" {
+  expect way_in_loop(["revise: => revise: escalate>approve"]) == ""
+  expect way_in_loop(["revise: => revise: expired>cancelled"]) == ""
+  expect way_in_loop(["again>approve => again>log", "log: ok>approve"]) == ""
+  expect way_in_loop(["pick: => pick: partial>ship"]) == ""
+  expect way_in_loop(["pick: => pick: no_stock>cancelled"]) == ""
+}
+
+test "the mandatory step's own transitions are neither shortcuts nor rejoins" {
+  expect way_in_loop(["approve: => approve: urgent>ship"]) == ""
+  expect way_in_loop(["no>revise => no>pick later>revise"]) == ""
+  expect way_past_approval_in(
+    revising.replace("no>revise", "no>cancelled later>revise"),
+    ["no>cancelled => no>pick"],
+    [small_revisions],
+  ) == ""
 }
 
 test "choosing the vendor's side doesn't remove a mandatory step" {
