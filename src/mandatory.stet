@@ -40,35 +40,33 @@ pub proof fn no_order_ends_without_it(was: Diagram, now: Diagram, step: Str) {
 }
 
 // The same harm where the client has exemptions, however the upgrade splits or moves transitions.
-// One of their routes passes the step on its way to `to`. If a link off that route now gets there
-// only by steps that never led to the mandatory one, then it's an old link that already led to one
-// of the two.
+// One of their routes, from any step, passes the mandatory one on its way to `to`, which a new order
+// needn't pass first. If a link from where the route begins now gets there only by steps that never
+// led to the mandatory one, then it's an old link that already led to one of the two.
 pub proof fn no_side_way_opens(
   was: Diagram,
   now: Diagram,
   route: [Text],
-  turn_at: Int,
   step_at: Int,
   link: Link,
   way: [Text],
   to: Str,
 ) {
-  require 0 <= turn_at < step_at < route.size - 1, is_respected(was, now, route[step_at])
-  require is_path(was, route, was.start, to, none), was.steps.has(to)
+  require 0 < step_at < route.size - 1, is_respected(was, now, route[step_at])
+  require is_path(was, route, route[0], to, none), was.steps.has(to)
+  require leads(was, was.start, route[step_at], to)
   require every i in 0..route.size {
     every j in 0..i { route[i] != route[j] }
   }
 
-  require link is :transition(it) and it.from == route[turn_at]
+  require link is :transition(it) and it.from == route[0]
   require now.target(link) is some(first) and is_path(now, way, first, to, none)
   require every i in 0..way.size - 1 { not leads(was, way[i], route[step_at], none) }
   claim former_target(was, now, link) is some(target)
     and (leads(was, target, route[step_at], none) or leads(was, target, to, none))
 
-  (from, step) = (route[turn_at], route[step_at])
-  paths.is_witness(was, Path { steps: route[..turn_at + 1] }, was.start, from, step)
-  paths.is_witness(was, Path { steps: route[..step_at + 1] }, was.start, step, to)
-  paths.is_witness(was, Path { steps: route[turn_at..step_at + 1] }, from, step, to)
+  (from, step) = (route[0], route[step_at])
+  paths.is_witness(was, Path { steps: route[..step_at + 1] }, from, step, to)
   paths.is_witness(was, Path { steps: route[step_at..] }, step, to, from)
   side_ways.shows_a_landing(was, now, step, Path { steps: way }, way[0], to)
   paths.leads_to_itself(now, to, none)

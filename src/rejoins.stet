@@ -11,26 +11,27 @@ pub spec fn has_none(was: Diagram, now: Diagram, step: Str) -> Bool {
   every link: Link { not is_rejoin(was, now, step, link) }
 }
 
-// The harm that this is there to prevent. One of the client's routes passes the mandatory step on
-// its way to `to`, and orders that turned off it earlier could get to neither. Whichever `way` now
-// takes them to `to`, the mandatory step is still ahead of them where they rejoin.
+// The harm that this is there to prevent. One of the client's routes, from any step, passes the
+// mandatory one on its way to `to`, which a new order needn't pass first. Orders that turned off
+// where the route begins could get to neither. Whichever `way` now takes them to `to`, the mandatory
+// step is still ahead of them where they rejoin.
 pub proof fn orders_only_rejoin_ahead_of_it(
   was: Diagram,
   now: Diagram,
   route: [Text],
-  turn_at: Int,
   step_at: Int,
   link: Link,
   way: [Text],
   to: Str,
 ) {
-  require 0 <= turn_at < step_at < route.size - 1, has_none(was, now, route[step_at])
-  require is_path(was, route, was.start, to, none), was.steps.has(to)
+  require 0 < step_at < route.size - 1, has_none(was, now, route[step_at])
+  require is_path(was, route, route[0], to, none), was.steps.has(to)
+  require leads(was, was.start, route[step_at], to)
   require every i in 0..route.size {
     every j in 0..i { route[i] != route[j] }
   }
 
-  require link is :transition(it) and it.from == route[turn_at]
+  require link is :transition(it) and it.from == route[0]
   require now.target(link) is some(first) and is_path(now, way, first, to, none)
   require former_target(was, now, link) is some(target)
     and not leads(was, target, route[step_at], none)
@@ -39,10 +40,8 @@ pub proof fn orders_only_rejoin_ahead_of_it(
     and way.find_where(id => was.steps.has(id) and not leads(was, target, id, none)) is some(at)
     and leads(now, way[at], route[step_at], to)
 
-  (from, step) = (route[turn_at], route[step_at])
-  paths.is_witness(was, Path { steps: route[..turn_at + 1] }, was.start, from, step)
-  paths.is_witness(was, Path { steps: route[..step_at + 1] }, was.start, step, to)
-  paths.is_witness(was, Path { steps: route[turn_at..step_at + 1] }, from, step, to)
+  (from, step) = (route[0], route[step_at])
+  paths.is_witness(was, Path { steps: route[..step_at + 1] }, from, step, to)
   paths.is_witness(was, Path { steps: route[step_at..] }, step, to, from)
   old_target = shortcuts.origin_of(was, now, link)
   prove is_later(was, step, from, to) and turns_off(was, step, from, old_target)

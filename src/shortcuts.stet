@@ -17,7 +17,8 @@ pub spec fn has_none(was: Diagram, now: Diagram, step: Str) -> Bool {
 }
 
 // The harm that this is there to prevent: if one route has the step somewhere in its middle, no
-// transition is added from its first step to its last. The client's other routes don't matter.
+// transition is added from its first step to its last. The client's other routes don't matter, and
+// nor does how orders get to this one.
 pub proof fn no_new_transition_jumps_it(
   was: Diagram,
   now: Diagram,
@@ -32,7 +33,6 @@ pub proof fn no_new_transition_jumps_it(
     every j in 0..i { route[i] != route[j] }
   }
 
-  require leads(was, was.start, route[0], route[at])
   require link is :transition(it) and it.from == route[0]
   require former_target(was, now, link) is none
   claim now.target(link) != to

@@ -295,14 +295,25 @@ fn is_held_up(client: Diagram, marked: [StepId], base: Diagram, vendor: Diagram)
   conflicts.problems.all(problem => problem is :mandatory_bypassed(_))
 }
 
+// In the second kind, some steps are only reached through another that they lead back to.
+fn standard_or_loop(edit rng: random.Rng) -> Diagram {
+  if each(true, false) {
+    any_standard(edit rng)
+  } else {
+    edited(edit rng, sketch(revising), "b", 3)
+  }
+}
+
 test "a lane that jumps a mandatory step is held up, whatever exemptions the client draws" (
   seed: u32,
 ) {
   var rng = random.new(seed)
-  base = any_standard(edit rng)
+  base = standard_or_loop(edit rng)
   client = edited(edit rng, base, "c", 8, [Move.add_transition, Move.add_ending])
   step = pick(edit rng, base.steps.keys())
-  for from in reached(base, base.start, step) {
+  for from, _ in base.steps {
+    if from == step { continue }
+
     // In the standard, an order can only get from one to the other through the step.
     for to in reached(base, from).difference(reached(base, from, step)) {
       if to == step { continue }
@@ -322,20 +333,21 @@ test "orders that turned off can't rejoin past a mandatory step, whatever exempt
   seed: u32,
 ) {
   var rng = random.new(seed)
-  base = any_standard(edit rng)
+  base = standard_or_loop(edit rng)
   step = pick(edit rng, base.steps.keys())
   open = reached(base, base.start, step)
   for (link, target) in base.links() {
     :transition(Transition { from, .. }) = link else continue
     lane = reached(base, target)
-    if not open.has(from) or not reached(base, from).has(step) or lane.has(step) { continue }
+    if from == step or not reached(base, from).has(step) or lane.has(step) { continue }
 
     // The client draws what they like, except in the lane.
     var client = edited(edit rng, base, "c", 8, [Move.add_transition])
     for id in lane { client.steps[id] = base.steps[id] }
 
-    // In the standard, an order can only get to these through the step.
-    for to in reached(base, step).difference(open) {
+    // In the standard, an order can only get to these through the step, from the start or from
+    // here.
+    for to in reached(base, step).difference(open).difference(reached(base, from, step)) {
       if to == step { continue }
 
       // The vendor forks the transition, or one further along its lane. The fork also leads back to
