@@ -5,7 +5,7 @@ None.
 
 ## Rules that must always hold
 1. No upgrade adds a way around a step that I marked mandatory, whatever exemptions I've drawn
-   myself, or removes that step. README.md says what a way around is.
+   myself, in a loop or outside one, or removes that step. README.md says what a way around is.
 2. In any diagram that was accepted, every step can be reached from the start and can reach an
    ending.
 3. Applying the same upgrade twice changes nothing.

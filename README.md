@@ -174,11 +174,18 @@ the lane, and ends at the nearest of those later steps.
 Both checks follow orders through new steps, and through any of the client's that didn't lead to the
 mandatory one. So giving such a step a way back, such as a retry, excuses none of its other ways on.
 
+Both apply at the start and at every step but the mandatory one itself, whose orders have just passed
+it. That includes steps that orders only reach through it. If refused orders are revised and sent for
+approval again, a new lane from the revising step to shipping is held up.
+
 The check has limits:
 
 - A diagram can't tell a cancellation from a shortcut. If the mandatory step can lead to
   `cancelled`, a new way to cancel ahead of it is held up too. Likewise, where a loop leads back to
   the step, a new transition that goes only part of the way back may be held up.
+- A diagram can't tell orders that must pass the step again from those that needn't. If lost parcels
+  are sent back to receiving, every shipped order has the approval ahead of it. A harmless change
+  there, such as a new way to cancel when the approval can cancel too, may be held up.
 - A diagram can't tell an exempt lane from a rejected one. If the mandatory step can lead to
   `cancelled` and the small orders that skip it couldn't, a new way to cancel after picking is held
   up too.
@@ -194,18 +201,15 @@ that they enforce these rules:
   from the start, a step or a transition to another step, it still has to, even if the transition
   is relabeled. No new ending can be reached without it.
 - An upgrade adds no shortcut past a mandatory step, and lets no lane rejoin beyond it. Nothing else
-  is reported as a shortcut or a rejoin. Take any path from the client's start that passes the step,
-  and visits no step twice. Whatever exemptions they have:
-  - No added transition jumps over the step on that path.
-  - If a transition turned off ahead of the step, and now leads to a later part of the path that it
-    couldn't reach before, its orders rejoin where the step is still ahead.
-  - A detour around the step, made of new steps or ones that didn't lead to it, can only begin with
-    a transition that the client already had, perhaps under another label. That transition already
-    led to the step, or to where the detour ends.
-
-  **Shortcuts and rejoins are only checked, and proved absent, at the start and at steps that orders
-  can reach without the mandatory one.** In a loop that follows the step and leads back to it, such
-  as a second approval, an exemption can let a new way around go live. REVIEWS.md has the case.
+  is reported as a shortcut or a rejoin. Take any path in the client's diagram, in a loop or outside
+  one, that has the step in its middle and visits no step twice. Whatever exemptions they have, no
+  added transition jumps from its first step to its last. If orders from the start can get to the
+  mandatory step without passing that last one, then also:
+  - If a transition turned off at the first step, and now leads to the last, which it couldn't reach
+    before, its orders rejoin where the mandatory step is still ahead.
+  - A detour from the first step to the last, made of new steps or ones that didn't lead to the
+    mandatory one, can only begin with a transition that the client already had, perhaps under
+    another label. That transition already led to the mandatory step, or to where the detour ends.
 - In every stored diagram, each step can be reached from the start and can reach an ending. Every
   such diagram within the limits is accepted, unless it points at a missing step or leaves an ending.
 

@@ -40,9 +40,9 @@ pub proof fn no_order_ends_without_it(was: Diagram, now: Diagram, step: Str) {
 }
 
 // The same harm where the client has exemptions, however the upgrade splits or moves transitions.
-// One of their routes, from any step, passes the mandatory one on its way to `to`, which a new order
-// needn't pass first. If a link from where the route begins now gets there only by steps that never
-// led to the mandatory one, then it's an old link that already led to one of the two.
+// One of their routes, from any step, passes the mandatory one on its way to `to`, which a new
+// order needn't pass first. If a link from where the route begins now gets there only by steps that
+// never led to the mandatory one, then it's an old link that already led to one of the two.
 pub proof fn no_side_way_opens(
   was: Diagram,
   now: Diagram,

@@ -13,8 +13,8 @@ pub spec fn has_none(was: Diagram, now: Diagram, step: Str) -> Bool {
 
 // The harm that this is there to prevent. One of the client's routes, from any step, passes the
 // mandatory one on its way to `to`, which a new order needn't pass first. Orders that turned off
-// where the route begins could get to neither. Whichever `way` now takes them to `to`, the mandatory
-// step is still ahead of them where they rejoin.
+// where the route begins could get to neither. Whichever `way` now takes them to `to`, the
+// mandatory step is still ahead of them where they rejoin.
 pub proof fn orders_only_rejoin_ahead_of_it(
   was: Diagram,
   now: Diagram,
@@ -75,9 +75,9 @@ pub spec fn is_rejoin(was: Diagram, now: Diagram, step: Str, link: Link) -> Bool
   }
 }
 
-// An order can get to `from` without the step, and can't get to the step from `target`.
+// `from` is another step than the mandatory one, and an order can't get to that from `target`.
 pub spec fn turns_off(diagram: Diagram, step: Str, from: Str, target: Str) -> Bool {
-  leads(diagram, diagram.start, from, step) and not leads(diagram, target, step, none)
+  from != step and not leads(diagram, target, step, none)
 }
 
 // From `first`, an order can now get to this step outside the lane, after only side steps.
@@ -133,7 +133,7 @@ fn exits_before(
     }
   }
 
-  (open, upstream) = (reached(was, was.start, step), paths.upstream_of(was, step))
+  upstream = paths.upstream_of(was, step)
   var exits = List<Exit>()
   links = now.links()
   for at, (link, first) in links {
@@ -148,7 +148,7 @@ fn exits_before(
     prove (was.target(link) else relabeled.get(link)) == former_target(was, now, link)
     old_target = (was.target(link) else relabeled.get(link)) else continue
     proof rejoin_turns_off(was, now, step, link)
-    if not open.has(from) or not upstream.has(from) or upstream.has(old_target) { continue }
+    if from == step or not upstream.has(from) or upstream.has(old_target) { continue }
 
     lane = reached(was, old_target)
     landings = side_ways.landings_from(was, now, step, side, first).difference(lane)

@@ -17,7 +17,7 @@ fn evidence(was: Diagram, now: Diagram, step: Str, link: Link, first: Str) -> Li
 
   target = was.target(old_link) else return []
   outside = was.steps.keys().filter(id => distance(was, target, id, _ => true) is none)
-  if not gets_to(was, was.start, from, step) or not outside.has(step) { return [] }
+  if from == step or not outside.has(step) { return [] }
 
   later = outside.filter(to => {
     gets_to(was, was.start, step, to)

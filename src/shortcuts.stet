@@ -46,11 +46,12 @@ pub proof fn no_new_transition_jumps_it(
   prove comes_after(was, route[at], route[0], to) and comes_before(now, route[at], to, to)
 }
 
-// An order could take the link without the mandatory step, and now lands at this step of the
-// client's, directly or through side steps. The link's old target doesn't count.
+// The link is the start, or leaves a step of the client's other than the mandatory one. It now
+// lands at this step of theirs, directly or through side steps. The link's old target doesn't
+// count.
 pub spec fn is_landing(was: Diagram, now: Diagram, step: Str, link: Link, landing: Str) -> Bool {
   first = now.target(link) else return false
-  if link is :transition(it) and not leads(was, was.start, it.from, step) { return false }
+  if link is :transition(it) and (it.from == step or not was.steps.has(it.from)) { return false }
   former_target(was, now, link) != landing and lands_at(was, now, step, first, landing)
 }
 
@@ -144,7 +145,7 @@ fn lanes_before(
     }
   }
 
-  (open, upstream) = (reached(was, was.start, step), paths.upstream_of(was, step))
+  upstream = paths.upstream_of(was, step)
   var lanes = List<Lane>()
   links = now.links()
   for at, (link, first) in links {
@@ -158,7 +159,7 @@ fn lanes_before(
       }
     }
 
-    if link is :transition(it) and not open.has(it.from) { continue }
+    if link is :transition(it) and (it.from == step or not was.steps.has(it.from)) { continue }
     old_target = was.target(link) else relabeled.get(link)
     prove old_target == former_target(was, now, link)
     origin = old_target else if link is :transition(it) { it.from } else { was.start }

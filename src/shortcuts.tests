@@ -8,7 +8,7 @@ import ./slow_paths { distance, gets_to, is_side_step }
 fn evidence(was: Diagram, now: Diagram, step: Str, link: Link, first: Str) -> List<(Int, Text)> {
   var old_target = was.target(link), origin = copy was.start
   if link is :transition(Transition { from, label }) {
-    if not gets_to(was, was.start, from, step) { return [] }
+    if from == step or not was.steps.has(from) { return [] }
     for relabel in relabels.between(was, now) {
       if relabel.transition.from == from and relabel.new_label == label {
         old_target = was.target(:transition(relabel.transition))

@@ -193,6 +193,13 @@ test "a change in a loop, or after it, goes live if it keeps to one side of the 
   expect way_in_loop(["pick: => pick: no_stock>cancelled"]) == ""
 }
 
+// This shows a limit that README.md gives.
+test "a new cancellation in a loop is a shortcut if the mandatory step can cancel too" {
+  own = [small_revisions, "approve: => approve: void>cancelled"]
+  expect way_past_approval_in(revising, ["revise: => revise: expired>cancelled"], own)
+    == "revise cancelled"
+}
+
 test "the mandatory step's own transitions are neither shortcuts nor rejoins" {
   expect way_in_loop(["approve: => approve: urgent>ship"]) == ""
   expect way_in_loop(["no>revise => no>pick later>revise"]) == ""

@@ -320,7 +320,6 @@ proof fn still_no_shortcut(
       }
     }
   } by {
-    if link is :transition(it) { paths.ends_at_steps(was, was.start, it.from, step) }
     links_alike(was, now, longer, inserted, link)
     if longer.target(link) is some(first) {
       lands_alike(was, now, longer, step, inserted, first, landing)
