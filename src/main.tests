@@ -430,6 +430,28 @@ test "orders whose step is cut out don't pick up a step from another transition"
   })
 }
 
+const packed_orders = "pay: card>pack cash>pack; pack: packed>ship; ship."
+const weighed_orders = "pay: card>pack cash>pack; pack: packed>weigh; weigh: ok>ship; ship."
+
+test "orders are still weighed when their step is cut out and another is inserted" with scenarios {
+  with_server(() => {
+    counted = "pay: card>ship cash>count; count: ok>ship; ship."
+    (own, second) = each((weighed_orders, counted), (counted, weighed_orders))
+    marks: List<Str> = if own == weighed_orders and each(false, true) { ["weigh"] } else { [] }
+    ann = client_after(packed_orders, own, second, marks)
+    expect has_diagram(ann, "pay: card>weigh cash>count; count: ok>weigh; weigh: ok>ship; ship.")
+  })
+}
+
+test "cutting a step out is disputed if its orders may now have another label" with scenarios {
+  with_server(() => {
+    notes = "pay: card>ship notes>ship; ship."
+    (own, second) = each((weighed_orders, notes), (notes, weighed_orders))
+    ann = client_after(packed_orders, own, second)
+    expect has_diagram(ann, own) and dispute_ids(ann.get("/workflow/upgrade")) == ["removal:pack"]
+  })
+}
+
 test "an exemption in a loop doesn't let refused orders ship without approval" with scenarios {
   with_server(() => {
     (edits, path): (List<Str>, Str) = each(
