@@ -346,7 +346,7 @@ const packing = "pay: card>pack cash>pack bulk>wrap cheque>ship gift>ship other>
 data CutMerge { base: Diagram, cut: Diagram, longer: Diagram, draft: Diagram }
 
 // Such merges, by either side, that would go live. There are many, since most changes don't meet.
-fn clean_cut_merges(seed: u32) -> List<CutMerge> {
+fn clean_cut_merges(seed: u32, moves: [Move]) -> List<CutMerge> {
   var rng = random.new(seed), found = List<CutMerge>()
   base = sketch(packing)
   weighed = sketch(with_edits(packing, ["on>ship => on>weigh", "weigh: ok>ship"]))
@@ -354,7 +354,7 @@ fn clean_cut_merges(seed: u32) -> List<CutMerge> {
     var shorter = copy base
     if rng.below(2) == 0 { cut_out(edit shorter, "wrap", "pack") }
     cut_out(edit shorter, "pack", "ship")
-    cut = edited(edit rng, shorter, "x", 3, [Move.insert, Move.share, Move.redirect])
+    cut = edited(edit rng, shorter, "x", 3, moves)
     longer = edited(edit rng, weighed, "y", 4, [Move.insert, Move.share])
     draft = if rng.below(2) == 0 { merged(base, cut, longer) } else { merged(base, longer, cut) }
     if not draft.disputes.is_empty() { continue }
@@ -379,7 +379,7 @@ fn CutMerge.route(self, diagram: Diagram, link: Link) -> Route {
 }
 
 test "when a step is cut out, orders follow no change but those to their own way" (seed: u32) {
-  for it in clean_cut_merges(seed) {
+  for it in clean_cut_merges(seed, [Move.insert, Move.share, Move.redirect]) {
     for (link, _) in it.base.links() {
       if not it.cut.has_source_of(link) { continue }
       (cut, longer) = (it.route(it.cut, link), it.route(it.longer, link))
@@ -388,4 +388,33 @@ test "when a step is cut out, orders follow no change but those to their own way
       expect cut.new_steps.union(longer.new_steps).has_all(passed)
     }
   }
+}
+
+test "when a step is cut out, its orders that go on to its target keep the steps after it" (
+  seed: u32,
+) {
+  for it in clean_cut_merges(seed, [Move.insert, Move.share, Move.redirect]) {
+    for (link, _) in it.base.links() {
+      if not it.cut.has_source_of(link) { continue }
+      (cut, longer) = (it.route(it.cut, link), it.route(it.longer, link))
+      if cut.landing != longer.landing { continue }
+      expect it.route(it.draft, link).new_steps == cut.new_steps.union(longer.new_steps)
+    }
+  }
+}
+
+test "when a step is cut out, no new label takes its orders around the steps after it" (seed: u32) {
+  for it in clean_cut_merges(seed, [Move.insert, Move.relabel]) {
+    for from, step in it.draft.steps {
+      was = it.base.steps.get(from) else continue
+
+      // However the transitions are now labeled, as many of them are weighed as before.
+      expect step.transitions.count((label, _) => it.is_weighed(it.draft, from, label))
+        == was.transitions.count((label, _) => it.is_weighed(it.longer, from, label))
+    }
+  }
+}
+
+fn CutMerge.is_weighed(self, diagram: Diagram, from: Str, label: Str) -> Bool {
+  @route(diagram, sketches.link(from, label)).new_steps.has("weigh")
 }
