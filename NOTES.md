@@ -24,7 +24,7 @@ None.
 13. Pinning and unpinning make no new version, and leave my diagram, marks, revision and setting as
     they are.
 14. Unless there's a dispute, orders that passed a step that's cut out never follow a change to some
-    other transition.
+    other transition. Those that still go on to its old target keep the steps inserted after it.
 
 ## Other rules
 - One account is one client, and anyone who can reach the service may sign up and read the standard.
@@ -52,6 +52,13 @@ None.
 - If one side cuts B out of A → B → C, and the other only inserted steps between B and C, those go
   between A and C. They're then on that transition, and shared with any other that they were on. Any
   other change to a removed step is a dispute, but a new label just goes with the step.
+- If another transition into B now gets to C through new steps, B's inserted steps follow those. They
+  also go on a transition whose orders all came to B through other steps that are cut out.
+- B's removal is disputed instead if no transition into it now goes straight to C, or if some of its
+  orders might get to C without the inserted steps. That's when a transition that led to B:
+  - is gone, and a new label at its step leads to C;
+  - now leads to C through an old step, unless that step had a way into B too; or
+  - now leads to C, and came to B through a removed step that's disputed or also led elsewhere.
 - Choosing to keep a removed step also brings back the transitions that led to it.
 - Two new steps with one id are one step if they're identical, and otherwise a dispute.
 - A vendor's new step is left out if the client chose against every way to it. A client's is kept,

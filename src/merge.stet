@@ -5,8 +5,9 @@
 part merge/insertions, merge/labels, merge/promises, merge/removals
 
 import ./changes { Insertion }
-import ./diagram { Diagram, Label, Link, Step, StepId, Transition }
+import ./diagram { Diagram, Label, Link, Step, StepId, Transition, new_steps }
 import ./disputes { Choices, Dispute, Referee, Side, Subject }
+import ./paths
 import ./relabels { is_relabel }
 
 // `base` is the revision of the standard that both the vendor and the client changed.
@@ -43,11 +44,11 @@ pub fn merge(take sides: Sides, mandatory: Set<StepId>, choices: Choices) -> Dra
     }
   }
 
-  spec given = sides
+  given = copy sides
   var referee = Referee { choices }
   sides.align_labels(edit referee)
-  sides.carry_insertions(remover: :vendor, staying: mandatory)
-  sides.carry_insertions(remover: :client, staying: Set())
+  sides.carry_insertions(given, remover: :vendor, staying: mandatory)
+  sides.carry_insertions(given, remover: :client, staying: Set())
   sides.settle_removals(mandatory, edit referee)
   spec settled = sides
   prove keeps_steps(given, settled)

@@ -1,6 +1,4 @@
 import random
-import ./diagram { new_steps }
-import ./paths
 import ./random_edits { Move, any_standard, cut_out, edited, pick }
 import ./soundness
 import ./sketches { sketch, standard, standard_with, with_edits }
@@ -173,6 +171,67 @@ test "a disputed transition past a step that's cut out gets the steps that came 
     diagram: sketch("pay: card>weigh cash>weigh failed>void; weigh: ok>ship; ship.; void."),
     disputes: [],
   }
+}
+
+const lanes = "pay: card>pack cash>pack bulk>wrap gift>ship odd>hold failed>void; wrap: on>pack; "
+  + "hold: freed>ship; pack: packed>ship; ship.; void."
+
+// One side weighs every order after `pack`, and the other cuts it out and makes these edits.
+fn draft_without_pack(edits: [Str], own: [Str] = []) -> Draft {
+  weighed = sketch(with_edits(lanes, weigh + own))
+  cut = sketch(
+    with_edits(lanes.replace("pack: packed>ship; ", "").replace(">pack", ">ship"), edits)
+  )
+  (vendor, client) = each((cut, weighed), (weighed, cut))
+  merged(sketch(lanes), vendor, client)
+}
+
+fn weighed_lanes(edits: [Str]) -> Draft {
+  weighed = lanes.replace("pack: packed>ship", weigh[1]).replace(">pack", ">weigh")
+  Draft { diagram: sketch(with_edits(weighed, edits)), disputes: [] }
+}
+
+const without_wrap: [Str] = ["bulk>wrap => bulk>ship", "wrap: on>ship; => "]
+
+test "orders that passed several steps that are cut out keep the steps after the last" {
+  expect draft_without_pack(without_wrap)
+    == weighed_lanes(["bulk>wrap => bulk>weigh", "wrap: on>weigh; => "])
+}
+
+test "a step that's inserted ahead of the carried ones keeps its other ways on" {
+  expect draft_without_pack(["cash>ship => cash>count", "count: ok>ship short>void redo>pay"])
+    == weighed_lanes(["cash>weigh => cash>count", "count: ok>weigh short>void redo>pay"])
+}
+
+test "only the orders that passed a step that's cut out get the steps after it" {
+  expect draft_without_pack(["cash>ship => cash>void"])
+    == weighed_lanes(["cash>weigh => cash>void"])
+  expect draft_without_pack(["cash>ship => cash>wrap"])
+    == weighed_lanes(["cash>weigh => cash>wrap"])
+  expect draft_without_pack(["cash>ship => "]) == weighed_lanes(["cash>weigh => "])
+  expect draft_without_pack(["pay: => pay: new>ship"]) == weighed_lanes(["pay: => pay: new>ship"])
+}
+
+test "it's a dispute if orders that passed a step that's cut out might miss the steps after it" {
+  (edits, own, ids): (List<Str>, List<Str>, List<Str>) = each(
+    // They go on through an old step, or through a new one that other orders share.
+    (["cash>ship => cash>hold"], [], ["removal:pack"]),
+    (["cash>ship => cash>n", "gift>ship => gift>n", "n: ok>ship"], [], ["transition:pay:cash"]),
+
+    // `notes` counts as the new label of `gift`, but may as well be that of `cash`.
+    (["cash>ship => ", "gift>ship => notes>ship"], [], ["removal:pack"]),
+
+    // The other side changed a step that they passed on the way.
+    (copy without_wrap, ["wrap: => wrap=Box:"], ["removal:wrap", "removal:pack"]),
+  )
+
+  expect draft_without_pack(edits, own).disputes.map(dispute => dispute.id[..]) == ids
+}
+
+test "it's a dispute if only some of a transition's orders passed a step that's cut out" {
+  base = "pay: card>pack other>sort; sort: large>pack small>ship; pack: packed>ship; ship."
+  (cut, weighed) = (sketch("pay: card>ship other>ship; ship."), sketch(with_edits(base, weigh)))
+  expect merged(sketch(base), cut, weighed).disputes.map(dispute => dispute.id) == ["removal:pack"]
 }
 
 test "a step that's cut out is still disputed if it has other changes" {

@@ -2,8 +2,9 @@
 part of merge
 
 // If one side cut B out of A -> B -> C, and the other only inserted steps between B and C, those go
-// between A and C. The steps in `staying` are left for a dispute.
-fn Sides.carry_insertions(edit self, remover: Side, staying: Set<StepId>) {
+// between A and C. The steps in `staying` are left for a dispute. `given` has the labels as
+// they were before they were aligned.
+fn Sides.carry_insertions(edit self, given: Sides, remover: Side, staying: Set<StepId>) {
   claim keeps_client_additions(old self, self)
   claim keeps_steps(old self, self) and keeps_links_with_kept_ends(old self, self)
 
@@ -17,21 +18,78 @@ fn Sides.carry_insertions(edit self, remover: Side, staying: Set<StepId>) {
     first = other.target(insertion.along) else panic("an insertion is along a link")
     if cut.steps.has(first) { continue }
 
-    links = before.links_to_carry(remover, id, insertion.before) else continue
+    links = before.links_to_carry(given, remover, id, insertion.before, staying) else continue
     for link in links { @carry(before, remover, link, first, insertion.before) }
     @of(remover.other()).steps[id] = was
   }
 }
 
-// The links whose orders used to pass the removed step, and still go on to `next`. Returns none if
-// its removal is left for a dispute.
-fn Sides.links_to_carry(self, remover: Side, id: StepId, next: StepId) -> List<Link>? {
+// The links whose orders used to pass the removed step, and now go on to `next`, perhaps through
+// new steps. Returns none if the removal is left for a dispute, because no link goes straight past
+// the step, or some of its orders might get to `next` by a way that can't be carried.
+fn Sides.links_to_carry(
+  self,
+  given: Sides,
+  remover: Side,
+  id: StepId,
+  next: StepId,
+  staying: Set<StepId>,
+) -> List<Link>? {
   (cut, other) = (@of(remover), @of(remover.other()))
-  links = @base.links().filter_map(((link, target)) => {
-    if target == id and cut.target(link) == next { link } else { none }
+  removed = new_steps(cut, @base)
+  upstream = paths.upstream_of(removed, id)
+  ways_in = @base.links().filter(((link, target)) => {
+    upstream.has(target) and cut.has_source_of(link) and cut.target(link) != other.target(link)
   })
 
-  if links.any(link => keeps_way(@base, other, link)) { links } else { none }
+  is_cut_out = ways_in.any(((link, target)) => {
+    target == id and cut.target(link) == next and keeps_way(@base, other, link)
+  })
+
+  if not is_cut_out { return none }
+  going_on = paths.upstream_of(new_steps(@base, cut), next)
+  straying = straying_steps(@base, cut, ways_in.map(((link, _)) => link), next)
+  var links = List<Link>()
+  for (link, target) in ways_in {
+    first = cut.target(link) else {
+      // Its orders may now take any new label, even one that counts as another transition's.
+      relabeled = targets_of_new_labels(given.base, given.of(remover), link)
+      if relabeled.any(to => going_on.has(to) or straying.has(to)) { return none }
+      continue
+    }
+
+    if straying.has(first) { return none }
+    if not going_on.has(first) { continue }
+
+    // Any removed steps on the way have to go without a dispute, and lead nowhere else.
+    all_passed = paths.reached(removed, target, id).all(on => {
+      upstream.has(on) and not staying.has(on) and other.steps.get(on) == @base.steps.get(on)
+    })
+
+    if not all_passed { return none }
+    links.push(link)
+  }
+
+  links
+}
+
+// The steps from which an order gets to `next` by way of another old step. It doesn't count if the
+// order comes to a step that one of these links leaves, since its way is chosen afresh there.
+fn straying_steps(base: Diagram, cut: Diagram, links: [Link], next: StepId) -> Set<Text> {
+  var onward = copy cut
+  for link in links {
+    if link is :transition(it) { onward.steps.swap_remove(it.from) }
+  }
+
+  old_steps = paths.upstream_of(onward, next).filter(id => base.steps.has(id) and id != next)
+  paths.upstream_of_any(new_steps(base, cut), old_steps)
+}
+
+// Where the labels lead that were added to the step that the link leaves.
+fn targets_of_new_labels(base: Diagram, edited: Diagram, link: Link) -> List<StepId> {
+  :transition(Transition { from, .. }) = link else panic("the start can't be removed")
+  old_labels = base.steps[from].transitions
+  edited.steps[from].transitions.filter((label, _) => not old_labels.has(label)).values()
 }
 
 // Whether the link still leads to its old target, perhaps through inserted steps.
@@ -46,7 +104,8 @@ fn Sides.carry(edit self, before: Sides, remover: Side, link: Link, first: StepI
   other = before.of(remover.other())
   if not keeps_way(before.base, other, link) {
     // Both sides changed the link, so this only counts if the remover's side is chosen.
-    return @of(remover).set_target(link, first)
+    if before.of(remover).target(link) == next { @of(remover).set_target(link, first) }
+    return
   }
 
   @base.set_target(link, next)
