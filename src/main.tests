@@ -476,6 +476,50 @@ test "an exemption in a loop doesn't let refused orders ship without approval" w
   })
 }
 
+const payments = "pay: paid>ship gift>ship failed>cancelled void>cancelled; ship.; cancelled."
+const paid_review: [Str] = ["paid>ship => paid>review", "review: ok>ship"]
+
+test "no choice settles two unrelated steps with one id, but an edit or a correction does"
+    with scenarios {
+  with_server(() => {
+    own = with_edits(payments, paid_review)
+    failed_review: [Str] = ["failed>cancelled => failed>review", "review: ok>cancelled"]
+    ann = client_after(payments, own, with_edits(payments, failed_review))
+    preview = ann.get("/workflow/upgrade")
+    expect dispute_ids(preview) == ["addition:review"]
+    for side in ["client", "vendor"] {
+      refused = choose(ann, 2, 2, "addition:review", side)
+      expect refused.status() == 409 and refused.json_at("disputes") == preview.json_at("disputes")
+      expect settled(ann) == "2 1 automatic" and has_diagram(ann, own)
+    }
+
+    expect preview.text_at("disputes.0.advice").contains("needs another id")
+    renamed = own.replace("review", "fraud")
+    both = with_edits(renamed, failed_review)
+    reply = if each(true, false) { customize(ann, renamed) } else { correct(ann, 2, 2, both) }
+    expect reply.status() == 200 and reaches_revision(ann, 2) and has_diagram(ann, both)
+  })
+}
+
+test "a choice settles two steps with one id if they have the same ways in, or on" with scenarios {
+  with_server(() => {
+    (way_in, step, gift) = each(
+      ("paid>ship => paid>review", "review: ok>ship bad>cancelled", "gift>ship"),
+      ("gift>ship => gift>review", "review=Gifts: ok>ship", "gift>review"),
+    )
+
+    ann = client_after(
+      payments,
+      with_edits(payments, paid_review),
+      with_edits(payments, [way_in, step]),
+    )
+    expect not ann.get("/workflow/upgrade").contains("another id")
+    (side, chosen) = each(("client", paid_review[1]), ("vendor", step))
+    expect choose(ann, 2, 2, "addition:review", side).status() == 200
+    expect has_diagram(ann, with_edits(payments, [paid_review[0], "gift>ship => {gift}", chosen]))
+  })
+}
+
 test "settling an older revision goes on to the latest" with scenarios {
   with_server(() => {
     ann = client_with("ann", [own_name])
