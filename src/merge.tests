@@ -477,3 +477,21 @@ test "when a step is cut out, no new label takes its orders around the steps aft
 fn CutMerge.is_weighed(self, diagram: Diagram, from: Str, label: Str) -> Bool {
   @route(diagram, sketches.link(from, label)).new_steps.has("weigh")
 }
+
+test "whatever is chosen, steps that share an id send no order to a new place" (seed: u32) {
+  var rng = random.new(seed)
+  base = sketch("a: one>b two>b three>z four>z; b: one>y two>y three>z; y.; z.")
+
+  // Both sides draw on the same ids, and neither changes where an order lands.
+  vendor = edited(edit rng, base, "x", 3, [Move.insert, Move.share])
+  client = edited(edit rng, base, "x", 3, [Move.insert, Move.share])
+  choices: Choices =
+    Map.of(merged(base, vendor, client).disputes, it => (it.id, pick(edit rng, Side.all)))
+  draft = merged(base, vendor, client, choices)
+  if not draft.disputes.is_empty() { return }
+  _ = soundness.accept(draft.diagram) catch _ { return }
+  for (link, target) in base.links() {
+    first = draft.diagram.target(link) else panic("the link is gone")
+    expect paths.reached(new_steps(base, draft.diagram), first).has(target)
+  }
+}
