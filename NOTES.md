@@ -60,7 +60,12 @@ None.
   - now leads to C through an old step, unless that step had a way into B too; or
   - now leads to C, and came to B through a removed step that's disputed or also led elsewhere.
 - Choosing to keep a removed step also brings back the transitions that led to it.
-- Two new steps with one id are one step if they're identical, and otherwise a dispute.
+- Two new steps with one id are one step if they're identical, and otherwise a dispute. No choice
+  settles it if they aren't on exactly the same transitions, and also don't lead on to exactly the
+  same steps. The draft then has the client's step, whatever is chosen.
+- For that rule, a step is on the transitions that lead to it, directly or through new steps, and it
+  leads on to its own transitions' targets. A new label, a retry, or a step that just one side
+  inserted ahead of it along the same transition makes no difference.
 - A vendor's new step is left out if the client chose against every way to it. A client's is kept,
   and flagged as unreachable.
 - A mandatory step gets one `mandatory_bypassed` at most. A step or an ending that's newly open is

@@ -133,7 +133,9 @@ first. NOTES.md has the finer rules. Two kinds of conflict hold up an upgrade:
 
 - **A dispute** is something that both sides changed in different ways: the `start`, a `transition`,
   a `label`, a `name`, or a step's `addition` or `removal`. Choose a side for each dispute's id, as
-  in `"choices": {"name:ship": "client"}`.
+  in `"choices": {"name:ship": "client"}`. No choice settles two new steps with one id that are on
+  different transitions, and also lead on to different steps. That dispute stays listed, with an
+  `advice` that one of them needs another id. Edit your step's, or send a corrected `diagram`.
 - **A problem** is in the merged paths, which are checked once there are no disputes. It's
   `unreachable`, `cannot_end`, `missing_step`, `missing_start`, `ending_continues`, `too_large`,
   `mandatory_removed` or `mandatory_bypassed`. Correct the `draft`, and send it as the `diagram`.

@@ -1,5 +1,5 @@
 // Conflicts in which the vendor and the client changed the same thing in different ways. The client
-// settles one by choosing a side.
+// settles most of them by choosing a side.
 import json { Json }
 import ./diagram { Link }
 
@@ -15,8 +15,9 @@ pub type Kind = start | transition | label | name | addition | removal
 
 pub data Subject { kind: Kind, step: Text? = none, label: Text? = none }
 
-// `vendor` and `client` say in words what each of them did.
-pub data Dispute { id: Text, subject: Subject, vendor: Text, client: Text }
+// `vendor` and `client` say in words what each of them did. If no choice settles it, `advice` says
+// what will.
+pub data Dispute { id: Text, subject: Subject, vendor: Text, client: Text, advice: Text? = none }
 pub Dispute is Json
 
 pub fn link_subject(link: Link) -> Subject {
@@ -42,4 +43,9 @@ pub fn Referee.decide(edit self, subject: Subject, vendor: Str, client: Str) -> 
   id = subject.id()
   if not @choices.has(id) { @unsettled.push(Dispute { id, subject, vendor, client }) }
   @winner(subject)
+}
+
+// Records a dispute that no choice settles, whatever the client has chosen.
+pub fn Referee.refuse(edit self, subject: Subject, vendor: Str, client: Str, advice: Str) {
+  @unsettled.push(Dispute { id: subject.id(), subject, vendor, client, advice })
 }

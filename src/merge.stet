@@ -2,7 +2,7 @@
 //
 // The early passes rewrite the two sides so that they agree wherever their changes can be combined.
 // The last pass takes each part from whichever side changed it.
-part merge/insertions, merge/labels, merge/promises, merge/removals
+part merge/additions, merge/insertions, merge/labels, merge/promises, merge/removals
 
 import ./changes { Insertion }
 import ./diagram { Diagram, Label, Link, Step, StepId, Transition, new_steps }
@@ -60,7 +60,7 @@ pub fn merge(take sides: Sides, mandatory: Set<StepId>, choices: Choices) -> Dra
 
   sides.chain_insertions()
   prove keeps_steps(given, sides) and identical(referee.choices, choices)
-  diagram = sides.combine(edit referee)
+  diagram = sides.combine(given.clashing_ids(), edit referee)
   Draft { diagram, disputes: referee.unsettled }
 }
 
@@ -86,7 +86,7 @@ fn changed_side<T: Equal>(base: T, vendor: T, client: T) -> Side? {
   if vendor == base or vendor == client { :client } else if client == base { :vendor } else { none }
 }
 
-fn Sides.combine(self, edit referee: Referee) -> Diagram {
+fn Sides.combine(self, clashing_ids: Set<StepId>, edit referee: Referee) -> Diagram {
   claim every id: StepId {
     if @is_client_addition(id) { result.steps.has(id) }
   }
@@ -117,7 +117,7 @@ fn Sides.combine(self, edit referee: Referee) -> Diagram {
     }
 
     if @vendor.steps.get(id) is some(vendors) {
-      steps[id] = @combine_step(id, vendors, step, edit referee)
+      steps[id] = @combine_step(id, vendors, step, clashing_ids.has(id), edit referee)
     } else if not @base.steps.has(id) {
       steps[id] = step
     }
@@ -150,7 +150,14 @@ fn Sides.with_vendors_steps(self, take merged: Diagram) -> Diagram {
   merged
 }
 
-fn Sides.combine_step(self, id: StepId, vendor: Step, client: Step, edit referee: Referee) -> Step {
+fn Sides.combine_step(
+  self,
+  id: StepId,
+  vendor: Step,
+  client: Step,
+  is_clash: Bool,
+  edit referee: Referee,
+) -> Step {
   proved require identical(@vendor.steps.get(id), some(vendor)),
     identical(@client.steps.get(id), some(client))
   claim identical(referee.choices, old referee.choices)
@@ -158,9 +165,14 @@ fn Sides.combine_step(self, id: StepId, vendor: Step, client: Step, edit referee
 
   base = @base.steps.get(id) else {
     // Two new steps may share an id by chance, so their parts are never mixed.
+    subject = Subject { kind: :addition, step: id }
+    if is_clash {
+      referee.refuse(subject, adding(vendor), adding(client), clash_advice)
+      return client
+    }
+
     if vendor == client { return client }
-    side = referee.decide(Subject { kind: :addition, step: id }, adding(vendor), adding(client))
-    return @of(side).steps[id]
+    return @of(referee.decide(subject, adding(vendor), adding(client))).steps[id]
   }
 
   naming_side = changed_side(base.name, vendor.name, client.name) else referee.decide(

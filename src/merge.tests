@@ -65,6 +65,52 @@ test "two different steps with one id" {
   expect_dispute("addition:check", [along, "check: ok>pack"], [along, "check: passed>pack"])
 }
 
+// Whether the dispute over `check` is still there once a side has been chosen.
+fn needs_another_id(one: [Str], other: [Str]) -> Bool {
+  (vendor, client) = each((one, other), (other, one))
+  choice: Choices = Map.of_pairs([("addition:check", each(Side.all))])
+  dispute = draft_of(vendor, client).disputes.first_where(it => it.id == "addition:check")
+    else panic("the two steps differ")
+  is_left = draft_of(vendor, client, choice).disputes.has(dispute)
+  expect is_left == (dispute.advice is not none)
+  is_left
+}
+
+const paid_check: [Str] = ["paid>pack => paid>check", "check: ok>pack"]
+
+test "no choice settles two steps with one id that differ in their ways in and their ways on" {
+  other: List<Str> = each(
+    ["failed>canceled => failed>check", "check: ok>canceled"],
+    ["failed>canceled => failed>check", "check: ok>canceled paid>pack"],
+    [paid_check[0], "failed>canceled => failed>check", "check: ok>pack bad>canceled"],
+    ["paid>pack => paid>vet", "vet: ok>pack bad>check", "check: ok>canceled"],
+  )
+
+  expect needs_another_id(paid_check, other)
+}
+
+test "a label or a new step that both sides have doesn't make two transitions the same" {
+  (paid, failed): (List<Str>, List<Str>) = each(
+    (["paid>pack => new>check"], ["failed>canceled => new>check"]),
+    (
+      ["paid>pack => paid>log", "log: ok>check"],
+      ["failed>canceled => failed>log", "log: ok>check"],
+    ),
+  )
+
+  expect needs_another_id(paid + ["check: ok>pack"], failed + ["check: ok>canceled"])
+}
+
+test "two steps are on the same transition despite a new label, a step ahead or a retry" {
+  other: List<Str> = each(
+    ["paid>pack => settled>check", "check: ok>pack bad>canceled"],
+    ["paid>pack => paid>vet", "vet: ok>check bad>canceled", "check: ok>pack bad>canceled"],
+    [paid_check[0], "check: ok>pack bad>fix", "fix: done>check"],
+  )
+
+  expect not needs_another_id(paid_check, other)
+}
+
 test "a step that one removed and the other changed" {
   expect_dispute("removal:pack", without_pack, ["pack: => pack=Box:"])
   expect_dispute("removal:pack", ["pack: => pack=Box:"], without_pack)
@@ -285,17 +331,24 @@ fn settled_at_random(
   vendor: Diagram,
   client: Diagram,
 ) -> Diagram {
-  // A choice may bring up another dispute, but never one that's been settled.
+  // A choice may bring up another dispute, but never one that's been settled. Only two new steps
+  // that lead on to different steps may be beyond any choice.
   var choices: Choices = Map()
   loop {
     draft = merged(base, vendor, client, choices)
-    dispute = draft.disputes.first() else return draft.diagram
+    dispute = draft.disputes.first_where(it => {
+      id = it.subject.step else return true
+      it.advice is none
+        or base.steps.has(id)
+        or next_steps(vendor.steps[id]) == next_steps(client.steps[id])
+    }) else return draft.diagram
+
     expect not choices.has(dispute.id)
     choices[dispute.id] = pick(edit rng, Side.all)
   }
 }
 
-test "a choice for each dispute settles them all" (seed: u32) {
+test "a choice for each dispute settles them all, but for a clash of ids" (seed: u32) {
   var rng = random.new(seed)
   base = any_standard(edit rng)
   vendor = edited(edit rng, base, pick(edit rng, ["v", "c"]), 6)
