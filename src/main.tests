@@ -520,6 +520,27 @@ test "a choice settles two steps with one id if they have the same ways in, or o
   })
 }
 
+test "a label that's turned down doesn't arrive as a second transition" with scenarios {
+  with_server(() => {
+    own = "pay: ok>audit; audit: ok>ship; ship."
+    ann = client_after(plain_order, own, "pay: settled>ship ok>hold; ship.; hold.")
+    preview = ann.get("/workflow/upgrade")
+    expect dispute_ids(preview) == ["label:pay:paid", "transition:pay:ok"]
+    expect json.decode<Diagram>(preview.json_at("draft")) == sketch(own)
+
+    (label, transition, expected) = each(
+      ("client", "client", own),
+      ("client", "vendor", "pay: paid>audit ok>hold; audit: ok>ship; ship.; hold."),
+      ("vendor", "vendor", "pay: settled>audit ok>hold; audit: ok>ship; ship.; hold."),
+    )
+
+    choices = json.object().put("label:pay:paid", label).put("transition:pay:ok", transition)
+    body = json.object().put("revision", 2).put("version", 2).object("choices", choices)
+    expect ann.post("/workflow/upgrade", body.finish()).status() == 200
+    expect has_diagram(ann, expected)
+  })
+}
+
 test "settling an older revision goes on to the latest" with scenarios {
   with_server(() => {
     ann = client_with("ann", [own_name])
