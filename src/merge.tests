@@ -548,3 +548,39 @@ test "whatever is chosen, steps that share an id send no order to a new place" (
     expect paths.reached(new_steps(base, draft.diagram), first).has(target)
   }
 }
+
+// Relabels some transitions and adds others, with labels that the other side may use too.
+fn with_clashing_labels(edit rng: random.Rng, base: Diagram, ending: StepId) -> Diagram {
+  var diagram = copy base, labels: List<Label> = ["p", "q", "r", "s"]
+  rng.shuffle(edit labels)
+  for at, label in base.steps["a"].transitions.keys() {
+    if rng.below(3) > 0 { diagram.relabel(Transition { from: "a", label }, labels[at]) }
+  }
+
+  diagram.steps["a"].transitions[labels[3]] = ending
+  diagram.steps[ending] = Step { name: ending, is_ending: true }
+  edited(edit rng, diagram, ending, 3, [Move.insert])
+}
+
+test "whatever is chosen, a relabeled transition stays one, with both sides' steps on it" (
+  seed: u32,
+) {
+  var rng = random.new(seed)
+  base = sketch("a: one>x two>y three>z; x.; y.; z.")
+  vendor = with_clashing_labels(edit rng, base, "v")
+  client = with_clashing_labels(edit rng, base, "c")
+  draft = settled_at_random(edit rng, base, vendor, client)
+  for _, ending in base.steps["a"].transitions {
+    ways = ways_to(base, draft, ending)
+    expect ways.size == 1
+    expect ways[0] == ways_to(base, client, ending)[0] + ways_to(base, vendor, ending)[0]
+  }
+}
+
+// The new steps along each of the transitions from `a` that lead to this ending.
+fn ways_to(base: Diagram, diagram: Diagram, ending: StepId) -> List<List<Text>> {
+  diagram.steps["a"].transitions.values().filter_map(first => {
+    passed = paths.reached(diagram, first).keys()
+    if passed.has(ending) { passed.filter(id => not base.steps.has(id)) } else { none }
+  })
+}
