@@ -25,6 +25,7 @@ None.
     they are.
 14. Unless there's a dispute, orders that passed a step that's cut out never follow a change to some
     other transition. Those that still go on to its old target keep the steps inserted after it.
+15. A label that I choose against never arrives as a second transition.
 
 ## Other rules
 - One account is one client, and anyone who can reach the service may sign up and read the standard.
@@ -46,7 +47,8 @@ None.
   one new transition from that step leads to the same place, perhaps through new steps. That one
   mustn't also match another that's gone.
 - If a new label clashes with another transition of the other side's, and the client chooses that
-  one, the relabeled transition keeps its old label.
+  one, the relabeled transition keeps its old label. Whichever they choose, it has both sides' other
+  changes, and a dispute over its target is named after its old label.
 - If other transitions share the client's inserted steps, the vendor's go first instead, so that
   those transitions don't pick them up. If both sides' steps are shared, it's a dispute.
 - If one side cuts B out of A → B → C, and the other only inserted steps between B and C, those go

@@ -8,7 +8,7 @@ import ./changes { Insertion }
 import ./diagram { Diagram, Label, Link, Step, StepId, Transition, new_steps }
 import ./disputes { Choices, Dispute, Referee, Side, Subject }
 import ./paths
-import ./relabels { is_relabel }
+import ./relabels { Relabel, is_relabel }
 
 // `base` is the revision of the standard that both the vendor and the client changed.
 pub data Sides { base: Diagram, vendor: Diagram, client: Diagram }
@@ -46,7 +46,7 @@ pub fn merge(take sides: Sides, mandatory: Set<StepId>, choices: Choices) -> Dra
 
   given = copy sides
   var referee = Referee { choices }
-  sides.align_labels(edit referee)
+  late_labels = sides.align_labels(edit referee)
   sides.carry_insertions(given, remover: :vendor, staying: mandatory)
   sides.carry_insertions(given, remover: :client, staying: Set())
   sides.settle_removals(mandatory, edit referee)
@@ -60,7 +60,8 @@ pub fn merge(take sides: Sides, mandatory: Set<StepId>, choices: Choices) -> Dra
 
   sides.chain_insertions()
   prove keeps_steps(given, sides) and identical(referee.choices, choices)
-  diagram = sides.combine(given.clashing_ids(), edit referee)
+  var diagram = sides.combine(given.clashing_ids(), edit referee)
+  give_labels(edit diagram, late_labels)
   Draft { diagram, disputes: referee.unsettled }
 }
 

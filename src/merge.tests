@@ -194,6 +194,24 @@ test "a transition whose new label is turned down keeps its old one" {
   expect_dispute("transition:pay:ok", relabel, ["failed>canceled => ok>canceled"])
 }
 
+test "a transition whose new label wins a clash gets the other side's changes" {
+  (relabel, own) = (["paid>pack => ok>pack"], ["paid>audit => paid>audit ok>ship"])
+  choice: Choices = Map.of_pairs([("transition:pay:ok", Side.vendor)])
+  expect draft_of(relabel, audit + own, choice) == clean(["paid>pack => ok>audit", audit[1]])
+}
+
+test "a dispute over such a transition's target goes by its old label" {
+  client = ["paid>pack => ok>audit", "sent>done => sent>done redo>audit", "audit: ok>pack"]
+  vendor = ["paid>pack => paid>ship ok>done", "sent>done => sent>done back>pack"]
+  expect draft_of(vendor, client).disputes.map(dispute => dispute.id)
+    == ["transition:pay:ok", "transition:pay:paid"]
+
+  choices: Choices =
+    Map.of_pairs([("transition:pay:ok", Side.client), ("transition:pay:paid", Side.vendor)])
+  expect draft_of(vendor, client, choices).diagram.steps["pay"].transitions
+    == sketch("pay: ok>ship failed>canceled").steps["pay"].transitions
+}
+
 const weigh: [Str] = ["packed>ship => packed>weigh", "weigh: ok>ship"]
 
 test "a step that's inserted after one that the other side cut out takes its place" {

@@ -112,9 +112,11 @@ pub fn old_targets(was: Diagram, now: Diagram) -> Relabeled {
   targets
 }
 
-fn Relabel.new_link(self) -> Link {
-  :transition(Transition { from: @transition.from, label: @new_label })
+pub fn Relabel.new_transition(self) -> Transition {
+  Transition { from: @transition.from, label: @new_label }
 }
+
+pub fn Relabel.new_link(self) -> Link { :transition(@new_transition()) }
 
 pub fn between(was: Diagram, now: Diagram) -> List<Relabel> {
   claim every it in result {

@@ -1,17 +1,43 @@
 // Transitions that a side relabeled.
 part of merge
 
-// Gives a relabeled transition its new label in all three diagrams, so that the other passes know
-// it for the same one.
-fn Sides.align_labels(edit self, edit referee: Referee) {
+// Gives a relabeled transition the same label in all three diagrams, so that the other passes know
+// it for the same one. That's its new label, unless the other side has that on another transition.
+// It's then merged under its old one, and returned if it's to get the new one afterward.
+fn Sides.align_labels(edit self, edit referee: Referee) -> List<Relabel> {
   claim keeps_client_additions(old self, self)
   claim keeps_steps(old self, self) and keeps_unrelabeled_links(old self, self)
   claim identical(referee.choices, old referee.choices)
+  claim every it in result { (old self).has_relabel(it) }
+
+  var clashes = List<(Side, Relabel)>()
+  for (side, it) in @choose_labels(edit referee) {
+    invariant every clash in clashes { (old self).has_relabel(clash.1) }
+
+    others = @of(side.other()).target(it.new_link())
+    if others is none {
+      relabel(edit @base, it.transition, it.new_label)
+      relabel(edit @of(side.other()), it.transition, it.new_label)
+    } else if others != @of(side).target(it.new_link()) {
+      clashes.push((side, it))
+    }
+  }
+
+  @settle_clashes(clashes, edit referee)
+}
+
+// Decides which label each transition is to have. If it's only one side's, the other is left with
+// the old label, so one that was turned down is gone for good. Returns those, with their sides.
+fn Sides.choose_labels(edit self, edit referee: Referee) -> List<(Side, Relabel)> {
+  claim keeps_client_additions(old self, self)
+  claim keeps_steps(old self, self) and keeps_unrelabeled_links(old self, self)
+  claim identical(referee.choices, old referee.choices)
+  claim every it in result { (old self).has_relabel(it.1) }
 
   (by_vendor, by_client) = (new_labels(@base, @vendor), new_labels(@base, @client))
-  var clashes = List<(Side, Transition, Label)>()
+  var chosen = List<(Side, Relabel)>()
   for transition in Set.of(by_vendor.keys() + by_client.keys()) {
-    invariant every clash in clashes { (old self).is_relabeled(:transition(clash.1)) }
+    invariant every it in chosen { (old self).has_relabel(it.1) }
 
     Transition { from, label } = transition
     vendors = label_in(@vendor, transition, by_vendor)
@@ -32,40 +58,74 @@ fn Sides.align_labels(edit self, edit referee: Referee) {
     (winning, losing) = if side is :vendor { (vendors, clients) } else { (clients, vendors) }
 
     // Against a removal, the relabeled transition counts as a new one, which stays or goes.
-    old_label = losing else continue
+    loser = Transition { from, label: losing else continue }
     new_label = winning else {
-      remove_transition(edit @of(side.other()), Transition { from, label: old_label })
+      remove_transition(edit @of(side.other()), loser)
       continue
     }
 
-    // If the other side has that label on another transition, the two are left to be disputed.
-    link: Link = :transition(Transition { from, label: new_label })
-    if old_label != new_label and @of(side.other()).target(link) is not none {
-      clashes.extend([(side, transition, new_label), (side.other(), transition, old_label)])
+    if loser.label == new_label {
+      relabel(edit @base, transition, new_label)
       continue
     }
 
-    relabel(edit @base, transition, new_label)
-    relabel(edit @of(side.other()), Transition { from, label: old_label }, new_label)
+    if loser != transition { relabel(edit @of(side.other()), loser, label) }
+    chosen.push((side, Relabel { transition, new_label }))
   }
 
-  for (side, transition, label) in clashes { @fall_back(side, transition, label, referee) }
+  chosen
 }
 
-// If this side's label for the transition goes to another of the other side's, it has its old one
-// again, so that it isn't lost with the dispute.
-fn Sides.fall_back(edit self, side: Side, transition: Transition, label: Label, referee: Referee) {
+// Each of these new labels is also on another transition of the other side's, which is a dispute.
+// A relabeled transition that loses keeps its old label, and an added one goes. Returns the
+// winners.
+fn Sides.settle_clashes(
+  edit self,
+  clashes: [(Side, Relabel)],
+  edit referee: Referee,
+) -> List<Relabel> {
   claim keeps_client_additions(old self, self) and keeps_steps(old self, self)
-  claim every it: Link {
-    it == :transition(transition) or keeps_link(old self, self, it)
+  claim identical(referee.choices, old referee.choices)
+  claim every link: Link {
+    keeps_link(old self, self, link) or any clash in clashes { changes_link(clash.1, link) }
   }
 
-  link: Link = :transition(Transition { from: transition.from, label })
-  own = @of(side).target(link) else return
-  others = @of(side.other()).target(link) else return
-  if own != others and referee.winner(disputes.link_subject(link)) != side {
-    @of(side).set_target(:transition(transition), own)
+  claim every it in result {
+    any clash in clashes { clash.1 == it }
   }
+
+  var winners = Map<Link, Side>()
+  for (_, it) in clashes {
+    link = it.new_link()
+    if winners.has(link) { continue }
+    (vendors, clients) = (pointing(@vendor.target(link)), pointing(@client.target(link)))
+    winners[link] = referee.decide(disputes.link_subject(link), vendors, clients)
+  }
+
+  for (side, it) in clashes {
+    relabel(edit @of(side), it.new_transition(), it.transition.label)
+  }
+
+  var won = List<Relabel>()
+  for (side, it) in clashes {
+    if winners[it.new_link()] != side { continue }
+    remove_transition(edit @of(side.other()), it.new_transition())
+    won.push(it)
+  }
+
+  won
+}
+
+// Gives the transitions that were merged under their old labels their new ones.
+fn give_labels(edit merged: Diagram, late: [Relabel]) {
+  claim every id: StepId { keeps_step(old merged, merged, id) }
+  claim every link: Link {
+    merged.target(link) == (old merged).target(link) or any it in late { changes_link(it, link) }
+  }
+
+  claim points_nowhere_new(old merged, merged)
+
+  for it in late { relabel(edit merged, it.transition, it.new_label) }
 }
 
 fn new_labels(base: Diagram, edited: Diagram) -> Map<Transition, Label> {
@@ -82,6 +142,8 @@ fn relabel(edit diagram: Diagram, transition: Transition, new_label: Label) {
         and it.from == transition.from
         and (it.label == transition.label or it.label == new_label))
   }
+
+  claim points_nowhere_new(old diagram, diagram)
 
   diagram.relabel(transition, new_label)
 }

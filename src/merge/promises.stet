@@ -92,6 +92,20 @@ spec fn keeps_unrelabeled_links(before: Sides, after: Sides) -> Bool {
   every link: Link { before.is_relabeled(link) or keeps_link(before, after, link) }
 }
 
+spec fn Sides.has_relabel(self, relabel: Relabel) -> Bool {
+  @is_relabeled(:transition(relabel.transition)) and @is_relabeled(relabel.new_link())
+}
+
+spec fn changes_link(relabel: Relabel, link: Link) -> Bool {
+  link == :transition(relabel.transition) or link == relabel.new_link()
+}
+
+spec fn points_nowhere_new(before: Diagram, after: Diagram) -> Bool {
+  every link: Link {
+    after.target(link) is none or any earlier: Link { before.target(earlier) == after.target(link) }
+  }
+}
+
 spec fn keeps_links_with_kept_ends(before: Sides, after: Sides) -> Bool {
   every link: Link {
     not before.has_kept_ends(link) or keeps_link(before, after, link)
