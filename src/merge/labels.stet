@@ -146,6 +146,11 @@ fn relabel(edit diagram: Diagram, transition: Transition, new_label: Label) {
   claim points_nowhere_new(old diagram, diagram)
 
   diagram.relabel(transition, new_label)
+  prove every link: Link {
+    diagram.target(link) == (old diagram).target(link)
+      or diagram.target(link) == (old diagram).target(:transition(transition))
+      or diagram.target(link) is none
+  }
 }
 
 fn remove_transition(edit diagram: Diagram, transition: Transition) {

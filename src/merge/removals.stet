@@ -19,7 +19,12 @@ fn Sides.carry_insertions(edit self, given: Sides, remover: Side, staying: Set<S
     if cut.steps.has(first) { continue }
 
     links = before.links_to_carry(given, remover, id, insertion.before, staying) else continue
-    for link in links { @carry(before, remover, link, first, insertion.before) }
+    for link in links {
+      invariant keeps_steps(old self, self) and keeps_links_with_kept_ends(old self, self)
+
+      @carry(before, remover, link, first, insertion.before)
+    }
+
     @of(remover.other()).steps[id] = was
   }
 }
@@ -35,6 +40,11 @@ fn Sides.links_to_carry(
   next: StepId,
   staying: Set<StepId>,
 ) -> List<Link>? {
+  proved require not @of(remover).steps.has(id)
+  claim if result is some(links) {
+    every link in links { not @has_kept_ends(link) }
+  }
+
   (cut, other) = (@of(remover), @of(remover.other()))
   removed = new_steps(cut, @base)
   upstream = paths.upstream_of(removed, id)
@@ -51,6 +61,8 @@ fn Sides.links_to_carry(
   straying = straying_steps(@base, cut, ways_in.map(((link, _)) => link), next)
   var links = List<Link>()
   for (link, target) in ways_in {
+    invariant every done in links { not @has_kept_ends(done) }
+
     first = cut.target(link) else {
       // Its orders may now take any new label, even one that counts as another transition's.
       relabeled = targets_of_new_labels(given.base, given.of(remover), link)
@@ -101,6 +113,16 @@ fn keeps_way(base: Diagram, edited: Diagram, link: Link) -> Bool {
 // from `first` are then an insertion along the link, so the later passes see which links share
 // them.
 fn Sides.carry(edit self, before: Sides, remover: Side, link: Link, first: StepId, next: StepId) {
+  claim every id: StepId {
+    keeps_step((old self).base, @base, id)
+      and keeps_step((old self).vendor, @vendor, id)
+      and keeps_step((old self).client, @client, id)
+  }
+
+  claim every it: Link {
+    keeps_link(old self, self, it) or it == link or not before.base.has_source_of(it)
+  }
+
   other = before.of(remover.other())
   if not keeps_way(before.base, other, link) {
     // Both sides changed the link, so this only counts if the remover's side is chosen.
