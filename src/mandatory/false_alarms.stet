@@ -331,7 +331,6 @@ proof fn still_no_shortcut(
         not shortcuts.comes_before(longer, step, landing, to)
       }
     } by {
-      paths.ends_at_steps(was, step, to, if origin == step { none } else { origin })
       comes_before_alike(now, longer, inserted, step, landing, to)
     }
   }
