@@ -54,8 +54,8 @@ None.
 - If one side cuts B out of A → B → C, and the other only inserted steps between B and C, those go
   between A and C. They're then on that transition, and shared with any other that they were on. Any
   other change to a removed step is a dispute, but a new label just goes with the step.
-- If another transition into B now gets to C through new steps, B's inserted steps follow those. They
-  also go on a transition whose orders all came to B through other steps that are cut out.
+- If another transition into B now gets to C through new steps, B's inserted steps follow those.
+  They also go on a transition whose orders all came to B through other steps that are cut out.
 - B's removal is disputed instead if no transition into it now goes straight to C, or if some of its
   orders might get to C without the inserted steps. That's when a transition that led to B:
   - is gone, and a new label at its step leads to C;

@@ -129,7 +129,9 @@ use, everyone's writes that add data get 507.
 
 Changes to different things are all kept. Steps that are inserted along a transition stay on it if
 the other side relabels it or points it elsewhere. If both insert steps there, the client's come
-first. NOTES.md has the finer rules. Two kinds of conflict hold up an upgrade:
+first. If the other side cuts out the step that they came after, they stay for its orders that still
+go on to the same place, or else there's a dispute. NOTES.md has the finer rules. Two kinds of
+conflict hold up an upgrade:
 
 - **A dispute** is something that both sides changed in different ways: the `start`, a `transition`,
   a `label`, a `name`, or a step's `addition` or `removal`. Choose a side for each dispute's id, as
@@ -176,9 +178,9 @@ the lane, and ends at the nearest of those later steps.
 Both checks follow orders through new steps, and through any of the client's that didn't lead to the
 mandatory one. So giving such a step a way back, such as a retry, excuses none of its other ways on.
 
-Both apply at the start and at every step but the mandatory one itself, whose orders have just passed
-it. That includes steps that orders only reach through it. If refused orders are revised and sent for
-approval again, a new lane from the revising step to shipping is held up.
+Both apply at the start and at every step but the mandatory one itself, whose orders have just
+passed it. That includes steps that orders only reach through it. If refused orders are revised and
+sent for approval again, a new lane from the revising step to shipping is held up.
 
 The check has limits:
 
@@ -213,7 +215,8 @@ that they enforce these rules:
     mandatory one, can only begin with a transition that the client already had, perhaps under
     another label. That transition already led to the mandatory step, or to where the detour ends.
 - In every stored diagram, each step can be reached from the start and can reach an ending. Every
-  such diagram within the limits is accepted, unless it points at a missing step or leaves an ending.
+  such diagram within the limits is accepted, unless it points at a missing step or leaves an
+  ending.
 
 It's also proved that:
 
@@ -256,8 +259,7 @@ It's also proved that:
   This leaves out a step that either side removed, a transition that led from or to one, and a
   transition that was relabeled. Those are only tested, as is what happens where both sides put new
   steps on one transition, and where a new step leads on to. So it's proved that an inserted step
-  stays in the diagram, but not that the same orders pass it. REVIEWS.md has two cases where some
-  no longer do, unless the step is mandatory.
+  stays in the diagram, but not that the same orders pass it.
 
 Checked as each change is saved: only the vendor publishes, revisions never change, a client changes
 only their own workflow and history, and it moves on one version at a time. Only a restore takes it
@@ -269,13 +271,14 @@ routes and the rollout do save a clean upgrade, and that they pass on the client
 version numbers, are only tested.
 
 Also only tested: which changes are recognized; the `path` that's reported for a way around; that
-edits to different steps raise no dispute; that a clash of labels loses no transition; the limits'
-values; the routes, and that no reply to anyone else depends on a client's diagram or history, but
-for the revision, status and count of conflicts that the vendor sees; that a client's edits,
-upgrades, restores, settings and pins store no replies; that an upgrade or a restore changes nothing
-when it's sent again after going back and forth; each version's cause and time; that a dropped
-version stops taking room; that a history and its pins are deleted with their account; pins under
-races; unpins under crashes and disk faults; and the rollout and restores under all three. The
-scripts in test/ run the largest diagrams and a full history with every pin through the built
-program, open data from before histories and from before pins, and time a restart. The slowest of
-those merges takes 10 to 15 seconds.
+edits to different steps raise no dispute; that orders whose step is cut out keep the steps after
+it, and follow no other transition's changes; that a clash of labels neither loses a transition nor
+doubles one; which disputes over a shared id no choice settles; the limits' values; the routes, and
+that no reply to anyone else depends on a client's diagram or history, but for the revision, status
+and count of conflicts that the vendor sees; that a client's edits, upgrades, restores, settings and
+pins store no replies; that an upgrade or a restore changes nothing when it's sent again after going
+back and forth; each version's cause and time; that a dropped version stops taking room; that a
+history and its pins are deleted with their account; pins under races; unpins under crashes and disk
+faults; and the rollout and restores under all three. The scripts in test/ run the largest diagrams
+and a full history with every pin through the built program, open data from before histories and
+from before pins, and time a restart. The slowest of those merges takes 10 to 15 seconds.

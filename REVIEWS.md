@@ -1,5 +1,8 @@
 # Reviews
 
+Bugs 1 to 4 have since been fixed, and a choice between two unrelated steps with one id is now
+refused. The owner has kept the other questions as built.
+
 ## 2027-01-07, at 8c0084b
 
 Three bugs, all in upgrades. I found none in pins, history, access or storage.
