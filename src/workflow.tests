@@ -210,6 +210,15 @@ test "the mandatory step's own transitions are neither shortcuts nor rejoins" {
   ) == ""
 }
 
+test "an exemption doesn't excuse a new step that forks off the way into a loop" {
+  triage = "no>revise => no>triage"
+  expect way_past_approval_in(revising, [triage, "triage: fix>revise rush>ship"], [])
+    == "approve triage ship"
+  expect way_in_loop([triage, "triage: fix>revise rush>ship"]) == "approve triage ship"
+  expect way_in_loop([triage, "triage: fix>revise hopeless>cancelled"]) == ""
+  expect way_in_loop(["yes>pick => yes>sort", "sort: goods>pick digital>ship"]) == ""
+}
+
 test "choosing the vendor's side doesn't remove a mandatory step" {
   vendor = ["paid>pack => paid>ship", "pack: packed>ship; => "]
   choice: Settlement = :choices(Map.of_pairs([("removal:pack", Side.vendor)]))
