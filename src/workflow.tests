@@ -345,6 +345,24 @@ test "a lane that jumps a mandatory step is held up, whatever exemptions the cli
   }
 }
 
+test "a fork that's inserted on any transition can't jump a mandatory step either" (seed: u32) {
+  var rng = random.new(seed)
+  base = standard_or_loop(edit rng)
+  client = edited(edit rng, base, "c", 8, [Move.add_transition, Move.add_ending])
+  step = pick(edit rng, base.steps.keys())
+  for (link, target) in base.links() {
+    // In the standard, the link's orders can only get to these through the step.
+    for to in reached(base, target).difference(reached(base, target, step)) {
+      if to == step { continue }
+      var vendor = copy base
+      vendor.set_target(link, "fork")
+      vendor.steps["fork"] = Step { name: "fork" }
+      vendor.steps["fork"].transitions = Map.of_pairs([("slow", target), ("fast", StepId(to))])
+      expect is_held_up(client, [step], base, vendor)
+    }
+  }
+}
+
 test "orders that turned off can't rejoin past a mandatory step, whatever exemptions there are" (
   seed: u32,
 ) {
