@@ -1,7 +1,9 @@
 # Notes
 
 ## Open questions
-None.
+- A mark doesn't protect the step's own verdict, so the vendor may point `approve: no` at `pick`. If
+  `no` led into a loop back to `approve`, that's held up all the same, but only for a client with no
+  exemption in the loop. Both stay as built. Should it be held up for every client?
 
 ## Rules that must always hold
 1. No upgrade adds a way around a step that I marked mandatory, whatever exemptions I've drawn

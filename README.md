@@ -178,9 +178,11 @@ the lane, and ends at the nearest of those later steps.
 Both checks follow orders through new steps, and through any of the client's that didn't lead to the
 mandatory one. So giving such a step a way back, such as a retry, excuses none of its other ways on.
 
-Both apply at the start and at every step but the mandatory one itself, whose orders have just
-passed it. That includes steps that orders only reach through it. If refused orders are revised and
-sent for approval again, a new lane from the revising step to shipping is held up.
+Both apply at the start and at every other step, including those that orders only reach through the
+mandatory one. If refused orders are revised and sent for approval again, a new lane from the
+revising step to shipping is held up. Neither stops the mandatory step's own transitions from being
+added or pointed elsewhere, since those orders have just passed it. But a new step that's inserted
+along one of them may be a shortcut, as it is if it lets refused orders skip the revising and ship.
 
 The check has limits:
 

@@ -46,13 +46,21 @@ pub proof fn no_new_transition_jumps_it(
   prove comes_after(was, route[at], route[0], to) and comes_before(now, route[at], to, to)
 }
 
-// The link is the start, or leaves a step of the client's other than the mandatory one. It now
-// lands at this step of theirs, directly or through side steps. The link's old target doesn't
-// count.
+// The link now lands at this step of the client's, directly or through side steps. Its old target
+// doesn't count.
 pub spec fn is_landing(was: Diagram, now: Diagram, step: Str, link: Link, landing: Str) -> Bool {
   first = now.target(link) else return false
-  if link is :transition(it) and (it.from == step or not was.steps.has(it.from)) { return false }
-  former_target(was, now, link) != landing and lands_at(was, now, step, first, landing)
+  is_checked(was, now, step, link, first)
+    and former_target(was, now, link) != landing
+    and lands_at(was, now, step, first, landing)
+}
+
+// The link is the start, or leaves a step of the client's. A mark doesn't protect the step's own
+// verdict, so one of its transitions only counts if it forks, and still lands at its old target.
+pub spec fn is_checked(was: Diagram, now: Diagram, step: Str, link: Link, first: Str) -> Bool {
+  :transition(it) = link else return true
+  if it.from != step { return was.steps.has(it.from) }
+  former_target(was, now, link) is some(target) and lands_at(was, now, step, first, target)
 }
 
 // The link's old target, or the step that it leaves if the upgrade adds it.
@@ -159,13 +167,17 @@ fn lanes_before(
       }
     }
 
-    if link is :transition(it) and (it.from == step or not was.steps.has(it.from)) { continue }
+    if not was.has_source_of(link) { continue }
     old_target = was.target(link) else relabeled.get(link)
     prove old_target == former_target(was, now, link)
     origin = old_target else if link is :transition(it) { it.from } else { was.start }
     if not upstream.has(origin) { continue }
 
-    landings = side_ways.landings_from(was, now, step, side, first).filter(id => old_target != id)
+    all_landings = side_ways.landings_from(was, now, step, side, first)
+    keeps_target = old_target is some(target) and all_landings.has(target)
+    if link is :transition(it) and it.from == step and not keeps_target { continue }
+
+    landings = all_landings.filter(id => old_target != id)
     prove every landing: Text {
       landings.has(landing) == is_landing(was, now, step, link, landing)
     }

@@ -8,7 +8,7 @@ import ./slow_paths { distance, gets_to, is_side_step }
 fn evidence(was: Diagram, now: Diagram, step: Str, link: Link, first: Str) -> List<(Int, Text)> {
   var old_target = was.target(link), origin = copy was.start
   if link is :transition(Transition { from, label }) {
-    if from == step or not was.steps.has(from) { return [] }
+    if not was.steps.has(from) { return [] }
     for relabel in relabels.between(was, now) {
       if relabel.transition.from == from and relabel.new_label == label {
         old_target = was.target(:transition(relabel.transition))
@@ -16,6 +16,10 @@ fn evidence(was: Diagram, now: Diagram, step: Str, link: Link, first: Str) -> Li
     }
 
     origin = old_target else from
+    if from == step {
+      target = old_target else return []
+      if distance(now, first, target, id => is_side_step(was, step, id)) is none { return [] }
+    }
   }
 
   var found = List<(Int, Text)>()

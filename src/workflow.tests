@@ -200,7 +200,7 @@ test "a new cancellation in a loop is a shortcut if the mandatory step can cance
     == "revise cancelled"
 }
 
-test "the mandatory step's own transitions are neither shortcuts nor rejoins" {
+test "the mandatory step's own transitions may be added or pointed elsewhere" {
   expect way_in_loop(["approve: => approve: urgent>ship"]) == ""
   expect way_in_loop(["no>revise => no>pick later>revise"]) == ""
   expect way_past_approval_in(
@@ -208,6 +208,11 @@ test "the mandatory step's own transitions are neither shortcuts nor rejoins" {
     ["no>cancelled => no>pick"],
     [small_revisions],
   ) == ""
+}
+
+// NOTES.md has the difference between this and the test above as an open question.
+test "without an exemption, a refusal that led into a loop can't be pointed past the step" {
+  expect way_past_approval_in(revising, ["no>revise => no>pick later>revise"], []) == "approve pick"
 }
 
 test "an exemption doesn't excuse a new step that forks off the way into a loop" {

@@ -323,6 +323,10 @@ proof fn still_no_shortcut(
     links_alike(was, now, longer, inserted, link)
     if longer.target(link) is some(first) {
       lands_alike(was, now, longer, step, inserted, first, landing)
+      if former_target(was, now, link) is some(target)
+          and lands_at(was, longer, step, first, target) {
+        lands_alike(was, now, longer, step, inserted, first, target)
+      }
     }
 
     origin = shortcuts.origin_of(was, now, link)
