@@ -110,11 +110,16 @@ A workflow has at most 5 pins, and a sixth gets 422 `too_many_pins`. A version t
 404 from both routes. Pinning one that's already pinned, or unpinning a kept one that isn't, changes
 nothing. Neither route takes a body or makes a version.
 
+## What the vendor can learn
+
+The vendor may publish trial revisions, and a client's status and count of conflicts could then show
+which steps they've changed or marked.
+
 ## What an account can cost
 
-Anyone who can reach the service may sign up, and accounts aren't limited. One stores up to 31
-diagrams: the newest 20, 5 pinned ones, and the version before each pin and before the oldest of the
-20, for their `changes`. With the largest diagrams, one account:
+Anyone who can reach the service may sign up and read the standard, and accounts aren't limited. One
+stores up to 31 diagrams: the newest 20, 5 pinned ones, and the version before each pin and before
+the oldest of the 20, for their `changes`. With the largest diagrams, one account:
 
 - holds about 7 MB of diagrams, which take about 12 MB of memory, and for which the disk should have
   at least 35 MB free;
@@ -197,6 +202,9 @@ The check has limits:
   up too.
 - A step that a lane could already get to isn't somewhere new, so more of its orders may be sent
   there.
+- A mark doesn't protect the step's own verdict, so the vendor may point `approve: no` at `pick`. If
+  `no` led into a loop back to `approve`, that's still held up, but only for a client with no
+  exemption in the loop.
 
 ## What's proved, and what's tested
 

@@ -154,7 +154,7 @@ test "an exempt lane's new cancellation is a way around if the mandatory step ca
   expect way_past_approval(vendor) == ""
 }
 
-// This shows where the check stops. NOTES.md has it as an open question.
+// This shows a limit that README.md gives.
 test "a lane that could already get to a later step may get there in another way" {
   first = notice + ["notify: => notify: vip>pick"]
   expect way_past_approval(["sent>cancelled => sent>pick"], first) == ""
@@ -210,7 +210,7 @@ test "the mandatory step's own transitions may be added or pointed elsewhere" {
   ) == ""
 }
 
-// NOTES.md has the difference between this and the test above as an open question.
+// README.md gives the difference between this and the test above as a limit.
 test "without an exemption, a refusal that led into a loop can't be pointed past the step" {
   expect way_past_approval_in(revising, ["no>revise => no>pick later>revise"], []) == "approve pick"
 }
