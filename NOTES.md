@@ -62,8 +62,6 @@
   inserted ahead of it along the same transition makes no difference.
 - A vendor's new step is left out if the client chose against every way to it. A client's is kept,
   and flagged as unreachable.
-- If one revision adds a step that's identical to the client's, and a later one removes it, it goes
-  without a dispute unless it's mandatory.
 
 ### Removed steps
 - If one side cuts B out of A → B → C, and the other only inserted steps between B and C, those go

@@ -110,11 +110,6 @@ A workflow has at most 5 pins, and a sixth gets 422 `too_many_pins`. A version t
 404 from both routes. Pinning one that's already pinned, or unpinning a kept one that isn't, changes
 nothing. Neither route takes a body or makes a version.
 
-## What the vendor can learn
-
-The vendor may publish trial revisions, and a client's status and count of conflicts could then show
-which steps they've changed or marked.
-
 ## What an account can cost
 
 Anyone who can reach the service may sign up and read the standard, and accounts aren't limited. One
@@ -189,22 +184,53 @@ revising step to shipping is held up. Neither stops the mandatory step's own tra
 added or pointed elsewhere, since those orders have just passed it. But a new step that's inserted
 along one of them may be a shortcut, as it is if it lets refused orders skip the revising and ship.
 
-The check has limits:
+## Limits to know about
 
-- A diagram can't tell a cancellation from a shortcut. If the mandatory step can lead to
-  `cancelled`, a new way to cancel ahead of it is held up too. Likewise, where a loop leads back to
-  the step, a new transition that goes only part of the way back may be held up.
-- A diagram can't tell orders that must pass the step again from those that needn't. If lost parcels
-  are sent back to receiving, every shipped order has the approval ahead of it. A harmless change
-  there, such as a new way to cancel when the approval can cancel too, may be held up.
-- A diagram can't tell an exempt lane from a rejected one. If the mandatory step can lead to
-  `cancelled` and the small orders that skip it couldn't, a new way to cancel after picking is held
-  up too.
-- A step that a lane could already get to isn't somewhere new, so more of its orders may be sent
-  there.
-- A mark doesn't protect the step's own verdict, so the vendor may point `approve: no` at `pick`. If
-  `no` led into a loop back to `approve`, that's still held up, but only for a client with no
+The service sees a diagram's shape, and not what its steps mean. A client who wants to catch the
+cases below should set their upgrades to `manual`, and read each draft.
+
+These changes merge with no conflict, unless they remove or go around a mandatory step:
+
+- An inserted step follows its label. If the vendor swaps the targets of `yes` and `no`, a fraud
+  check on `yes` now checks the orders that are cancelled.
+- A replaced transition can be taken for a relabeled one. If the vendor drops `failed`, and adds
+  `held` with a new step that can also cancel, the client's steps on `failed` move to `held`.
+- A step for some orders can come to apply to all. If a client has `backorder` on one of two
+  transitions from `stock` to `ship`, and the vendor cuts out `stock`, every order is backordered.
+- Steps that both sides add after an ending, under different labels, become alternatives. An order
+  passes one or the other, and never both.
+- The vendor can remove a client's step in two revisions, by adding an identical step and then
+  removing it.
+
+A mark doesn't stop these:
+
+- A mark doesn't protect the step's own verdict, so the vendor may point a refusal at picking. If
+  the refusal led into a loop back to the step, that's still held up, but only for a client with no
   exemption in the loop.
+- One exemption can let more orders through. If a few rejected orders may already go from `notify`
+  to picking, the vendor may send all of them there.
+- An exemption can be left as the only way on, if the vendor removes the transition beside it and
+  the mandatory step can still be reached some other way.
+- A client's own edit or restore may drop a mark or go around one. Restoring a version from before a
+  mark releases the upgrade that the mark held up, at once if the client is still `automatic`.
+
+A mark may hold up these harmless changes:
+
+- If the mandatory step can lead to `cancelled`, a new way to cancel ahead of it is held up. So is
+  one after picking, if the exempt orders that go there couldn't be cancelled before.
+- Where a loop leads back to the step, a new transition that goes only part of the way back may be
+  held up. So may a change after shipping, if lost parcels go back to the start.
+
+There are a few other things to watch for:
+
+- The preview's draft always takes the client's side of a dispute. Nothing shows what choosing
+  `vendor` gives until it's saved, though a restore can undo it.
+- Choosing to keep a removed step drops whatever the other side put in its place on the transitions
+  that led to it. The dispute doesn't name those steps.
+- The vendor may publish trial revisions, and a client's status and count of conflicts could then
+  show which steps they've changed or marked.
+- With the largest diagrams, a list of `changes` can be over 20 MB. Reading one takes close to the
+  250 ms of CPU time that most routes allow, so it might fail on a slow machine.
 
 ## What's proved, and what's tested
 
