@@ -129,9 +129,8 @@ test "a client starts from the latest standard, and their edit outlasts a crash"
 test "an edit is refused for a broken path, an unknown mark or a missing list of marks"
     with scenarios {
   with_server(() => {
-    _ = publish(log_in("vendor"), standard)
-    ann = sign_up("ann")
-    _ = ann.post("/workflow", "")
+    _ = vendor_with(standard)
+    ann = new_client("ann")
     expect customize(ann, "pay: paid>pay").text_at("problems.0.kind") == "cannot_end"
     expect customize(ann, standard, ["audit"]).text_at("error") == "unknown_step"
     unmarked = json.object().put("version", 1).put("diagram", sketch(standard)).finish()
@@ -142,9 +141,8 @@ test "an edit is refused for a broken path, an unknown mark or a missing list of
 
 test "of two edits to the same version, only one is saved" with scenarios {
   with_server(() => {
-    _ = publish(log_in("vendor"), standard)
-    ann = sign_up("ann")
-    _ = ann.post("/workflow", "")
+    _ = vendor_with(standard)
+    ann = new_client("ann")
     statuses = simulate(only: [], () => {
       tasks.map_index(2, i => ann.put("/workflow", edit_body(1, "step{i}.", [])).status())
     })
@@ -158,47 +156,89 @@ const rename_pack = "pack: => pack=Wrap:"
 const own_name = "pack: => pack=Box:"
 const express = "failed>canceled => failed>canceled express>ship"
 
-// A client of revision 1, who has made these edits to it.
-fn client_with(name: Str, edits: [Str], mandatory: [Str] = []) -> TestClient {
-  _ = publish(log_in("vendor"), standard)
+// The vendor, once they've published this as revision 1.
+fn vendor_with(diagram: Str) -> TestClient {
+  vendor = log_in("vendor")
+  expect publish(vendor, diagram).int_at("revision") == 1
+  vendor
+}
+
+// A client at version 1, which is the latest revision as it is.
+fn new_client(name: Str) -> TestClient {
   client = sign_up(name)
-  _ = client.post("/workflow", "")
-  expect customize(client, standard_with(edits), mandatory).status() == 200
+  expect client.post("/workflow", "").status() == 201
   client
 }
 
-fn choose(client: TestClient, revision: Int, version: Int, dispute: Str, side: Str) -> Reply {
-  body = json.object().put("revision", revision).put("version", version)
-  client.post(
-    "/workflow/upgrade",
-    body.object("choices", json.object().put(dispute, side)).finish(),
-  )
+// A new client who has made one edit, and so is at version 2.
+fn client_with(name: Str, diagram: Str, mandatory: [Str] = []) -> TestClient {
+  client = new_client(name)
+  expect customize(client, diagram, mandatory).int_at("version") == 2
+  client
 }
 
-fn correct(client: TestClient, revision: Int, version: Int, diagram: Str) -> Reply {
-  body = json.object().put("revision", revision).put("version", version)
-  client.post("/workflow/upgrade", body.put("diagram", sketch(diagram)).finish())
+// Publishes a new revision, and waits until it has been tried for every client.
+fn roll_out(vendor: TestClient, diagram: Str) {
+  expect publish(vendor, diagram).status() == 201
+  wait(1m)
+}
+
+type Choice = (Str, Str)  // a dispute's id, and the side that's chosen
+
+fn upgrade_body(revision: Int, version: Int, choices: [Choice] = [], diagram: Str? = none) -> Text {
+  var body = json.object().put("revision", revision).put("version", version)
+  if not choices.is_empty() {
+    body = body.put("choices", Map.of(choices, it => (Text(it.0), it.1)))
+  }
+
+  if diagram is some(corrected) { body = body.put("diagram", sketch(corrected)) }
+  body.finish()
+}
+
+fn upgrade(
+  client: TestClient,
+  revision: Int,
+  version: Int,
+  choices: [Choice] = [],
+  diagram: Str? = none,
+) -> Reply {
+  client.post("/workflow/upgrade", upgrade_body(revision, version, choices, diagram))
+}
+
+// The client is still at version 2 with their `own` diagram. Revision 2's one conflict is this path
+// around `approve`, both in the preview and when its draft is sent back unchanged.
+fn expect_held_up(client: TestClient, own: Str, draft: Str, path: [Str]) {
+  expect has_diagram(client, own) and client.get("/workflow").int_at("version") == 2
+  problems = `[{"kind":"mandatory_bypassed","step":"approve","path":` + json.encode(path) + "}]"
+  preview = client.get("/workflow/upgrade")
+  expect preview.json_at("disputes") == "[]" and preview.json_at("problems") == problems
+  expect json.decode<Diagram>(preview.json_at("draft")) == sketch(draft)
+
+  refused = upgrade(client, 2, 2, diagram: draft)
+  expect refused.status() == 409 and refused.json_at("problems") == problems
 }
 
 test "a client keeps their diagram until they settle a dispute, and a repeat changes nothing"
     with scenarios {
   with_server(() => {
-    ann = client_with("ann", [own_name])
+    vendor = vendor_with(standard)
+    ann = client_with("ann", standard_with([own_name]))
     expect ann.get("/workflow/upgrade").text_at("status") == "up_to_date"
-    _ = publish(log_in("vendor"), standard_with([rename_pack, express]))
+    _ = publish(vendor, standard_with([rename_pack, express]))
 
     preview = ann.get("/workflow/upgrade")
     expect preview.text_at("status") == "conflicts" and preview.int_at("vendor_changes.size") == 2
     expect preview.text_at("disputes.0.id") == "name:pack"
-    refused = choose(ann, 2, 2, "name:ship", "client")
+    refused = upgrade(ann, 2, 2, [("name:ship", "client")])
     expect refused.status() == 409 and refused.json_at("disputes") == preview.json_at("disputes")
     expect has_diagram(ann, standard_with([own_name]))
 
-    expect choose(ann, 2, 2, "name:pack", "client").text_at("status") == "upgraded"
+    expect upgrade(ann, 2, 2, [("name:pack", "client")]).text_at("status") == "upgraded"
     expect has_diagram(ann, standard_with([own_name, express]))
     upgraded = ann.get("/workflow").body
     for revision in [2, 1] {
-      expect choose(ann, revision, 2, "name:pack", "vendor").text_at("status") == "already_applied"
+      expect upgrade(ann, revision, 2, [("name:pack", "vendor")]).text_at("status")
+        == "already_applied"
       expect ann.get("/workflow").body == upgraded
     }
   })
@@ -207,18 +247,21 @@ test "a client keeps their diagram until they settle a dispute, and a repeat cha
 test "a client settles a way around their mandatory step by correcting the draft" with scenarios {
   with_server(() => {
     audit = ["paid>pack => paid>audit", "audit: ok>pack"]
-    ann = client_with("ann", audit, ["audit"])
-    _ = publish(log_in("vendor"), standard_with([rename_pack, express]))
+    vendor = vendor_with(standard)
+    ann = client_with("ann", audited(), ["audit"])
+    _ = publish(vendor, standard_with([rename_pack, express]))
     expect ann.get("/workflow/upgrade").json_at("problems")
       == `[{"kind":"mandatory_bypassed","step":"audit","path":["pay","ship"]}]`
 
-    expect correct(ann, 2, 2, standard_with(audit[..] + [express])).text_at("error") == "conflicts"
-    expect correct(ann, 2, 2, standard_with(audit[..] + ["stray."])).text_at("problems.0.kind")
+    expect upgrade(ann, 2, 2, diagram: standard_with(audit[..] + [express])).text_at("error")
+      == "conflicts"
+    expect upgrade(ann, 2, 2, diagram: standard_with(audit[..] + ["stray."]))
+        .text_at("problems.0.kind")
       == "unreachable"
     expect has_diagram(ann, audited())
 
     corrected = standard_with(audit[..] + [rename_pack])
-    expect correct(ann, 2, 2, corrected).text_at("workflow.mandatory.0") == "audit"
+    expect upgrade(ann, 2, 2, diagram: corrected).text_at("workflow.mandatory.0") == "audit"
     expect has_diagram(ann, corrected)
   })
 }
@@ -226,10 +269,11 @@ test "a client settles a way around their mandatory step by correcting the draft
 test "a settlement is refused for an old version, an unknown revision or two kinds at once"
     with scenarios {
   with_server(() => {
-    ann = client_with("ann", [own_name])
-    _ = publish(log_in("vendor"), standard_with([rename_pack]))
-    expect choose(ann, 2, 1, "name:pack", "client").text_at("error") == "stale_version"
-    expect choose(ann, each(0, 3), 2, "name:pack", "client").status() == 404
+    vendor = vendor_with(standard)
+    ann = client_with("ann", standard_with([own_name]))
+    _ = publish(vendor, standard_with([rename_pack]))
+    expect upgrade(ann, 2, 1, [("name:pack", "client")]).text_at("error") == "stale_version"
+    expect upgrade(ann, each(0, 3), 2, [("name:pack", "client")]).status() == 404
     both = `{"revision":2,"version":2,"choices":{"a":"client"},"diagram":{"start":"a","steps":{}}}`
     expect ann.post("/workflow/upgrade", both).status() == 400
     expect ann.get("/workflow").int_at("revision") == 1
@@ -238,12 +282,13 @@ test "a settlement is refused for an old version, an unknown revision or two kin
 
 test "two settlements at once upgrade a workflow once" with scenarios {
   with_server(() => {
-    ann = client_with("ann", [own_name])
-    _ = publish(log_in("vendor"), standard_with([rename_pack]))
+    vendor = vendor_with(standard)
+    ann = client_with("ann", standard_with([own_name]))
+    _ = publish(vendor, standard_with([rename_pack]))
     statuses = simulate(only: [], () => {
       tasks.map_index(
         2,
-        i => choose(ann, 2, 2, "name:pack", ["vendor", "client"][i]).text_at("status"),
+        i => upgrade(ann, 2, 2, [("name:pack", ["vendor", "client"][i])]).text_at("status"),
       )
     })
 
@@ -262,7 +307,8 @@ fn bytes_besides_history() -> Int { stored_bytes() - stored_bytes("earlier_versi
 
 test "a client's writes take no more room for having idempotency keys" with scenarios {
   with_server(() => {
-    ann = client_with("ann", [])
+    _ = vendor_with(standard)
+    ann = client_with("ann", standard)
     _ = set_upgrades(ann, "automatic")
     before = bytes_besides_history()
     for version in 2..8 by 2 {
@@ -274,7 +320,7 @@ test "a client's writes take no more room for having idempotency keys" with scen
       setting = ann.with_header("idempotency-key", "setting-{version}")
       expect set_upgrades(setting, "automatic").status() == 200
       upgrading = ann.with_header("idempotency-key", "upgrade-{version}")
-      expect choose(upgrading, 1, 1, "start", "client").text_at("status") == "already_applied"
+      expect upgrade(upgrading, 1, 1, [("start", "client")]).text_at("status") == "already_applied"
       pinning = ann.with_header("idempotency-key", "pin-{version}")
       expect pin(pinning, 1).status() == 200 and unpin(pinning, 1).status() == 200
     }
@@ -290,10 +336,11 @@ fn reaches_revision(client: TestClient, revision: Int) -> Bool {
 test "a revision goes live for each client whose merge is clean, and waits for the others"
     with scenarios {
   with_server(() => {
-    ann = client_with("ann", ["paid>pack => paid>audit", "audit: ok>pack"], ["audit"])
-    (bo, cy) = (client_with("bo", [own_name]), client_with("cy", []))
+    vendor = vendor_with(standard)
+    ann = client_with("ann", audited(), ["audit"])
+    (bo, cy) = (client_with("bo", standard_with([own_name])), client_with("cy", standard))
     revised = standard_with([rename_pack, "paid>pack => paid>tax", "tax: ok>pack"])
-    _ = publish(log_in("vendor"), revised)
+    _ = publish(vendor, revised)
 
     expect reaches_revision(ann, 2) and reaches_revision(cy, 2) and has_diagram(cy, revised)
     expect has_diagram(ann, standard_with([
@@ -311,13 +358,13 @@ test "a revision goes live for each client whose merge is clean, and waits for t
 test "an edit or a later revision that clears the conflicts lets the upgrade through"
     with scenarios {
   with_server(() => {
-    (ann, bo) = (client_with("ann", [], ["pack"]), client_with("bo", [], ["pack"]))
-    _ = publish(log_in("vendor"), standard_with([express]))
-    wait(1m)
+    vendor = vendor_with(standard)
+    (ann, bo) = (client_with("ann", standard, ["pack"]), client_with("bo", standard, ["pack"]))
+    roll_out(vendor, standard_with([express]))
     expect customize(ann, standard, []).int_at("revision") == 1
     expect reaches_revision(ann, 2) and has_diagram(ann, standard_with([express]))
 
-    _ = publish(log_in("vendor"), standard_with([rename_pack]))
+    _ = publish(vendor, standard_with([rename_pack]))
     expect reaches_revision(bo, 3) and has_diagram(bo, standard_with([rename_pack]))
   })
 }
@@ -325,27 +372,16 @@ test "an edit or a later revision that clears the conflicts lets the upgrade thr
 test "a shortcut waits until a client with an exemption reroutes it, or draws it themselves"
     with scenarios {
   with_server(() => {
-    (vendor, ann, bo) = (log_in("vendor"), sign_up("ann"), sign_up("bo"))
-    own = with_edits(orders, approval)
-    _ = publish(vendor, orders)
-    for client in [ann, bo] {
-      _ = client.post("/workflow", "")
-      _ = customize(client, own, ["approve"])
-    }
-
+    (vendor, own) = (vendor_with(orders), with_edits(orders, approval))
+    (ann, bo) = (client_with("ann", own, ["approve"]), client_with("bo", own, ["approve"]))
     prepaid = ["recv: => recv: prepaid>pick"]
     _ = publish(vendor, with_edits(orders, prepaid))
     wait(1h)
-    expect has_diagram(ann, own) and ann.get("/workflow").int_at("version") == 2
-    (preview, draft) = (ann.get("/workflow/upgrade"), with_edits(own, prepaid))
-    problems = `[{"kind":"mandatory_bypassed","step":"approve","path":["recv","pick"]}]`
-    expect preview.json_at("disputes") == "[]" and preview.json_at("problems") == problems
-    expect json.decode<Diagram>(preview.json_at("draft")) == sketch(draft)
+    draft = with_edits(own, prepaid)
+    expect_held_up(ann, own, draft, ["recv", "pick"])
 
-    refused = correct(ann, 2, 2, draft)
-    expect refused.status() == 409 and refused.json_at("problems") == problems
     rerouted = with_edits(own, ["recv: => recv: prepaid>approve"])
-    expect correct(ann, 2, 2, rerouted).text_at("status") == "upgraded"
+    expect upgrade(ann, 2, 2, diagram: rerouted).text_at("status") == "upgraded"
     expect has_diagram(ann, rerouted)
 
     expect customize(bo, draft, ["approve"]).int_at("revision") == 1
@@ -357,37 +393,18 @@ test "a shortcut waits until a client with an exemption reroutes it, or draws it
 test "a way for canceled orders to ship waits until the client sends it through their approval"
     with scenarios {
   with_server(() => {
-    (vendor, ann, own) = (log_in("vendor"), sign_up("ann"), with_edits(orders, approval))
-    _ = publish(vendor, orders)
-    _ = ann.post("/workflow", "")
-    _ = customize(ann, own, ["approve"])
-
+    (vendor, own) = (vendor_with(orders), with_edits(orders, approval))
+    ann = client_with("ann", own, ["approve"])
     prepay = ["fail>cancelled => fail>prepay", "prepay: paid>pick unpaid>cancelled"]
     _ = publish(vendor, with_edits(orders, prepay))
     wait(1h)
-    expect has_diagram(ann, own) and ann.get("/workflow").int_at("version") == 2
-    (preview, draft) = (ann.get("/workflow/upgrade"), with_edits(own, prepay))
-    problems = `[{"kind":"mandatory_bypassed","step":"approve","path":["credit","prepay","pick"]}]`
-    expect preview.json_at("disputes") == "[]" and preview.json_at("problems") == problems
-    expect json.decode<Diagram>(preview.json_at("draft")) == sketch(draft)
+    draft = with_edits(own, prepay)
+    expect_held_up(ann, own, draft, ["credit", "prepay", "pick"])
 
-    refused = correct(ann, 2, 2, draft)
-    expect refused.status() == 409 and refused.json_at("problems") == problems
     rerouted = with_edits(draft, ["paid>pick => paid>approve"])
-    expect correct(ann, 2, 2, rerouted).text_at("status") == "upgraded"
+    expect upgrade(ann, 2, 2, diagram: rerouted).text_at("status") == "upgraded"
     expect has_diagram(ann, rerouted)
   })
-}
-
-// A client who edited revision 1 to `own`, once the rollout of revision 2 has finished.
-fn client_after(first: Str, own: Str, second: Str, mandatory: [Str] = []) -> TestClient {
-  (vendor, ann) = (log_in("vendor"), sign_up("ann"))
-  _ = publish(vendor, first)
-  _ = ann.post("/workflow", "")
-  expect customize(ann, own, mandatory).status() == 200
-  expect publish(vendor, second).status() == 201
-  wait(1m)
-  ann
 }
 
 fn dispute_ids(reply: Reply) -> List<Text> {
@@ -411,12 +428,14 @@ test "orders whose step is cut out aren't cancelled along with another transitio
   with_server(() => {
     (own, second) = each((weighed_cheques, no_cheques), (no_cheques, weighed_cheques))
     marks: List<Str> = if own == weighed_cheques and each(true, false) { ["weigh"] } else { [] }
-    ann = client_after(cheques, own, second, marks)
+    vendor = vendor_with(cheques)
+    ann = client_with("ann", own, marks)
+    roll_out(vendor, second)
     expect has_diagram(ann, own)
     expect dispute_ids(ann.get("/workflow/upgrade")) == ["transition:pay:cheque"]
 
     (side, chosen) = each(("vendor", second), ("client", own))
-    expect choose(ann, 2, 2, "transition:pay:cheque", side).status() == 200
+    expect upgrade(ann, 2, 2, [("transition:pay:cheque", side)]).status() == 200
     expect has_diagram(ann, weighed_cards(if chosen == no_cheques { "cancelled" } else { "weigh" }))
   })
 }
@@ -425,7 +444,9 @@ test "orders whose step is cut out don't pick up a step from another transition"
   with_server(() => {
     cleared = with_edits(no_cheques, ["cheque>cancelled => cheque>clear", "clear: ok>ship"])
     (own, second) = each((weighed_cheques, cleared[..]), (cleared[..], weighed_cheques))
-    ann = client_after(cheques, own, second)
+    vendor = vendor_with(cheques)
+    ann = client_with("ann", own)
+    roll_out(vendor, second)
     expect has_diagram(ann, with_edits(weighed_cards("clear"), ["clear: ok>weigh"]))
   })
 }
@@ -438,7 +459,9 @@ test "orders are still weighed when their step is cut out and another is inserte
     counted = "pay: card>ship cash>count; count: ok>ship; ship."
     (own, second) = each((weighed_orders, counted), (counted, weighed_orders))
     marks: List<Str> = if own == weighed_orders and each(false, true) { ["weigh"] } else { [] }
-    ann = client_after(packed_orders, own, second, marks)
+    vendor = vendor_with(packed_orders)
+    ann = client_with("ann", own, marks)
+    roll_out(vendor, second)
     expect has_diagram(ann, "pay: card>weigh cash>count; count: ok>weigh; weigh: ok>ship; ship.")
   })
 }
@@ -447,32 +470,28 @@ test "cutting a step out is disputed if its orders may now have another label" w
   with_server(() => {
     notes = "pay: card>ship notes>ship; ship."
     (own, second) = each((weighed_orders, notes), (notes, weighed_orders))
-    ann = client_after(packed_orders, own, second)
+    vendor = vendor_with(packed_orders)
+    ann = client_with("ann", own)
+    roll_out(vendor, second)
     expect has_diagram(ann, own) and dispute_ids(ann.get("/workflow/upgrade")) == ["removal:pack"]
   })
 }
 
 test "an exemption in a loop doesn't let refused orders ship without approval" with scenarios {
   with_server(() => {
-    (edits, path): (List<Str>, Str) = each(
-      (["revise: => revise: rush>ship"], `["revise","ship"]`),
-      (["revise: => revise: rush>pick"], `["revise","pick"]`),
+    (edits, path): (List<Str>, List<Str>) = each(
+      (["revise: => revise: rush>ship"], ["revise", "ship"]),
+      (["revise: => revise: rush>pick"], ["revise", "pick"]),
       (
         ["drop>cancelled => drop>prepay", "prepay: paid>pick unpaid>cancelled"],
-        `["revise","prepay","pick"]`,
+        ["revise", "prepay", "pick"],
       ),
     )
 
-    own = with_edits(revising, [small_revisions])
-    ann = client_after(revising, own, with_edits(revising, edits), ["approve"])
-    expect has_diagram(ann, own)
-    (preview, draft) = (ann.get("/workflow/upgrade"), with_edits(own, edits))
-    problems = `[{"kind":"mandatory_bypassed","step":"approve","path":` + path + "}]"
-    expect preview.json_at("disputes") == "[]" and preview.json_at("problems") == problems
-    expect json.decode<Diagram>(preview.json_at("draft")) == sketch(draft)
-
-    refused = correct(ann, 2, 2, draft)
-    expect refused.status() == 409 and refused.json_at("problems") == problems
+    (vendor, own) = (vendor_with(revising), with_edits(revising, [small_revisions]))
+    ann = client_with("ann", own, ["approve"])
+    roll_out(vendor, with_edits(revising, edits))
+    expect_held_up(ann, own, with_edits(own, edits), path)
   })
 }
 
@@ -484,19 +503,26 @@ test "no choice settles two unrelated steps with one id, but an edit or a correc
   with_server(() => {
     own = with_edits(payments, paid_review)
     failed_review: [Str] = ["failed>cancelled => failed>review", "review: ok>cancelled"]
-    ann = client_after(payments, own, with_edits(payments, failed_review))
+    vendor = vendor_with(payments)
+    ann = client_with("ann", own)
+    roll_out(vendor, with_edits(payments, failed_review))
     preview = ann.get("/workflow/upgrade")
     expect dispute_ids(preview) == ["addition:review"]
     for side in ["client", "vendor"] {
-      refused = choose(ann, 2, 2, "addition:review", side)
+      refused = upgrade(ann, 2, 2, [("addition:review", side)])
       expect refused.status() == 409 and refused.json_at("disputes") == preview.json_at("disputes")
-      expect settled(ann) == "2 1 automatic" and has_diagram(ann, own)
+      expect after_rollout(ann) == "2 1 automatic" and has_diagram(ann, own)
     }
 
     expect preview.text_at("disputes.0.advice").contains("needs another id")
     renamed = own.replace("review", "fraud")
     both = with_edits(renamed, failed_review)
-    reply = if each(true, false) { customize(ann, renamed) } else { correct(ann, 2, 2, both) }
+    reply = if each(true, false) {
+      customize(ann, renamed)
+    } else {
+      upgrade(ann, 2, 2, diagram: both)
+    }
+
     expect reply.status() == 200 and reaches_revision(ann, 2) and has_diagram(ann, both)
   })
 }
@@ -508,14 +534,12 @@ test "a choice settles two steps with one id if they have the same ways in, or o
       ("gift>ship => gift>review", "review=Gifts: ok>ship", "gift>review"),
     )
 
-    ann = client_after(
-      payments,
-      with_edits(payments, paid_review),
-      with_edits(payments, [way_in, step]),
-    )
+    vendor = vendor_with(payments)
+    ann = client_with("ann", with_edits(payments, paid_review))
+    roll_out(vendor, with_edits(payments, [way_in, step]))
     expect not ann.get("/workflow/upgrade").contains("another id")
     (side, chosen) = each(("client", paid_review[1]), ("vendor", step))
-    expect choose(ann, 2, 2, "addition:review", side).status() == 200
+    expect upgrade(ann, 2, 2, [("addition:review", side)]).status() == 200
     expect has_diagram(ann, with_edits(payments, [paid_review[0], "gift>ship => {gift}", chosen]))
   })
 }
@@ -523,7 +547,9 @@ test "a choice settles two steps with one id if they have the same ways in, or o
 test "a label that's turned down doesn't arrive as a second transition" with scenarios {
   with_server(() => {
     own = "pay: ok>audit; audit: ok>ship; ship."
-    ann = client_after(plain_order, own, "pay: settled>ship ok>hold; ship.; hold.")
+    vendor = vendor_with(plain_order)
+    ann = client_with("ann", own)
+    roll_out(vendor, "pay: settled>ship ok>hold; ship.; hold.")
     preview = ann.get("/workflow/upgrade")
     expect dispute_ids(preview) == ["label:pay:paid", "transition:pay:ok"]
     expect json.decode<Diagram>(preview.json_at("draft")) == sketch(own)
@@ -534,27 +560,27 @@ test "a label that's turned down doesn't arrive as a second transition" with sce
       ("vendor", "vendor", "pay: settled>audit ok>hold; audit: ok>ship; ship.; hold."),
     )
 
-    choices = json.object().put("label:pay:paid", label).put("transition:pay:ok", transition)
-    body = json.object().put("revision", 2).put("version", 2).object("choices", choices)
-    expect ann.post("/workflow/upgrade", body.finish()).status() == 200
+    choices = [("label:pay:paid", label), ("transition:pay:ok", transition)]
+    expect upgrade(ann, 2, 2, choices).status() == 200
     expect has_diagram(ann, expected)
   })
 }
 
 test "settling an older revision goes on to the latest" with scenarios {
   with_server(() => {
-    ann = client_with("ann", [own_name])
-    _ = publish(log_in("vendor"), standard_with([rename_pack]))
-    _ = publish(log_in("vendor"), standard_with([rename_pack, express]))
-    wait(1m)
-    expect choose(ann, 2, 2, "name:pack", "client").text_at("status") == "upgraded"
+    vendor = vendor_with(standard)
+    ann = client_with("ann", standard_with([own_name]))
+    _ = publish(vendor, standard_with([rename_pack]))
+    roll_out(vendor, standard_with([rename_pack, express]))
+    expect upgrade(ann, 2, 2, [("name:pack", "client")]).text_at("status") == "upgraded"
     expect reaches_revision(ann, 3) and has_diagram(ann, standard_with([own_name, express]))
   })
 }
 
 test "a rollout loses no edit or revision that comes at the same time" with scenarios {
   with_server(() => {
-    (ann, vendor) = (client_with("ann", []), log_in("vendor"))
+    vendor = vendor_with(standard)
+    ann = client_with("ann", standard)
     renamed_ship = "ship: => ship=Send:"
     statuses = simulate(only: [], () => {
       _ = publish(vendor, standard_with([rename_pack]))
@@ -573,8 +599,8 @@ test "a rollout loses no edit or revision that comes at the same time" with scen
 
 test "whatever fails, a published revision is merged exactly once" with scenarios {
   with_server(() => {
-    ann = client_with("ann", ["paid>pack => paid>audit", "audit: ok>pack"], ["audit"])
-    vendor = log_in("vendor")
+    vendor = vendor_with(standard)
+    ann = client_with("ann", audited(), ["audit"])
     revised = standard_with(["paid>pack => paid>tax", "tax: ok>pack"])
     reply = simulate(() => {
       sent = publish(vendor, revised)
@@ -596,9 +622,9 @@ test "whatever fails, a published revision is merged exactly once" with scenario
 
 test "the vendor sees who is held up, and nothing of their diagrams" with scenarios {
   with_server(() => {
-    (ann, _, vendor) = (client_with("ann", [own_name]), client_with("bo", []), log_in("vendor"))
-    _ = publish(vendor, standard_with([rename_pack]))
-    wait(1m)
+    vendor = vendor_with(standard)
+    (ann, _) = (client_with("ann", standard_with([own_name])), client_with("bo", standard))
+    roll_out(vendor, standard_with([rename_pack]))
     first = vendor.get("/clients?limit=1")
     second = vendor.get("/clients?limit=1&from={first.text_at("next")}")
     rows = [first, second][..].map(page => {
@@ -625,11 +651,7 @@ const tax_change = `[{"kind":"step_inserted","steps":["tax"],`
 
 // Acme is at version 2 of revision 1, with a mandatory fraud check.
 fn vendor_and_acme() -> (TestClient, TestClient) {
-  (vendor, acme) = (log_in("vendor"), sign_up("acme"))
-  _ = publish(vendor, plain_order)
-  _ = acme.post("/workflow", "")
-  expect customize(acme, with_fraud, ["fraud"]).int_at("version") == 2
-  (vendor, acme)
+  (vendor_with(plain_order), client_with("acme", with_fraud, ["fraud"]))
 }
 
 test "a preview lists the changes from the client's own diagram to the draft" with scenarios {
@@ -652,11 +674,6 @@ fn set_upgrades(client: TestClient, mode: Str) -> Reply {
   client.put("/workflow/settings", json.object().put("upgrades", mode).finish())
 }
 
-fn upgrade(client: TestClient, revision: Int, version: Int) -> Reply {
-  body = json.object().put("revision", revision).put("version", version)
-  client.post("/workflow/upgrade", body.finish())
-}
-
 fn fields_of(reply: Reply, prefix: Str, fields: [Str]) -> Text {
   fields.map(field => reply.json_at("{prefix}{field}").replace(`"`, "")).join(" ")
 }
@@ -667,7 +684,7 @@ fn summary(reply: Reply, prefix: Str = "") -> Text {
 }
 
 // The client's summary, once the rollout has finished.
-fn settled(client: TestClient) -> Text {
+fn after_rollout(client: TestClient) -> Text {
   wait(5s)
   summary(client.get("/workflow"))
 }
@@ -680,17 +697,17 @@ fn seen_by(vendor: TestClient) -> Text {
 test "a manual client reviews a clean upgrade, and applies it themselves" with scenarios {
   with_server(() => {
     (vendor, acme) = vendor_and_acme()
-    expect settled(acme) == "2 1 automatic"
+    expect after_rollout(acme) == "2 1 automatic"
     expect summary(set_upgrades(acme, "manual")) == "2 1 manual"
     for body in [`{"upgrades":"never"}`, `{"upgrades":null}`, `{"upgrades":0}`, `{}`] {
       expect acme.put("/workflow/settings", body).status() == 400
     }
 
     _ = publish(vendor, with_tax)
-    expect settled(acme) == "2 1 manual" and seen_by(vendor) == "1 ready 0"
+    expect after_rollout(acme) == "2 1 manual" and seen_by(vendor) == "1 ready 0"
     kill()
     start([])
-    expect settled(acme) == "2 1 manual" and seen_by(vendor) == "1 ready 0"
+    expect after_rollout(acme) == "2 1 manual" and seen_by(vendor) == "1 ready 0"
 
     preview = acme.get("/workflow/upgrade")
     expect preview.text_at("status") == "ready" and preview.json_at("changes") == tax_change
@@ -714,11 +731,11 @@ test "a manual client's edit makes their upgrade ready, and switching back appli
     (vendor, acme) = vendor_and_acme()
     _ = set_upgrades(acme, "manual")
     _ = publish(vendor, with_express)
-    expect settled(acme) == "2 1 manual" and seen_by(vendor) == "1 conflicts 1"
+    expect after_rollout(acme) == "2 1 manual" and seen_by(vendor) == "1 conflicts 1"
     expect summary(customize(acme, with_fraud)) == "3 1 manual"
-    expect settled(acme) == "3 1 manual" and seen_by(vendor) == "1 ready 0"
+    expect after_rollout(acme) == "3 1 manual" and seen_by(vendor) == "1 ready 0"
     expect summary(set_upgrades(acme, "automatic")) == "3 1 automatic"
-    expect settled(acme) == "4 2 automatic" and versions_of(acme)[0] == "4 2 auto_upgraded"
+    expect after_rollout(acme) == "4 2 automatic" and versions_of(acme)[0] == "4 2 auto_upgraded"
   })
 }
 
@@ -730,12 +747,12 @@ test "a manual client is only upgraded to the revision that they name, and only 
     _ = publish(vendor, with_tax)
     _ = publish(vendor, with_dispatch)
     expect upgrade(acme, 2, 2).text_at("status") == "upgraded"
-    expect settled(acme) == "3 2 manual" and seen_by(vendor) == "2 ready 0"
+    expect after_rollout(acme) == "3 2 manual" and seen_by(vendor) == "2 ready 0"
 
     expect summary(restore(acme, 2, 3)) == "4 1 manual"
     repeat = upgrade(acme, 2, 2)
     expect repeat.status() == 409 and repeat.text_at("error") == "stale_version"
-    expect settled(acme) == "4 1 manual"
+    expect after_rollout(acme) == "4 1 manual"
   })
 }
 
@@ -748,7 +765,7 @@ test "a rollout that's under way stops for a client once they're told that they'
       summary(set_upgrades(acme, "manual"))
     })
 
-    expect settled(acme) == answer
+    expect after_rollout(acme) == answer
     expect (answer, seen_by(vendor)) is ("2 1 manual", "1 ready 0")
       | ("3 2 manual", "2 up_to_date 0")
   })
@@ -763,7 +780,7 @@ test "a rollout that's under way goes live for a client who switches to automati
       _ = set_upgrades(acme, "automatic")
     })
 
-    expect settled(acme) == "3 2 automatic"
+    expect after_rollout(acme) == "3 2 automatic"
   })
 }
 
@@ -788,7 +805,7 @@ test "a client's history shows each version and what it changed, to them alone" 
     (vendor, acme) = vendor_and_acme()
     wait(1m)
     _ = publish(vendor, with_tax)
-    expect settled(acme) == "3 2 automatic"
+    expect after_rollout(acme) == "3 2 automatic"
     expect customize(acme, with_both, ["gone"]).status() == 422
     expect versions_of(acme) == ["3 2 auto_upgraded", "2 1 edited", "1 1 started"]
 
@@ -808,8 +825,7 @@ test "a client's history shows each version and what it changed, to them alone" 
     expect acme.get("/workflow/versions").json_at("versions.1.saved_at")
       == second.json_at("saved_at")
 
-    bolt = sign_up("bolt")
-    _ = bolt.post("/workflow", "")
+    bolt = new_client("bolt")
     expect versions_of(bolt) == ["1 2 started"] and version_of(bolt, 2).status() == 404
     expect vendor.get("/workflow/versions").status() == 404
   })
@@ -819,7 +835,7 @@ test "a client's history shows each version and what it changed, to them alone" 
 fn acme_with_long_history() -> TestClient {
   (vendor, acme) = vendor_and_acme()
   _ = publish(vendor, with_tax)
-  expect settled(acme) == "3 2 automatic"
+  expect after_rollout(acme) == "3 2 automatic"
   for number in 4..=22 {
     _ = customize(acme, with_edits(with_both, ["tax: => tax=Tax{number}:"]))
   }
@@ -854,7 +870,7 @@ test "a client undoes an upgrade, which stays undone until they undo that" with 
   with_server(() => {
     (vendor, acme) = vendor_and_acme()
     _ = publish(vendor, with_tax)
-    expect settled(acme) == "3 2 automatic"
+    expect after_rollout(acme) == "3 2 automatic"
 
     reply = restore(acme, 2, 3)
     expect summary(reply) == "4 1 manual" and reply.json_at("mandatory") == `["fraud"]`
@@ -865,12 +881,12 @@ test "a client undoes an upgrade, which stays undone until they undo that" with 
     expect acme.get("/workflow/customizations").json_at("changes")
       == `[{"kind":"step_inserted","steps":["fraud"],`
         + `"along":{"kind":"transition","from":"pay","label":"paid"},"before":"ship"}]`
-    expect settled(acme) == "4 1 manual" and seen_by(vendor) == "1 ready 0"
+    expect after_rollout(acme) == "4 1 manual" and seen_by(vendor) == "1 ready 0"
 
     _ = publish(vendor, with_dispatch)
     kill()
     start([])
-    expect settled(acme) == "4 1 manual"
+    expect after_rollout(acme) == "4 1 manual"
     expect summary(restore(acme, 3, 4)) == "5 2 manual" and has_diagram(acme, with_both)
     expect summary(upgrade(acme, 3, 5), "workflow.") == "6 3 manual"
     expect version_of(acme, 6).json_at("changes")
@@ -882,10 +898,10 @@ test "a restore that drops a mark lets an automatic upgrade through" with scenar
   with_server(() => {
     (vendor, acme) = vendor_and_acme()
     _ = publish(vendor, with_express)
-    expect settled(acme) == "2 1 automatic"
+    expect after_rollout(acme) == "2 1 automatic"
     reply = restore(acme, 1, 2)
     expect summary(reply) == "3 1 automatic" and reply.json_at("mandatory") == "[]"
-    expect settled(acme) == "4 2 automatic" and versions_of(acme)[0] == "4 2 auto_upgraded"
+    expect after_rollout(acme) == "4 2 automatic" and versions_of(acme)[0] == "4 2 auto_upgraded"
     expect has_diagram(acme, with_express)
   })
 }
@@ -894,13 +910,13 @@ test "a restore races with its repeat and a rollout, and only one of them is sav
   with_server(() => {
     (vendor, acme) = vendor_and_acme()
     _ = publish(vendor, with_tax)
-    expect settled(acme) == "3 2 automatic"
+    expect after_rollout(acme) == "3 2 automatic"
     statuses = simulate(only: [], () => {
       _ = publish(vendor, with_dispatch)
       tasks.map_index(2, _ => restore(acme, 2, 3).status())
     })
 
-    expect (statuses.sorted(), settled(acme), seen_by(vendor)) is (
+    expect (statuses.sorted(), after_rollout(acme), seen_by(vendor)) is (
       [200, 409],
       "4 1 manual",
       "1 ready 0",
@@ -912,11 +928,11 @@ test "whatever fails, a restore is saved once, along with its setting" with scen
   with_server(() => {
     (vendor, acme) = vendor_and_acme()
     _ = publish(vendor, with_tax)
-    expect settled(acme) == "3 2 automatic"
+    expect after_rollout(acme) == "3 2 automatic"
     reply = simulate(() => restore(acme, 2, 3))
     repeat = restore(acme, 2, 3)
     if reply.end is :status(200) { expect repeat.status() == 409 }
-    expect settled(acme) == "4 1 manual" and has_diagram(acme, with_fraud)
+    expect after_rollout(acme) == "4 1 manual" and has_diagram(acme, with_fraud)
     expect versions_of(acme) == ["4 1 restored", "3 2 auto_upgraded", "2 1 edited", "1 1 started"]
   })
 }
@@ -990,7 +1006,7 @@ test "pinning and unpinning answer with the history, and change nothing else" wi
 
     unpinned = unpin(acme, 2)
     expect unpinned.status() == 200 and numbers_in(unpinned) == [2, 1] and pinned_in(unpinned) == []
-    expect settled(acme) == "2 1 automatic" and acme.get("/workflow").body == workflow
+    expect after_rollout(acme) == "2 1 automatic" and acme.get("/workflow").body == workflow
   })
 }
 
@@ -1021,14 +1037,12 @@ test "each account has its own pins, and a new one under the same name has none"
   with_server(() => {
     (_, acme) = vendor_and_acme()
     _ = pin(acme, 2)
-    bolt = sign_up("bolt")
-    _ = bolt.post("/workflow", "")
+    bolt = new_client("bolt")
     expect pin(bolt, 2).status() == 404 and unpin(bolt, 2).status() == 404
     expect pinned_in(pin(bolt, 1)) == [1] and pins_of(acme) == [2]
 
     expect acme.delete("/me").status() == 204
-    newcomer = sign_up("acme")
-    _ = newcomer.post("/workflow", "")
+    newcomer = new_client("acme")
     expect versions_of(newcomer) == ["1 1 started"] and pins_of(newcomer) == []
     expect pins_of(bolt) == [1]
   })
@@ -1063,7 +1077,7 @@ test "an old pinned version is read and restored, until it's unpinned" with scen
     signed_off = version_of(acme, 2)
     _ = pin(acme, 2)
     _ = publish(vendor, with_tax)
-    expect settled(acme) == "3 2 automatic"
+    expect after_rollout(acme) == "3 2 automatic"
     edit_until(acme, 25)
     expect version_of(acme, 2).body == signed_off.body and signed_off.int_at("changes.size") == 1
     expect version_of(acme, 1).status() == 404 and restore(acme, 1, 25).status() == 404
@@ -1071,7 +1085,7 @@ test "an old pinned version is read and restored, until it's unpinned" with scen
     restored = restore(acme, 2, 25)
     expect summary(restored) == "26 1 manual" and restored.json_at("mandatory") == `["fraud"]`
     expect restored.json_at("diagram") == signed_off.json_at("diagram")
-    expect settled(acme) == "26 1 manual" and pins_of(acme) == [2]
+    expect after_rollout(acme) == "26 1 manual" and pins_of(acme) == [2]
     expect numbers_in(acme.get("/workflow/versions")) == down_from(26, 7) + [2]
 
     unpinned = unpin(acme, 2)
@@ -1127,7 +1141,7 @@ test "a pin races with the upgrade that would drop its version, and holds if it'
       pin(acme, 2).status()
     })
 
-    expect settled(acme) == "22 2 automatic"
+    expect after_rollout(acme) == "22 2 automatic"
     expect (status, pins_of(acme), version_of(acme, 2).body == signed_off) is (200, [2], true)
       | (404, [], false)
   })
@@ -1223,7 +1237,7 @@ fn Model.act(edit self, action: Action, vendor: TestClient, client: TestClient) 
     }
     :upgrade(is_to_latest) => {
       revision = if is_to_latest { @latest } else { min(current.revision + 1, @latest) }
-      body = json.object().put("revision", revision).put("version", version).finish()
+      body = upgrade_body(revision, version)
       status = client.post("/workflow/upgrade", body).status()
       expect status
         == if revision == current.revision or @can_upgrade_to(revision) { 200 } else { 409 }
@@ -1282,13 +1296,11 @@ test "the server agrees with a plain list of versions" (actions: Actions) with s
   set_time_limit(5m)
   with_server(() => {
     var model = Model {}, first_replies = Map<Int, Text>()
-    (vendor, acme) = (log_in("vendor"), sign_up("acme"))
-    _ = publish(vendor, model.current().diagram())
-    _ = acme.post("/workflow", "")
+    (vendor, acme) = (vendor_with(model.current().diagram()), new_client("acme"))
     for action in actions + [:repeat_all] {
       model.act(action, vendor, acme)
       (version, mode) = (model.versions.size, if model.is_manual { "manual" } else { "automatic" })
-      expect settled(acme) == "{version} {model.current().revision} {mode}"
+      expect after_rollout(acme) == "{version} {model.current().revision} {mode}"
       expect has_diagram(acme, model.current().diagram())
         and seen_by(vendor) == model.vendors_view()
 
@@ -1311,13 +1323,9 @@ test "the server agrees with a plain list of versions" (actions: Actions) with s
 }
 
 fn set_up_customer(name: Str) -> Customer {
-  (owner, spare, vendor) = (sign_up(name), log_in(name), log_in("vendor"))
-  _ = publish(vendor, standard)
-  _ = owner.post("/workflow", "")
-  _ = customize(owner, standard_with(["paid>pack => paid>{name}", "{name}: ok>pack"]), [
-    name,
-    "pay",
-  ])
+  vendor = vendor_with(standard)
+  own = standard_with(["paid>pack => paid>{name}", "{name}: ok>pack"])
+  (owner, spare) = (client_with(name, own, [name, "pay"]), log_in(name))
   _ = restore(owner, 2, 2)
   _ = pin(owner, 1)
   _ = unpin(owner, 1)
@@ -1341,10 +1349,10 @@ test "each route keeps clients apart" with scenarios {
 test "nobody else can tell what a client's diagram and marks are" with scenarios {
   set_time_limit(5m)
   two_worlds.run(with_server, worlds => {
-    (ann, bo) = (client_with("ann", [own_name]), client_with("bo", [own_name]))
-    vendor = log_in("vendor")
-    _ = publish(vendor, standard_with([rename_pack]))
-    wait(1m)
+    vendor = vendor_with(standard)
+    (ann, bo) =
+      (client_with("ann", standard_with([own_name])), client_with("bo", standard_with([own_name])))
+    roll_out(vendor, standard_with([rename_pack]))
 
     plain = edit_body(2, standard_with(["pack: => pack=Crate:"]), [])
     marked = edit_body(2, with_edits(audited(), [own_name]), ["audit"])
@@ -1357,7 +1365,7 @@ test "nobody else can tell what a client's diagram and marks are" with scenarios
 
     expect reply.status() == 200
     wait(1m)
-    expect choose(bo, 2, 2, "name:pack", "client").text_at("status") == "upgraded"
+    expect upgrade(bo, 2, 2, [("name:pack", "client")]).text_at("status") == "upgraded"
   })
 }
 
@@ -1389,6 +1397,6 @@ test "a deleted vendor's account is replaced under a name that hasn't been used"
     kill()
     start(["VENDOR_NAME=maker", "VENDOR_PASSWORD=maker password"])
     expect publish(log_in("maker"), with_tax).int_at("revision") == 2
-    expect settled(acme) == "3 2 automatic"
+    expect after_rollout(acme) == "3 2 automatic"
   })
 }
