@@ -1,7 +1,7 @@
 import random
 import ./merge { Sides }
 import ./random_edits { any_standard, edited, pick }
-import ./sketches { link, sketch, standard, standard_with }
+import ./sketches { link, name_wrap, sketch, standard, standard_with, without_pack }
 
 fn changes_after(edits: [Str]) -> List<Change> {
   between(sketch(standard), sketch(standard_with(edits)))
@@ -10,7 +10,7 @@ fn changes_after(edits: [Str]) -> List<Change> {
 expect changes_after([]).is_empty()
 
 test "steps that are inserted along a transition" {
-  changes = changes_after(["paid>pack => paid>a", "a: ok>b bad>canceled", "b: ok>pack redo>a"])
+  changes = changes_after(["paid>pack => paid>a", "a: ok>b bad>cancelled", "b: ok>pack redo>a"])
   along = link("pay", "paid")
   expect changes == [:step_inserted(Insertion { steps: ["a", "b"], along, before: "pack" })]
 }
@@ -35,13 +35,13 @@ test "a new transition that skips steps is a bypass" {
 
 test "a step that's cut out is bypassed and removed" {
   bypass = Bypass { link: link("pay", "paid"), to: "ship", skips: ["pack"] }
-  changes = changes_after(["paid>pack => paid>ship", "pack: packed>ship; => "])
+  changes = changes_after(without_pack)
   expect changes == [:bypass(bypass), :step_removed(OfStep { step: "pack" })]
 }
 
 test "a renamed step" {
   rename = Rename { step: "pack", old_name: "pack", new_name: "Wrap" }
-  expect changes_after(["pack: => pack=Wrap:"]) == [:step_renamed(rename)]
+  expect changes_after([name_wrap]) == [:step_renamed(rename)]
 }
 
 test "a relabeled transition, with or without a step along it" {
@@ -62,7 +62,7 @@ test "a transition that's split in two isn't relabeled" {
 }
 
 test "a redirected transition, a new branch and a former ending" {
-  changes = changes_after(["failed>canceled => failed>pay", "done. => done: return>back", "back."])
+  changes = changes_after(["failed>cancelled => failed>pay", "done. => done: return>back", "back."])
   expect changes == [
     :redirected(OfLink { link: link("pay", "failed"), to: "pay" }),
     :transition_added(OfLink { link: link("done", "return"), to: "back" }),

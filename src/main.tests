@@ -10,7 +10,8 @@ import server/scenarios {
 import server/two_worlds
 import ./diagram { Diagram }
 import ./sketches {
-  approval, orders, revising, sketch, small_revisions, standard, standard_with, with_edits,
+  approval, audit, audit_then_tax, express, name_box, name_wrap, orders, revising, sketch,
+  small_revisions, standard, standard_with, tax, with_edits,
 }
 
 fn with_server(scenario: fn()) {
@@ -106,8 +107,6 @@ fn has_diagram(client: TestClient, diagram: Str) -> Bool {
   json.decode<Diagram>(client.get("/workflow").json_at("diagram")) == sketch(diagram)
 }
 
-fn audited() -> Text { standard_with(["paid>pack => paid>audit", "audit: ok>pack"]) }
-
 test "a client starts from the latest standard, and their edit outlasts a crash" with scenarios {
   with_server(() => {
     (vendor, ann) = (log_in("vendor"), sign_up("ann"))
@@ -116,12 +115,13 @@ test "a client starts from the latest standard, and their edit outlasts a crash"
     _ = publish(vendor, standard)
     expect ann.get("/workflow").status() == 404
     expect ann.post("/workflow", "").int_at("revision") == 2
-    expect customize(ann, audited(), ["audit"]).int_at("version") == 2
+    expect customize(ann, standard_with(audit), ["audit"]).int_at("version") == 2
     expect ann.post("/workflow", "").text_at("error") == "already_started"
 
     kill()
     start([])
-    expect has_diagram(ann, audited()) and ann.get("/workflow").text_at("mandatory.0") == "audit"
+    expect has_diagram(ann, standard_with(audit))
+      and ann.get("/workflow").text_at("mandatory.0") == "audit"
     expect ann.get("/workflow/customizations").text_at("changes.0.steps.0") == "audit"
   })
 }
@@ -151,10 +151,6 @@ test "of two edits to the same version, only one is saved" with scenarios {
     expect has_diagram(ann, if statuses[0] == 200 { "step0." } else { "step1." })
   })
 }
-
-const rename_pack = "pack: => pack=Wrap:"
-const own_name = "pack: => pack=Box:"
-const express = "failed>canceled => failed>canceled express>ship"
 
 // The vendor, once they've published this as revision 1.
 fn vendor_with(diagram: Str) -> TestClient {
@@ -222,19 +218,19 @@ test "a client keeps their diagram until they settle a dispute, and a repeat cha
     with scenarios {
   with_server(() => {
     vendor = vendor_with(standard)
-    ann = client_with("ann", standard_with([own_name]))
+    ann = client_with("ann", standard_with([name_box]))
     expect ann.get("/workflow/upgrade").text_at("status") == "up_to_date"
-    _ = publish(vendor, standard_with([rename_pack, express]))
+    _ = publish(vendor, standard_with([name_wrap, express]))
 
     preview = ann.get("/workflow/upgrade")
     expect preview.text_at("status") == "conflicts" and preview.int_at("vendor_changes.size") == 2
     expect preview.text_at("disputes.0.id") == "name:pack"
     refused = upgrade(ann, 2, 2, [("name:ship", "client")])
     expect refused.status() == 409 and refused.json_at("disputes") == preview.json_at("disputes")
-    expect has_diagram(ann, standard_with([own_name]))
+    expect has_diagram(ann, standard_with([name_box]))
 
     expect upgrade(ann, 2, 2, [("name:pack", "client")]).text_at("status") == "upgraded"
-    expect has_diagram(ann, standard_with([own_name, express]))
+    expect has_diagram(ann, standard_with([name_box, express]))
     upgraded = ann.get("/workflow").body
     for revision in [2, 1] {
       expect upgrade(ann, revision, 2, [("name:pack", "vendor")]).text_at("status")
@@ -246,21 +242,18 @@ test "a client keeps their diagram until they settle a dispute, and a repeat cha
 
 test "a client settles a way around their mandatory step by correcting the draft" with scenarios {
   with_server(() => {
-    audit = ["paid>pack => paid>audit", "audit: ok>pack"]
     vendor = vendor_with(standard)
-    ann = client_with("ann", audited(), ["audit"])
-    _ = publish(vendor, standard_with([rename_pack, express]))
+    ann = client_with("ann", standard_with(audit), ["audit"])
+    _ = publish(vendor, standard_with([name_wrap, express]))
     expect ann.get("/workflow/upgrade").json_at("problems")
       == `[{"kind":"mandatory_bypassed","step":"audit","path":["pay","ship"]}]`
 
-    expect upgrade(ann, 2, 2, diagram: standard_with(audit[..] + [express])).text_at("error")
-      == "conflicts"
-    expect upgrade(ann, 2, 2, diagram: standard_with(audit[..] + ["stray."]))
-        .text_at("problems.0.kind")
-      == "unreachable"
-    expect has_diagram(ann, audited())
+    (bypassed, broken) = (standard_with(audit + [express]), standard_with(audit + ["stray."]))
+    expect upgrade(ann, 2, 2, diagram: bypassed).text_at("error") == "conflicts"
+    expect upgrade(ann, 2, 2, diagram: broken).text_at("problems.0.kind") == "unreachable"
+    expect has_diagram(ann, standard_with(audit))
 
-    corrected = standard_with(audit[..] + [rename_pack])
+    corrected = standard_with(audit + [name_wrap])
     expect upgrade(ann, 2, 2, diagram: corrected).text_at("workflow.mandatory.0") == "audit"
     expect has_diagram(ann, corrected)
   })
@@ -270,8 +263,8 @@ test "a settlement is refused for an old version, an unknown revision or two kin
     with scenarios {
   with_server(() => {
     vendor = vendor_with(standard)
-    ann = client_with("ann", standard_with([own_name]))
-    _ = publish(vendor, standard_with([rename_pack]))
+    ann = client_with("ann", standard_with([name_box]))
+    _ = publish(vendor, standard_with([name_wrap]))
     expect upgrade(ann, 2, 1, [("name:pack", "client")]).text_at("error") == "stale_version"
     expect upgrade(ann, each(0, 3), 2, [("name:pack", "client")]).status() == 404
     both = `{"revision":2,"version":2,"choices":{"a":"client"},"diagram":{"start":"a","steps":{}}}`
@@ -283,8 +276,8 @@ test "a settlement is refused for an old version, an unknown revision or two kin
 test "two settlements at once upgrade a workflow once" with scenarios {
   with_server(() => {
     vendor = vendor_with(standard)
-    ann = client_with("ann", standard_with([own_name]))
-    _ = publish(vendor, standard_with([rename_pack]))
+    ann = client_with("ann", standard_with([name_box]))
+    _ = publish(vendor, standard_with([name_wrap]))
     statuses = simulate(only: [], () => {
       tasks.map_index(
         2,
@@ -294,7 +287,7 @@ test "two settlements at once upgrade a workflow once" with scenarios {
 
     expect statuses.sorted() == ["already_applied", "upgraded"]
     expect has_diagram(ann, standard_with([
-      if statuses[0] == "upgraded" { rename_pack } else { own_name },
+      if statuses[0] == "upgraded" { name_wrap } else { name_box },
     ]))
     expect ann.get("/workflow").int_at("version") == 3
   })
@@ -337,21 +330,16 @@ test "a revision goes live for each client whose merge is clean, and waits for t
     with scenarios {
   with_server(() => {
     vendor = vendor_with(standard)
-    ann = client_with("ann", audited(), ["audit"])
-    (bo, cy) = (client_with("bo", standard_with([own_name])), client_with("cy", standard))
-    revised = standard_with([rename_pack, "paid>pack => paid>tax", "tax: ok>pack"])
+    ann = client_with("ann", standard_with(audit), ["audit"])
+    (bo, cy) = (client_with("bo", standard_with([name_box])), client_with("cy", standard))
+    revised = standard_with(tax + [name_wrap])
     _ = publish(vendor, revised)
 
     expect reaches_revision(ann, 2) and reaches_revision(cy, 2) and has_diagram(cy, revised)
-    expect has_diagram(ann, standard_with([
-      rename_pack,
-      "paid>pack => paid>audit",
-      "audit: ok>tax",
-      "tax: ok>pack",
-    ]))
+    expect has_diagram(ann, standard_with(audit_then_tax + [name_wrap]))
     wait(1h)
     expect bo.get("/workflow").int_at("revision") == 1
-      and has_diagram(bo, standard_with([own_name]))
+      and has_diagram(bo, standard_with([name_box]))
   })
 }
 
@@ -364,8 +352,8 @@ test "an edit or a later revision that clears the conflicts lets the upgrade thr
     expect customize(ann, standard, []).int_at("revision") == 1
     expect reaches_revision(ann, 2) and has_diagram(ann, standard_with([express]))
 
-    _ = publish(vendor, standard_with([rename_pack]))
-    expect reaches_revision(bo, 3) and has_diagram(bo, standard_with([rename_pack]))
+    _ = publish(vendor, standard_with([name_wrap]))
+    expect reaches_revision(bo, 3) and has_diagram(bo, standard_with([name_wrap]))
   })
 }
 
@@ -390,7 +378,7 @@ test "a shortcut waits until a client with an exemption reroutes it, or draws it
   })
 }
 
-test "a way for canceled orders to ship waits until the client sends it through their approval"
+test "a way for cancelled orders to ship waits until the client sends it through their approval"
     with scenarios {
   with_server(() => {
     (vendor, own) = (vendor_with(orders), with_edits(orders, approval))
@@ -569,11 +557,11 @@ test "a label that's turned down doesn't arrive as a second transition" with sce
 test "settling an older revision goes on to the latest" with scenarios {
   with_server(() => {
     vendor = vendor_with(standard)
-    ann = client_with("ann", standard_with([own_name]))
-    _ = publish(vendor, standard_with([rename_pack]))
-    roll_out(vendor, standard_with([rename_pack, express]))
+    ann = client_with("ann", standard_with([name_box]))
+    _ = publish(vendor, standard_with([name_wrap]))
+    roll_out(vendor, standard_with([name_wrap, express]))
     expect upgrade(ann, 2, 2, [("name:pack", "client")]).text_at("status") == "upgraded"
-    expect reaches_revision(ann, 3) and has_diagram(ann, standard_with([own_name, express]))
+    expect reaches_revision(ann, 3) and has_diagram(ann, standard_with([name_box, express]))
   })
 }
 
@@ -583,25 +571,25 @@ test "a rollout loses no edit or revision that comes at the same time" with scen
     ann = client_with("ann", standard)
     renamed_ship = "ship: => ship=Send:"
     statuses = simulate(only: [], () => {
-      _ = publish(vendor, standard_with([rename_pack]))
+      _ = publish(vendor, standard_with([name_wrap]))
       tasks.map_index(2, i => if i == 0 {
         ann.put("/workflow", edit_body(2, standard_with([renamed_ship]), [])).status()
       } else {
-        publish(vendor, standard_with([rename_pack, express])).status()
+        publish(vendor, standard_with([name_wrap, express])).status()
       })
     })
 
     expect statuses[0] is 200 | 409 and reaches_revision(ann, 3)
     own_edit: List<Str> = if statuses[0] == 200 { [renamed_ship] } else { [] }
-    expect has_diagram(ann, standard_with(own_edit + [rename_pack, express]))
+    expect has_diagram(ann, standard_with(own_edit + [name_wrap, express]))
   })
 }
 
 test "whatever fails, a published revision is merged exactly once" with scenarios {
   with_server(() => {
     vendor = vendor_with(standard)
-    ann = client_with("ann", audited(), ["audit"])
-    revised = standard_with(["paid>pack => paid>tax", "tax: ok>pack"])
+    ann = client_with("ann", standard_with(audit), ["audit"])
+    revised = standard_with(tax)
     reply = simulate(() => {
       sent = publish(vendor, revised)
       wait(5s)
@@ -612,19 +600,15 @@ test "whatever fails, a published revision is merged exactly once" with scenario
     expect reaches_revision(ann, 2)
     wait(1h)
     expect ann.get("/workflow").int_at("version") == 3
-    expect has_diagram(ann, standard_with([
-      "paid>pack => paid>audit",
-      "audit: ok>tax",
-      "tax: ok>pack",
-    ]))
+    expect has_diagram(ann, standard_with(audit_then_tax))
   })
 }
 
 test "the vendor sees who is held up, and nothing of their diagrams" with scenarios {
   with_server(() => {
     vendor = vendor_with(standard)
-    (ann, _) = (client_with("ann", standard_with([own_name])), client_with("bo", standard))
-    roll_out(vendor, standard_with([rename_pack]))
+    (ann, _) = (client_with("ann", standard_with([name_box])), client_with("bo", standard))
+    roll_out(vendor, standard_with([name_wrap]))
     first = vendor.get("/clients?limit=1")
     second = vendor.get("/clients?limit=1&from={first.text_at("next")}")
     rows = [first, second][..].map(page => {
@@ -1351,11 +1335,11 @@ test "nobody else can tell what a client's diagram and marks are" with scenarios
   two_worlds.run(with_server, worlds => {
     vendor = vendor_with(standard)
     (ann, bo) =
-      (client_with("ann", standard_with([own_name])), client_with("bo", standard_with([own_name])))
-    roll_out(vendor, standard_with([rename_pack]))
+      (client_with("ann", standard_with([name_box])), client_with("bo", standard_with([name_box])))
+    roll_out(vendor, standard_with([name_wrap]))
 
     plain = edit_body(2, standard_with(["pack: => pack=Crate:"]), [])
-    marked = edit_body(2, with_edits(audited(), [own_name]), ["audit"])
+    marked = edit_body(2, standard_with(audit + [name_box]), ["audit"])
     reply = worlds.secretly_either(
       owner: ann,
       outsiders: [bo, vendor, anonymous()],

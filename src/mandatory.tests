@@ -13,15 +13,18 @@ fn way(was: Str, now: Str, step: StepId) -> Text {
 
 fn way_around_pack(edits: [Str]) -> Text { way(standard, standard_with(edits), "pack") }
 
-// An order could always be canceled without it.
+// An order could always be cancelled without it.
 expect way_around_pack([]) == ""
-expect way_around_pack(["failed>canceled => failed>retry", "retry: again>pay quit>canceled"]) == ""
+
+expect way_around_pack(["failed>cancelled => failed>retry", "retry: again>pay quit>cancelled"])
+  == ""
+
 expect way_around_pack(["sent>done => sent>done lost>refunded", "refunded."]) == ""
 
 expect way_around_pack(["paid>pack => paid>pack digital>done"]) == "pay done"
 expect way_around_pack(["paid>pack => paid>a", "a: ok>pack skip>ship"]) == "pay a ship"
 expect way_around_pack(["pay: => a: ok>pay rush>ship; pay:"]) == "a ship"
-expect way_around_pack(["canceled. => canceled: reopen>ship"]) == "pay canceled ship"
+expect way_around_pack(["cancelled. => cancelled: reopen>ship"]) == "pay cancelled ship"
 
 test "a new ending that's reached without the step is a way around it" {
   expect way_around_pack(["paid>pack => paid>pack digital>sent", "sent."]) == "pay sent"

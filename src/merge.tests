@@ -1,7 +1,10 @@
 import random
 import ./random_edits { Move, any_standard, cut_out, edited, pick }
 import ./soundness
-import ./sketches { sketch, standard, standard_with, with_edits }
+import ./sketches {
+  audit_then_tax, name_box, name_wrap, sketch, standard, standard_with, tax, with_edits,
+  without_pack,
+}
 
 fn draft_of(vendor: [Str], client: [Str], choices: Choices = Map()) -> Draft {
   sides = Sides {
@@ -24,16 +27,14 @@ fn expect_dispute(id: Str, vendor: [Str], client: [Str]) {
   expect draft_of(vendor, client, Map.of_pairs([(id, Side.vendor)])) == clean(vendor)
 }
 
-const without_pack: [Str] = ["paid>pack => paid>ship", "pack: packed>ship; => "]
-
 test "changes to different things are all kept" {
-  vendor = ["pack: => pack=Wrap:", "sent>done => sent>bill", "bill: ok>done"]
-  client = ["packed>ship => packed>weigh lost>canceled", "weigh: ok>ship"]
+  vendor = [name_wrap, "sent>done => sent>bill", "bill: ok>done"]
+  client = ["packed>ship => packed>weigh lost>cancelled", "weigh: ok>ship"]
   expect draft_of(vendor, client) == clean(vendor[..] + client)
 }
 
 test "a change that both made is made once" {
-  edits = ["pack: => pack=Wrap:", "sent>done => sent>bill", "bill: ok>done"]
+  edits = [name_wrap, "sent>done => sent>bill", "bill: ok>done"]
   expect draft_of(edits, edits) == clean(edits)
 }
 
@@ -44,7 +45,7 @@ test "a step that either removed stays removed" {
 }
 
 test "two names for a step" {
-  (vendor, client) = (["pack: => pack=Wrap:"], ["pack: => pack=Box:"])
+  (vendor, client) = ([name_wrap], [name_box])
   expect_dispute("name:pack", vendor, client)
   expect draft_of(vendor, client).disputes[0].vendor == "named it Wrap"
 }
@@ -56,8 +57,8 @@ test "two targets for a transition, or for the start" {
 }
 
 test "a step that's inserted along a transition that the client removed" {
-  vendor = ["failed>canceled => failed>notify", "notify: ok>canceled"]
-  expect_dispute("transition:pay:failed", vendor, ["failed>canceled => "])
+  vendor = ["failed>cancelled => failed>notify", "notify: ok>cancelled"]
+  expect_dispute("transition:pay:failed", vendor, ["failed>cancelled => "])
 }
 
 test "two different steps with one id" {
@@ -80,10 +81,10 @@ const paid_check: [Str] = ["paid>pack => paid>check", "check: ok>pack"]
 
 test "no choice settles two steps with one id that differ in their ways in and their ways on" {
   other: List<Str> = each(
-    ["failed>canceled => failed>check", "check: ok>canceled"],
-    ["failed>canceled => failed>check", "check: ok>canceled paid>pack"],
-    [paid_check[0], "failed>canceled => failed>check", "check: ok>pack bad>canceled"],
-    ["paid>pack => paid>vet", "vet: ok>pack bad>check", "check: ok>canceled"],
+    ["failed>cancelled => failed>check", "check: ok>cancelled"],
+    ["failed>cancelled => failed>check", "check: ok>cancelled paid>pack"],
+    [paid_check[0], "failed>cancelled => failed>check", "check: ok>pack bad>cancelled"],
+    ["paid>pack => paid>vet", "vet: ok>pack bad>check", "check: ok>cancelled"],
   )
 
   expect needs_another_id(paid_check, other)
@@ -91,20 +92,20 @@ test "no choice settles two steps with one id that differ in their ways in and t
 
 test "a label or a new step that both sides have doesn't make two transitions the same" {
   (paid, failed): (List<Str>, List<Str>) = each(
-    (["paid>pack => new>check"], ["failed>canceled => new>check"]),
+    (["paid>pack => new>check"], ["failed>cancelled => new>check"]),
     (
       ["paid>pack => paid>log", "log: ok>check"],
-      ["failed>canceled => failed>log", "log: ok>check"],
+      ["failed>cancelled => failed>log", "log: ok>check"],
     ),
   )
 
-  expect needs_another_id(paid + ["check: ok>pack"], failed + ["check: ok>canceled"])
+  expect needs_another_id(paid + ["check: ok>pack"], failed + ["check: ok>cancelled"])
 }
 
 test "two steps are on the same transition despite a new label, a step ahead or a retry" {
   other: List<Str> = each(
-    ["paid>pack => settled>check", "check: ok>pack bad>canceled"],
-    ["paid>pack => paid>vet", "vet: ok>check bad>canceled", "check: ok>pack bad>canceled"],
+    ["paid>pack => settled>check", "check: ok>pack bad>cancelled"],
+    ["paid>pack => paid>vet", "vet: ok>check bad>cancelled", "check: ok>pack bad>cancelled"],
     [paid_check[0], "check: ok>pack bad>fix", "fix: done>check"],
   )
 
@@ -112,8 +113,8 @@ test "two steps are on the same transition despite a new label, a step ahead or 
 }
 
 test "a step that one removed and the other changed" {
-  expect_dispute("removal:pack", without_pack, ["pack: => pack=Box:"])
-  expect_dispute("removal:pack", ["pack: => pack=Box:"], without_pack)
+  expect_dispute("removal:pack", without_pack, [name_box])
+  expect_dispute("removal:pack", [name_box], without_pack)
 }
 
 test "the removal of a mandatory step is disputed" {
@@ -123,12 +124,11 @@ test "the removal of a mandatory step is disputed" {
   expect draft.diagram == base
 }
 
-const audit: [Str] = ["paid>pack => paid>audit", "audit: ok>pack bad>canceled"]
-const tax: [Str] = ["paid>pack => paid>tax", "tax: ok>pack"]
+const audit_or_cancel: [Str] = ["paid>pack => paid>audit", "audit: ok>pack bad>cancelled"]
 
 test "steps that both inserted along a transition are chained, with the client's first" {
-  chained = ["paid>pack => paid>audit", "audit: ok>tax bad>canceled", "tax: ok>pack"]
-  expect draft_of(tax, audit) == clean(chained)
+  chained = ["paid>pack => paid>audit", "audit: ok>tax bad>cancelled", "tax: ok>pack"]
+  expect draft_of(tax, audit_or_cancel) == clean(chained)
 }
 
 test "steps that both inserted at the start are chained" {
@@ -137,9 +137,9 @@ test "steps that both inserted at the start are chained" {
 }
 
 test "an inserted step stays on a transition that the other side pointed elsewhere" {
-  expected = clean(["paid>pack => paid>audit", "audit: ok>ship bad>canceled", without_pack[1]])
-  expect draft_of(without_pack, audit) == expected
-  expect draft_of(audit, without_pack) == expected
+  expected = clean(["paid>pack => paid>audit", "audit: ok>ship bad>cancelled", without_pack[1]])
+  expect draft_of(without_pack, audit_or_cancel) == expected
+  expect draft_of(audit_or_cancel, without_pack) == expected
 }
 
 test "a client's step that other transitions share goes second, so that those skip the vendor's" {
@@ -155,15 +155,14 @@ test "insertions that are both shared are disputed" {
 }
 
 test "a step that the other side already has along the transition isn't inserted again" {
-  both = ["paid>pack => paid>audit", "audit: ok>tax", "tax: ok>pack"]
-  expect draft_of(tax, both) == clean(both)
-  expect draft_of(both, tax) == clean(both)
+  expect draft_of(tax, audit_then_tax) == clean(audit_then_tax)
+  expect draft_of(audit_then_tax, tax) == clean(audit_then_tax)
 }
 
 test "a step stays on a transition that the other side relabeled" {
-  expected = clean(["paid>pack => settled>audit", audit[1]])
-  expect draft_of(["paid>pack => settled>pack"], audit) == expected
-  expect draft_of(audit, ["paid>pack => settled>pack"]) == expected
+  expected = clean(["paid>pack => settled>audit", audit_or_cancel[1]])
+  expect draft_of(["paid>pack => settled>pack"], audit_or_cancel) == expected
+  expect draft_of(audit_or_cancel, ["paid>pack => settled>pack"]) == expected
 }
 
 test "a step that's inserted under a new label is chained too" {
@@ -177,7 +176,7 @@ test "two labels for a transition" {
 
 // It may as well be a transition of that side's own, which the removal mustn't take with it.
 test "a new label for a transition that the other side removed" {
-  (removal, relabel) = (["failed>canceled => "], ["failed>canceled => declined>canceled"])
+  (removal, relabel) = (["failed>cancelled => "], ["failed>cancelled => declined>cancelled"])
   expect_dispute("label:pay:failed", removal, relabel)
   expect_dispute("label:pay:failed", relabel, removal)
 }
@@ -191,13 +190,14 @@ test "a transition whose new label is turned down keeps its old one" {
   (relabel, own) = (["paid>pack => ok>pack"], ["paid>pack => paid>pack ok>ship"])
   expect_dispute("transition:pay:ok", relabel, own)
   expect_dispute("transition:pay:ok", own, relabel)
-  expect_dispute("transition:pay:ok", relabel, ["failed>canceled => ok>canceled"])
+  expect_dispute("transition:pay:ok", relabel, ["failed>cancelled => ok>cancelled"])
 }
 
 test "a transition whose new label wins a clash gets the other side's changes" {
   (relabel, own) = (["paid>pack => ok>pack"], ["paid>audit => paid>audit ok>ship"])
   choice: Choices = Map.of_pairs([("transition:pay:ok", Side.vendor)])
-  expect draft_of(relabel, audit + own, choice) == clean(["paid>pack => ok>audit", audit[1]])
+  expect draft_of(relabel, audit_or_cancel + own, choice)
+    == clean(["paid>pack => ok>audit", audit_or_cancel[1]])
 }
 
 test "a dispute over such a transition's target goes by its old label" {
@@ -209,7 +209,7 @@ test "a dispute over such a transition's target goes by its old label" {
   choices: Choices =
     Map.of_pairs([("transition:pay:ok", Side.client), ("transition:pay:paid", Side.vendor)])
   expect draft_of(vendor, client, choices).diagram.steps["pay"].transitions
-    == sketch("pay: ok>ship failed>canceled").steps["pay"].transitions
+    == sketch("pay: ok>ship failed>cancelled").steps["pay"].transitions
 }
 
 const weigh: [Str] = ["packed>ship => packed>weigh", "weigh: ok>ship"]
@@ -221,9 +221,9 @@ test "a step that's inserted after one that the other side cut out takes its pla
 }
 
 test "steps on both sides of one that's cut out are joined up" {
-  expected = clean([audit[0], "audit: ok>weigh bad>canceled", without_pack[1], weigh[1]])
-  expect draft_of(without_pack, audit + weigh) == expected
-  expect draft_of(audit + weigh, without_pack) == expected
+  expected = clean([audit_or_cancel[0], "audit: ok>weigh bad>cancelled", without_pack[1], weigh[1]])
+  expect draft_of(without_pack, audit_or_cancel + weigh) == expected
+  expect draft_of(audit_or_cancel + weigh, without_pack) == expected
 }
 
 test "a disputed transition past a step that's cut out gets the steps that came after it" {
@@ -299,7 +299,7 @@ test "it's a dispute if only some of a transition's orders passed a step that's 
 }
 
 test "a step that's cut out is still disputed if it has other changes" {
-  expect_dispute("removal:pack", weigh + ["pack: => pack=Box:"], without_pack)
+  expect_dispute("removal:pack", weigh + [name_box], without_pack)
 }
 
 fn merged(base: Diagram, vendor: Diagram, client: Diagram, choices: Choices = Map()) -> Draft {

@@ -1,7 +1,7 @@
 import ./sketches { sketch, standard }
 
-expect reached(sketch(standard), "pay").keys() == ["pay", "pack", "canceled", "ship", "done"]
-expect reached(sketch(standard), "pay", "pack").keys() == ["pay", "canceled"]
+expect reached(sketch(standard), "pay").keys() == ["pay", "pack", "cancelled", "ship", "done"]
+expect reached(sketch(standard), "pay", "pack").keys() == ["pay", "cancelled"]
 expect reached(sketch(standard), "pay", "pay").is_empty()
 expect reached(sketch("a: on>b; b: back>a again>b"), "b").keys() == ["b", "a"]
 expect upstream_of(sketch(standard), "ship").keys() == ["ship", "pack", "pay"]

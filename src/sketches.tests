@@ -1,7 +1,7 @@
 // A short way to write diagrams in tests.
 import ./diagram { Diagram, Link, Step, StepId, Transition }
 
-// Reads lines such as "pay: paid>pack failed>canceled", with semicolons between them. The first
+// Reads lines such as "pay: paid>pack failed>cancelled", with semicolons between them. The first
 // step is the start, and one with a full stop in place of the colon is an ending. A step is named
 // after its id, unless it's written as "pay=Payment".
 pub fn sketch(text: Str) -> Diagram {
@@ -22,9 +22,20 @@ pub fn sketch(text: Str) -> Diagram {
 }
 
 pub const standard =
-  "pay: paid>pack failed>canceled; pack: packed>ship; ship: sent>done; done.; canceled."
+  "pay: paid>pack failed>cancelled; pack: packed>ship; ship: sent>done; done.; cancelled."
 
 pub fn standard_with(edits: [Str]) -> Text { with_edits(standard, edits) }
+
+// Edits to that standard, which several files use.
+pub const audit: [Str] = ["paid>pack => paid>audit", "audit: ok>pack"]
+pub const tax: [Str] = ["paid>pack => paid>tax", "tax: ok>pack"]
+pub const audit_then_tax: [Str] = ["paid>pack => paid>audit", "audit: ok>tax", "tax: ok>pack"]
+pub const without_pack: [Str] = ["paid>pack => paid>ship", "pack: packed>ship; => "]
+pub const express = "failed>cancelled => failed>cancelled express>ship"
+
+// These two are in dispute.
+pub const name_wrap = "pack: => pack=Wrap:"
+pub const name_box = "pack: => pack=Box:"
 
 // A standard with a credit check, and a client's edits to it: an approval that small orders skip.
 pub const orders = "recv: ok>credit cancel>cancelled; credit: pass>pick fail>cancelled; "

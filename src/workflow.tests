@@ -5,7 +5,8 @@ import ./paths { reached }
 import ./problems { AtStep, AtTransition, WayAround }
 import ./random_edits { Move, any_standard, edited, pick }
 import ./sketches {
-  approval, orders, revising, sketch, small_revisions, standard, standard_with, with_edits,
+  approval, audit, express, orders, revising, sketch, small_revisions, standard, standard_with,
+  with_edits, without_pack,
 }
 
 fn customized(edits: [Str], mandatory: [StepId] = []) -> Workflow {
@@ -27,9 +28,6 @@ fn problems_with(
   conflicts.problems
 }
 
-const audit: [Str] = ["paid>pack => paid>audit", "audit: ok>pack"]
-const express: [Str] = ["failed>canceled => failed>canceled express>ship"]
-
 test "a clean merge moves the workflow on, and keeps its marks" {
   upgrade = upgrade_by(["paid>pack => paid>tax", "tax: ok>pack exempt>ship"])
   :upgraded(next) =
@@ -41,16 +39,16 @@ test "a clean merge moves the workflow on, and keeps its marks" {
 
 test "a bypass is only a conflict if it goes around a mandatory step" {
   around: Problem = :mandatory_bypassed(WayAround { step: "audit", path: ["pay", "ship"] })
-  expect problems_with(customized(audit), express).is_empty()
-  expect problems_with(customized(audit, ["ship"]), express).is_empty()
-  expect problems_with(customized(audit, ["audit"]), express) == [around]
+  expect problems_with(customized(audit), [express]).is_empty()
+  expect problems_with(customized(audit, ["ship"]), [express]).is_empty()
+  expect problems_with(customized(audit, ["audit"]), [express]) == [around]
 
   // A correction by hand is held to the marks too.
-  corrected: Settlement = :corrected(sketch(standard_with(audit + express)))
-  expect problems_with(customized(audit, ["audit"]), express, corrected) == [around]
+  corrected: Settlement = :corrected(sketch(standard_with(audit + [express])))
+  expect problems_with(customized(audit, ["audit"]), [express], corrected) == [around]
 
   // The client may open that way themselves, and then the upgrade doesn't.
-  expect problems_with(customized(audit + express, ["audit"]), express).is_empty()
+  expect problems_with(customized(audit + [express], ["audit"]), [express]).is_empty()
 }
 
 // The path around `approve` that holds up the vendor's edits, or "" if they go live. Revision 1 is
@@ -225,9 +223,8 @@ test "an exemption doesn't excuse a new step that forks off the way into a loop"
 }
 
 test "choosing the vendor's side doesn't remove a mandatory step" {
-  vendor = ["paid>pack => paid>ship", "pack: packed>ship; => "]
   choice: Settlement = :choices(Map.of_pairs([("removal:pack", Side.vendor)]))
-  expect problems_with(customized([], ["pack"]), vendor, choice)
+  expect problems_with(customized([], ["pack"]), without_pack, choice)
     == [:mandatory_removed(AtStep { step: "pack" })]
 }
 
@@ -247,9 +244,9 @@ test "changes that are each sound may break a path together" {
 }
 
 test "a client's transition to a step that the vendor removed is flagged" {
-  vendor = ["failed>canceled => ", "; canceled. => "]
-  expect problems_with(customized(["sent>done => sent>done lost>canceled"]), vendor)
-    == [:missing_step(AtTransition { from: "ship", label: "lost", to: "canceled" })]
+  vendor = ["failed>cancelled => ", "; cancelled. => "]
+  expect problems_with(customized(["sent>done => sent>done lost>cancelled"]), vendor)
+    == [:missing_step(AtTransition { from: "ship", label: "lost", to: "cancelled" })]
 }
 
 fn steps_before(target: Str, prefix: Str, count: Int) -> Text {
@@ -450,7 +447,7 @@ test "steps that only lead on are never a way around, whatever the client has dr
 }
 
 test "an attempt is only for the workflow and the revisions that it was worked out from" {
-  (workflow, upgrade) = (customized(audit, ["audit"]), upgrade_by(express))
+  (workflow, upgrade) = (customized(audit, ["audit"]), upgrade_by([express]))
   attempt = Attempt(workflow, upgrade, :choices(Map()))
   expect attempt.is_for(workflow, upgrade)
 
