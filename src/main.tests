@@ -4,31 +4,28 @@ import tasks
 import time
 import server/access_test { Customer }
 import server/request_search
-import server/scenarios {
-  Reply, TestClient, anonymous, as_user, becomes_true, day, kill, start, wait,
-}
+import server/scenarios { Reply, TestClient, anonymous, becomes_true, day, kill, start, wait }
 import server/two_worlds
 import ./diagram { Diagram }
+import ./scenes/answers {
+  after_rollout, dispute_ids, down_from, fields_of, has_diagram, pinned_in, pins_of,
+  reaches_revision, seen_by, stored_bytes, stored_version_count, summary, versions_of,
+}
+import ./scenes/requests {
+  customize, edit_body, log_in, pin, publish, restore, set_upgrades, sign_up, unpin, upgrade,
+  upgrade_body, version_of,
+}
+import ./scenes/setup {
+  client_with, new_client, plain_order, roll_out, tax_change, vendor_and_acme, vendor_with,
+  with_both, with_dispatch, with_express, with_fraud, with_tax,
+}
 import ./sketches {
   approval, audit, audit_then_tax, express, name_box, name_wrap, orders, revising, sketch,
   small_revisions, standard, standard_with, tax, with_edits,
 }
 
-fn with_server(scenario: fn()) {
+pub fn with_server(scenario: fn()) {
   scenarios.run(main, settings: ["VENDOR_NAME=vendor", "VENDOR_PASSWORD=vendor password"], scenario)
-}
-
-fn sign_up(name: Str) -> TestClient {
-  as_user(name).with_login(anonymous().post("/join", "name={name}&password={name}+password", :form))
-}
-
-fn log_in(name: Str) -> TestClient {
-  as_user(name)
-    .with_login(anonymous().post("/login", "name={name}&password={name}+password", :form))
-}
-
-fn publish(vendor: TestClient, diagram: Str) -> Reply {
-  vendor.post("/revisions", json.object().put("diagram", sketch(diagram)).finish())
 }
 
 test "only the vendor publishes, and a repeated diagram adds no revision" with scenarios {
@@ -91,22 +88,6 @@ test "revisions that are published at once get their own numbers" with scenarios
   })
 }
 
-fn edit_body(version: Int, diagram: Str, mandatory: [Str]) -> Text {
-  json.object()
-    .put("version", version)
-    .put("diagram", sketch(diagram))
-    .put("mandatory", mandatory)
-    .finish()
-}
-
-fn customize(client: TestClient, diagram: Str, mandatory: [Str] = []) -> Reply {
-  client.put("/workflow", edit_body(client.get("/workflow").int_at("version"), diagram, mandatory))
-}
-
-fn has_diagram(client: TestClient, diagram: Str) -> Bool {
-  json.decode<Diagram>(client.get("/workflow").json_at("diagram")) == sketch(diagram)
-}
-
 test "a client starts from the latest standard, and their edit outlasts a crash" with scenarios {
   with_server(() => {
     (vendor, ann) = (log_in("vendor"), sign_up("ann"))
@@ -150,55 +131,6 @@ test "of two edits to the same version, only one is saved" with scenarios {
     expect statuses.sorted() == [200, 409]
     expect has_diagram(ann, if statuses[0] == 200 { "step0." } else { "step1." })
   })
-}
-
-// The vendor, once they've published this as revision 1.
-fn vendor_with(diagram: Str) -> TestClient {
-  vendor = log_in("vendor")
-  expect publish(vendor, diagram).int_at("revision") == 1
-  vendor
-}
-
-// A client at version 1, which is the latest revision as it is.
-fn new_client(name: Str) -> TestClient {
-  client = sign_up(name)
-  expect client.post("/workflow", "").status() == 201
-  client
-}
-
-// A new client who has made one edit, and so is at version 2.
-fn client_with(name: Str, diagram: Str, mandatory: [Str] = []) -> TestClient {
-  client = new_client(name)
-  expect customize(client, diagram, mandatory).int_at("version") == 2
-  client
-}
-
-// Publishes a new revision, and waits until it has been tried for every client.
-fn roll_out(vendor: TestClient, diagram: Str) {
-  expect publish(vendor, diagram).status() == 201
-  wait(1m)
-}
-
-type Choice = (Str, Str)  // a dispute's id, and the side that's chosen
-
-fn upgrade_body(revision: Int, version: Int, choices: [Choice] = [], diagram: Str? = none) -> Text {
-  var body = json.object().put("revision", revision).put("version", version)
-  if not choices.is_empty() {
-    body = body.put("choices", Map.of(choices, it => (Text(it.0), it.1)))
-  }
-
-  if diagram is some(corrected) { body = body.put("diagram", sketch(corrected)) }
-  body.finish()
-}
-
-fn upgrade(
-  client: TestClient,
-  revision: Int,
-  version: Int,
-  choices: [Choice] = [],
-  diagram: Str? = none,
-) -> Reply {
-  client.post("/workflow/upgrade", upgrade_body(revision, version, choices, diagram))
 }
 
 // The client is still at version 2 with their `own` diagram. Revision 2's one conflict is this path
@@ -293,8 +225,6 @@ test "two settlements at once upgrade a workflow once" with scenarios {
   })
 }
 
-fn stored_bytes(table: Str = "") -> Int { scenarios.stored_rows(table).sum(row => row.value.size) }
-
 // An edit or a restore does add a version to the history.
 fn bytes_besides_history() -> Int { stored_bytes() - stored_bytes("earlier_versions") }
 
@@ -320,10 +250,6 @@ test "a client's writes take no more room for having idempotency keys" with scen
 
     expect bytes_besides_history() == before
   })
-}
-
-fn reaches_revision(client: TestClient, revision: Int) -> Bool {
-  becomes_true(15m, () => client.get("/workflow").int_at("revision") == revision)
 }
 
 test "a revision goes live for each client whose merge is clean, and waits for the others"
@@ -393,10 +319,6 @@ test "a way for cancelled orders to ship waits until the client sends it through
     expect upgrade(ann, 2, 2, diagram: rerouted).text_at("status") == "upgraded"
     expect has_diagram(ann, rerouted)
   })
-}
-
-fn dispute_ids(reply: Reply) -> List<Text> {
-  List.filled_by(reply.int_at("disputes.size"), i => reply.text_at("disputes.{i}.id"))
 }
 
 const cheques =
@@ -625,19 +547,6 @@ test "the vendor sees who is held up, and nothing of their diagrams" with scenar
   })
 }
 
-const plain_order = "pay: paid>ship; ship."
-const with_fraud = "pay: paid>fraud; fraud: clear>ship; ship."
-const with_tax = "pay: paid>tax; tax: taxed>ship; ship."
-const with_express = "pay: paid>tax express>ship; tax: taxed>ship; ship."
-
-const tax_change = `[{"kind":"step_inserted","steps":["tax"],`
-  + `"along":{"kind":"transition","from":"fraud","label":"clear"},"before":"ship"}]`
-
-// Acme is at version 2 of revision 1, with a mandatory fraud check.
-fn vendor_and_acme() -> (TestClient, TestClient) {
-  (vendor_with(plain_order), client_with("acme", with_fraud, ["fraud"]))
-}
-
 test "a preview lists the changes from the client's own diagram to the draft" with scenarios {
   with_server(() => {
     (vendor, acme) = vendor_and_acme()
@@ -649,33 +558,6 @@ test "a preview lists the changes from the client's own diagram to the draft" wi
     expect preview.json_at("changes.0.skips") == `["fraud"]`
     expect "[{preview.json_at("changes.1")}]" == tax_change
   })
-}
-
-const with_dispatch = "pay: paid>tax; tax: taxed>ship; ship=Dispatch."
-const with_both = "pay: paid>fraud; fraud: clear>tax; tax: taxed>ship; ship."
-
-fn set_upgrades(client: TestClient, mode: Str) -> Reply {
-  client.put("/workflow/settings", json.object().put("upgrades", mode).finish())
-}
-
-fn fields_of(reply: Reply, prefix: Str, fields: [Str]) -> Text {
-  fields.map(field => reply.json_at("{prefix}{field}").replace(`"`, "")).join(" ")
-}
-
-// A workflow's version, revision and setting, such as "3 2 manual".
-fn summary(reply: Reply, prefix: Str = "") -> Text {
-  fields_of(reply, prefix, ["version", "revision", "upgrades"])
-}
-
-// The client's summary, once the rollout has finished.
-fn after_rollout(client: TestClient) -> Text {
-  wait(5s)
-  summary(client.get("/workflow"))
-}
-
-// The first client's revision, status and count of conflicts, such as "1 ready 0".
-fn seen_by(vendor: TestClient) -> Text {
-  fields_of(vendor.get("/clients"), "clients.0.", ["revision", "status", "conflict_count"])
 }
 
 test "a manual client reviews a clean upgrade, and applies it themselves" with scenarios {
@@ -768,18 +650,6 @@ test "a rollout that's under way goes live for a client who switches to automati
   })
 }
 
-// Each kept version's number, revision and cause, such as "3 2 upgraded".
-fn versions_of(client: TestClient) -> List<Text> {
-  reply = client.get("/workflow/versions")
-  List.filled_by(reply.int_at("versions.size"), i => {
-    fields_of(reply, "versions.{i}.", ["version", "revision", "cause"])
-  })
-}
-
-fn version_of(client: TestClient, number: Int) -> Reply {
-  client.get("/workflow/versions/{number}")
-}
-
 fn time_at(reply: Reply, field: Str) -> Moment {
   time.parse(reply.text_at(field)) else panic("it isn't a time")
 }
@@ -844,10 +714,6 @@ test "a history keeps the newest 20 versions, and the oldest one's changes" with
     expect later.size == 20 and later[0] == "23 2 restored" and later[19] == "4 2 edited"
     expect stored_version_count() == 20
   })
-}
-
-fn restore(client: TestClient, to: Int, version: Int) -> Reply {
-  client.post("/workflow/restore", json.object().put("to", to).put("version", version).finish())
 }
 
 test "a client undoes an upgrade, which stays undone until they undo that" with scenarios {
@@ -945,21 +811,9 @@ test "a deleted account's history, pins and setting are erased" with scenarios {
   })
 }
 
-fn pin(client: TestClient, number: Int) -> Reply {
-  client.put("/workflow/versions/{number}/pin", "")
-}
-
-fn unpin(client: TestClient, number: Int) -> Reply {
-  client.delete("/workflow/versions/{number}/pin")
-}
-
 fn numbers_in(reply: Reply) -> List<Int> {
   List.filled_by(reply.int_at("versions.size"), i => reply.int_at("versions.{i}.version"))
 }
-
-fn pinned_in(reply: Reply) -> List<Int> { json.decode<List<Int>>(reply.json_at("pinned")) }
-
-fn pins_of(client: TestClient) -> List<Int> { pinned_in(client.get("/workflow/versions")) }
 
 // Each edit only gives `ship` a new name.
 fn edit_until(client: TestClient, last_version: Int) {
@@ -1031,12 +885,6 @@ test "each account has its own pins, and a new one under the same name has none"
     expect pins_of(bolt) == [1]
   })
 }
-
-fn down_from(newest: Int, oldest: Int) -> List<Int> {
-  List.filled_by(newest - oldest + 1, i => newest - i)
-}
-
-fn stored_version_count() -> Int { scenarios.stored_rows("earlier_versions").size }
 
 test "a pinned version outlasts the newest 20, and a restart" with scenarios {
   with_server(() => {
