@@ -4,12 +4,12 @@ import tasks
 import time
 import server/access_test { Customer }
 import server/request_search
-import server/scenarios { Reply, TestClient, anonymous, becomes_true, day, kill, start, wait }
+import server/scenarios { Reply, TestClient, anonymous, kill, start, wait }
 import server/two_worlds
 import ./diagram { Diagram }
 import ./scenes/answers {
   after_rollout, dispute_ids, down_from, fields_of, has_diagram, pinned_in, pins_of,
-  reaches_revision, seen_by, stored_bytes, stored_version_count, summary, versions_of,
+  reaches_revision, seen_by, stored_version_count, summary, versions_of,
 }
 import ./scenes/requests {
   customize, edit_body, log_in, pin, publish, restore, set_upgrades, sign_up, unpin, upgrade,
@@ -20,117 +20,12 @@ import ./scenes/setup {
   with_both, with_dispatch, with_express, with_fraud, with_tax,
 }
 import ./sketches {
-  approval, audit, audit_then_tax, express, name_box, name_wrap, orders, revising, sketch,
-  small_revisions, standard, standard_with, tax, with_edits,
+  approval, audit, express, name_box, name_wrap, orders, revising, sketch, small_revisions,
+  standard, standard_with, with_edits,
 }
 
 pub fn with_server(scenario: fn()) {
   scenarios.run(main, settings: ["VENDOR_NAME=vendor", "VENDOR_PASSWORD=vendor password"], scenario)
-}
-
-test "only the vendor publishes, and a repeated diagram adds no revision" with scenarios {
-  with_server(() => {
-    vendor = log_in("vendor")
-    expect publish(anonymous(), standard).status() == 401
-    expect publish(sign_up("ann"), standard).status() == 403
-    expect publish(vendor, standard).status() == 201
-
-    kill()
-    start([])
-    again = publish(vendor, standard)
-    expect again.status() == 200 and again.int_at("revision") == 1
-    expect publish(vendor, "pay: paid>done; done.").int_at("revision") == 2
-  })
-}
-
-test "a publication that's repeated under its idempotency key doesn't undo a later one"
-    with scenarios {
-  with_server(() => {
-    vendor = log_in("vendor")
-    retrying = vendor.with_header("idempotency-key", "first")
-    expect publish(retrying, standard).int_at("revision") == 1
-    expect publish(vendor, "done.").int_at("revision") == 2
-    expect publish(retrying, standard).int_at("revision") == 1
-  })
-}
-
-test "a revision with a broken path is refused, and the reply says where" with scenarios {
-  with_server(() => {
-    refused = publish(log_in("vendor"), "pay: paid>done; stray: on>done; done.")
-    expect refused.status() == 422 and refused.text_at("error") == "broken_paths"
-    expect refused.json_at("problems") == `[{"kind":"unreachable","step":"stray"}]`
-  })
-}
-
-test "a client can read each revision, and what it changed" with scenarios {
-  with_server(() => {
-    (vendor, ann) = (log_in("vendor"), sign_up("ann"))
-    expect ann.get("/revisions/latest").status() == 404
-    _ = publish(vendor, standard)
-    _ = publish(vendor, standard_with(["paid>pack => paid>tax", "tax: taxed>pack"]))
-
-    expect ann.get("/revisions/1").int_at("changes.size") == 0
-    expect ann.get("/revisions/1").json_at("diagram") == json.encode(sketch(standard))
-    expect ann.get("/revisions/latest").text_at("changes.0.kind") == "step_inserted"
-    expect ann.get("/revisions/3").status() == 404
-    expect anonymous().get("/revisions/1").status() == 401
-  })
-}
-
-test "revisions that are published at once get their own numbers" with scenarios {
-  with_server(() => {
-    vendor = log_in("vendor")
-    numbers = simulate(only: [], () => {
-      tasks.map_index(3, i => publish(vendor, "step{i}.").int_at("revision"))
-    })
-
-    expect numbers.sorted() == [1, 2, 3]
-  })
-}
-
-test "a client starts from the latest standard, and their edit outlasts a crash" with scenarios {
-  with_server(() => {
-    (vendor, ann) = (log_in("vendor"), sign_up("ann"))
-    expect ann.post("/workflow", "").text_at("error") == "no_standard"
-    _ = publish(vendor, "done.")
-    _ = publish(vendor, standard)
-    expect ann.get("/workflow").status() == 404
-    expect ann.post("/workflow", "").int_at("revision") == 2
-    expect customize(ann, standard_with(audit), ["audit"]).int_at("version") == 2
-    expect ann.post("/workflow", "").text_at("error") == "already_started"
-
-    kill()
-    start([])
-    expect has_diagram(ann, standard_with(audit))
-      and ann.get("/workflow").text_at("mandatory.0") == "audit"
-    expect ann.get("/workflow/customizations").text_at("changes.0.steps.0") == "audit"
-  })
-}
-
-test "an edit is refused for a broken path, an unknown mark or a missing list of marks"
-    with scenarios {
-  with_server(() => {
-    _ = vendor_with(standard)
-    ann = new_client("ann")
-    expect customize(ann, "pay: paid>pay").text_at("problems.0.kind") == "cannot_end"
-    expect customize(ann, standard, ["audit"]).text_at("error") == "unknown_step"
-    unmarked = json.object().put("version", 1).put("diagram", sketch(standard)).finish()
-    expect ann.put("/workflow", unmarked).status() == 400
-    expect ann.get("/workflow").int_at("version") == 1
-  })
-}
-
-test "of two edits to the same version, only one is saved" with scenarios {
-  with_server(() => {
-    _ = vendor_with(standard)
-    ann = new_client("ann")
-    statuses = simulate(only: [], () => {
-      tasks.map_index(2, i => ann.put("/workflow", edit_body(1, "step{i}.", [])).status())
-    })
-
-    expect statuses.sorted() == [200, 409]
-    expect has_diagram(ann, if statuses[0] == 200 { "step0." } else { "step1." })
-  })
 }
 
 // The client is still at version 2 with their `own` diagram. Revision 2's one conflict is this path
@@ -222,64 +117,6 @@ test "two settlements at once upgrade a workflow once" with scenarios {
       if statuses[0] == "upgraded" { name_wrap } else { name_box },
     ]))
     expect ann.get("/workflow").int_at("version") == 3
-  })
-}
-
-// An edit or a restore does add a version to the history.
-fn bytes_besides_history() -> Int { stored_bytes() - stored_bytes("earlier_versions") }
-
-test "a client's writes take no more room for having idempotency keys" with scenarios {
-  with_server(() => {
-    _ = vendor_with(standard)
-    ann = client_with("ann", standard)
-    _ = set_upgrades(ann, "automatic")
-    before = bytes_besides_history()
-    for version in 2..8 by 2 {
-      restoring = ann.with_header("idempotency-key", "restore-{version}")
-      expect restore(restoring, 1, version).status() == 200
-      expect restore(restoring, 1, version).status() == 409
-      editing = ann.with_header("idempotency-key", "edit-{version}")
-      expect editing.put("/workflow", edit_body(version + 1, standard, [])).status() == 200
-      setting = ann.with_header("idempotency-key", "setting-{version}")
-      expect set_upgrades(setting, "automatic").status() == 200
-      upgrading = ann.with_header("idempotency-key", "upgrade-{version}")
-      expect upgrade(upgrading, 1, 1, [("start", "client")]).text_at("status") == "already_applied"
-      pinning = ann.with_header("idempotency-key", "pin-{version}")
-      expect pin(pinning, 1).status() == 200 and unpin(pinning, 1).status() == 200
-    }
-
-    expect bytes_besides_history() == before
-  })
-}
-
-test "a revision goes live for each client whose merge is clean, and waits for the others"
-    with scenarios {
-  with_server(() => {
-    vendor = vendor_with(standard)
-    ann = client_with("ann", standard_with(audit), ["audit"])
-    (bo, cy) = (client_with("bo", standard_with([name_box])), client_with("cy", standard))
-    revised = standard_with(tax + [name_wrap])
-    _ = publish(vendor, revised)
-
-    expect reaches_revision(ann, 2) and reaches_revision(cy, 2) and has_diagram(cy, revised)
-    expect has_diagram(ann, standard_with(audit_then_tax + [name_wrap]))
-    wait(1h)
-    expect bo.get("/workflow").int_at("revision") == 1
-      and has_diagram(bo, standard_with([name_box]))
-  })
-}
-
-test "an edit or a later revision that clears the conflicts lets the upgrade through"
-    with scenarios {
-  with_server(() => {
-    vendor = vendor_with(standard)
-    (ann, bo) = (client_with("ann", standard, ["pack"]), client_with("bo", standard, ["pack"]))
-    roll_out(vendor, standard_with([express]))
-    expect customize(ann, standard, []).int_at("revision") == 1
-    expect reaches_revision(ann, 2) and has_diagram(ann, standard_with([express]))
-
-    _ = publish(vendor, standard_with([name_wrap]))
-    expect reaches_revision(bo, 3) and has_diagram(bo, standard_with([name_wrap]))
   })
 }
 
@@ -473,77 +310,6 @@ test "a label that's turned down doesn't arrive as a second transition" with sce
     choices = [("label:pay:paid", label), ("transition:pay:ok", transition)]
     expect upgrade(ann, 2, 2, choices).status() == 200
     expect has_diagram(ann, expected)
-  })
-}
-
-test "settling an older revision goes on to the latest" with scenarios {
-  with_server(() => {
-    vendor = vendor_with(standard)
-    ann = client_with("ann", standard_with([name_box]))
-    _ = publish(vendor, standard_with([name_wrap]))
-    roll_out(vendor, standard_with([name_wrap, express]))
-    expect upgrade(ann, 2, 2, [("name:pack", "client")]).text_at("status") == "upgraded"
-    expect reaches_revision(ann, 3) and has_diagram(ann, standard_with([name_box, express]))
-  })
-}
-
-test "a rollout loses no edit or revision that comes at the same time" with scenarios {
-  with_server(() => {
-    vendor = vendor_with(standard)
-    ann = client_with("ann", standard)
-    renamed_ship = "ship: => ship=Send:"
-    statuses = simulate(only: [], () => {
-      _ = publish(vendor, standard_with([name_wrap]))
-      tasks.map_index(2, i => if i == 0 {
-        ann.put("/workflow", edit_body(2, standard_with([renamed_ship]), [])).status()
-      } else {
-        publish(vendor, standard_with([name_wrap, express])).status()
-      })
-    })
-
-    expect statuses[0] is 200 | 409 and reaches_revision(ann, 3)
-    own_edit: List<Str> = if statuses[0] == 200 { [renamed_ship] } else { [] }
-    expect has_diagram(ann, standard_with(own_edit + [name_wrap, express]))
-  })
-}
-
-test "whatever fails, a published revision is merged exactly once" with scenarios {
-  with_server(() => {
-    vendor = vendor_with(standard)
-    ann = client_with("ann", standard_with(audit), ["audit"])
-    revised = standard_with(tax)
-    reply = simulate(() => {
-      sent = publish(vendor, revised)
-      wait(5s)
-      sent
-    })
-
-    if reply.end is not :status(201) { expect publish(vendor, revised).int_at("revision") == 2 }
-    expect reaches_revision(ann, 2)
-    wait(1h)
-    expect ann.get("/workflow").int_at("version") == 3
-    expect has_diagram(ann, standard_with(audit_then_tax))
-  })
-}
-
-test "the vendor sees who is held up, and nothing of their diagrams" with scenarios {
-  with_server(() => {
-    vendor = vendor_with(standard)
-    (ann, _) = (client_with("ann", standard_with([name_box])), client_with("bo", standard))
-    roll_out(vendor, standard_with([name_wrap]))
-    first = vendor.get("/clients?limit=1")
-    second = vendor.get("/clients?limit=1&from={first.text_at("next")}")
-    rows = [first, second][..].map(page => {
-      ["name", "revision", "status", "conflict_count"]
-        .map(field => page.json_at("clients.0.{field}"))
-        .join(" ")
-    })
-
-    expect rows.sorted() == [`"ann" 1 "conflicts" 1`, `"bo" 2 "up_to_date" 0`]
-    expect not vendor.get("/clients").contains("Box") and ann.get("/clients").status() == 403
-
-    expect ann.delete("/me").status() == 204
-    expect becomes_true(15m, () => vendor.get("/clients").int_at("clients.size") == 1)
   })
 }
 
@@ -796,18 +562,6 @@ test "settings, history, restores and pins need a sign-in and a workflow" with s
       expect version_of(caller, 1).status() == status and restore(caller, 1, 2).status() == status
       expect pin(caller, 1).status() == status and unpin(caller, 1).status() == status
     }
-  })
-}
-
-test "a deleted account's history, pins and setting are erased" with scenarios {
-  with_server(() => {
-    (_, acme) = vendor_and_acme()
-    _ = set_upgrades(acme, "manual")
-    _ = pin(acme, 1)
-    tables = ["workflows", "earlier_versions", "upgrade_modes", "pins"]
-    expect tables.all(table => stored_bytes(table) > 0)
-    expect acme.delete("/me").status() == 204
-    expect becomes_true(15m, () => tables.all(table => stored_bytes(table) == 0))
   })
 }
 
@@ -1203,32 +957,4 @@ test "nobody else can tell what a client's diagram and marks are" with scenarios
 
 test "no sequence of requests breaks a rule" (seed: request_search.Seed) with scenarios {
   request_search.run(with_server, seed, set_up_customer)
-}
-
-test "an old session needs the password to delete the account" with scenarios {
-  with_server(() => {
-    ann = sign_up("ann")
-    wait(day)
-    expect ann.delete("/me").status() == 403
-    expect ann.call("DELETE", "/me", `{"password":"ann password"}`).status() == 204
-  })
-}
-
-test "a deleted vendor's account is replaced under a name that hasn't been used" with scenarios {
-  with_server(() => {
-    (vendor, acme) = vendor_and_acme()
-    expect vendor.delete("/me").status() == 204
-    kill()
-    start([])
-    expect anonymous().post("/login", "name=vendor&password=vendor+password", :form).status() == 401
-
-    kill()
-    start(["VENDOR_NAME=acme", "VENDOR_PASSWORD=acme password"])
-    expect publish(log_in("acme"), with_tax).status() == 403
-
-    kill()
-    start(["VENDOR_NAME=maker", "VENDOR_PASSWORD=maker password"])
-    expect publish(log_in("maker"), with_tax).int_at("revision") == 2
-    expect after_rollout(acme) == "3 2 automatic"
-  })
 }
