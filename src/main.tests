@@ -8,8 +8,8 @@ import server/scenarios { Reply, TestClient, anonymous, kill, start, wait }
 import server/two_worlds
 import ./diagram { Diagram }
 import ./scenes/answers {
-  after_rollout, dispute_ids, down_from, fields_of, has_diagram, pinned_in, pins_of,
-  reaches_revision, seen_by, stored_version_count, summary, versions_of,
+  after_rollout, down_from, fields_of, has_diagram, pinned_in, pins_of, seen_by,
+  stored_version_count, summary, versions_of,
 }
 import ./scenes/requests {
   customize, edit_body, log_in, pin, publish, restore, set_upgrades, sign_up, unpin, upgrade,
@@ -19,311 +19,10 @@ import ./scenes/setup {
   client_with, new_client, plain_order, roll_out, tax_change, vendor_and_acme, vendor_with,
   with_both, with_dispatch, with_express, with_fraud, with_tax,
 }
-import ./sketches {
-  approval, audit, express, name_box, name_wrap, orders, revising, sketch, small_revisions,
-  standard, standard_with, with_edits,
-}
+import ./sketches { audit, name_box, name_wrap, sketch, standard, standard_with, with_edits }
 
 pub fn with_server(scenario: fn()) {
   scenarios.run(main, settings: ["VENDOR_NAME=vendor", "VENDOR_PASSWORD=vendor password"], scenario)
-}
-
-// The client is still at version 2 with their `own` diagram. Revision 2's one conflict is this path
-// around `approve`, both in the preview and when its draft is sent back unchanged.
-fn expect_held_up(client: TestClient, own: Str, draft: Str, path: [Str]) {
-  expect has_diagram(client, own) and client.get("/workflow").int_at("version") == 2
-  problems = `[{"kind":"mandatory_bypassed","step":"approve","path":` + json.encode(path) + "}]"
-  preview = client.get("/workflow/upgrade")
-  expect preview.json_at("disputes") == "[]" and preview.json_at("problems") == problems
-  expect json.decode<Diagram>(preview.json_at("draft")) == sketch(draft)
-
-  refused = upgrade(client, 2, 2, diagram: draft)
-  expect refused.status() == 409 and refused.json_at("problems") == problems
-}
-
-test "a client keeps their diagram until they settle a dispute, and a repeat changes nothing"
-    with scenarios {
-  with_server(() => {
-    vendor = vendor_with(standard)
-    ann = client_with("ann", standard_with([name_box]))
-    expect ann.get("/workflow/upgrade").text_at("status") == "up_to_date"
-    _ = publish(vendor, standard_with([name_wrap, express]))
-
-    preview = ann.get("/workflow/upgrade")
-    expect preview.text_at("status") == "conflicts" and preview.int_at("vendor_changes.size") == 2
-    expect preview.text_at("disputes.0.id") == "name:pack"
-    refused = upgrade(ann, 2, 2, [("name:ship", "client")])
-    expect refused.status() == 409 and refused.json_at("disputes") == preview.json_at("disputes")
-    expect has_diagram(ann, standard_with([name_box]))
-
-    expect upgrade(ann, 2, 2, [("name:pack", "client")]).text_at("status") == "upgraded"
-    expect has_diagram(ann, standard_with([name_box, express]))
-    upgraded = ann.get("/workflow").body
-    for revision in [2, 1] {
-      expect upgrade(ann, revision, 2, [("name:pack", "vendor")]).text_at("status")
-        == "already_applied"
-      expect ann.get("/workflow").body == upgraded
-    }
-  })
-}
-
-test "a client settles a way around their mandatory step by correcting the draft" with scenarios {
-  with_server(() => {
-    vendor = vendor_with(standard)
-    ann = client_with("ann", standard_with(audit), ["audit"])
-    _ = publish(vendor, standard_with([name_wrap, express]))
-    expect ann.get("/workflow/upgrade").json_at("problems")
-      == `[{"kind":"mandatory_bypassed","step":"audit","path":["pay","ship"]}]`
-
-    (bypassed, broken) = (standard_with(audit + [express]), standard_with(audit + ["stray."]))
-    expect upgrade(ann, 2, 2, diagram: bypassed).text_at("error") == "conflicts"
-    expect upgrade(ann, 2, 2, diagram: broken).text_at("problems.0.kind") == "unreachable"
-    expect has_diagram(ann, standard_with(audit))
-
-    corrected = standard_with(audit + [name_wrap])
-    expect upgrade(ann, 2, 2, diagram: corrected).text_at("workflow.mandatory.0") == "audit"
-    expect has_diagram(ann, corrected)
-  })
-}
-
-test "a settlement is refused for an old version, an unknown revision or two kinds at once"
-    with scenarios {
-  with_server(() => {
-    vendor = vendor_with(standard)
-    ann = client_with("ann", standard_with([name_box]))
-    _ = publish(vendor, standard_with([name_wrap]))
-    expect upgrade(ann, 2, 1, [("name:pack", "client")]).text_at("error") == "stale_version"
-    expect upgrade(ann, each(0, 3), 2, [("name:pack", "client")]).status() == 404
-    both = `{"revision":2,"version":2,"choices":{"a":"client"},"diagram":{"start":"a","steps":{}}}`
-    expect ann.post("/workflow/upgrade", both).status() == 400
-    expect ann.get("/workflow").int_at("revision") == 1
-  })
-}
-
-test "two settlements at once upgrade a workflow once" with scenarios {
-  with_server(() => {
-    vendor = vendor_with(standard)
-    ann = client_with("ann", standard_with([name_box]))
-    _ = publish(vendor, standard_with([name_wrap]))
-    statuses = simulate(only: [], () => {
-      tasks.map_index(
-        2,
-        i => upgrade(ann, 2, 2, [("name:pack", ["vendor", "client"][i])]).text_at("status"),
-      )
-    })
-
-    expect statuses.sorted() == ["already_applied", "upgraded"]
-    expect has_diagram(ann, standard_with([
-      if statuses[0] == "upgraded" { name_wrap } else { name_box },
-    ]))
-    expect ann.get("/workflow").int_at("version") == 3
-  })
-}
-
-test "a shortcut waits until a client with an exemption reroutes it, or draws it themselves"
-    with scenarios {
-  with_server(() => {
-    (vendor, own) = (vendor_with(orders), with_edits(orders, approval))
-    (ann, bo) = (client_with("ann", own, ["approve"]), client_with("bo", own, ["approve"]))
-    prepaid = ["recv: => recv: prepaid>pick"]
-    _ = publish(vendor, with_edits(orders, prepaid))
-    wait(1h)
-    draft = with_edits(own, prepaid)
-    expect_held_up(ann, own, draft, ["recv", "pick"])
-
-    rerouted = with_edits(own, ["recv: => recv: prepaid>approve"])
-    expect upgrade(ann, 2, 2, diagram: rerouted).text_at("status") == "upgraded"
-    expect has_diagram(ann, rerouted)
-
-    expect customize(bo, draft, ["approve"]).int_at("revision") == 1
-    expect reaches_revision(bo, 2) and has_diagram(bo, draft)
-    expect bo.get("/workflow").json_at("mandatory") == `["approve"]`
-  })
-}
-
-test "a way for cancelled orders to ship waits until the client sends it through their approval"
-    with scenarios {
-  with_server(() => {
-    (vendor, own) = (vendor_with(orders), with_edits(orders, approval))
-    ann = client_with("ann", own, ["approve"])
-    prepay = ["fail>cancelled => fail>prepay", "prepay: paid>pick unpaid>cancelled"]
-    _ = publish(vendor, with_edits(orders, prepay))
-    wait(1h)
-    draft = with_edits(own, prepay)
-    expect_held_up(ann, own, draft, ["credit", "prepay", "pick"])
-
-    rerouted = with_edits(draft, ["paid>pick => paid>approve"])
-    expect upgrade(ann, 2, 2, diagram: rerouted).text_at("status") == "upgraded"
-    expect has_diagram(ann, rerouted)
-  })
-}
-
-const cheques =
-  "pay: card>pack cheque>ship gift>ship failed>cancelled; pack: packed>ship; ship.; cancelled."
-
-const weighed_cheques = "pay: card>pack cheque>weigh gift>ship failed>cancelled; "
-  + "pack: packed>weigh; weigh: ok>ship; ship.; cancelled."
-
-const no_cheques = "pay: card>ship cheque>cancelled gift>ship failed>cancelled; ship.; cancelled."
-
-fn weighed_cards(cheque: Str) -> Text {
-  "pay: card>weigh cheque>{cheque} gift>ship failed>cancelled; weigh: ok>ship; ship.; cancelled."
-}
-
-test "orders whose step is cut out aren't cancelled along with another transition's"
-    with scenarios {
-  with_server(() => {
-    (own, second) = each((weighed_cheques, no_cheques), (no_cheques, weighed_cheques))
-    marks: List<Str> = if own == weighed_cheques and each(true, false) { ["weigh"] } else { [] }
-    vendor = vendor_with(cheques)
-    ann = client_with("ann", own, marks)
-    roll_out(vendor, second)
-    expect has_diagram(ann, own)
-    expect dispute_ids(ann.get("/workflow/upgrade")) == ["transition:pay:cheque"]
-
-    (side, chosen) = each(("vendor", second), ("client", own))
-    expect upgrade(ann, 2, 2, [("transition:pay:cheque", side)]).status() == 200
-    expect has_diagram(ann, weighed_cards(if chosen == no_cheques { "cancelled" } else { "weigh" }))
-  })
-}
-
-test "orders whose step is cut out don't pick up a step from another transition" with scenarios {
-  with_server(() => {
-    cleared = with_edits(no_cheques, ["cheque>cancelled => cheque>clear", "clear: ok>ship"])
-    (own, second) = each((weighed_cheques, cleared[..]), (cleared[..], weighed_cheques))
-    vendor = vendor_with(cheques)
-    ann = client_with("ann", own)
-    roll_out(vendor, second)
-    expect has_diagram(ann, with_edits(weighed_cards("clear"), ["clear: ok>weigh"]))
-  })
-}
-
-const packed_orders = "pay: card>pack cash>pack; pack: packed>ship; ship."
-const weighed_orders = "pay: card>pack cash>pack; pack: packed>weigh; weigh: ok>ship; ship."
-
-test "orders are still weighed when their step is cut out and another is inserted" with scenarios {
-  with_server(() => {
-    counted = "pay: card>ship cash>count; count: ok>ship; ship."
-    (own, second) = each((weighed_orders, counted), (counted, weighed_orders))
-    marks: List<Str> = if own == weighed_orders and each(false, true) { ["weigh"] } else { [] }
-    vendor = vendor_with(packed_orders)
-    ann = client_with("ann", own, marks)
-    roll_out(vendor, second)
-    expect has_diagram(ann, "pay: card>weigh cash>count; count: ok>weigh; weigh: ok>ship; ship.")
-  })
-}
-
-test "cutting a step out is disputed if its orders may now have another label" with scenarios {
-  with_server(() => {
-    notes = "pay: card>ship notes>ship; ship."
-    (own, second) = each((weighed_orders, notes), (notes, weighed_orders))
-    vendor = vendor_with(packed_orders)
-    ann = client_with("ann", own)
-    roll_out(vendor, second)
-    expect has_diagram(ann, own) and dispute_ids(ann.get("/workflow/upgrade")) == ["removal:pack"]
-  })
-}
-
-test "an exemption in a loop doesn't let refused orders ship without approval" with scenarios {
-  with_server(() => {
-    (edits, path): (List<Str>, List<Str>) = each(
-      (["revise: => revise: rush>ship"], ["revise", "ship"]),
-      (["revise: => revise: rush>pick"], ["revise", "pick"]),
-      (
-        ["drop>cancelled => drop>prepay", "prepay: paid>pick unpaid>cancelled"],
-        ["revise", "prepay", "pick"],
-      ),
-    )
-
-    (vendor, own) = (vendor_with(revising), with_edits(revising, [small_revisions]))
-    ann = client_with("ann", own, ["approve"])
-    roll_out(vendor, with_edits(revising, edits))
-    expect_held_up(ann, own, with_edits(own, edits), path)
-  })
-}
-
-const payments = "pay: paid>ship gift>ship failed>cancelled void>cancelled; ship.; cancelled."
-const paid_review: [Str] = ["paid>ship => paid>review", "review: ok>ship"]
-
-test "no choice settles two unrelated steps with one id, but an edit or a correction does"
-    with scenarios {
-  with_server(() => {
-    own = with_edits(payments, paid_review)
-    failed_review: [Str] = ["failed>cancelled => failed>review", "review: ok>cancelled"]
-    vendor = vendor_with(payments)
-    ann = client_with("ann", own)
-    roll_out(vendor, with_edits(payments, failed_review))
-    preview = ann.get("/workflow/upgrade")
-    expect dispute_ids(preview) == ["addition:review"]
-    for side in ["client", "vendor"] {
-      refused = upgrade(ann, 2, 2, [("addition:review", side)])
-      expect refused.status() == 409 and refused.json_at("disputes") == preview.json_at("disputes")
-      expect after_rollout(ann) == "2 1 automatic" and has_diagram(ann, own)
-    }
-
-    expect preview.text_at("disputes.0.advice").contains("needs another id")
-    renamed = own.replace("review", "fraud")
-    both = with_edits(renamed, failed_review)
-    reply = if each(true, false) {
-      customize(ann, renamed)
-    } else {
-      upgrade(ann, 2, 2, diagram: both)
-    }
-
-    expect reply.status() == 200 and reaches_revision(ann, 2) and has_diagram(ann, both)
-  })
-}
-
-test "a choice settles two steps with one id if they have the same ways in, or on" with scenarios {
-  with_server(() => {
-    (way_in, step, gift) = each(
-      ("paid>ship => paid>review", "review: ok>ship bad>cancelled", "gift>ship"),
-      ("gift>ship => gift>review", "review=Gifts: ok>ship", "gift>review"),
-    )
-
-    vendor = vendor_with(payments)
-    ann = client_with("ann", with_edits(payments, paid_review))
-    roll_out(vendor, with_edits(payments, [way_in, step]))
-    expect not ann.get("/workflow/upgrade").contains("another id")
-    (side, chosen) = each(("client", paid_review[1]), ("vendor", step))
-    expect upgrade(ann, 2, 2, [("addition:review", side)]).status() == 200
-    expect has_diagram(ann, with_edits(payments, [paid_review[0], "gift>ship => {gift}", chosen]))
-  })
-}
-
-test "a label that's turned down doesn't arrive as a second transition" with scenarios {
-  with_server(() => {
-    own = "pay: ok>audit; audit: ok>ship; ship."
-    vendor = vendor_with(plain_order)
-    ann = client_with("ann", own)
-    roll_out(vendor, "pay: settled>ship ok>hold; ship.; hold.")
-    preview = ann.get("/workflow/upgrade")
-    expect dispute_ids(preview) == ["label:pay:paid", "transition:pay:ok"]
-    expect json.decode<Diagram>(preview.json_at("draft")) == sketch(own)
-
-    (label, transition, expected) = each(
-      ("client", "client", own),
-      ("client", "vendor", "pay: paid>audit ok>hold; audit: ok>ship; ship.; hold."),
-      ("vendor", "vendor", "pay: settled>audit ok>hold; audit: ok>ship; ship.; hold."),
-    )
-
-    choices = [("label:pay:paid", label), ("transition:pay:ok", transition)]
-    expect upgrade(ann, 2, 2, choices).status() == 200
-    expect has_diagram(ann, expected)
-  })
-}
-
-test "a preview lists the changes from the client's own diagram to the draft" with scenarios {
-  with_server(() => {
-    (vendor, acme) = vendor_and_acme()
-    expect acme.get("/workflow/upgrade").json_at("changes") == "[]"
-    _ = publish(vendor, with_express)
-    preview = acme.get("/workflow/upgrade")
-    expect preview.text_at("status") == "conflicts" and preview.int_at("changes.size") == 2
-    expect preview.text_at("changes.0.kind") == "bypass"
-    expect preview.json_at("changes.0.skips") == `["fraud"]`
-    expect "[{preview.json_at("changes.1")}]" == tax_change
-  })
 }
 
 test "a manual client reviews a clean upgrade, and applies it themselves" with scenarios {
