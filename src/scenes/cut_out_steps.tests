@@ -2,9 +2,9 @@
 import server/scenarios
 import ../main { with_server }
 import ../sketches { with_edits }
-import ./answers { dispute_ids, has_diagram }
+import ./answers { after_rollout, dispute_ids, has_diagram }
 import ./requests { upgrade }
-import ./setup { client_with, roll_out, vendor_with }
+import ./setup { client_with, plain_order, roll_out, vendor_with, with_fraud }
 
 const cheques =
   "pay: card>pack cheque>ship gift>ship failed>cancelled; pack: packed>ship; ship.; cancelled."
@@ -69,5 +69,34 @@ test "cutting a step out is disputed if its orders may now have another label" w
     ann = client_with("ann", own)
     roll_out(vendor, second)
     expect has_diagram(ann, own) and dispute_ids(ann.get("/workflow/upgrade")) == ["removal:pack"]
+  })
+}
+
+test "a client's step that the standard adopts goes when it's cut out, unless it's marked"
+    with scenarios {
+  with_server(() => {
+    is_marked = each(false, true)
+    vendor = vendor_with(plain_order)
+    ann = client_with("ann", with_fraud, if is_marked { ["fraud"] } else { [] })
+    roll_out(vendor, with_fraud)
+    expect after_rollout(ann) == "3 2 automatic"
+    expect ann.get("/workflow/customizations").json_at("changes") == "[]"
+
+    roll_out(vendor, plain_order)
+    if is_marked {
+      expect after_rollout(ann) == "3 2 automatic" and has_diagram(ann, with_fraud)
+      expect dispute_ids(ann.get("/workflow/upgrade")) == ["removal:fraud"]
+    } else {
+      expect after_rollout(ann) == "4 3 automatic" and has_diagram(ann, plain_order)
+    }
+  })
+}
+
+test "a new label goes with the step that's cut out" with scenarios {
+  with_server(() => {
+    vendor = vendor_with("pay: paid>pack; pack: packed>ship; ship.")
+    ann = client_with("ann", "pay: paid>pack; pack: boxed>ship; ship.")
+    roll_out(vendor, plain_order)
+    expect after_rollout(ann) == "3 2 automatic" and has_diagram(ann, plain_order)
   })
 }

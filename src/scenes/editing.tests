@@ -4,9 +4,9 @@ import tasks
 import server/scenarios { kill, start }
 import ../main { with_server }
 import ../sketches { audit, sketch, standard, standard_with }
-import ./answers { has_diagram }
-import ./requests { customize, edit_body, log_in, publish, sign_up }
-import ./setup { new_client, vendor_with }
+import ./answers { fields_of, has_diagram }
+import ./requests { customize, edit_body, log_in, publish, sign_up, version_of }
+import ./setup { client_with, new_client, plain_order, vendor_with, with_fraud }
 
 test "a client starts from the latest standard, and their edit outlasts a crash" with scenarios {
   with_server(() => {
@@ -37,6 +37,17 @@ test "an edit is refused for a broken path, an unknown mark or a missing list of
     unmarked = json.object().put("version", 1).put("diagram", sketch(standard)).finish()
     expect ann.put("/workflow", unmarked).status() == 400
     expect ann.get("/workflow").int_at("version") == 1
+  })
+}
+
+test "a repeated mark counts once, and an edit that only drops the marks makes a version"
+    with scenarios {
+  with_server(() => {
+    _ = vendor_with(plain_order)
+    ann = client_with("ann", with_fraud, ["fraud", "pay", "fraud"])
+    expect ann.get("/workflow").json_at("mandatory") == `["fraud","pay"]`
+    expect customize(ann, with_fraud).int_at("version") == 3
+    expect fields_of(version_of(ann, 3), "", ["cause", "mandatory", "changes"]) == "edited [] []"
   })
 }
 

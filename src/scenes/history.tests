@@ -10,8 +10,8 @@ import ./answers {
 }
 import ./requests { customize, publish, restore, upgrade, version_of }
 import ./setup {
-  new_client, tax_change, vendor_and_acme, with_both, with_dispatch, with_express, with_fraud,
-  with_tax,
+  new_client, plain_order, roll_out, tax_change, vendor_and_acme, vendor_with, with_both,
+  with_dispatch, with_express, with_fraud, with_tax,
 }
 
 fn time_at(reply: Reply, field: Str) -> Moment {
@@ -117,6 +117,22 @@ test "a restore that drops a mark lets an automatic upgrade through" with scenar
     expect summary(reply) == "3 1 automatic" and reply.json_at("mandatory") == "[]"
     expect after_rollout(acme) == "4 2 automatic" and versions_of(acme)[0] == "4 2 auto_upgraded"
     expect has_diagram(acme, with_express)
+  })
+}
+
+test "a request that found its upgrade already applied may apply it after a restore"
+    with scenarios {
+  with_server(() => {
+    (vendor, ann) = (vendor_with(plain_order), new_client("ann"))
+    roll_out(vendor, with_fraud)
+    early = upgrade(ann, 2, 3)
+    expect early.status() == 200 and early.text_at("status") == "already_applied"
+    expect after_rollout(ann) == "2 2 automatic"
+
+    expect summary(restore(ann, 1, 2)) == "3 1 manual"
+    again = upgrade(ann, 2, 3)
+    expect again.status() == 200 and again.text_at("status") == "upgraded"
+    expect after_rollout(ann) == "4 2 manual"
   })
 }
 

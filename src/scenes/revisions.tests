@@ -2,9 +2,11 @@
 import json
 import tasks
 import server/scenarios { anonymous, kill, start }
+import ../diagram { Diagram }
 import ../main { with_server }
 import ../sketches { sketch, standard, standard_with }
 import ./requests { log_in, publish, sign_up }
+import ./setup { vendor_with }
 
 test "only the vendor publishes, and a repeated diagram adds no revision" with scenarios {
   with_server(() => {
@@ -18,6 +20,19 @@ test "only the vendor publishes, and a repeated diagram adds no revision" with s
     again = publish(vendor, standard)
     expect again.status() == 200 and again.int_at("revision") == 1
     expect publish(vendor, "pay: paid>done; done.").int_at("revision") == 2
+  })
+}
+
+test "the latest diagram in another order adds no revision" with scenarios {
+  with_server(() => {
+    vendor = vendor_with("pay: paid>ship failed>cancelled; ship.; cancelled.")
+    reversed = Diagram {
+      ..sketch("cancelled.; ship.; pay: failed>cancelled paid>ship"),
+      start: "pay",
+    }
+
+    again = vendor.post("/revisions", json.object().put("diagram", reversed).finish())
+    expect again.status() == 200 and again.body == `{"revision":1}`
   })
 }
 

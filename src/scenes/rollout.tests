@@ -7,7 +7,7 @@ import ../sketches {
 }
 import ./answers { has_diagram, reaches_revision }
 import ./requests { customize, edit_body, publish, upgrade }
-import ./setup { client_with, roll_out, vendor_with }
+import ./setup { client_with, new_client, plain_order, roll_out, vendor_with }
 
 test "a revision goes live for each client whose merge is clean, and waits for the others"
     with scenarios {
@@ -108,5 +108,15 @@ test "the vendor sees who is held up, and nothing of their diagrams" with scenar
 
     expect ann.delete("/me").status() == 204
     expect becomes_true(15m, () => vendor.get("/clients").int_at("clients.size") == 1)
+  })
+}
+
+test "a page has 1 to 200 clients" with scenarios {
+  with_server(() => {
+    vendor = vendor_with(plain_order)
+    _ = new_client("ann")
+    for (limit, status) in [(0, 400), (1, 200), (200, 200), (201, 400)] {
+      expect vendor.get("/clients?limit={limit}").status() == status
+    }
   })
 }

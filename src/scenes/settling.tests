@@ -3,9 +3,11 @@ import tasks
 import server/scenarios
 import ../main { with_server }
 import ../sketches { audit, express, name_box, name_wrap, standard, standard_with }
-import ./answers { has_diagram }
+import ./answers { after_rollout, dispute_ids, has_diagram }
 import ./requests { publish, upgrade }
-import ./setup { client_with, tax_change, vendor_and_acme, vendor_with, with_express }
+import ./setup {
+  client_with, plain_order, roll_out, tax_change, vendor_and_acme, vendor_with, with_express,
+}
 
 test "a preview lists the changes from the client's own diagram to the draft" with scenarios {
   with_server(() => {
@@ -62,6 +64,25 @@ test "a client settles a way around their mandatory step by correcting the draft
     corrected = standard_with(audit + [name_wrap])
     expect upgrade(ann, 2, 2, diagram: corrected).text_at("workflow.mandatory.0") == "audit"
     expect has_diagram(ann, corrected)
+  })
+}
+
+test "a choice may leave out a new step of the vendor's, but never one of the client's"
+    with scenarios {
+  with_server(() => {
+    own = "pay: paid>ship held>review; review: ok>ship; ship."
+    vendor = vendor_with(plain_order)
+    ann = client_with("ann", own)
+    roll_out(vendor, "pay: paid>ship held>wait; wait: ok>ship; ship.")
+    expect dispute_ids(ann.get("/workflow/upgrade")) == ["transition:pay:held"]
+
+    refused = upgrade(ann, 2, 2, [("transition:pay:held", "vendor")])
+    expect refused.status() == 409 and refused.json_at("disputes") == "[]"
+    expect refused.json_at("problems") == `[{"kind":"unreachable","step":"review"}]`
+    expect after_rollout(ann) == "2 1 automatic" and has_diagram(ann, own)
+
+    expect upgrade(ann, 2, 2, [("transition:pay:held", "client")]).status() == 200
+    expect after_rollout(ann) == "3 2 automatic" and has_diagram(ann, own)
   })
 }
 

@@ -4,7 +4,7 @@ import server/scenarios { TestClient, wait }
 import ../diagram { Diagram }
 import ../main { with_server }
 import ../sketches { approval, orders, revising, sketch, small_revisions, with_edits }
-import ./answers { has_diagram, reaches_revision }
+import ./answers { after_rollout, has_diagram, reaches_revision }
 import ./requests { customize, publish, upgrade }
 import ./setup { client_with, roll_out, vendor_with }
 
@@ -74,5 +74,24 @@ test "an exemption in a loop doesn't let refused orders ship without approval" w
     ann = client_with("ann", own, ["approve"])
     roll_out(vendor, with_edits(revising, edits))
     expect_held_up(ann, own, with_edits(own, edits), path)
+  })
+}
+
+test "a rework step that came after the approval is a way around it, but a new step isn't"
+    with scenarios {
+  with_server(() => {
+    reworking = "recv: ok>credit; credit: pass>approve; approve: yes>ship no>fix; "
+      + "fix: done>credit; ship."
+    vendor = vendor_with(reworking)
+    ann = client_with("ann", reworking, ["approve"])
+    if each(true, false) {
+      by_rework = with_edits(reworking, ["ok>credit => ok>fix"])
+      roll_out(vendor, by_rework)
+      expect_held_up(ann, reworking, by_rework, ["recv", "fix"])
+    } else {
+      by_log = with_edits(reworking, ["ok>credit => ok>log", "log: done>credit"])
+      roll_out(vendor, by_log)
+      expect after_rollout(ann) == "3 2 automatic" and has_diagram(ann, by_log)
+    }
   })
 }
