@@ -6,7 +6,7 @@ import ./diagram { Diagram, Label, Link, Step, StepId, Transition, new_steps }
 import ./paths { Path, has_transition, is_path, leads, reached }
 import ./problems { AtStep, Problem, WayAround }
 import ./rejoins
-import ./relabels { Relabeled, are_old_targets, former_target }
+import ./relabels { Relabeled, are_old_targets, former_target, old_target_of }
 import ./shortcuts
 import ./side_ways { is_side_way, lands_at }
 
@@ -264,8 +264,7 @@ fn lead_in(
   if old_from == new_from or (old_from == was.start and new_from == now.start) { return [] }
   for (link, target) in now.links() {
     :transition(Transition { from, .. }) = link else continue
-    old_target = was.target(link) else relabeled.get(link)
-    if old_target == old_from and target == new_from { return [from] }
+    if target == new_from and old_target_of(was, relabeled, link) == old_from { return [from] }
   }
 
   panic("any other origin is a transition")

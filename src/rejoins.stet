@@ -3,9 +3,9 @@
 // transition's lane is its old target, and every step that orders could reach from there.
 import ./diagram { Diagram, Link, Transition }
 import ./paths { Path, is_path, leads, reached }
-import ./relabels { Relabeled, are_old_targets, former_target }
+import ./relabels { Relabeled, are_old_targets, former_target, old_target_of }
 import ./shortcuts { comes_after, comes_before }
-import ./side_ways { are_side_steps }
+import ./side_ways { are_side_steps, lands_at }
 
 pub spec fn has_none(was: Diagram, now: Diagram, step: Str) -> Bool {
   every link: Link { not is_rejoin(was, now, step, link) }
@@ -58,7 +58,7 @@ pub proof fn orders_only_rejoin_ahead_of_it(
     }
 
     side_ways.shows_a_landing(was, now, step, way_in, way[0], way[back])
-    prove not goes_around(was, now, step, from, old_target, way[back])
+    prove not comes_out_past(was, now, step, from, old_target, way[back])
     prove not comes_before(now, step, way[back], to)
   }
 }
@@ -70,8 +70,8 @@ pub spec fn is_rejoin(was: Diagram, now: Diagram, step: Str, link: Link) -> Bool
   old_target = former_target(was, now, link) else return false
   first = now.target(link) else return false
   turns_off(was, step, transition.from, old_target) and any landing: Text {
-    lands_at(was, now, step, old_target, first, landing)
-      and goes_around(was, now, step, transition.from, old_target, landing)
+    leaves_lane_at(was, now, step, old_target, first, landing)
+      and comes_out_past(was, now, step, transition.from, old_target, landing)
   }
 }
 
@@ -81,7 +81,7 @@ pub spec fn turns_off(diagram: Diagram, step: Str, from: Str, target: Str) -> Bo
 }
 
 // From `first`, an order can now get to this step outside the lane, after only side steps.
-pub spec fn lands_at(
+pub spec fn leaves_lane_at(
   was: Diagram,
   now: Diagram,
   step: Str,
@@ -89,11 +89,11 @@ pub spec fn lands_at(
   first: Str,
   landing: Str,
 ) -> Bool {
-  side_ways.lands_at(was, now, step, first, landing) and not leads(was, old_target, landing, none)
+  lands_at(was, now, step, first, landing) and not leads(was, old_target, landing, none)
 }
 
 // From the landing, some later step outside the lane comes before the mandatory one.
-pub spec fn goes_around(
+pub spec fn comes_out_past(
   was: Diagram,
   now: Diagram,
   step: Str,
@@ -145,8 +145,8 @@ fn exits_before(
     }
 
     :transition(Transition { from, .. }) = link else continue
-    prove (was.target(link) else relabeled.get(link)) == former_target(was, now, link)
-    old_target = (was.target(link) else relabeled.get(link)) else continue
+    prove old_target_of(was, relabeled, link) == former_target(was, now, link)
+    old_target = old_target_of(was, relabeled, link) else continue
     proof rejoin_turns_off(was, now, step, link)
     if from == step or not upstream.has(from) or upstream.has(old_target) { continue }
 
@@ -165,7 +165,7 @@ spec fn is_exit(was: Diagram, now: Diagram, step: Str, exit: Exit) -> Bool {
   has_lane = every id: Text { exit.lane.has(id) == leads(was, old_target, id, none) }
   is_turnoff = exit.from == transition.from and turns_off(was, step, exit.from, old_target)
   is_turnoff and has_lane and every id: Text {
-    exit.landings.has(id) == lands_at(was, now, step, old_target, first, id)
+    exit.landings.has(id) == leaves_lane_at(was, now, step, old_target, first, id)
   }
 }
 
@@ -248,19 +248,19 @@ proof fn shows_a_rejoin(
 
   old_target = shortcuts.origin_of(was, now, exit.link)
   prove every landing in exit.landings {
-    early[landing].has_any(later) == goes_around(was, now, step, exit.from, old_target, landing)
+    early[landing].has_any(later) == comes_out_past(was, now, step, exit.from, old_target, landing)
   }
 
   // Without these, the search for this proof is long and only just succeeds.
   first = now.target(exit.link) else return
   prove is_rejoin(was, now, step, exit.link) == any landing: Text {
-    lands_at(was, now, step, old_target, first, landing)
-      and goes_around(was, now, step, exit.from, old_target, landing)
+    leaves_lane_at(was, now, step, old_target, first, landing)
+      and comes_out_past(was, now, step, exit.from, old_target, landing)
   }
 
   prove every landing: Text {
-    if lands_at(was, now, step, old_target, first, landing)
-        and goes_around(was, now, step, exit.from, old_target, landing) {
+    if leaves_lane_at(was, now, step, old_target, first, landing)
+        and comes_out_past(was, now, step, exit.from, old_target, landing) {
       exit.landings.has(landing) and early[landing].has_any(later)
     }
   }

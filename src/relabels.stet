@@ -112,6 +112,11 @@ pub fn old_targets(was: Diagram, now: Diagram) -> Relabeled {
   targets
 }
 
+// Looks up the link's `former_target`, given what `old_targets` found.
+pub fn old_target_of(was: Diagram, relabeled: Relabeled, link: Link) -> StepId? {
+  was.target(link) else relabeled.get(link)
+}
+
 pub fn Relabel.new_transition(self) -> Transition {
   Transition { from: @transition.from, label: @new_label }
 }

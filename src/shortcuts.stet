@@ -3,14 +3,14 @@
 // `now` is the one that would replace it.
 import ./diagram { Diagram, Link }
 import ./paths { Path, is_path, leads, reached }
-import ./relabels { Relabeled, are_old_targets, former_target }
+import ./relabels { Relabeled, are_old_targets, former_target, old_target_of }
 import ./side_ways { are_side_steps, lands_at }
 
 pub spec fn has_none(was: Diagram, now: Diagram, step: Str) -> Bool {
   every link: Link {
     every landing: Text {
       if is_landing(was, now, step, link, landing) {
-        not goes_around(was, now, step, origin_of(was, now, link), landing)
+        not lands_past(was, now, step, origin_of(was, now, link), landing)
       }
     }
   }
@@ -72,7 +72,7 @@ pub spec fn origin_of(was: Diagram, now: Diagram, link: Link) -> Text {
 }
 
 // Some step that came after the mandatory one, from the origin, comes before it from the landing.
-pub spec fn goes_around(was: Diagram, now: Diagram, step: Str, origin: Str, landing: Str) -> Bool {
+pub spec fn lands_past(was: Diagram, now: Diagram, step: Str, origin: Str, landing: Str) -> Bool {
   any to: Text {
     comes_after(was, step, origin, to) and comes_before(now, step, landing, to)
   }
@@ -91,7 +91,7 @@ pub spec fn comes_before(diagram: Diagram, step: Str, from: Str, to: Str) -> Boo
 
 // A link that now lands at steps other than its old target. `origin` is that target, or the step
 // that the link leaves if it had none.
-data Lane { link: Link, origin: Text, first: Text, landings: Set<Text> }
+data ChangedLink { link: Link, origin: Text, first: Text, landings: Set<Text> }
 
 // The path along the first link that's a shortcut, as far as the nearest step that shows it.
 pub fn find(was: Diagram, now: Diagram, relabeled: Relabeled, step: Str) -> List<Text>? {
@@ -99,83 +99,83 @@ pub fn find(was: Diagram, now: Diagram, relabeled: Relabeled, step: Str) -> List
   claim (result is none) == has_none(was, now, step)
 
   side = side_ways.side_steps(was, now, step)
-  lanes = lanes_before(was, now, relabeled, step, side)
-  if lanes.is_empty() { return none }  // This saves the searches below.
+  changes = changed_links(was, now, relabeled, step, side)
+  if changes.is_empty() { return none }  // This saves the searches below.
 
   var landings = Set<Text>()
-  for at, lane in lanes {
-    invariant every i in 0..at { landings.has_all(lanes[i].landings) }
+  for at, changed in changes {
+    invariant every i in 0..at { landings.has_all(changes[i].landings) }
 
-    landings.add_all(lane.landings)
+    landings.add_all(changed.landings)
   }
 
-  later = reached(was, step)
-  (sources, early) = (paths.leading_to(was, step, later), early_steps(now, step, later, landings))
-  for at, lane in lanes {
+  beyond = reached(was, step)
+  (sources, early) = (paths.leading_to(was, step, beyond), early_steps(now, step, beyond, landings))
+  for at, changed in changes {
     invariant every i in 0..at {
-      every landing in lanes[i].landings {
-        not goes_around(was, now, step, lanes[i].origin, landing)
+      every landing in changes[i].landings {
+        not lands_past(was, now, step, changes[i].origin, landing)
       }
     }
 
-    after = steps_after(was, step, lane.origin, sources)
-    prove every landing in lane.landings { early.has(landing) }
-    prove every to in after { later.has(to) }
-    prove every landing in lane.landings {
-      early[landing].has_any(after) == goes_around(was, now, step, lane.origin, landing)
+    after = steps_after(was, step, changed.origin, sources)
+    prove every landing in changed.landings { early.has(landing) }
+    prove every to in after { beyond.has(to) }
+    prove every landing in changed.landings {
+      early[landing].has_any(after) == lands_past(was, now, step, changed.origin, landing)
     }
 
-    if lane.landings.any(landing => early[landing].has_any(after)) {
-      source: List<Text> = if lane.link is :transition(it) { [it.from] } else { [] }
-      return source + nearest_way(side, now, lane.first, lane.landings, early, after)
+    if changed.landings.any(landing => early[landing].has_any(after)) {
+      source: List<Text> = if changed.link is :transition(it) { [it.from] } else { [] }
+      return source + nearest_way(side, now, changed.first, changed.landings, early, after)
     }
   }
 
   none
 }
 
-// The lanes whose orders had the mandatory step ahead of them, in the order of the new diagram.
-fn lanes_before(
+// The changed links whose orders had the mandatory step ahead of them, in the order of the new
+// diagram.
+fn changed_links(
   was: Diagram,
   now: Diagram,
   relabeled: Relabeled,
   step: Str,
   side: Diagram,
-) -> List<Lane> {
+) -> List<ChangedLink> {
   proved require are_old_targets(relabeled, was, now), are_side_steps(side, was, now, step)
-  claim every lane in result { is_lane(was, now, step, lane) }
+  claim every changed in result { is_changed_link(was, now, step, changed) }
   claim every link: Link {
     every landing: Text {
       if is_landing(was, now, step, link, landing)
           and leads(was, origin_of(was, now, link), step, none) {
-        any lane in result { lane.link == link }
+        any changed in result { changed.link == link }
       }
     }
   }
 
   upstream = paths.upstream_of(was, step)
-  var lanes = List<Lane>()
+  var changes = List<ChangedLink>()
   links = now.links()
   for at, (link, first) in links {
-    invariant every lane in lanes { is_lane(was, now, step, lane) }
+    invariant every changed in changes { is_changed_link(was, now, step, changed) }
     invariant every i in 0..at {
       every landing: Text {
         if is_landing(was, now, step, links[i].0, landing)
             and leads(was, origin_of(was, now, links[i].0), step, none) {
-          any lane in lanes { lane.link == links[i].0 }
+          any changed in changes { changed.link == links[i].0 }
         }
       }
     }
 
     if not was.has_source_of(link) { continue }
-    old_target = was.target(link) else relabeled.get(link)
+    old_target = old_target_of(was, relabeled, link)
     prove old_target == former_target(was, now, link)
     origin = old_target else if link is :transition(it) { it.from } else { was.start }
     if not upstream.has(origin) { continue }
 
     all_landings = side_ways.landings_from(was, now, step, side, first)
-    keeps_target = old_target is some(target) and all_landings.has(target)
-    if link is :transition(it) and it.from == step and not keeps_target { continue }
+    if is_new_verdict(step, link, old_target, all_landings) { continue }
 
     landings = all_landings.filter(id => old_target != id)
     prove every landing: Text {
@@ -183,15 +183,23 @@ fn lanes_before(
     }
 
     if landings.is_empty() { continue }
-    lanes.push(Lane { link, origin, first, landings })
+    changes.push(ChangedLink { link, origin, first, landings })
   }
 
-  lanes
+  changes
 }
 
-spec fn is_lane(was: Diagram, now: Diagram, step: Str, lane: Lane) -> Bool {
-  lane.origin == origin_of(was, now, lane.link) and every landing: Text {
-    lane.landings.has(landing) == is_landing(was, now, step, lane.link, landing)
+// Whether the link is one of the mandatory step's own transitions, and was added or pointed
+// elsewhere. Its orders have just passed the step, and a mark doesn't protect what it decided. One
+// that still lands at its old target has only gained a fork, which may be a shortcut.
+fn is_new_verdict(step: Str, link: Link, old_target: Text?, landings: Set<Text>) -> Bool {
+  keeps_target = old_target is some(target) and landings.has(target)
+  link is :transition(it) and it.from == step and not keeps_target
+}
+
+spec fn is_changed_link(was: Diagram, now: Diagram, step: Str, changed: ChangedLink) -> Bool {
+  changed.origin == origin_of(was, now, changed.link) and every landing: Text {
+    changed.landings.has(landing) == is_landing(was, now, step, changed.link, landing)
   }
 }
 
@@ -213,24 +221,24 @@ pub fn steps_after(
     .filter(to => sources[to].has(origin))
 }
 
-// For each landing, the `later` steps that now come before the mandatory one, nearest first.
+// For each landing, the `beyond` steps that now come before the mandatory one, nearest first.
 pub fn early_steps(
   now: Diagram,
   step: Str,
-  later: Set<Text>,
+  beyond: Set<Text>,
   landings: Set<Text>,
 ) -> Map<Text, Set<Text>> {
   claim every landing in landings { result.has(landing) }
   claim every landing, early in result {
     every to: Text {
-      early.has(to) == (later.has(to) and comes_before(now, step, landing, to))
+      early.has(to) == (beyond.has(to) and comes_before(now, step, landing, to))
     }
   }
 
-  sources = paths.leading_to(now, step, later)
+  sources = paths.leading_to(now, step, beyond)
   var found = Map<Text, Set<Text>>()
   for from in landings {
-    found[from] = reached(now, from).filter(to => later.has(to) and not sources[to].has(from))
+    found[from] = reached(now, from).filter(to => beyond.has(to) and not sources[to].has(from))
   }
 
   found
@@ -248,10 +256,10 @@ pub fn nearest_way(
 ) -> List<Text> {
   ways = landings.filter_map(landing => {
     to = try early[landing].keys().first_where(id => after.has(id))
-    way_in = paths.shortest_path(through, first, landing) else panic("the lane lands there")
+    way_in = paths.shortest_path(through, first, landing) else panic("the link lands there")
     way_on = paths.shortest_path(now, landing, to) else panic("a search has found this path")
     way_in + way_on[1..]
   })
 
-  ways.min_by(way => way.size) else panic("the lane goes around the step")
+  ways.min_by(way => way.size) else panic("the link goes around the step")
 }

@@ -310,13 +310,7 @@ proof fn still_no_shortcut(
   prove every link: Link {
     every landing: Text {
       if shortcuts.is_landing(was, longer, step, link, landing) {
-        not shortcuts.goes_around(
-          was,
-          longer,
-          step,
-          shortcuts.origin_of(was, longer, link),
-          landing,
-        )
+        not shortcuts.lands_past(was, longer, step, shortcuts.origin_of(was, longer, link), landing)
       }
     }
   } by {
@@ -379,8 +373,8 @@ proof fn rejoins_alike(
   links_alike(was, now, longer, inserted, link)
   inserting_stretches(now, longer, inserted)
   prove every landing: Text {
-    if rejoins.lands_at(was, longer, step, old_target, first, landing) {
-      rejoins.lands_at(was, now, step, old_target, inserted.skipped(first), landing)
+    if rejoins.leaves_lane_at(was, longer, step, old_target, first, landing) {
+      rejoins.leaves_lane_at(was, now, step, old_target, inserted.skipped(first), landing)
     }
   } by {
     lands_alike(was, now, longer, step, inserted, first, landing)
@@ -388,8 +382,8 @@ proof fn rejoins_alike(
 
   prove every landing: Text {
     if was.steps.has(landing)
-        and rejoins.goes_around(was, longer, step, from, old_target, landing) {
-      rejoins.goes_around(was, now, step, from, old_target, landing)
+        and rejoins.comes_out_past(was, longer, step, from, old_target, landing) {
+      rejoins.comes_out_past(was, now, step, from, old_target, landing)
     }
   } by {
     prove every to: Text {
