@@ -9,6 +9,7 @@ import ./rejoins
 import ./relabels { Relabeled, are_old_targets, former_target, old_target_of }
 import ./shortcuts
 import ./side_ways { is_side_way, lands_at }
+import ./step_order { comes_after, comes_before }
 
 // All that an upgrade owes a mandatory step.
 pub spec fn is_respected(was: Diagram, now: Diagram, step: Str) -> Bool {
@@ -70,7 +71,7 @@ pub proof fn no_side_way_opens(
   paths.is_witness(was, Path { steps: route[step_at..] }, step, to, from)
   side_ways.shows_a_landing(was, now, step, Path { steps: way }, way[0], to)
   paths.leads_to_itself(now, to, none)
-  prove rejoins.is_later(was, step, from, to) and shortcuts.comes_before(now, step, to, to)
+  prove rejoins.is_later(was, step, from, to) and comes_before(now, step, to, to)
 
   // A new link would be a shortcut, and one that led to neither would be a rejoin.
   prove if former_target(was, now, link) is none { shortcuts.is_landing(was, now, step, link, to) }

@@ -4,8 +4,8 @@
 import ./diagram { Diagram, Link, Transition }
 import ./paths { Path, is_path, leads, reached }
 import ./relabels { Relabeled, are_old_targets, former_target, old_target_of }
-import ./shortcuts { comes_after, comes_before }
 import ./side_ways { are_side_steps, lands_at }
+import ./step_order { StepOrder, comes_after, comes_before }
 
 pub spec fn has_none(was: Diagram, now: Diagram, step: Str) -> Bool {
   every link: Link { not is_rejoin(was, now, step, link) }
@@ -43,7 +43,7 @@ pub proof fn orders_only_rejoin_ahead_of_it(
   (from, step) = (route[0], route[step_at])
   paths.is_witness(was, Path { steps: route[..step_at + 1] }, from, step, to)
   paths.is_witness(was, Path { steps: route[step_at..] }, step, to, from)
-  old_target = shortcuts.origin_of(was, now, link)
+  old_target = former_target(was, now, link) else return
   prove is_later(was, step, from, to) and turns_off(was, step, from, old_target)
   if way.find_where(id => was.steps.has(id) and not leads(was, old_target, id, none))
       is some(back) {
@@ -178,46 +178,31 @@ pub fn find(was: Diagram, now: Diagram, relabeled: Relabeled, step: Str) -> List
   exits = exits_before(was, now, relabeled, step, side)
   if exits.is_empty() { return none }  // This saves the searches below.
 
-  var landings = Set<Text>()
-  for at, exit in exits {
-    invariant every i in 0..at { landings.has_all(exits[i].landings) }
-
-    landings.add_all(exit.landings)
-  }
-
-  beyond = reached(was, step)
-  sources = paths.leading_to(was, step, beyond)
-  early = shortcuts.early_steps(now, step, beyond, landings)
+  order = step_order.search(was, now, step, exits, it => it.landings)
   for at, exit in exits {
     invariant every i in 0..at { not is_rejoin(was, now, step, exits[i].link) }
 
-    later = later_steps(was, step, exit, sources)
-    proof shows_a_rejoin(was, now, step, exit, later, beyond, early)
-    if exit.landings.any(landing => early[landing].has_any(later)) {
-      way = shortcuts.nearest_way(side, now, exit.first, exit.landings, early, later)
-      return [exit.from] + way
+    later = later_steps(was, step, exit, order)
+    proof shows_a_rejoin(was, now, step, exit, later, order)
+    if order.is_any_early(exit.landings, later) {
+      return [exit.from] + order.nearest_way(side, now, exit.first, exit.landings, later)
     }
   }
 
   none
 }
 
-// The later steps outside the exit's lane. `sources` says which steps lead to the mandatory one
-// without each of those beyond it.
-fn later_steps(was: Diagram, step: Str, exit: Exit, sources: Map<Text, Set<Text>>) -> Set<Text> {
-  proved require every id, found in sources {
-    every from: Text { found.has(from) == leads(was, from, step, id) }
-  }
-
-  proved require every to: Text { sources.has(to) == leads(was, step, to, none) }
+// The later steps outside the exit's lane.
+fn later_steps(was: Diagram, step: Str, exit: Exit, order: StepOrder) -> Set<Text> {
+  proved require order.has_sources(was, step)
   claim every to: Text {
     result.has(to) == (is_later(was, step, exit.from, to) and not exit.lane.has(to))
   }
 
-  claim every to in result { sources.has(to) }
+  claim every to in result { leads(was, step, to, none) }
 
-  shortcuts.steps_after(was, step, exit.from, sources)
-    .filter(to => sources[to].has(was.start) and not exit.lane.has(to))
+  order.steps_after(was, step, exit.from)
+    .filter(to => order.sources[to].has(was.start) and not exit.lane.has(to))
 }
 
 // An exit is a rejoin exactly when a later step is early for one of its landings.
@@ -227,28 +212,23 @@ proof fn shows_a_rejoin(
   step: Str,
   exit: Exit,
   later: Set<Text>,
-  beyond: Set<Text>,
-  early: Map<Text, Set<Text>>,
+  order: StepOrder,
 ) {
   require is_exit(was, now, step, exit)
   require every to: Text {
     later.has(to) == (is_later(was, step, exit.from, to) and not exit.lane.has(to))
   }
 
-  require every to in later { beyond.has(to) }
-  require every landing in exit.landings { early.has(landing) }
-  require every landing, found in early {
-    every to: Text {
-      found.has(to) == (beyond.has(to) and comes_before(now, step, landing, to))
-    }
-  }
-
+  require every to in later { leads(was, step, to, none) }
+  require every landing in exit.landings { order.early.has(landing) }
+  require order.has_early_steps(was, now, step)
   claim is_rejoin(was, now, step, exit.link)
-    == any landing in exit.landings { early[landing].has_any(later) }
+    == any landing in exit.landings { order.early[landing].has_any(later) }
 
-  old_target = shortcuts.origin_of(was, now, exit.link)
+  old_target = former_target(was, now, exit.link) else return
   prove every landing in exit.landings {
-    early[landing].has_any(later) == comes_out_past(was, now, step, exit.from, old_target, landing)
+    order.early[landing].has_any(later)
+      == comes_out_past(was, now, step, exit.from, old_target, landing)
   }
 
   // Without these, the search for this proof is long and only just succeeds.
@@ -261,7 +241,7 @@ proof fn shows_a_rejoin(
   prove every landing: Text {
     if leaves_lane_at(was, now, step, old_target, first, landing)
         and comes_out_past(was, now, step, exit.from, old_target, landing) {
-      exit.landings.has(landing) and early[landing].has_any(later)
+      exit.landings.has(landing) and order.early[landing].has_any(later)
     }
   }
 }

@@ -2,9 +2,10 @@
 // so a way around that the client already has excuses no other. `was` is the client's diagram, and
 // `now` is the one that would replace it.
 import ./diagram { Diagram, Link }
-import ./paths { Path, is_path, leads, reached }
+import ./paths { Path, is_path, leads }
 import ./relabels { Relabeled, are_old_targets, former_target, old_target_of }
 import ./side_ways { are_side_steps, lands_at }
+import ./step_order { comes_after, comes_before }
 
 pub spec fn has_none(was: Diagram, now: Diagram, step: Str) -> Bool {
   every link: Link {
@@ -78,17 +79,6 @@ pub spec fn lands_past(was: Diagram, now: Diagram, step: Str, origin: Str, landi
   }
 }
 
-// An order at `from` can get to the step without passing `to`, and on to `to` without coming back.
-pub spec fn comes_after(diagram: Diagram, step: Str, from: Str, to: Str) -> Bool {
-  leads(diagram, from, step, to)
-    and leads(diagram, step, to, if from == step { none } else { from })
-}
-
-// An order at `from` is at `to` or can get there, but can't get to the step first.
-pub spec fn comes_before(diagram: Diagram, step: Str, from: Str, to: Str) -> Bool {
-  leads(diagram, from, to, none) and not leads(diagram, from, step, to)
-}
-
 // A link that now lands at steps other than its old target. `origin` is that target, or the step
 // that the link leaves if it had none.
 data ChangedLink { link: Link, origin: Text, first: Text, landings: Set<Text> }
@@ -102,15 +92,7 @@ pub fn find(was: Diagram, now: Diagram, relabeled: Relabeled, step: Str) -> List
   changes = changed_links(was, now, relabeled, step, side)
   if changes.is_empty() { return none }  // This saves the searches below.
 
-  var landings = Set<Text>()
-  for at, changed in changes {
-    invariant every i in 0..at { landings.has_all(changes[i].landings) }
-
-    landings.add_all(changed.landings)
-  }
-
-  beyond = reached(was, step)
-  (sources, early) = (paths.leading_to(was, step, beyond), early_steps(now, step, beyond, landings))
+  order = step_order.search(was, now, step, changes, it => it.landings)
   for at, changed in changes {
     invariant every i in 0..at {
       every landing in changes[i].landings {
@@ -118,16 +100,16 @@ pub fn find(was: Diagram, now: Diagram, relabeled: Relabeled, step: Str) -> List
       }
     }
 
-    after = steps_after(was, step, changed.origin, sources)
-    prove every landing in changed.landings { early.has(landing) }
-    prove every to in after { beyond.has(to) }
+    after = order.steps_after(was, step, changed.origin)
+    prove every landing in changed.landings { order.early.has(landing) }
+    prove every to in after { leads(was, step, to, none) }
     prove every landing in changed.landings {
-      early[landing].has_any(after) == lands_past(was, now, step, changed.origin, landing)
+      order.early[landing].has_any(after) == lands_past(was, now, step, changed.origin, landing)
     }
 
-    if changed.landings.any(landing => early[landing].has_any(after)) {
+    if order.is_any_early(changed.landings, after) {
       source: List<Text> = if changed.link is :transition(it) { [it.from] } else { [] }
-      return source + nearest_way(side, now, changed.first, changed.landings, early, after)
+      return source + order.nearest_way(side, now, changed.first, changed.landings, after)
     }
   }
 
@@ -201,65 +183,4 @@ spec fn is_changed_link(was: Diagram, now: Diagram, step: Str, changed: ChangedL
   changed.origin == origin_of(was, now, changed.link) and every landing: Text {
     changed.landings.has(landing) == is_landing(was, now, step, changed.link, landing)
   }
-}
-
-// `sources` says which steps lead to the mandatory one without each of those that come after it.
-pub fn steps_after(
-  was: Diagram,
-  step: Str,
-  origin: Str,
-  sources: Map<Text, Set<Text>>,
-) -> Set<Text> {
-  proved require every id, found in sources {
-    every from: Text { found.has(from) == leads(was, from, step, id) }
-  }
-
-  proved require every to: Text { sources.has(to) == leads(was, step, to, none) }
-  claim every to: Text { result.has(to) == comes_after(was, step, origin, to) }
-
-  reached(was, step, if origin == step { none } else { origin })
-    .filter(to => sources[to].has(origin))
-}
-
-// For each landing, the `beyond` steps that now come before the mandatory one, nearest first.
-pub fn early_steps(
-  now: Diagram,
-  step: Str,
-  beyond: Set<Text>,
-  landings: Set<Text>,
-) -> Map<Text, Set<Text>> {
-  claim every landing in landings { result.has(landing) }
-  claim every landing, early in result {
-    every to: Text {
-      early.has(to) == (beyond.has(to) and comes_before(now, step, landing, to))
-    }
-  }
-
-  sources = paths.leading_to(now, step, beyond)
-  var found = Map<Text, Set<Text>>()
-  for from in landings {
-    found[from] = reached(now, from).filter(to => beyond.has(to) and not sources[to].has(from))
-  }
-
-  found
-}
-
-// The shortest way from `first` to a landing, by the steps of `through`, and on to one of that
-// landing's early steps that's in `after`.
-pub fn nearest_way(
-  through: Diagram,
-  now: Diagram,
-  first: Str,
-  landings: Set<Text>,
-  early: Map<Text, Set<Text>>,
-  after: Set<Text>,
-) -> List<Text> {
-  ways = landings.filter_map(landing => {
-    to = try early[landing].keys().first_where(id => after.has(id))
-    way_in = paths.shortest_path(through, first, landing) else panic("the link lands there")
-    way_on = paths.shortest_path(now, landing, to) else panic("a search has found this path")
-    way_in + way_on[1..]
-  })
-
-  ways.min_by(way => way.size) else panic("the link goes around the step")
 }

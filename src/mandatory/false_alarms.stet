@@ -283,8 +283,7 @@ proof fn comes_before_alike(
     step != inserted.id,
     from != inserted.id,
     to != inserted.id
-  claim shortcuts.comes_before(longer, step, from, to)
-    == shortcuts.comes_before(now, step, from, to)
+  claim comes_before(longer, step, from, to) == comes_before(now, step, from, to)
 
   inserting_stretches(now, longer, inserted)
   leads_alike(now, longer, inserted, from, to, none)
@@ -325,9 +324,7 @@ proof fn still_no_shortcut(
 
     origin = shortcuts.origin_of(was, now, link)
     prove every to: Text {
-      if shortcuts.comes_after(was, step, origin, to) {
-        not shortcuts.comes_before(longer, step, landing, to)
-      }
+      if comes_after(was, step, origin, to) { not comes_before(longer, step, landing, to) }
     } by {
       comes_before_alike(now, longer, inserted, step, landing, to)
     }
@@ -388,8 +385,7 @@ proof fn rejoins_alike(
   } by {
     prove every to: Text {
       if rejoins.is_later(was, step, from, to) {
-        shortcuts.comes_before(longer, step, landing, to)
-          == shortcuts.comes_before(now, step, landing, to)
+        comes_before(longer, step, landing, to) == comes_before(now, step, landing, to)
       }
     } by {
       paths.ends_at_steps(was, step, to, if from == step { none } else { from })
