@@ -81,11 +81,20 @@ pub fn Diagram.relabel(edit self, transition: Transition, new_label: Label) {
   step.transitions[new_label] = target
 }
 
-// Only the steps that the upgrade adds, so a path stops where it lands at one of the client's.
+// Only the steps that `now` added, so a path stops where it lands at an old one.
 pub fn new_steps(was: Diagram, now: Diagram) -> Diagram {
   claim every id: Text {
     identical(result.steps.get(id), if was.steps.has(id) { none } else { now.steps.get(id) })
   }
 
   Diagram { start: now.start, steps: now.steps.filter((id, _) => not was.steps.has(id)) }
+}
+
+// Only the steps that `now` removed, so a path stops where it lands at one that's kept.
+pub fn removed_steps(was: Diagram, now: Diagram) -> Diagram {
+  claim every id: Text {
+    identical(result.steps.get(id), if now.steps.has(id) { none } else { was.steps.get(id) })
+  }
+
+  Diagram { start: was.start, steps: was.steps.filter((id, _) => not now.steps.has(id)) }
 }

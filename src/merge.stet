@@ -7,6 +7,7 @@ part merge/additions, merge/insertions, merge/labels, merge/promises, merge/remo
 import ./changes { Insertion }
 import ./diagram { Diagram, Label, Link, Step, StepId, Transition, new_steps }
 import ./disputes { Choices, Dispute, Referee, Side, Subject }
+import ./merge/cuts { Cut, CutLink, Removals }
 import ./paths
 import ./relabels { Relabel, is_relabel }
 
@@ -47,8 +48,8 @@ pub fn merge(take sides: Sides, mandatory: Set<StepId>, choices: Choices) -> Dra
   given = copy sides
   var referee = Referee { choices }
   late_labels = sides.align_labels(edit referee)
-  sides.carry_insertions(given, remover: :vendor, staying: mandatory)
-  sides.carry_insertions(given, remover: :client, staying: Set())
+  sides.carry_insertions(remover: :vendor, staying: mandatory, unaligned: given)
+  sides.carry_insertions(remover: :client, staying: Set(), unaligned: given)
   sides.settle_removals(mandatory, edit referee)
   spec settled = sides
   prove keeps_steps(given, settled)
