@@ -193,7 +193,7 @@ test "a transition whose new label is turned down keeps its old one" {
   expect_dispute("transition:pay:ok", relabel, ["failed>cancelled => ok>cancelled"])
 }
 
-test "a transition whose new label wins a clash gets the other side's changes" {
+test "a transition that wins a taken label gets the other side's changes" {
   (relabel, own) = (["paid>pack => ok>pack"], ["paid>audit => paid>audit ok>ship"])
   choice: Choices = Map.of_pairs([("transition:pay:ok", Side.vendor)])
   expect draft_of(relabel, audit_or_cancel + own, choice)
@@ -380,7 +380,7 @@ test "whatever is chosen, a transition that neither side removed still gets to i
   var rng = random.new(seed)
   base = any_standard(edit rng)
 
-  // The sides' new labels may clash, but their new steps don't.
+  // The sides' new labels may be the same, but their new steps' ids aren't.
   moves = [Move.relabel, Move.add_transition]
   (vendors, clients) =
     (edited(edit rng, base, "x", 6, moves), edited(edit rng, base, "x", 6, moves))
@@ -568,7 +568,7 @@ test "whatever is chosen, steps that share an id send no order to a new place" (
 }
 
 // Relabels some transitions and adds others, with labels that the other side may use too.
-fn with_clashing_labels(edit rng: random.Rng, base: Diagram, ending: StepId) -> Diagram {
+fn with_common_labels(edit rng: random.Rng, base: Diagram, ending: StepId) -> Diagram {
   var diagram = copy base, labels: List<Label> = ["p", "q", "r", "s"]
   rng.shuffle(edit labels)
   for at, label in base.steps["a"].transitions.keys() {
@@ -585,8 +585,8 @@ test "whatever is chosen, a relabeled transition stays one, with both sides' ste
 ) {
   var rng = random.new(seed)
   base = sketch("a: one>x two>y three>z; x.; y.; z.")
-  vendor = with_clashing_labels(edit rng, base, "v")
-  client = with_clashing_labels(edit rng, base, "c")
+  vendor = with_common_labels(edit rng, base, "v")
+  client = with_common_labels(edit rng, base, "c")
   draft = settled_at_random(edit rng, base, vendor, client)
   for _, ending in base.steps["a"].transitions {
     ways = ways_to(base, draft, ending)

@@ -1,11 +1,40 @@
-// New steps that both sides added under one id.
+// New steps, which both sides may have added under one id.
 part of merge
 
 const clash_advice = "No choice settles this, since one of the two steps needs another id. "
   + "Change yours by editing your workflow, or send a corrected diagram."
 
-// The ids whose two steps are on different transitions, and also lead on to different steps. If
-// either step stood in for the other, it would send that one's orders somewhere else.
+// What the draft has under the id of one of the client's new steps. The vendor's may share it by
+// chance, so the two steps' parts are never mixed.
+fn Sides.choose_addition(
+  self,
+  id: StepId,
+  clashing_ids: Set<StepId>,
+  edit referee: Referee,
+) -> Step {
+  proved require @is_client_addition(id)
+  claim identical(referee.choices, old referee.choices)
+
+  client = @client.steps[id]
+  vendor = @vendor.steps.get(id) else return client
+  subject = Subject { kind: :addition, step: id }
+  if clashing_ids.has(id) {
+    referee.refuse(subject, adding(vendor), adding(client), clash_advice)
+    return client
+  }
+
+  if vendor == client { return client }
+  @of(referee.decide(subject, adding(vendor), adding(client))).steps[id]
+}
+
+fn adding(step: Step) -> Text {
+  if step.is_ending { return "added {step.name}, an ending" }
+  transitions = step.transitions.map((label, target) => "{label} to {target}").join(", ")
+  "added {step.name}, with transitions {transitions}"
+}
+
+// An id clashes if its two steps are on different transitions, and also lead on to different steps.
+// If either step stood in for the other, it would send that one's orders somewhere else.
 fn Sides.clashing_ids(self) -> Set<StepId> {
   parting = @client.steps.filter((id, clients) => {
     vendors = @vendor.steps.get(id) else return false

@@ -2,28 +2,29 @@
 part of merge
 
 // Gives a relabeled transition the same label in all three diagrams, so that the other passes know
-// it for the same one. That's its new label, unless the other side has that on another transition.
-// It's then merged under its old one, and returned if it's to get the new one afterward.
+// it for the same one. That's its new label, unless the label is taken, which means that the other
+// side has it on another transition. It's then merged under its old one, and returned if it's to
+// get the new one late, from `give_late_labels`.
 fn Sides.align_labels(edit self, edit referee: Referee) -> List<Relabel> {
   claim keeps_client_additions(old self, self)
   claim keeps_steps(old self, self) and keeps_unrelabeled_links(old self, self)
   claim identical(referee.choices, old referee.choices)
   claim every it in result { (old self).has_relabel(it) }
 
-  var clashes = List<(Side, Relabel)>()
+  var taken = List<(Side, Relabel)>()
   for (side, it) in @choose_labels(edit referee) {
-    invariant every clash in clashes { (old self).has_relabel(clash.1) }
+    invariant every entry in taken { (old self).has_relabel(entry.1) }
 
     others = @of(side.other()).target(it.new_link())
     if others is none {
       relabel(edit @base, it.transition, it.new_label)
       relabel(edit @of(side.other()), it.transition, it.new_label)
     } else if others != @of(side).target(it.new_link()) {
-      clashes.push((side, it))
+      taken.push((side, it))
     }
   }
 
-  @settle_clashes(clashes, edit referee)
+  @settle_taken_labels(taken, edit referee)
 }
 
 // Decides which label each transition is to have. If it's only one side's, the other is left with
@@ -79,35 +80,35 @@ fn Sides.choose_labels(edit self, edit referee: Referee) -> List<(Side, Relabel)
 // Each of these new labels is also on another transition of the other side's, which is a dispute.
 // A relabeled transition that loses keeps its old label, and an added one goes. Returns the
 // winners.
-fn Sides.settle_clashes(
+fn Sides.settle_taken_labels(
   edit self,
-  clashes: [(Side, Relabel)],
+  taken: [(Side, Relabel)],
   edit referee: Referee,
 ) -> List<Relabel> {
   claim keeps_client_additions(old self, self) and keeps_steps(old self, self)
   claim identical(referee.choices, old referee.choices)
   claim every link: Link {
-    keeps_link(old self, self, link) or any clash in clashes { changes_link(clash.1, link) }
+    keeps_link(old self, self, link) or any entry in taken { changes_link(entry.1, link) }
   }
 
   claim every it in result {
-    any clash in clashes { clash.1 == it }
+    any entry in taken { entry.1 == it }
   }
 
   var winners = Map<Link, Side>()
-  for (_, it) in clashes {
+  for (_, it) in taken {
     link = it.new_link()
     if winners.has(link) { continue }
     (vendors, clients) = (pointing(@vendor.target(link)), pointing(@client.target(link)))
     winners[link] = referee.decide(disputes.link_subject(link), vendors, clients)
   }
 
-  for (side, it) in clashes {
+  for (side, it) in taken {
     relabel(edit @of(side), it.new_transition(), it.transition.label)
   }
 
   var won = List<Relabel>()
-  for (side, it) in clashes {
+  for (side, it) in taken {
     if winners[it.new_link()] != side { continue }
     remove_transition(edit @of(side.other()), it.new_transition())
     won.push(it)
@@ -117,7 +118,7 @@ fn Sides.settle_clashes(
 }
 
 // Gives the transitions that were merged under their old labels their new ones.
-fn give_labels(edit merged: Diagram, late: [Relabel]) {
+fn give_late_labels(edit merged: Diagram, late: [Relabel]) {
   claim every id: StepId { keeps_step(old merged, merged, id) }
   claim every link: Link {
     merged.target(link) == (old merged).target(link) or any it in late { changes_link(it, link) }
@@ -134,6 +135,8 @@ fn new_labels(base: Diagram, edited: Diagram) -> Map<Transition, Label> {
   Map.of(relabels.between(base, edited), it => (it.transition, it.new_label))
 }
 
+// This only adds claims to `Diagram.relabel`. They're in the merge's own terms, which diagram.stet
+// doesn't know, and the proofs of the passes rest on them.
 fn relabel(edit diagram: Diagram, transition: Transition, new_label: Label) {
   claim every id: StepId { keeps_step(old diagram, diagram, id) }
   claim every link: Link {

@@ -67,6 +67,16 @@ pub spec fn never_picks_vendor(choices: Choices) -> Bool {
   every _, side in choices { side is :client }
 }
 
+spec fn keeps_client_additions(before: Sides, after: Sides) -> Bool {
+  every id: StepId {
+    if before.is_client_addition(id) { after.is_client_addition(id) }
+  }
+}
+
+spec fn Sides.is_client_addition(self, id: StepId) -> Bool {
+  @client.steps.has(id) and not @base.steps.has(id)
+}
+
 // Steps that are kept or new still have their names, and are endings if they were.
 spec fn keeps_steps(before: Sides, after: Sides) -> Bool {
   every id: StepId {
