@@ -81,6 +81,12 @@ fn early_steps(
   sources = paths.leading_to(now, step, beyond)
   var found = Map<Text, Set<Text>>()
   for from in landings {
+    invariant every landing, early in found {
+      every to: Text {
+        early.has(to) == (beyond.has(to) and comes_before(now, step, landing, to))
+      }
+    }
+
     found[from] = reached(now, from).filter(to => beyond.has(to) and not sources[to].has(from))
   }
 
