@@ -237,21 +237,24 @@ test "a disputed transition past a step that's cut out gets the steps that came 
   }
 }
 
-const lanes = "pay: card>pack cash>pack bulk>wrap gift>ship odd>hold failed>void; wrap: on>pack; "
-  + "hold: freed>ship; pack: packed>ship; ship.; void."
+// Several transitions lead to `pack`: straight there, by `wrap`, or for some orders by `sort`.
+// Others get to `ship` without it.
+const packing = "pay: card>pack cash>pack bulk>wrap cheque>ship gift>ship odd>hold other>sort "
+  + "failed>void; sort: large>pack small>ship; wrap: on>pack; hold: freed>ship; "
+  + "pack: packed>ship; ship.; void."
 
 // One side weighs every order after `pack`, and the other cuts it out and makes these edits.
 fn draft_without_pack(edits: [Str], own: [Str] = []) -> Draft {
-  weighed = sketch(with_edits(lanes, weigh + own))
+  weighed = sketch(with_edits(packing, weigh + own))
   cut = sketch(
-    with_edits(lanes.replace("pack: packed>ship; ", "").replace(">pack", ">ship"), edits)
+    with_edits(packing.replace("pack: packed>ship; ", "").replace(">pack", ">ship"), edits)
   )
   (vendor, client) = each((cut, weighed), (weighed, cut))
-  merged(sketch(lanes), vendor, client)
+  merged(sketch(packing), vendor, client)
 }
 
-fn weighed_lanes(edits: [Str]) -> Draft {
-  weighed = lanes.replace("pack: packed>ship", weigh[1]).replace(">pack", ">weigh")
+fn weighed_draft(edits: [Str]) -> Draft {
+  weighed = packing.replace("pack: packed>ship", weigh[1]).replace(">pack", ">weigh")
   Draft { diagram: sketch(with_edits(weighed, edits)), disputes: [] }
 }
 
@@ -259,21 +262,21 @@ const without_wrap: [Str] = ["bulk>wrap => bulk>ship", "wrap: on>ship; => "]
 
 test "orders that passed several steps that are cut out keep the steps after the last" {
   expect draft_without_pack(without_wrap)
-    == weighed_lanes(["bulk>wrap => bulk>weigh", "wrap: on>weigh; => "])
+    == weighed_draft(["bulk>wrap => bulk>weigh", "wrap: on>weigh; => "])
 }
 
 test "a step that's inserted ahead of the carried ones keeps its other ways on" {
   expect draft_without_pack(["cash>ship => cash>count", "count: ok>ship short>void redo>pay"])
-    == weighed_lanes(["cash>weigh => cash>count", "count: ok>weigh short>void redo>pay"])
+    == weighed_draft(["cash>weigh => cash>count", "count: ok>weigh short>void redo>pay"])
 }
 
 test "only the orders that passed a step that's cut out get the steps after it" {
   expect draft_without_pack(["cash>ship => cash>void"])
-    == weighed_lanes(["cash>weigh => cash>void"])
+    == weighed_draft(["cash>weigh => cash>void"])
   expect draft_without_pack(["cash>ship => cash>wrap"])
-    == weighed_lanes(["cash>weigh => cash>wrap"])
-  expect draft_without_pack(["cash>ship => "]) == weighed_lanes(["cash>weigh => "])
-  expect draft_without_pack(["pay: => pay: new>ship"]) == weighed_lanes(["pay: => pay: new>ship"])
+    == weighed_draft(["cash>weigh => cash>wrap"])
+  expect draft_without_pack(["cash>ship => "]) == weighed_draft(["cash>weigh => "])
+  expect draft_without_pack(["pay: => pay: new>ship"]) == weighed_draft(["pay: => pay: new>ship"])
 }
 
 test "it's a dispute if orders that passed a step that's cut out might miss the steps after it" {
@@ -316,16 +319,24 @@ test "changes that only one side made, or that both made, come through whole" (s
   expect merged(base, changed, changed) == whole
 }
 
-// The steps that an order passes from the link until it's back at a step of `base`.
-fn inserted_along(base: Diagram, diagram: Diagram, link: Link) -> List<StepId> {
-  var passed = List<StepId>(), at = diagram.target(link) else panic("the link is gone")
-  while not base.steps.has(at) {
-    passed.push(at)
-    at = diagram.steps[at].transitions["ok"]
+// The new steps that an order may pass, in order if none forks, and the old ones where it may land.
+data Route { new_steps: List<StepId> = [], landings: Set<StepId> = Set() }
+
+// Follows an order from the link until it's back at a step of `base`, other than one that's
+// `skipped`. The route is empty if the link is gone.
+fn route(base: Diagram, diagram: Diagram, link: Link, skipped: [StepId] = []) -> Route {
+  var found = Route {}, passed = Set<StepId>()
+  var waiting: List<StepId> = [diagram.target(link) else return found]
+  while waiting.pop() is some(id) {
+    if base.steps.has(id) and not skipped.has(id) {
+      found.landings.add(id)
+    } else if diagram.steps.get(id) is some(step) and passed.add(id) {
+      if not base.steps.has(id) { found.new_steps.push(id) }
+      waiting.append(step.transitions.values())
+    }
   }
 
-  expect base.target(link) == at
-  passed
+  found
 }
 
 test "along each link, an order passes the client's inserted steps and then the vendor's" (
@@ -337,9 +348,11 @@ test "along each link, an order passes the client's inserted steps and then the 
   client = edited(edit rng, base, "c", 6, [Move.insert])
   draft = merged(base, vendor, client)
   expect draft.disputes.is_empty()
-  for (link, _) in base.links() {
-    expect inserted_along(base, draft.diagram, link)
-      == inserted_along(base, client, link) + inserted_along(base, vendor, link)
+  for (link, target) in base.links() {
+    expect route(base, draft.diagram, link) == Route {
+      new_steps: route(base, client, link).new_steps + route(base, vendor, link).new_steps,
+      landings: Set.of([target]),
+    }
   }
 }
 
@@ -393,8 +406,7 @@ test "whatever is chosen, a transition that neither side removed still gets to i
     vendors_label = label_in(vendor, transition, new_labels(base, vendor)) else continue
     clients_label = label_in(client, transition, new_labels(base, client)) else continue
     expect [transition.label, vendors_label, clients_label].any(label => {
-      first = draft.steps[transition.from].transitions.get(label) else return false
-      paths.reached(new_steps(base, draft), first).has(target)
+      route(base, draft, sketches.link(transition.from, label)).landings.has(target)
     })
   }
 }
@@ -408,17 +420,6 @@ test "merging the vendor's changes into their own merge changes nothing" (seed: 
   _ = soundness.accept(once.diagram) catch _ { return }
   twice = merged(base, vendor, once.diagram)
   expect not twice.disputes.is_empty() or twice.diagram == once.diagram
-}
-
-// The new steps that an order may pass from the link, before it's back at a step of `base`.
-fn new_steps_along(base: Diagram, diagram: Diagram, link: Link) -> Set<StepId> {
-  var passed = Set<StepId>(), waiting: List<StepId> = [diagram.target(link) else return Set()]
-  while waiting.pop() is some(id) {
-    step = diagram.steps.get(id) else continue
-    if not base.steps.has(id) and passed.add(id) { waiting.append(step.transitions.values()) }
-  }
-
-  passed
 }
 
 // Unlike the merge's claims, this covers transitions that were relabeled or lead to removed steps.
@@ -442,9 +443,9 @@ test "without a dispute, a client's inserted step stays on its transition, whate
       link
     }
 
-    along = new_steps_along(base, draft.diagram, new_link)
-    expect along.has_all(new_steps_along(base, client, link))
-    expect along.has_all(new_steps_along(base, vendor, new_link))
+    along = route(base, draft.diagram, new_link).new_steps
+    expect route(base, client, link).new_steps.all(id => along.has(id))
+    expect route(base, vendor, new_link).new_steps.all(id => along.has(id))
   }
 }
 
@@ -468,10 +469,6 @@ test "edits to different steps are never in dispute, and each step is as its sid
   }
 }
 
-// Several transitions lead to `pack`, one of them by `wrap`, and several go straight to `ship`.
-const packing = "pay: card>pack cash>pack bulk>wrap cheque>ship gift>ship other>sort failed>void; "
-  + "sort: large>pack small>ship; wrap: on>pack; pack: on>ship; ship.; void."
-
 // One side cut steps out and changed other things, and the other only inserted steps.
 data CutMerge { base: Diagram, cut: Diagram, longer: Diagram, draft: Diagram }
 
@@ -479,7 +476,7 @@ data CutMerge { base: Diagram, cut: Diagram, longer: Diagram, draft: Diagram }
 fn clean_cut_merges(seed: u32, moves: [Move]) -> List<CutMerge> {
   var rng = random.new(seed), found = List<CutMerge>()
   base = sketch(packing)
-  weighed = sketch(with_edits(packing, ["on>ship => on>weigh", "weigh: ok>ship"]))
+  weighed = sketch(with_edits(packing, weigh))
   for _ in 0..50 {
     var shorter = copy base
     if rng.below(2) == 0 { cut_out(edit shorter, "wrap", "pack") }
@@ -495,17 +492,12 @@ fn clean_cut_merges(seed: u32, moves: [Move]) -> List<CutMerge> {
   found
 }
 
-data Route { new_steps: Set<StepId>, landing: StepId }
-
-// Follows an order from the link, through new steps and those that were cut out.
+// The route through new steps and those that were cut out, none of which forks.
 fn CutMerge.route(self, diagram: Diagram, link: Link) -> Route {
-  var passed = Set<StepId>(), at = diagram.target(link) else panic("the link is gone")
-  while not (@base.steps.has(at) and @cut.steps.has(at)) {
-    if not @base.steps.has(at) { passed.add(at) }
-    at = diagram.steps[at].transitions.value_at(0)
-  }
-
-  Route { new_steps: passed, landing: at }
+  found =
+    route(@base, diagram, link, skipped: @base.steps.keys().filter(id => not @cut.steps.has(id)))
+  expect found.landings.size == 1
+  found
 }
 
 test "when a step is cut out, orders follow no change but those to their own way" (seed: u32) {
@@ -513,9 +505,9 @@ test "when a step is cut out, orders follow no change but those to their own way
     for (link, _) in it.base.links() {
       if not it.cut.has_source_of(link) { continue }
       (cut, longer) = (it.route(it.cut, link), it.route(it.longer, link))
-      Route { new_steps: passed, landing } = it.route(it.draft, link)
-      expect landing == cut.landing
-      expect cut.new_steps.union(longer.new_steps).has_all(passed)
+      drafted = it.route(it.draft, link)
+      expect drafted.landings == cut.landings
+      expect Set.of(cut.new_steps + longer.new_steps).has_all(Set.of(drafted.new_steps))
     }
   }
 }
@@ -527,8 +519,8 @@ test "when a step is cut out, its orders that go on to its target keep the steps
     for (link, _) in it.base.links() {
       if not it.cut.has_source_of(link) { continue }
       (cut, longer) = (it.route(it.cut, link), it.route(it.longer, link))
-      if cut.landing != longer.landing { continue }
-      expect it.route(it.draft, link).new_steps == cut.new_steps.union(longer.new_steps)
+      if cut.landings != longer.landings { continue }
+      expect Set.of(it.route(it.draft, link).new_steps) == Set.of(cut.new_steps + longer.new_steps)
     }
   }
 }
@@ -562,8 +554,7 @@ test "whatever is chosen, steps that share an id send no order to a new place" (
   if not draft.disputes.is_empty() { return }
   _ = soundness.accept(draft.diagram) catch _ { return }
   for (link, target) in base.links() {
-    first = draft.diagram.target(link) else panic("the link is gone")
-    expect paths.reached(new_steps(base, draft.diagram), first).has(target)
+    expect route(base, draft.diagram, link).landings.has(target)
   }
 }
 
@@ -596,9 +587,9 @@ test "whatever is chosen, a relabeled transition stays one, with both sides' ste
 }
 
 // The new steps along each of the transitions from `a` that lead to this ending.
-fn ways_to(base: Diagram, diagram: Diagram, ending: StepId) -> List<List<Text>> {
-  diagram.steps["a"].transitions.values().filter_map(first => {
-    passed = paths.reached(diagram, first).keys()
-    if passed.has(ending) { passed.filter(id => not base.steps.has(id)) } else { none }
+fn ways_to(base: Diagram, diagram: Diagram, ending: StepId) -> List<List<StepId>> {
+  diagram.steps["a"].transitions.keys().filter_map(label => {
+    way = route(base, diagram, sketches.link("a", label))
+    if way.landings.has(ending) { way.new_steps } else { none }
   })
 }
