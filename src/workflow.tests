@@ -9,9 +9,19 @@ import ./sketches {
   with_edits, without_pack,
 }
 
+// The workflow of a client who has edited revision 1, `base`, into their `own` diagram.
+pub fn workflow_of(base: Diagram, own: Diagram, mandatory: [StepId] = []) -> Workflow {
+  Workflow.new(1, soundness.accept(base)).edited(soundness.accept(own), Set.of(mandatory))
+}
+
+// What comes of merging revision 2, `vendor`, into that workflow, with nothing chosen.
+pub fn outcome_of(base: Diagram, own: Diagram, mandatory: [StepId], vendor: Diagram) -> Outcome {
+  upgrade = Upgrade { revision: 2, base, standard: vendor }
+  workflow_of(base, own, mandatory).upgraded(upgrade, :choices(Map()))
+}
+
 fn customized(edits: [Str], mandatory: [StepId] = []) -> Workflow {
-  Workflow.new(1, soundness.accept(sketch(standard)))
-    .edited(soundness.accept(sketch(standard_with(edits))), Set.of(mandatory))
+  workflow_of(sketch(standard), sketch(standard_with(edits)), mandatory)
 }
 
 fn upgrade_by(edits: [Str]) -> Upgrade {
@@ -58,10 +68,8 @@ fn way_past_approval(vendor: [Str], first: [Str] = [], own: [Str] = []) -> Text 
 }
 
 fn way_past_approval_in(base: Str, vendor: [Str], own: [Str]) -> Text {
-  workflow = Workflow.new(1, soundness.accept(sketch(base)))
-    .edited(soundness.accept(sketch(with_edits(base, own))), Set.of(["approve"]))
-  upgrade = Upgrade { revision: 2, base: sketch(base), standard: sketch(with_edits(base, vendor)) }
-  :blocked(conflicts) = workflow.upgraded(upgrade, :choices(Map())) else return ""
+  (client, revised) = (sketch(with_edits(base, own)), sketch(with_edits(base, vendor)))
+  :blocked(conflicts) = outcome_of(sketch(base), client, ["approve"], revised) else return ""
   [:mandatory_bypassed(around)] = conflicts.problems else panic("it's another conflict")
   expect conflicts.disputes.is_empty() and around.step == "approve"
   around.path.join(" ")
@@ -230,15 +238,9 @@ test "choosing the vendor's side doesn't remove a mandatory step" {
 
 test "changes that are each sound may break a path together" {
   base = sketch("a: left>b right>c; b: on>c out>z; c: on>b out>z; z.")
-  client = soundness.accept(sketch("a: left>b right>c; b: on>c; c: on>b out>z; z."))
-  upgrade = Upgrade {
-    revision: 2,
-    base,
-    standard: sketch("a: left>b right>c; b: on>c out>z; c: on>b; z."),
-  }
-
-  :blocked(conflicts) =
-    Workflow.new(1, client).upgraded(upgrade, :choices(Map())) else panic("it isn't blocked")
+  client = sketch("a: left>b right>c; b: on>c; c: on>b out>z; z.")
+  vendor = sketch("a: left>b right>c; b: on>c out>z; c: on>b; z.")
+  :blocked(conflicts) = outcome_of(base, client, [], vendor) else panic("it isn't blocked")
   expect conflicts.problems.has(:cannot_end(AtStep { step: "a" }))
   expect conflicts.problems.has(:unreachable(AtStep { step: "z" }))
 }
@@ -275,10 +277,7 @@ test "a way around that's reported is a real path, which doesn't go through the 
   var rng = random.new(seed)
   base = any_standard(edit rng)
   (vendor, client) = (edited(edit rng, base, "v", 4), edited(edit rng, base, "c", 2))
-  workflow = Workflow.new(1, soundness.accept(base))
-    .edited(soundness.accept(client), Set.of(client.steps.keys()))
-  upgrade = Upgrade { revision: 2, base, standard: vendor }
-  :blocked(conflicts) = workflow.upgraded(upgrade, :choices(Map())) else return
+  :blocked(conflicts) = outcome_of(base, client, client.steps.keys(), vendor) else return
   for problem in conflicts.problems {
     :mandatory_bypassed(WayAround { step, path }) = problem else continue
 
@@ -297,18 +296,12 @@ test "steps that the vendor inserts or renames never hold up a client's own inse
   base = any_standard(edit rng)
   vendor = edited(edit rng, base, "v", 6, [Move.insert, Move.rename])
   client = edited(edit rng, base, "c", 6, [Move.insert])
-  workflow = Workflow.new(1, soundness.accept(base))
-    .edited(soundness.accept(client), Set.of(client.steps.keys()))
-  upgrade = Upgrade { revision: 2, base, standard: vendor }
-  expect workflow.upgraded(upgrade, :choices(Map())) is :upgraded(_)
+  expect outcome_of(base, client, client.steps.keys(), vendor) is :upgraded(_)
 }
 
 // Whether the upgrade is held up by a way around each of the marked steps, and by nothing else.
 fn is_held_up(client: Diagram, marked: [StepId], base: Diagram, vendor: Diagram) -> Bool {
-  workflow =
-    Workflow.new(1, soundness.accept(base)).edited(soundness.accept(client), Set.of(marked))
-  upgrade = Upgrade { revision: 2, base, standard: vendor }
-  :blocked(conflicts) = workflow.upgraded(upgrade, :choices(Map())) else return false
+  :blocked(conflicts) = outcome_of(base, client, marked, vendor) else return false
   expect conflicts.disputes.is_empty() and conflicts.problems.size == marked.size
   conflicts.problems.all(problem => problem is :mandatory_bypassed(_))
 }
@@ -406,8 +399,7 @@ test "a lane can't rejoin past a mandatory step, however the way into it is chan
     sketch(with_edits(orders, notice + ["cancel>cancelled => cancel>ack", "ack: ok>cancelled"]))
   var client = copy base
   client.steps["credit"].transitions["digital"] = "ship"
-  workflow =
-    Workflow.new(1, soundness.accept(base)).edited(soundness.accept(client), Set.of(["pick"]))
+  workflow = workflow_of(base, client, ["pick"])
 
   // The ways into the two lanes are drawn afresh, and each lane may lead back or on.
   var now = copy client
@@ -436,8 +428,7 @@ test "steps that only lead on are never a way around, whatever the client has dr
   base = any_standard(edit rng)
   vendor = edited(edit rng, base, "v", 6, [Move.insert])
   client = edited(edit rng, base, "c", 8, [Move.insert, Move.add_transition, Move.add_ending])
-  workflow = Workflow.new(1, soundness.accept(base))
-    .edited(soundness.accept(client), Set.of(client.steps.keys()))
+  workflow = workflow_of(base, client, client.steps.keys())
   upgrade = Upgrade { revision: 2, base, standard: vendor }
   expect workflow.upgraded(upgrade, :choices(Map())) is :upgraded(_)
 
