@@ -43,6 +43,9 @@ pub const orders = "recv: ok>credit cancel>cancelled; credit: pass>pick fail>can
 
 pub const approval: [Str] = ["pass>pick => pass>approve small>pick", "approve: yes>pick"]
 
+// An edit that gives the orders which fail the credit check a longer lane.
+pub const notice: [Str] = ["fail>cancelled => fail>notify", "notify: sent>cancelled"]
+
 // A standard in which refused orders are revised and come back, and a client's exemption in it.
 pub const revising = "recv: ok>approve; approve: yes>pick no>revise; "
   + "revise: again>approve drop>cancelled; pick: picked>ship; ship.; cancelled."

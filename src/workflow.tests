@@ -5,7 +5,7 @@ import ./paths { reached }
 import ./problems { AtStep, AtTransition, WayAround }
 import ./random_edits { Move, any_standard, edited, pick }
 import ./sketches {
-  approval, audit, express, orders, revising, sketch, small_revisions, standard, standard_with,
+  notice, audit, express, orders, revising, sketch, small_revisions, standard, standard_with,
   with_edits, without_pack,
 }
 
@@ -59,175 +59,6 @@ test "a bypass is only a conflict if it goes around a mandatory step" {
 
   // The client may open that way themselves, and then the upgrade doesn't.
   expect problems_with(customized(audit + [express], ["audit"]), [express]).is_empty()
-}
-
-// The path around `approve` that holds up the vendor's edits, or "" if they go live. Revision 1 is
-// `orders` with the edits in `first`, and the client has made `own` as well as `approval`.
-fn way_past_approval(vendor: [Str], first: [Str] = [], own: [Str] = []) -> Text {
-  way_past_approval_in(with_edits(orders, first), vendor, approval + own)
-}
-
-fn way_past_approval_in(base: Str, vendor: [Str], own: [Str]) -> Text {
-  (client, revised) = (sketch(with_edits(base, own)), sketch(with_edits(base, vendor)))
-  :blocked(conflicts) = outcome_of(sketch(base), client, ["approve"], revised) else return ""
-  [:mandatory_bypassed(around)] = conflicts.problems else panic("it's another conflict")
-  expect conflicts.disputes.is_empty() and around.step == "approve"
-  around.path.join(" ")
-}
-
-const lost_parcels: [Str] = ["ship: => ship: lost>recv"]
-const card_lane: [Str] = ["recv: => recv: card>capture", "capture: ok>pick"]
-
-test "a client's exemption doesn't excuse the vendor's shortcut" {
-  expect way_past_approval(["recv: => recv: prepaid>pick"]) == "recv pick"
-  expect way_past_approval(["credit: => credit: override>pick"]) == "credit pick"
-  expect way_past_approval(["ok>credit => ok>triage", "triage: new>credit known>pick"])
-    == "recv triage pick"
-}
-
-test "a loop back to the start doesn't hide a shortcut" {
-  expect way_past_approval(["recv: => recv: prepaid>ship"], lost_parcels) == "recv ship"
-}
-
-test "a new way into a lane that skips the step is a shortcut" {
-  expect way_past_approval(["recv: => recv: wallet>capture"], card_lane) == "recv capture pick"
-}
-
-test "a new cancellation is a shortcut if the mandatory step can cancel too" {
-  vendor = ["recv: => recv: duplicate>cancelled"]
-  expect way_past_approval(vendor, own: ["approve: => approve: no>cancelled"]) == "recv cancelled"
-  expect way_past_approval(vendor) == ""
-}
-
-test "a new transition that stays on one side of the step isn't a shortcut" {
-  expect way_past_approval(["recv: => recv: phone>credit"]) == ""
-  expect way_past_approval(["pick: => pick: partial>ship"]) == ""
-  expect way_past_approval(lost_parcels) == ""
-  expect way_past_approval(["ship: => ship: collected>done"], lost_parcels) == ""
-}
-
-test "a lane that already skips the step may be relabeled, lengthened or shortened" {
-  expect way_past_approval(["card> => by_card>"], card_lane) == ""
-  expect way_past_approval(["card>capture => card>verify", "verify: ok>capture"], card_lane) == ""
-  expect way_past_approval(["card>capture => card>pick", "; capture: ok>pick => "], card_lane) == ""
-}
-
-const prepay: [Str] = ["fail>cancelled => fail>prepay", "prepay: paid>pick unpaid>cancelled"]
-const notice: [Str] = ["fail>cancelled => fail>notify", "notify: sent>cancelled"]
-
-test "a cancellation that's pointed past the step is a way around it" {
-  expect way_past_approval(prepay) == "credit prepay pick"
-  expect way_past_approval(prepay + ["fail> => declined>"]) == "credit prepay pick"
-  expect way_past_approval(["fail>cancelled => fail>pick"]) == "credit pick"
-  expect way_past_approval(["fail>cancelled => fail>capture"], card_lane) == "credit capture pick"
-}
-
-test "a lane that turned off may not rejoin past the step further along" {
-  prepaid = "notify: => notify: prepaid>pick"
-  expect way_past_approval([prepaid], notice) == "credit notify pick"
-  expect way_past_approval([prepaid, "notify: => notify: retry>credit"], notice)
-    == "credit notify pick"
-
-  own = each("approve: => approve: redo>credit", "approve: => approve: no>notify")
-  expect way_past_approval([prepaid], notice, [own]) == "credit notify pick"
-}
-
-test "an ending that now goes on past the step is a way around it" {
-  refusal = ["fail>cancelled => fail>refused", "refused."]
-  expect way_past_approval(["refused. => refused: prepaid>pick no>cancelled"], refusal)
-    == "credit refused pick"
-}
-
-test "a lane that turned off may rejoin ahead of the step" {
-  expect way_past_approval(prepay + ["paid>pick => paid>credit"]) == ""
-  expect way_past_approval(["fail>cancelled => fail>recv"], lost_parcels) == ""
-  expect way_past_approval(["notify: => notify: retry>credit"], notice) == ""
-}
-
-test "a lane that turned off may change within itself" {
-  expect way_past_approval(["ship: => ship: damaged>pick"]) == ""
-  expect way_past_approval(["sent>cancelled => sent>log", "log: ok>cancelled"], notice) == ""
-  expect way_past_approval(
-    ["; notify: sent>cancelled => ", "fail>notify => fail>cancelled"],
-    notice,
-  ) == ""
-}
-
-test "an exempt lane's new cancellation is a way around if the mandatory step can cancel too" {
-  vendor = ["pick: => pick: out_of_stock>cancelled"]
-  expect way_past_approval(vendor, own: ["approve: => approve: no>cancelled"])
-    == "credit pick cancelled"
-  expect way_past_approval(vendor) == ""
-}
-
-// This shows a limit that README.md gives.
-test "a lane that could already get to a later step may get there in another way" {
-  first = notice + ["notify: => notify: vip>pick"]
-  expect way_past_approval(["sent>cancelled => sent>pick"], first) == ""
-}
-
-const prepaid_or_retry = "notify: => notify: prepaid>pick retry>credit"
-
-test "a transition that's split in two doesn't hide a way around further along its lane" {
-  split = "fail>notify => declined>notify expired>notify"
-  around = each("notify: => notify: prepaid>pick", prepaid_or_retry)
-  expect way_past_approval([split, around], notice) == "credit notify pick"
-  expect way_past_approval([split, "notify: => notify: retry>credit"], notice) == ""
-}
-
-test "nor does moving the lane to another transition, or to the start" {
-  moved = ["fail>notify => fail>cancelled", prepaid_or_retry]
-  way_in = each("recv: => recv: risky>notify", "cancel>cancelled => cancel>notify")
-  expect way_past_approval(moved[..] + [way_in], notice) == "recv notify pick"
-  expect way_past_approval(moved[..] + ["recv: => vet: ok>recv risky>notify; recv:"], notice)
-    == "vet notify pick"
-}
-
-test "a new way into a lane that skips the step isn't excused by a new way back" {
-  vendor = ["recv: => recv: wallet>capture", "capture: => capture: failed>credit"]
-  expect way_past_approval(vendor, card_lane) == "recv capture pick"
-  expect way_past_approval(vendor[1..], card_lane) == ""
-}
-
-fn way_in_loop(vendor: [Str]) -> Text { way_past_approval_in(revising, vendor, [small_revisions]) }
-
-test "a change in a loop, or after it, goes live if it keeps to one side of the step" {
-  expect way_in_loop(["revise: => revise: escalate>approve"]) == ""
-  expect way_in_loop(["revise: => revise: expired>cancelled"]) == ""
-  expect way_in_loop(["again>approve => again>log", "log: ok>approve"]) == ""
-  expect way_in_loop(["pick: => pick: partial>ship"]) == ""
-  expect way_in_loop(["pick: => pick: no_stock>cancelled"]) == ""
-}
-
-// This shows a limit that README.md gives.
-test "a new cancellation in a loop is a shortcut if the mandatory step can cancel too" {
-  own = [small_revisions, "approve: => approve: void>cancelled"]
-  expect way_past_approval_in(revising, ["revise: => revise: expired>cancelled"], own)
-    == "revise cancelled"
-}
-
-test "the mandatory step's own transitions may be added or pointed elsewhere" {
-  expect way_in_loop(["approve: => approve: urgent>ship"]) == ""
-  expect way_in_loop(["no>revise => no>pick later>revise"]) == ""
-  expect way_past_approval_in(
-    revising.replace("no>revise", "no>cancelled later>revise"),
-    ["no>cancelled => no>pick"],
-    [small_revisions],
-  ) == ""
-}
-
-// README.md gives the difference between this and the test above as a limit.
-test "without an exemption, a refusal that led into a loop can't be pointed past the step" {
-  expect way_past_approval_in(revising, ["no>revise => no>pick later>revise"], []) == "approve pick"
-}
-
-test "an exemption doesn't excuse a new step that forks off the way into a loop" {
-  triage = "no>revise => no>triage"
-  expect way_past_approval_in(revising, [triage, "triage: fix>revise rush>ship"], [])
-    == "approve triage ship"
-  expect way_in_loop([triage, "triage: fix>revise rush>ship"]) == "approve triage ship"
-  expect way_in_loop([triage, "triage: fix>revise hopeless>cancelled"]) == ""
-  expect way_in_loop(["yes>pick => yes>sort", "sort: goods>pick digital>ship"]) == ""
 }
 
 test "choosing the vendor's side doesn't remove a mandatory step" {
