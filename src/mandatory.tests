@@ -1,6 +1,4 @@
-// Ways around a mandatory step, case by case.
-import random
-import ./random_edits { any_standard, edited }
+// Ways around a mandatory step, case by case. mandatory/generated.tests has the generated upgrades.
 import ./sketches {
   approval, notice, orders, revising, sketch, small_revisions, standard, standard_with, with_edits,
 }
@@ -277,15 +275,4 @@ test "each mandatory step is checked" {
     :mandatory_removed(AtStep { step: "pack" }),
     :mandatory_bypassed(WayAround { step: "ship", path: ["pay", "done"] }),
   ]
-}
-
-test "a way around is never one that the client already had" (seed: u32) {
-  var rng = random.new(seed)
-  was = edited(edit rng, any_standard(edit rng), "c", 20, [:add_transition])
-  now = edited(edit rng, was, "v", 3, [:redirect, :relabel])
-  for problem in problems(was, now, Set.of(was.steps.keys())) {
-    :mandatory_bypassed(WayAround { path, .. }) = problem else panic("no step was removed")
-    has_new_start = now.start != was.start and path[0] == now.start
-    expect has_new_start or path.any(id => now.steps[id] != was.steps[id])
-  }
 }
