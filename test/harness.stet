@@ -8,22 +8,28 @@ import settings
 import tasks
 import unix
 import web
+import /src/changes { Change }
 import /src/diagram { Diagram, Step, StepId }
 
-pub const loop_size = 199
+// The largest diagrams' steps are numbered from the start, 0, to their one ending. The steps that a
+// client marks are the ones just before that.
+pub const ending = 249
 pub const mark_count = 50
+pub const first_marked = ending - mark_count
+pub const last_marked = ending - 1
 
 fn step_id(number: Int) -> StepId { "{number}".pad_start(64, 's') }
 
-fn marks() -> List<StepId> { List.filled_by(mark_count, i => step_id(loop_size + i)) }
+pub fn marks() -> List<StepId> { List.filled_by(mark_count, i => step_id(first_marked + i)) }
 
+// A diagram with a transition for each pair of step numbers, and the longest ids, names and labels.
 pub fn diagram_of(ends: [(Int, Int)]) -> Diagram {
   var steps = Map<StepId, Step>()
-  for i in 0..250 {
+  for i in 0..=ending {
     if not ends.any(((_, to)) => to == i) { continue }
 
     // allow(slow-guard): it only builds the input.
-    steps[step_id(i)] = Step { name: "n".repeat(200), is_ending: i == 249 }
+    steps[step_id(i)] = Step { name: "n".repeat(200), is_ending: i == ending }
   }
 
   for i, (from, to) in ends {
@@ -63,16 +69,38 @@ pub fn sign_in(path: Url, name: Str) -> web.Client {
   client
 }
 
-data Published is Json { revision: Int }
-pub data Workflow { revision: Int, version: Int, diagram: Diagram }
+// The parts of the server's replies that the scripts read.
+pub data Workflow {
+  revision: Int,
+  version: Int,
+  diagram: Diagram,
+  mandatory: List<StepId>,
+  upgrades: Text,
+}
+
 pub Workflow is Json
+
+pub data Dispute { id: Text, advice: Text? }
+pub data Preview { version: Int, disputes: List<Dispute>, draft: Diagram }
+pub Preview is Json
+
+data Published is Json { revision: Int }
+data Changes is Json { changes: List<Change> }
+data Entry is Json { version: Int }
+data History is Json { versions: List<Entry>, pinned: List<Int> }
+
+// The `changes` of a revision, a version, a preview or the customizations.
+pub fn changes_at(client: web.Client, path: Url) -> List<Change> {
+  reply = client.request(path, web.Request { max_body: 32 << 20 })
+  json.decode<Changes>(reply.full_body()).changes
+}
 
 pub fn publish(vendor: web.Client, diagram: Diagram) {
   _ = vendor.post_json<Published>("/revisions", json.object().put("diagram", diagram).finish())
 }
 
-pub fn customize(client: web.Client, version: Int, diagram: Diagram) {
-  body = json.object().put("version", version).put("diagram", diagram).put("mandatory", marks())
+pub fn customize(client: web.Client, version: Int, diagram: Diagram, mandatory: [StepId]) {
+  body = json.object().put("version", version).put("diagram", diagram).put("mandatory", mandatory)
   _ = client.request("/workflow", web.Request { method: "PUT", body: :json(body.finish()) })
 }
 
@@ -81,9 +109,6 @@ pub fn set_pin(client: web.Client, method: Literal, number: Int) -> Int {
   client.send("/workflow/versions/{number}/pin", web.Request { method }).status()
     else panic("the server didn't answer")
 }
-
-data Entry is Json { version: Int }
-data History is Json { versions: List<Entry>, pinned: List<Int> }
 
 // The numbers of the kept versions, and of the pinned ones.
 pub fn history_of(client: web.Client) -> (List<Int>, List<Int>) {
@@ -117,7 +142,7 @@ pub fn roll_out(first: Diagram, second: Diagram) {
   (vendor, client) = (sign_in("/login", "vendor"), sign_in("/join", "bo"))
   publish(vendor, first)
   _ = client.post_json<Workflow>("/workflow", "\{}")
-  customize(client, 1, first)
+  customize(client, 1, first, marks())
   publish(vendor, second)
   wait_for_revision(client, 2)
   check(client.get_json<Workflow>("/workflow").diagram == second, "the merge is wrong")

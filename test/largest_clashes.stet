@@ -1,26 +1,27 @@
 // Runs the built server on the largest diagrams in the shapes that are slowest for steps that are
 // cut out, and for new steps that share an id.
-import json { Json }
 import web
 import /src/diagram { Diagram }
-import ./harness { Workflow, check, diagram_of, publish, sign_in, start, stop }
+import ./harness {
+  Preview, Workflow, check, customize, diagram_of, ending, publish, sign_in, start, stop,
+}
 
 // The start leads by many transitions to each of 124 steps, or past it if it's cut out. Each may
 // have a new step after it.
 fn fan(is_cut: Bool, has_new_steps: Bool) -> Diagram {
   var ends: List<(Int, Int)> = [(0, 0)]
   for i in 0..751 {
-    ends.push((0, if is_cut { 249 } else { 1 + i % 124 }))
+    ends.push((0, if is_cut { ending } else { 1 + i % 124 }))
   }
 
   if not is_cut {
     for i in 1..=124 {
-      ends.push((i, if has_new_steps { i + 124 } else { 249 }))
+      ends.push((i, if has_new_steps { i + 124 } else { ending }))
     }
   }
 
   if has_new_steps {
-    for i in 125..=248 { ends.push((i, 249)) }
+    for i in 125..=248 { ends.push((i, ending)) }
   }
 
   diagram_of(ends)
@@ -30,15 +31,12 @@ fn fan(is_cut: Bool, has_new_steps: Bool) -> Diagram {
 fn ring(stride: Int, first: Int) -> Diagram {
   var ends: List<(Int, Int)> = [(0, 0)]
   for i in 0..503 {
-    ends.push((0, if i < first { 249 } else { 1 + i % 248 }))
+    ends.push((0, if i < first { ending } else { 1 + i % 248 }))
   }
 
-  for i in 1..=248 { ends.extend([(i, 1 + (i + stride) % 248), (i, 249)]) }
+  for i in 1..=248 { ends.extend([(i, 1 + (i + stride) % 248), (i, ending)]) }
   diagram_of(ends)
 }
-
-data Dispute is Json { advice: Text? }
-data Preview is Json { disputes: List<Dispute>, draft: Diagram }
 
 fn preview(
   vendor: web.Client,
@@ -50,8 +48,7 @@ fn preview(
   client = sign_in("/join", name)
   publish(vendor, first)
   _ = client.post_json<Workflow>("/workflow", "\{}")
-  body = json.object().put("version", 1).put("diagram", own).put("mandatory", List<Text>())
-  _ = client.request("/workflow", web.Request { method: "PUT", body: :json(body.finish()) })
+  customize(client, 1, own, mandatory: [])
   publish(vendor, second)
   client.get_json<Preview>("/workflow/upgrade")
 }
@@ -62,7 +59,7 @@ fn main() {
   cut = preview(vendor, "ann", fan(false, false), fan(false, true), fan(true, false))
   check(cut.disputes.is_empty() and cut.draft.steps.size == 126, "the merge is wrong")
 
-  plain = diagram_of(List.filled_by(504, i => (0, if i == 0 { 0 } else { 249 })))
+  plain = diagram_of(List.filled_by(504, i => (0, if i == 0 { 0 } else { ending })))
   clashes = preview(vendor, "bo", plain, ring(0, 1), ring(2, 2))
   check(clashes.disputes.count(it => it.advice is not none) == 248, "disputes are missing")
   stop(server)

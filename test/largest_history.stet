@@ -1,26 +1,22 @@
 // Runs the built server on a full history of the largest diagrams, in the shape whose changes are
 // longest: each of 750 new transitions skips nearly every step. It ends with every pin in use.
-import json { Json }
+import json
 import web
 import /src/diagram { Diagram }
 import ./harness {
-  Workflow, check, diagram_of, history_of, newest_20, publish, set_pin, sign_in, start, stop,
+  Workflow, changes_at, check, diagram_of, ending, history_of, newest_20, publish, set_pin, sign_in,
+  start, stop,
 }
 
 fn chain(has_bypasses: Bool) -> Diagram {
-  var ends = List.filled_by(249, i => (i, i + 1)) + [(248, 0)]
-  while has_bypasses and ends.size < 1_000 { ends.push((0, 249)) }
+  var ends = List.filled_by(ending, i => (i, i + 1)) + [(ending - 1, 0)]
+  while has_bypasses and ends.size < 1_000 { ends.push((0, ending)) }
   diagram_of(ends)
 }
 
-data Bypass is Json { skips: List<Text> }
-data Changes is Json { changes: List<Bypass> }
-data Versions is Json { versions: List<json.RawJson> }
-
 fn lists_every_bypass(client: web.Client, path: Url) -> Bool {
-  reply = client.request(path, web.Request { max_body: 32 << 20 })
-  changes = json.decode<Changes>(reply.full_body()).changes
-  changes.size == 750 and changes.all(bypass => bypass.skips.size == 248)
+  changes = changes_at(client, path)
+  changes.size == 750 and changes.all(change => change is :bypass(it) and it.skips.size == 248)
 }
 
 fn restore(client: web.Client, to: Int, version: Int) -> Workflow {
@@ -46,7 +42,7 @@ fn main() {
   for version in 2..23 { _ = restore(ann, version - 1, version) }
   stop(server)
   server = start()
-  check(ann.get_json<Versions>("/workflow/versions").versions.size == 20, "versions are missing")
+  check(history_of(ann) == (newest_20(23), []), "versions are missing")
   check(lists_every_bypass(ann, "/workflow/versions/4"), "the oldest version's changes are wrong")
   check(restore(ann, 4, 23).diagram == chain(has_bypasses: true), "the restore is wrong")
 

@@ -3,24 +3,18 @@
 // The build at f89af30 wrote old_history/. Acme is at version 22, and each of its versions from 3
 // on only names `ship` after itself, as in `Ship3`. The journal's trailing zeros are cut off.
 import io
-import json { Json }
 import web
-import /src/changes { Change, Rename }
-import ./harness { Workflow, check, history_of, newest_20, set_pin, sign_in, start, stop }
+import /src/changes { Rename }
+import ./harness {
+  Workflow, changes_at, check, customize, history_of, newest_20, set_pin, sign_in, start, stop,
+}
 
 const saved_files = embed "old_history/"
-
-data Version is Json { changes: List<Change> }
 
 fn rename_ship(client: web.Client) {
   var workflow = client.get_json<Workflow>("/workflow")
   workflow.diagram.steps["ship"].name = "Ship{workflow.version + 1}"
-  body = json.object()
-    .put("version", workflow.version)
-    .put("diagram", workflow.diagram)
-    .put("mandatory", ["fraud"][..])
-
-  _ = client.request("/workflow", web.Request { method: "PUT", body: :json(body.finish()) })
+  customize(client, workflow.version, workflow.diagram, ["fraud"])
 }
 
 fn main() {
@@ -37,7 +31,7 @@ fn main() {
   check(history_of(acme) == (newest_20(24) + [3], [3]), "the pinned version wasn't kept")
 
   renamed = Rename { step: "ship", old_name: "ship", new_name: "Ship3" }
-  changes = acme.get_json<Version>("/workflow/versions/3").changes
+  changes = changes_at(acme, "/workflow/versions/3")
   check(changes == [:step_renamed(renamed)], "the pinned version's changes are wrong")
   stop(server)
 }

@@ -1,11 +1,14 @@
 // Restarts the built server with many of the largest diagrams, each of which is checked again as
 // it's read. Revisions stand in for clients' workflows, since signing up takes much longer.
 import /src/diagram { Diagram }
-import ./harness { check, diagram_of, publish, sign_in, start, stop }
+import ./harness { check, diagram_of, ending, publish, sign_in, start, stop }
 
 fn tangle(shift: Int) -> Diagram {
-  var ends = List.filled_by(249, i => (i, i + 1))
-  while ends.size < 1_000 { ends.push((ends.size % 249, (ends.size * 7 + shift) % 249)) }
+  var ends = List.filled_by(ending, i => (i, i + 1))
+  while ends.size < 1_000 {
+    ends.push((ends.size % ending, (ends.size * 7 + shift) % ending))
+  }
+
   diagram_of(ends)
 }
 
