@@ -28,7 +28,8 @@
 - Publishing the latest diagram again adds no revision, in whatever order its parts are listed.
 - A client who is several revisions behind is merged straight to the latest. They may apply an
   earlier one by hand. After a restore, merges start from the restored revision.
-- The vendor sees a manual client as `merging` until their merge has been tried.
+- Changing the `upgrades` setting makes no version. Switching to `automatic` tries the merge again,
+  as does a restore. The vendor sees a manual client as `merging` until their merge has been tried.
 - Choices aren't saved. Each request sends them all, and one that names no dispute is ignored.
 - Edits, upgrades, restores, settings and pins ignore an `idempotency-key` header. A repeat gets the
   answer that it would without one, such as `stale_version` or `already_applied`.
@@ -36,8 +37,12 @@
   that version at an earlier revision, the same request does upgrade.
 
 ### Versions
-- Restoring the current version saves a new one too.
-- A pin counts toward the 5 even while its version is among the newest 20.
+- A version's `cause` is `started`, `edited`, `upgraded`, `auto_upgraded` or `restored`. A workflow
+  from before histories were kept begins with its version at that time, with the cause `unknown`, a
+  null `saved_at` and no changes. `versions` and `pinned` are both newest first.
+- Restoring the current version saves a new one too. The version that a restore makes isn't pinned.
+- A pin counts toward the 5 even while its version is among the newest 20. Pinning a pinned version,
+  or unpinning a kept one that isn't pinned, changes nothing. A version that isn't kept gets 404.
 - A version's `changes` are from the one numbered just before it, even where the list has a gap.
   Unless that one is kept too, it can't be read, restored or pinned.
 
@@ -77,8 +82,25 @@
 - Choosing to keep a removed step also brings back the transitions that led to it.
 
 ### Ways around a mandatory step
+- A shortcut is a new or redirected transition, or a new start, whose orders had the mandatory step
+  ahead of them, and now land where they can't get to it before some step that came after it.
+- Orders turn off when they take a transition from which they can't get to the mandatory step. That
+  transition's lane is its target in the client's diagram, and every step that it leads to. An
+  upgrade may change a lane within itself, add steps to it, or lead it back ahead of the step.
+- A rejoin lets those orders out of the lane at a step from which they can get to a later step,
+  outside the lane, with no way to the mandatory one first. A step is later if orders can get to the
+  mandatory one without it, both from the start and from where they turned off, and then on to it
+  without coming back there.
+- Both checks apply at the start and at every step, in a loop or outside one. They follow orders
+  through new steps, and through any of the client's that didn't lead to the mandatory one. So
+  giving such a step a way back, such as a retry, excuses none of its other ways on.
+- Neither stops the mandatory step's own transitions from being added or pointed elsewhere. But a
+  new step that's inserted along one of them may be a shortcut.
 - Rule 2 covers only new steps. Pointing a transition at a rework step of the client's that comes
   after the mandatory one is a shortcut, even if it only leads back to the transition's old target.
 - A mandatory step gets one `mandatory_bypassed` at most. A step or an ending that's newly open is
   reported first, then a shortcut, and then a rejoin. Of several shortcuts or several rejoins, it's
   the first in the draft's order.
+- A shortcut's `path` begins at the step that the transition leaves, or at the new start. A rejoin's
+  begins where the orders turned off, and follows the lane. Each ends at the nearest step that shows
+  the way around.
