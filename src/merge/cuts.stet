@@ -30,8 +30,6 @@ pub fn Removals.cuts(self) -> List<Cut> {
 
   var cuts = List<Cut>()
   for step, _ in @base.steps {
-    invariant every cut in cuts { @is_about_removed_steps(cut) }
-
     if @remover.steps.has(step) or @staying.has(step) { continue }
     insertion = sole_insertion(@base, @other, step) else continue
     first = @other.target(insertion.along) else panic("an insertion is along a link")

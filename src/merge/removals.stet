@@ -20,11 +20,7 @@ fn Sides.carry_insertions(edit self, remover: Side, staying: Set<StepId>, unalig
   for cut in found {
     invariant keeps_steps(old self, self) and keeps_links_with_kept_ends(old self, self)
 
-    for it in cut.links {
-      invariant keeps_steps(old self, self) and keeps_links_with_kept_ends(old self, self)
-
-      @carry(remover, cut, it)
-    }
+    for it in cut.links { @carry(remover, cut, it) }
 
     @of(remover.other()).steps[cut.step] = @base.steps[cut.step]
   }
